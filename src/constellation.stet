@@ -1,0 +1,96 @@
+// Turns bits into symbols, and a combined pair back into bits.
+//
+// Each axis of a symbol takes an odd level, such as -3, -1, 1 or 3. The levels are Gray coded, so
+// mistaking one for its neighbor costs a single bit. An axis's first bit is 1 on the positive side.
+// Each later bit folds the axis in half, and is 1 on the half that's nearer the last boundary.
+
+import ./pair { Combined, Part, Strength, Symbol }
+
+pub type SymbolBits = Int where 1 <= it <= 6
+pub type AxisBits = Int where 1 <= it <= 3
+pub type TopLevel = i32 where 1 <= it <= 7
+
+// BPSK sends the same bit on both axes, so that it's as loud as the others' corners.
+pub table Modulation | bits: SymbolBits | axis_bits: AxisBits | top_level: TopLevel {
+  bpsk               | 1                | 1                   | 1
+  qpsk               | 2                | 1                   | 1
+  qam16              | 4                | 2                   | 3
+  qam64              | 6                | 3                   | 7
+}
+
+pub const max_pair_bits = 12
+
+// The bits of both symbols, axis by axis. Only the first 2 × Modulation.bits of them are used.
+pub type PairBits = [Bool; max_pair_bits]
+
+// For each bit, how far the pair landed from where that bit changes. It's positive for a 1.
+pub type Margins = [i32; max_pair_bits]
+
+// The most power that both antennas together may send at one instant. The least that's accepted
+// gives 64-QAM a whole number for each level, and the most fills a Part.
+pub type PowerLimit = Int where 4 * 7 * 7 <= it <= max_power
+pub const max_power = (1 << 28) - 1
+
+// Returns the size of level 1, which is as large as it can be with both antennas at a corner.
+pub fn unit_within(power_limit: PowerLimit, modulation: Modulation) -> Part {
+  claim result >= 1 and result * modulation.top_level <= pair.max_part
+  claim 4 * (result * modulation.top_level) * (result * modulation.top_level) <= power_limit
+
+  i32((power_limit / 4).isqrt()) / modulation.top_level
+}
+
+pub inline fn to_symbols(modulation: Modulation, unit: Part, bits: PairBits) -> (Symbol, Symbol) {
+  require 0 <= unit * modulation.top_level <= pair.max_part
+
+  a = Symbol { re: unit * level(modulation, bits, 0), im: unit * level(modulation, bits, 1) }
+  b = Symbol { re: unit * level(modulation, bits, 2), im: unit * level(modulation, bits, 3) }
+  (a, b)
+}
+
+pub type Axis = Int where 0 <= it < 4
+
+pub inline fn level(modulation: Modulation, bits: PairBits, axis: Axis) -> i32 {
+  claim -modulation.top_level <= result <= modulation.top_level
+
+  match modulation {
+    :bpsk => signed(bits[axis / 2], 1)
+    :qpsk => signed(bits[axis], 1)
+    :qam16 => signed(bits[2 * axis], 2 - signed(bits[2 * axis + 1], 1))
+    :qam64 => {
+      signed(bits[3 * axis], 4 - signed(bits[3 * axis + 1], 2 - signed(bits[3 * axis + 2], 1)))
+    }
+  }
+}
+
+// Neighboring levels are 2 × strength apart in these margins, so no division is needed.
+pub inline fn to_margins(
+  modulation: Modulation,
+  axes: [Combined; 4],
+  strength: Strength,
+) -> Margins {
+  var margins = [i32(0); max_pair_bits]
+  for axis in 0..4 {
+    side = axes[axis] * modulation.top_level
+    match modulation {
+      :bpsk => margins[axis / 2] = axes[axis / 2 * 2] + axes[axis / 2 * 2 + 1]
+      :qpsk => margins[axis] = side
+      :qam16 => {
+        margins[2 * axis] = side
+        margins[2 * axis + 1] = fold(side, 2 * strength)
+      }
+      :qam64 => {
+        margins[3 * axis] = side
+        margins[3 * axis + 1] = fold(side, 4 * strength)
+        margins[3 * axis + 2] = fold(fold(side, 4 * strength), 2 * strength)
+      }
+    }
+  }
+
+  margins
+}
+
+inline fn signed(is_positive: Bool, size: i32) -> i32 {
+  if is_positive { size } else { -size }
+}
+
+inline fn fold(margin: i32, boundary: i32) -> i32 { boundary - i32(margin.abs()) }
