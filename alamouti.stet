@@ -6,15 +6,29 @@ pub module
 must not panic
 
 import ./src/constellation
+import ./src/layout
 import ./src/pair
-
-pub type TopLevel = constellation.TopLevel
-
-pub type AxisBits = constellation.AxisBits
-
-pub type SymbolBits = constellation.SymbolBits
+import ./src/sender
 
 pub type Sample = pair.Sample
+pub type Instant = pair.Instant
 pub type Paths = pair.Paths
+
+pub type Format = layout.Format
+pub type Spacing = layout.Spacing
 pub type Modulation = constellation.Modulation
+pub type SymbolBits = constellation.SymbolBits
+pub type AxisBits = constellation.AxisBits
+pub type TopLevel = constellation.TopLevel
+
 pub type PowerLimit = constellation.PowerLimit
+pub const max_power = constellation.max_power
+
+// Returns what the two antennas should send at each instant, pilots included.
+pub fn send(message: [u8], format: Format, power_limit: PowerLimit) -> List<Instant> {
+  claim every instant in result {
+    instant.first.power() + instant.second.power() <= power_limit
+  }
+
+  sender.send(message, format, power_limit)
+}

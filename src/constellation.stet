@@ -42,6 +42,11 @@ pub fn unit_within(power_limit: PowerLimit, modulation: Modulation) -> Part {
 pub inline fn to_symbols(modulation: Modulation, unit: Part, bits: PairBits) -> (Symbol, Symbol) {
   require 0 <= unit * modulation.top_level <= pair.max_part
 
+  spec peak = unit * modulation.top_level
+
+  claim -peak <= result.0.re <= peak and -peak <= result.0.im <= peak
+  claim -peak <= result.1.re <= peak and -peak <= result.1.im <= peak
+
   a = Symbol { re: unit * level(modulation, bits, 0), im: unit * level(modulation, bits, 1) }
   b = Symbol { re: unit * level(modulation, bits, 2), im: unit * level(modulation, bits, 3) }
   (a, b)
