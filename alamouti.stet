@@ -8,6 +8,7 @@ must not panic
 import ./src/constellation
 import ./src/layout
 import ./src/pair
+import ./src/receiver
 import ./src/sender
 
 pub type Sample = pair.Sample
@@ -24,6 +25,9 @@ pub type TopLevel = constellation.TopLevel
 pub type PowerLimit = constellation.PowerLimit
 pub const max_power = constellation.max_power
 
+pub type Reception = receiver.Reception
+pub type WrongLength = receiver.WrongLength
+
 // Returns what the two antennas should send at each instant, pilots included.
 pub fn send(message: [u8], format: Format, power_limit: PowerLimit) -> List<Instant> {
   claim every instant in result {
@@ -31,4 +35,17 @@ pub fn send(message: [u8], format: Format, power_limit: PowerLimit) -> List<Inst
   }
 
   sender.send(message, format, power_limit)
+}
+
+// Decodes a frame, given the format and the size in bytes that it was sent with. The paths are
+// estimated from the pilots, unless they're steady and the caller knows them.
+pub fn receive(
+  samples: [Sample],
+  format: Format,
+  message_size: Size,
+  known_paths: Paths? = none,
+) -> Reception fails WrongLength {
+  claim fails == (samples.size != format.frame_size(message_size))
+
+  receiver.receive(samples, format, message_size, known_paths)
 }
