@@ -6,6 +6,7 @@ pub module
 must not panic
 
 import ./src/constellation
+import ./src/erasure
 import ./src/layout
 import ./src/pair
 import ./src/receiver
@@ -25,6 +26,9 @@ pub type TopLevel = constellation.TopLevel
 pub type PowerLimit = constellation.PowerLimit
 pub const max_power = constellation.max_power
 
+pub type Level = erasure.Level
+pub const min_level = erasure.min_level
+
 pub type Reception = receiver.Reception
 pub type WrongLength = receiver.WrongLength
 
@@ -38,14 +42,16 @@ pub fn send(message: [u8], format: Format, power_limit: PowerLimit) -> List<Inst
 }
 
 // Decodes a frame, given the format and the size in bytes that it was sent with. The paths are
-// estimated from the pilots, unless they're steady and the caller knows them.
+// estimated from the pilots, unless they're steady and the caller knows them. Symbols are erased
+// where the magnitudes of both paths are below usable_level.
 pub fn receive(
   samples: [Sample],
   format: Format,
   message_size: Size,
+  usable_level: Level = min_level,
   known_paths: Paths? = none,
 ) -> Reception fails WrongLength {
   claim fails == (samples.size != format.frame_size(message_size))
 
-  receiver.receive(samples, format, message_size, known_paths)
+  receiver.receive(samples, format, message_size, usable_level, known_paths)
 }

@@ -1,12 +1,14 @@
 // Decodes one block, with a pair in each lane of a vector.
 
-import ./constellation { Modulation, max_pair_bits, to_margins }
+import ./constellation { Margins, Modulation, max_pair_bits, to_margins }
+import ./erasure { Thresholds }
 import ./layout { block_bytes, block_pairs, block_size }
-import ./pair { Sample, combine, strength }
+import ./pair { Paths, Sample, combine, strength }
 import ./pilots { Track, weight_of }
 
-// Only the first block_bytes(modulation) bytes are used.
-pub data Block { bytes: [u8; max_pair_bits] }
+// Only the first block_bytes(modulation) bytes are used. Bit k of erased_pairs is set if pair k is
+// erased.
+pub data Block { bytes: [u8; max_pair_bits], erased_pairs: u8 }
 
 // What the pilots say about the run that a block is in.
 pub data Run { track: Track, pairs: i32 } where block_pairs <= pairs <= 256
@@ -15,22 +17,42 @@ pub data Run { track: Track, pairs: i32 } where block_pairs <= pairs <= 256
 pub inline fn decode(
   samples: [Sample],
   modulation: Modulation,
+  thresholds: Thresholds,
   run: Run,
   first_pair: i32,
 ) -> Block {
   require samples.size == block_size, 0 <= first_pair <= run.pairs - block_pairs
 
-  var margins = [[i32(0); block_pairs]; max_pair_bits]
+  var margins = [[i32(0); block_pairs]; max_pair_bits], erased = [i32(0); block_pairs]
   for lane in 0..block_pairs {
     paths = run.track.at(weight_of(first_pair + i32(lane), run.pairs))
-    axes = combine(paths, samples[2 * lane], samples[2 * lane + 1])
-    found = to_margins(modulation, axes, strength(paths))
-    for at in 0..block_bytes(modulation) { margins[at][lane] = found[at] }
+    reading = read_pair(modulation, thresholds, paths, samples[2 * lane], samples[2 * lane + 1])
+    for at in 0..block_bytes(modulation) { margins[at][lane] = reading.margins[at] }
+    erased[lane] = if reading.is_erased { 1 } else { 0 }
   }
 
   var bytes = [u8(0); max_pair_bits]
   for at in 0..block_bytes(modulation) { bytes[at] = positive_lanes(margins[at]) }
-  Block { bytes }
+  Block { bytes, erased_pairs: positive_lanes(erased) }
+}
+
+pub data Reading { margins: Margins, is_erased: Bool }
+
+// One lane's work. An erased pair's margins are all 0, so it leans to neither value of any bit.
+pub inline fn read_pair(
+  modulation: Modulation,
+  thresholds: Thresholds,
+  paths: Paths,
+  early: Sample,
+  late: Sample,
+) -> Reading {
+  is_erased = thresholds.erases(paths, early, late)
+  var margins = to_margins(modulation, combine(paths, early, late), strength(paths))
+  for at in 0..max_pair_bits {
+    margins[at] = if is_erased { 0 } else { margins[at] }
+  }
+
+  Reading { margins, is_erased }
 }
 
 inline fn positive_lanes(row: [i32; block_pairs]) -> u8 {

@@ -2,11 +2,49 @@
 
 import ./block { Run }
 import ./constellation { Modulation }
-import ./layout { Format, Spacing, block_bytes, block_pairs, block_size, group_size }
+import ./erasure { Level }
+import ./layout { Format, Spacing, block_bytes, block_count, block_pairs, block_size, group_size }
 import ./pair { Paths, Sample }
 import ./pilots { Track }
 
-pub type Reception { pub readonly best_guess: List<u8> }
+// What the receiver made of a frame. Bits are numbered from the lowest bit of the first byte, and
+// symbols in the order that they were sent, leaving out the pilots.
+pub type Reception {
+  modulation: Modulation,
+
+  // The likeliest value of each bit, or 0 if it's erased.
+  pub readonly best_guess: List<u8>,
+
+  // A byte for each block, with a bit for each of its pairs.
+  erased_pairs: List<u8>,
+}
+  claim @best_guess.size <= @erased_pairs.size * block_bytes(@modulation)
+
+// Returns the message, or none if any of it was erased. There's no checksum, so noise may still
+// have flipped some bits.
+pub fn Reception.message(self) -> [u8]? {
+  if @erased_pairs.all(pairs => pairs == 0) { @best_guess } else { none }
+}
+
+pub fn Reception.symbol_count(self) -> Int { @erased_pairs.size * block_size }
+
+pub fn Reception.erased_symbol_count(self) -> Int {
+  var count = 0
+  for pairs in @erased_pairs { count += 2 * pairs.count_ones() }
+  count
+}
+
+pub fn Reception.is_symbol_erased(self, symbol: Int) -> Bool {
+  require 0 <= symbol < @symbol_count()
+
+  (@erased_pairs[symbol / block_size] >> (symbol % block_size / 2)) & 1 == 1
+}
+
+pub fn Reception.is_bit_erased(self, bit: Int) -> Bool {
+  require 0 <= bit < 8 * @best_guess.size
+
+  @is_symbol_erased(bit / 8 / block_bytes(@modulation) * block_size + bit % 8 * 2)
+}
 
 // There aren't as many samples as a frame of that format and size has.
 pub data WrongLength { expected: Int, found: Int }
@@ -21,6 +59,7 @@ pub simd fn receive(
   samples: [Sample],
   format: Format,
   message_size: Size,
+  usable_level: Level,
   known_paths: Paths?,
 ) -> Reception fails WrongLength {
   claim fails == (samples.size != format.frame_size(message_size))
@@ -28,16 +67,17 @@ pub simd fn receive(
   expected = format.frame_size(message_size)
   if samples.size != expected { fail WrongLength { expected, found: samples.size } }
 
-  var reception = Reception { best_guess: [] }
+  var reception = Reception { modulation: format.modulation, best_guess: [], erased_pairs: [] }
   reception.best_guess.reserve(message_size + block_bytes(format.modulation))
+  reception.erased_pairs.reserve(block_count(format.modulation, message_size))
 
   // Each arm gets its own vector code, with the modulation folded in.
   spacing = format.pilot_spacing
   match format.modulation {
-    :bpsk => reception.add_runs(samples, :bpsk, spacing, known_paths)
-    :qpsk => reception.add_runs(samples, :qpsk, spacing, known_paths)
-    :qam16 => reception.add_runs(samples, :qam16, spacing, known_paths)
-    :qam64 => reception.add_runs(samples, :qam64, spacing, known_paths)
+    :bpsk => reception.add_runs(samples, :bpsk, spacing, usable_level, known_paths)
+    :qpsk => reception.add_runs(samples, :qpsk, spacing, usable_level, known_paths)
+    :qam16 => reception.add_runs(samples, :qam16, spacing, usable_level, known_paths)
+    :qam64 => reception.add_runs(samples, :qam64, spacing, usable_level, known_paths)
   }
 
   reception.best_guess.truncate(message_size)
@@ -49,10 +89,13 @@ inline fn Reception.add_runs(
   samples: [Sample],
   modulation: Modulation,
   spacing: Spacing,
+  usable_level: Level,
   known_paths: Paths?,
 ) {
   require samples.size >= group_size
+  proved require modulation == @modulation
 
+  thresholds = erasure.thresholds(usable_level, modulation)
   var start = known_paths else pilots.estimate(samples[..group_size])
   var rest = samples[group_size..]
   while rest.size >= block_size + group_size {
@@ -61,8 +104,9 @@ inline fn Reception.add_runs(
     run = Run { track: Track { start, end }, pairs: i32(blocks * block_pairs) }
     for at in 0..blocks {
       heard = rest[at * block_size..][..block_size]
-      decoded = block.decode(heard, modulation, run, i32(at * block_pairs))
+      decoded = block.decode(heard, modulation, thresholds, run, i32(at * block_pairs))
       @best_guess.extend(decoded.bytes[..block_bytes(modulation)])
+      @erased_pairs.push(decoded.erased_pairs)
     }
 
     start = end

@@ -8,8 +8,8 @@ test "a message survives either antenna being blocked" (message: List<u8>, forma
     each(Gains { first: open, second: air.blocked }, Gains { first: air.blocked, second: open })
   heard = air.carry(send(message, format, max_power), _ => gains)
   known_paths = gains.paths(format.modulation, max_power)
-  expect receive(heard, format, message.size, known_paths: known_paths).best_guess == message
-  expect receive(heard, format, message.size).best_guess == message
+  expect receive(heard, format, message.size, known_paths: known_paths).message() == message
+  expect receive(heard, format, message.size).message() == message
 }
 
 test "a message survives paths that would cancel each other, at any size" {
@@ -21,7 +21,7 @@ test "a message survives paths that would cancel each other, at any size" {
     for size in edge - 1..=edge + 1 {
       message = rng.bytes(size)
       heard = air.carry(send(message, format, max_power), _ => gains)
-      expect receive(heard, format, size).best_guess == message
+      expect receive(heard, format, size).message() == message
     }
   }
 }
@@ -34,7 +34,7 @@ test "paths that turn through several circles in a frame are followed" {
     Gains { first: Gain.polar(0.5, 0.008 * F64(at)), second: Gain.polar(0.2, -0.005 * F64(at)) }
   })
 
-  expect receive(heard, format, message.size).best_guess == message
+  expect receive(heard, format, message.size).message() == message
 }
 
 test "a frame of the wrong length is refused" {

@@ -1,0 +1,90 @@
+import alamouti { Format, Level, Modulation, Paths, PowerLimit, Sample, max_power, receive, send }
+import random
+import ../air { Gain, Gains }
+import ./plain
+
+const both_clear = Gains { first: air.clear, second: air.clear }
+const both_blocked = Gains { first: air.blocked, second: air.blocked }
+
+test "symbols are erased just when both paths are below the level" {
+  format = Format { modulation: each(Modulation.all) }
+  gains = Gains { first: Gain { re: 600, im: 800 }, second: Gain { re: -1000, im: 0 } }
+  swapped = Gains { first: gains.second, second: Gain { re: 0, im: 998 } }
+  for steady in [gains, swapped, Gains { first: swapped.second, second: swapped.first }] {
+    // The stronger path's magnitude is exactly 500.
+    heard = air.carry(send("maize", format, max_power), _ => steady)
+    paths = steady.paths(format.modulation, max_power)
+    expect receive(heard, format, 5, 500, paths).message() == "maize".bytes
+
+    erased = receive(heard, format, 5, 501, paths)
+    expect erased.message() is none and erased.best_guess == [0, 0, 0, 0, 0]
+    expect erased.erased_symbol_count() == erased.symbol_count()
+  }
+}
+
+fn is_usable(path: Sample, level: Int) -> Bool {
+  Int(path.re).pow(2) + Int(path.im).pow(2) >= level * level
+}
+
+test "steady, known paths give either the whole message or none of it" (
+  message: List<u8>,
+  format: Format,
+  limit: PowerLimit,
+  gains: Gains,
+  level: Level,
+) {
+  heard = air.carry(send(message, format, limit), _ => gains)
+  paths = gains.paths(format.modulation, limit)
+  reception = receive(heard, format, message.size, level, paths)
+  if is_usable(paths.first, level) or is_usable(paths.second, level) {
+    expect reception.message() == message
+  } else {
+    expect reception.erased_symbol_count() == plain.symbol_count(format.modulation, message.size)
+  }
+}
+
+test "one barely usable path at any angle is enough" {
+  format = Format { modulation: each(Modulation.all), pilot_spacing: 4 }
+  var rng = random.new(4)
+  message = rng.bytes(96)
+  frame = send(message, format, max_power)
+  for degrees in 0..360 by 7 {
+    gains = Gains {
+      first: air.blocked,
+      second: Gain.polar(130.0 / 8190.0, F64(degrees).to_radians()),
+    }
+
+    expect receive(air.carry(frame, _ => gains), format, message.size).message() == message
+  }
+}
+
+test "noise alone isn't taken for a message" {
+  format = Format { modulation: each(Modulation.all), pilot_spacing: 4 }
+  var heard = air.carry(send("barley and oats", format, max_power), _ => both_blocked)
+  var rng = random.new(5)
+  air.add_noise(edit heard, 40, edit rng)
+  reception = receive(heard, format, 15)
+  expect reception.erased_symbol_count() == reception.symbol_count()
+}
+
+test "a fade between two groups of pilots erases its own symbols and bits, and no others" {
+  format = Format { modulation: each(Modulation.all), pilot_spacing: 32 }
+
+  // This fills whole blocks in every modulation, so that no symbol is padding.
+  message = List.filled(72, u8(0xff))
+  heard = air.carry(send(message, format, max_power), at => {
+    if 10 <= at - 4 < 36 { both_blocked } else { both_clear }
+  })
+
+  reception = receive(heard, format, message.size)
+  expect reception.message() is none and reception.erased_symbol_count() == 26
+  for symbol in 0..reception.symbol_count() {
+    is_lost = 10 <= symbol < 36
+    expect reception.is_symbol_erased(symbol) == is_lost
+    for bit in 0..format.modulation.bits {
+      at = plain.bit_position(format.modulation, symbol, bit)
+      expect reception.is_bit_erased(at) == is_lost
+      expect plain.bit_of(reception.best_guess, at) == not is_lost
+    }
+  }
+}
