@@ -1,17 +1,23 @@
 // Decodes one block, with a pair in each lane of a vector.
 
-import ./constellation { Margins, Modulation, max_pair_bits, to_margins }
+import ./constellation { Margins, Modulation, max_pair_bits, to_margins, to_miss }
 import ./erasure { Thresholds }
 import ./layout { block_bytes, block_pairs, block_size }
-import ./pair { Paths, Sample, combine, strength }
+import ./noise { Noise, Scale }
+import ./pair { Paths, Sample, Strength, combine, strength }
 import ./pilots { Track, weight_of }
 
-// Only the first block_bytes(modulation) bytes are used. Bit k of erased_pairs is set if pair k is
-// erased.
-pub data Block { bytes: [u8; max_pair_bits], erased_pairs: u8 }
+// Only the first block_bytes(modulation) bytes are used, with eight confidences for each.
+pub data Block {
+  bytes: [u8; max_pair_bits],
+  confidences: [u8; 8 * max_pair_bits],
+
+  // Bit k is set if pair k is erased.
+  erased_pairs: u8,
+}
 
 // What the pilots say about the run that a block is in.
-pub data Run { track: Track, pairs: i32 } where block_pairs <= pairs <= 256
+pub data Run { track: Track, pairs: i32, noise: Noise } where block_pairs <= pairs <= 256
 
 // first_pair is the block's position in its run.
 pub inline fn decode(
@@ -24,19 +30,36 @@ pub inline fn decode(
   require samples.size == block_size, 0 <= first_pair <= run.pairs - block_pairs
 
   var margins = [[i32(0); block_pairs]; max_pair_bits], erased = [i32(0); block_pairs]
+  var misses = [u32(0); block_pairs], strengths = [Strength(0); block_pairs]
   for lane in 0..block_pairs {
     paths = run.track.at(weight_of(first_pair + i32(lane), run.pairs))
     reading = read_pair(modulation, thresholds, paths, samples[2 * lane], samples[2 * lane + 1])
     for at in 0..block_bytes(modulation) { margins[at][lane] = reading.margins[at] }
     erased[lane] = if reading.is_erased { 1 } else { 0 }
+    misses[lane] = reading.miss
+    strengths[lane] = strength(paths)
   }
 
-  var bytes = [u8(0); max_pair_bits]
-  for at in 0..block_bytes(modulation) { bytes[at] = positive_lanes(margins[at]) }
-  Block { bytes, erased_pairs: positive_lanes(erased) }
+  var mean_miss = u32(0), mean_strength = i32(0)
+  for lane in 0..block_pairs {
+    mean_miss += misses[lane] / block_pairs
+    mean_strength += strengths[lane] / block_pairs
+  }
+
+  data_noise = noise.of_data(modulation, mean_miss, mean_strength)
+  scale = Scale(modulation, max(run.noise, data_noise))
+  var bytes = [u8(0); max_pair_bits], confidences = [u8(0); 8 * max_pair_bits]
+  for at in 0..block_bytes(modulation) {
+    bytes[at] = positive_lanes(margins[at])
+    for lane in 0..block_pairs {
+      confidences[8 * at + lane] = scale.confidence(margins[at][lane])
+    }
+  }
+
+  Block { bytes, confidences, erased_pairs: positive_lanes(erased) }
 }
 
-pub data Reading { margins: Margins, is_erased: Bool }
+pub data Reading { margins: Margins, miss: u32, is_erased: Bool }
 
 // One lane's work. An erased pair's margins are all 0, so it leans to neither value of any bit.
 pub inline fn read_pair(
@@ -47,12 +70,13 @@ pub inline fn read_pair(
   late: Sample,
 ) -> Reading {
   is_erased = thresholds.erases(paths, early, late)
-  var margins = to_margins(modulation, combine(paths, early, late), strength(paths))
+  axes = combine(paths, early, late)
+  var margins = to_margins(modulation, axes, strength(paths))
   for at in 0..max_pair_bits {
     margins[at] = if is_erased { 0 } else { margins[at] }
   }
 
-  Reading { margins, is_erased }
+  Reading { margins, miss: to_miss(modulation, axes, strength(paths)), is_erased }
 }
 
 inline fn positive_lanes(row: [i32; block_pairs]) -> u8 {

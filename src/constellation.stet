@@ -94,6 +94,19 @@ pub inline fn to_margins(
   margins
 }
 
+// Returns the mean distance of the four axes from their nearest levels, in the margins' scale.
+pub inline fn to_miss(modulation: Modulation, axes: [Combined; 4], strength: Strength) -> u32 {
+  var total = u32(0)
+  for axis in 0..4 {
+    var margin = axes[axis] * modulation.top_level
+    if modulation.axis_bits >= 3 { margin = fold(margin, 4 * strength) }
+    if modulation.axis_bits >= 2 { margin = fold(margin, 2 * strength) }
+    total += fold(margin, strength).abs() / 4
+  }
+
+  total
+}
+
 inline fn signed(is_positive: Bool, size: i32) -> i32 {
   if is_positive { size } else { -size }
 }

@@ -4,6 +4,7 @@ import ./block { Run }
 import ./constellation { Modulation }
 import ./erasure { Level }
 import ./layout { Format, Spacing, block_bytes, block_count, block_pairs, block_size, group_size }
+import ./noise { Noise }
 import ./pair { Paths, Sample }
 import ./pilots { Track }
 
@@ -14,6 +15,10 @@ pub type Reception {
 
   // The likeliest value of each bit, or 0 if it's erased.
   pub readonly best_guess: List<u8>,
+
+  // For each bit, 8 × ln of the odds that it's right, up to 255. So 0 is a coin toss, and a bit
+  // with 55 is wrong about once in a thousand times. An erased bit has 0.
+  pub readonly confidences: List<u8>,
 
   // A byte for each block, with a bit for each of its pairs.
   erased_pairs: List<u8>,
@@ -67,8 +72,16 @@ pub simd fn receive(
   expected = format.frame_size(message_size)
   if samples.size != expected { fail WrongLength { expected, found: samples.size } }
 
-  var reception = Reception { modulation: format.modulation, best_guess: [], erased_pairs: [] }
-  reception.best_guess.reserve(message_size + block_bytes(format.modulation))
+  var reception = Reception {
+    modulation: format.modulation,
+    best_guess: [],
+    confidences: [],
+    erased_pairs: [],
+  }
+
+  padded_size = message_size + block_bytes(format.modulation)
+  reception.best_guess.reserve(padded_size)
+  reception.confidences.reserve(8 * padded_size)
   reception.erased_pairs.reserve(block_count(format.modulation, message_size))
 
   // Each arm gets its own vector code, with the modulation folded in.
@@ -81,6 +94,7 @@ pub simd fn receive(
   }
 
   reception.best_guess.truncate(message_size)
+  reception.confidences.truncate(8 * message_size)
   reception
 }
 
@@ -96,20 +110,38 @@ inline fn Reception.add_runs(
   proved require modulation == @modulation
 
   thresholds = erasure.thresholds(usable_level, modulation)
+  pilot_noise = measure_pilots(samples, modulation, spacing)
   var start = known_paths else pilots.estimate(samples[..group_size])
   var rest = samples[group_size..]
   while rest.size >= block_size + group_size {
     blocks = min(spacing, (rest.size - group_size) / block_size)
     end = known_paths else pilots.estimate(rest[blocks * block_size..][..group_size])
-    run = Run { track: Track { start, end }, pairs: i32(blocks * block_pairs) }
+    track = Track { start, end }
+    run_noise = max(pilot_noise, noise.of_movement(track))
+    run = Run { track, pairs: i32(blocks * block_pairs), noise: run_noise }
     for at in 0..blocks {
       heard = rest[at * block_size..][..block_size]
       decoded = block.decode(heard, modulation, thresholds, run, i32(at * block_pairs))
       @best_guess.extend(decoded.bytes[..block_bytes(modulation)])
+      @confidences.extend(decoded.confidences[..8 * block_bytes(modulation)])
       @erased_pairs.push(decoded.erased_pairs)
     }
 
     start = end
     rest = rest[blocks * block_size + group_size..]
   }
+}
+
+// Returns the noise over all of a frame's pilots, since one group is too few samples to tell.
+fn measure_pilots(samples: [Sample], modulation: Modulation, spacing: Spacing) -> Noise {
+  require samples.size >= group_size
+
+  last = samples.size - group_size
+  var total = i128(noise.mismatch_of(samples[last..])), groups = 1
+  for at in 0..last by group_size + spacing * block_size {
+    total += noise.mismatch_of(samples[at..at + group_size])
+    groups += 1
+  }
+
+  noise.of_pilots(modulation, Int(total / groups))
 }

@@ -84,6 +84,7 @@ test "a fade between two groups of pilots erases its own symbols and bits, and n
     for bit in 0..format.modulation.bits {
       at = plain.bit_position(format.modulation, symbol, bit)
       expect reception.is_bit_erased(at) == is_lost
+      expect (reception.confidences[at] == 0) == is_lost
       expect plain.bit_of(reception.best_guess, at) == not is_lost
     }
   }

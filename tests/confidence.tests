@@ -1,0 +1,67 @@
+import alamouti { Format, Modulation, Sample, max_power, receive, send }
+import random
+import ../air { Gain, Gains }
+import ./plain
+
+const steady = Gains { first: Gain.polar(0.3, 1.0), second: Gain.polar(0.4, -2.0) }
+
+data Tally { wrong: Int, foretold: F64, trusted: Int, trusted_wrong: Int }
+
+// A bit is trusted if it should be wrong less than once in a thousand times.
+fn tally(message: [u8], format: Format, heard: [Sample]) -> Tally {
+  reception = receive(heard, format, message.size)
+  var counts = Tally { wrong: 0, foretold: 0.0, trusted: 0, trusted_wrong: 0 }
+  for at, confidence in reception.confidences {
+    is_wrong = plain.bit_of(reception.best_guess, at) != plain.bit_of(message, at)
+    counts.wrong += Int(is_wrong)
+    counts.foretold += 1.0 / (1.0 + (F64(confidence) / 8.0).exp())
+    counts.trusted += Int(confidence >= 55)
+    counts.trusted_wrong += Int(confidence >= 55 and is_wrong)
+  }
+
+  counts
+}
+
+test "a clean frame has full confidence in each bit" (message: List<u8>, format: Format) {
+  heard = air.carry(send(message, format, max_power), _ => steady)
+  expect receive(heard, format, message.size).confidences == List.filled(8 * message.size, u8(255))
+}
+
+test "in steady noise, the confidences foretell the number of wrong bits" {
+  format = Format { modulation: each(Modulation.all), pilot_spacing: 2 }
+  var rng = random.new(6)
+  message = rng.bytes(3000)
+  var heard = air.carry(send(message, format, max_power), _ => steady)
+
+  // Each of these gets a few bits in a hundred wrong.
+  deviation = if format.modulation is :bpsk { 2800 } else { 2000 / format.modulation.top_level }
+  air.add_noise(edit heard, u16(deviation), edit rng)
+  counts = tally(message, format, heard)
+  expect counts.wrong > 300
+  expect 0.8 < counts.foretold / F64(counts.wrong) < 1.25
+  expect counts.trusted > 5000 and counts.trusted_wrong * 1000 <= counts.trusted
+}
+
+test "bits aren't trusted wrongly when an antenna is cut off between pilots" {
+  format = Format { modulation: each(Modulation.all), pilot_spacing: 8 }
+  var rng = random.new(7)
+  message = rng.bytes(2000)
+  var heard = air.carry(send(message, format, max_power), at => {
+    if at / 300 % 2 == 0 { steady } else { Gains { ..steady, second: air.blocked } }
+  })
+
+  air.add_noise(edit heard, 20, edit rng)
+  counts = tally(message, format, heard)
+  expect counts.trusted > 8000 and counts.trusted_wrong * 1000 <= counts.trusted
+}
+
+test "a burst of noise between pilots lowers its own block's confidences" {
+  format = Format { modulation: :qam16, pilot_spacing: 32 }
+  var rng = random.new(8)
+  message = rng.bytes(24)
+  var heard = air.carry(send(message, format, max_power), _ => steady)
+  air.add_noise(edit heard[20..36], 800, edit rng)
+  confidences = receive(heard, format, message.size).confidences
+  expect confidences[..64].all(c => c == 255) and confidences[128..].all(c => c == 255)
+  expect confidences[64..128].count(c => c < 55) > 20
+}
