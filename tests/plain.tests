@@ -74,3 +74,87 @@ pub fn send(message: [u8], format: Format, power_limit: Int) -> List<Instant> {
 
   frame
 }
+
+fn Complex.plus(self, other: Complex) -> Complex {
+  Complex { re: @re + other.re, im: @im + other.im }
+}
+
+fn Complex.minus(self, other: Complex) -> Complex { @plus(other.scaled(-1.0)) }
+fn Complex.power(self) -> F64 { @re * @re + @im * @im }
+
+fn Complex.times(self, other: Complex) -> Complex {
+  Complex { re: @re * other.re - @im * other.im, im: @re * other.im + @im * other.re }
+}
+
+// A symbol as it was read. It's a close call if rounding could change its bits or its erasure.
+pub data Verdict { bits: Text, is_erased: Bool, is_close_call: Bool }
+
+// Returns a verdict for each data symbol.
+pub fn receive(samples: [Sample], format: Format, size: Int, usable_level: Int) -> List<Verdict> {
+  heard = samples.map(sample => Complex { re: F64(sample.re), im: F64(sample.im) })
+  symbols = symbol_count(format.modulation, size)
+  run = 16 * format.pilot_spacing
+  var verdicts = List<Verdict>()
+  for symbol in 0..symbols by 2 {
+    before = symbol / run * (run + 4)
+    after = before + 4 + min(run, symbols - symbol / run * run)
+    at = before + 4 + symbol % run
+    along = (F64(at - before) - 1.0) / F64(after - before)
+    (start, end) = (paths_from(heard[before..before + 4]), paths_from(heard[after..after + 4]))
+    paths = [0, 1].map(k => start[k].scaled(1.0 - along).plus(end[k].scaled(along)))
+    verdicts.extend(
+      read_pair(format.modulation, F64(usable_level), paths, heard[at], heard[at + 1])
+    )
+  }
+
+  verdicts
+}
+
+// Pilots are a known pair, so combining them with the roles swapped gives the paths.
+fn paths_from(group: [Complex]) -> [Complex; 2] {
+  pilot = Complex { re: 1.0, im: 1.0 }
+  early = group[0].plus(group[2]).times(pilot.conj()).scaled(1.0 / 8.0)
+  late = group[1].plus(group[3]).times(pilot).scaled(1.0 / 8.0)
+  [early.minus(late), early.plus(late)]
+}
+
+fn read_pair(
+  modulation: Modulation,
+  level: F64,
+  paths: [Complex],
+  early: Complex,
+  late: Complex,
+) -> List<Verdict> {
+  top = F64(gray_codes(modulation).size - 1)
+  power = max(paths[0].power() + paths[1].power(), 1.0)
+  stronger = max(paths[0].power(), paths[1].power()).sqrt()
+  loudness = ((early.power() + late.power()) / 2.0).sqrt()
+  is_erased = stronger < level or loudness < level / top
+
+  // Fixed point moves a path by 2, and by a part in 10,000 of how far it goes in a run.
+  slack = 12.0
+  is_nearly_erased = (stronger - level).abs() < slack or (loudness - level / top).abs() < 1.0
+
+  a = paths[0].conj().times(early).plus(paths[1].times(late.conj()))
+  b = paths[1].conj().times(early).minus(paths[0].times(late.conj()))
+  [a, b].map(combined => {
+    point = combined.scaled(top / power)
+    wobble = slack * top * (2.0 + 2.0 * loudness / power.sqrt()) / power.sqrt()
+    readings =
+      [-wobble, 0.0, wobble].map(shift => nearest(modulation, point.re + shift, point.im + shift))
+    is_close_call = is_nearly_erased or (not is_erased and readings[0] != readings[2])
+    Verdict { bits: readings[1], is_erased, is_close_call }
+  })
+}
+
+fn nearest(modulation: Modulation, re: F64, im: F64) -> Text {
+  codes = gray_codes(modulation)
+  axes: List<F64> = if modulation is :bpsk { [(re + im) / 2.0] } else { [re, im] }
+  var bits = ""
+  for axis in axes {
+    distances = List.filled_by(codes.size, k => (axis - F64(2 * k - codes.size + 1)).abs())
+    bits.add(codes[distances.find_min_by(distance => distance) else panic("a level")])
+  }
+
+  bits
+}

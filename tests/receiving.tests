@@ -1,6 +1,7 @@
-import alamouti { Format, Modulation, WrongLength, max_power, receive, send }
+import alamouti { Format, Modulation, Paths, Sample, WrongLength, max_power, receive, send }
 import random
 import ../air { Gain, Gains }
+import ./plain
 
 test "a message survives either antenna being blocked" (message: List<u8>, format: Format) {
   open = Gain.polar(0.3, 2.0)
@@ -44,4 +45,51 @@ test "a frame of the wrong length is refused" {
   expect receive(heard, Format {}, 3) fails WrongLength { expected: 44, found: 24 }
   expect receive([], Format {}, 0) fails WrongLength { expected: 4, found: 0 }
   expect receive(heard, Format {}, 1 << 56) fails WrongLength { .. }
+}
+
+// Returns the share of symbols that were compared, since close calls may go either way.
+fn compare_with_plain(heard: [Sample], format: Format, size: Size, level: Int) -> F64 {
+  reception = receive(heard, format, size, level)
+  verdicts = plain.receive(heard, format, size, level)
+  expect reception.symbol_count() == verdicts.size
+  expect reception.best_guess.size == size and reception.confidences.size == 8 * size
+  for symbol, verdict in verdicts {
+    if verdict.is_close_call { continue }
+    expect reception.is_symbol_erased(symbol) == verdict.is_erased
+    for bit, digit in verdict.bits.bytes {
+      at = plain.bit_position(format.modulation, symbol, bit)
+      if at >= 8 * size { continue }
+      expect plain.bit_of(reception.best_guess, at) == (digit == '1' and not verdict.is_erased)
+    }
+  }
+
+  F64(verdicts.count(verdict => not verdict.is_close_call)) / F64(verdicts.size)
+}
+
+test "receive agrees with the plain version in noise and fading" (
+  format: Format,
+  seed: u32,
+  size: u8,
+) {
+  var rng = random.new(seed)
+  message = rng.bytes(Int(size) + 200)
+  (phase, speed) = (6.3 * rng.float(), 0.01 * rng.float())
+  var heard = air.carry(send(message, format, max_power), at => {
+    angle = phase + speed * F64(at)
+    Gains { first: Gain.polar(angle.sin(), angle), second: Gain.polar(0.3, -angle) }
+  })
+
+  air.add_noise(edit heard, u16(rng.below(1000)), edit rng)
+  expect compare_with_plain(heard, format, message.size, 3000) > 0.5
+}
+
+test "any samples at all can be received" (format: Format, size: u8, seed: u32, known: Paths?) {
+  var rng = random.new(seed)
+  parts: [i16; 6] = [-32_768, -32_767, -1, 0, 12_345, 32_767]
+  heard = List.filled_by(format.frame_size(size), _ => {
+    Sample { re: parts[rng.below(6)], im: parts[rng.below(6)] }
+  })
+
+  _ = compare_with_plain(heard, format, size, 128)
+  expect receive(heard, format, size, known_paths: known).best_guess.size == size
 }
