@@ -1,10 +1,10 @@
 // Decodes one block, with a pair in each lane of a vector.
 
-import ./constellation { Margins, Modulation, max_pair_bits, to_margins, to_miss }
+import ./constellation { Margin, Modulation, max_pair_bits, to_margins, to_miss }
 import ./erasure { Thresholds }
 import ./layout { block_bytes, block_pairs, block_size }
 import ./noise { Noise, Scale }
-import ./pair { Paths, Sample, Strength, combine, strength }
+import ./pair { Sample, Strength, combine, strength }
 import ./pilots { Track, weight_of }
 
 // Only the first block_bytes(modulation) bytes are used, with eight confidences for each.
@@ -29,15 +29,17 @@ pub inline fn decode(
 ) -> Block {
   require samples.size == block_size, 0 <= first_pair <= run.pairs - block_pairs
 
-  var margins = [[i32(0); block_pairs]; max_pair_bits], erased = [i32(0); block_pairs]
+  var margins = [[Margin(0); block_pairs]; max_pair_bits], erased = [Margin(0); block_pairs]
   var misses = [u32(0); block_pairs], strengths = [Strength(0); block_pairs]
   for lane in 0..block_pairs {
     paths = run.track.at(weight_of(first_pair + i32(lane), run.pairs))
-    reading = read_pair(modulation, thresholds, paths, samples[2 * lane], samples[2 * lane + 1])
-    for at in 0..block_bytes(modulation) { margins[at][lane] = reading.margins[at] }
-    erased[lane] = if reading.is_erased { 1 } else { 0 }
-    misses[lane] = reading.miss
+    (early, late) = (samples[2 * lane], samples[2 * lane + 1])
+    axes = combine(paths, early, late)
     strengths[lane] = strength(paths)
+    found = to_margins(modulation, axes, strengths[lane])
+    for at in 0..block_bytes(modulation) { margins[at][lane] = found[at] }
+    misses[lane] = to_miss(modulation, axes, strengths[lane])
+    erased[lane] = if thresholds.erases(paths, early, late) { 1 } else { 0 }
   }
 
   var mean_miss = u32(0), mean_strength = i32(0)
@@ -50,6 +52,11 @@ pub inline fn decode(
   scale = Scale(modulation, max(run.noise, data_noise))
   var bytes = [u8(0); max_pair_bits], confidences = [u8(0); 8 * max_pair_bits]
   for at in 0..block_bytes(modulation) {
+    // An erased pair leans to neither value of any bit.
+    for lane in 0..block_pairs {
+      margins[at][lane] = if erased[lane] > 0 { 0 } else { margins[at][lane] }
+    }
+
     bytes[at] = positive_lanes(margins[at])
     for lane in 0..block_pairs {
       confidences[8 * at + lane] = scale.confidence(margins[at][lane])
@@ -59,27 +66,7 @@ pub inline fn decode(
   Block { bytes, confidences, erased_pairs: positive_lanes(erased) }
 }
 
-pub data Reading { margins: Margins, miss: u32, is_erased: Bool }
-
-// One lane's work. An erased pair's margins are all 0, so it leans to neither value of any bit.
-pub inline fn read_pair(
-  modulation: Modulation,
-  thresholds: Thresholds,
-  paths: Paths,
-  early: Sample,
-  late: Sample,
-) -> Reading {
-  is_erased = thresholds.erases(paths, early, late)
-  axes = combine(paths, early, late)
-  var margins = to_margins(modulation, axes, strength(paths))
-  for at in 0..max_pair_bits {
-    margins[at] = if is_erased { 0 } else { margins[at] }
-  }
-
-  Reading { margins, miss: to_miss(modulation, axes, strength(paths)), is_erased }
-}
-
-inline fn positive_lanes(row: [i32; block_pairs]) -> u8 {
+inline fn positive_lanes(row: [Margin; block_pairs]) -> u8 {
   var mask = u32(0)
   for lane in 0..block_pairs {
     mask |= if row[lane] > 0 { u32(1) << lane } else { 0 }

@@ -23,8 +23,9 @@ pub const max_pair_bits = 12
 // The bits of both symbols, axis by axis. Only the first 2 × Modulation.bits of them are used.
 pub type PairBits = [Bool; max_pair_bits]
 
-// For each bit, how far the pair landed from where that bit changes. It's positive for a 1.
-pub type Margins = [i32; max_pair_bits]
+// How far a pair landed from where one of its bits changes. It's positive for a 1.
+pub type Margin = i32 where -(7 << 28) <= it <= 7 << 28
+pub type Margins = [Margin; max_pair_bits]
 
 // The most power that both antennas together may send at one instant. The least that's accepted
 // gives 64-QAM a whole number for each level, and the most fills a Part.
@@ -73,42 +74,54 @@ pub inline fn to_margins(
   axes: [Combined; 4],
   strength: Strength,
 ) -> Margins {
-  var margins = [i32(0); max_pair_bits]
-  for axis in 0..4 {
-    side = axes[axis] * modulation.top_level
-    match modulation {
-      :bpsk => margins[axis / 2] = axes[axis / 2 * 2] + axes[axis / 2 * 2 + 1]
-      :qpsk => margins[axis] = side
-      :qam16 => {
-        margins[2 * axis] = side
-        margins[2 * axis + 1] = fold(side, 2 * strength)
-      }
-      :qam64 => {
-        margins[3 * axis] = side
-        margins[3 * axis + 1] = fold(side, 4 * strength)
-        margins[3 * axis + 2] = fold(fold(side, 4 * strength), 2 * strength)
-      }
-    }
+  (a, b) = (to_folds(modulation, axes[0], strength), to_folds(modulation, axes[1], strength))
+  (c, d) = (to_folds(modulation, axes[2], strength), to_folds(modulation, axes[3], strength))
+  match modulation {
+    :bpsk => [axes[0] + axes[1], axes[2] + axes[3], 0, 0, 0, 0, 0, 0, 0, 0, 0, 0]
+    :qpsk => [a.0, b.0, c.0, d.0, 0, 0, 0, 0, 0, 0, 0, 0]
+    :qam16 => [a.0, a.1, b.0, b.1, c.0, c.1, d.0, d.1, 0, 0, 0, 0]
+    :qam64 => [a.0, a.1, a.2, b.0, b.1, b.2, c.0, c.1, c.2, d.0, d.1, d.2]
   }
-
-  margins
 }
 
 // Returns the mean distance of the four axes from their nearest levels, in the margins' scale.
 pub inline fn to_miss(modulation: Modulation, axes: [Combined; 4], strength: Strength) -> u32 {
-  var total = u32(0)
-  for axis in 0..4 {
-    var margin = axes[axis] * modulation.top_level
-    if modulation.axis_bits >= 3 { margin = fold(margin, 4 * strength) }
-    if modulation.axis_bits >= 2 { margin = fold(margin, 2 * strength) }
-    total += fold(margin, strength).abs() / 4
+  miss(modulation, axes[0], strength) / 4
+    + miss(modulation, axes[1], strength) / 4
+    + miss(modulation, axes[2], strength) / 4
+    + miss(modulation, axes[3], strength) / 4
+}
+
+inline fn miss(modulation: Modulation, axis: Combined, strength: Strength) -> u32 {
+  folds = to_folds(modulation, axis, strength)
+  last = match modulation {
+    :bpsk | :qpsk => folds.0
+    :qam16 => folds.1
+    :qam64 => folds.2
   }
 
-  total
+  magnitude(fold(last, strength))
+}
+
+// Returns the margins of one axis's bits, and 0 for those that it doesn't have.
+inline fn to_folds(
+  modulation: Modulation,
+  axis: Combined,
+  strength: Strength,
+) -> (Margin, Margin, Margin) {
+  side = axis * modulation.top_level
+  match modulation {
+    :bpsk | :qpsk => (side, 0, 0)
+    :qam16 => (side, fold(side, 2 * strength), 0)
+    :qam64 => (side, fold(side, 4 * strength), fold(fold(side, 4 * strength), 2 * strength))
+  }
 }
 
 inline fn signed(is_positive: Bool, size: i32) -> i32 {
   if is_positive { size } else { -size }
 }
 
-inline fn fold(margin: i32, boundary: i32) -> i32 { boundary - i32(margin.abs()) }
+inline fn fold(margin: Margin, boundary: i32) -> Margin { boundary - i32(magnitude(margin)) }
+
+// In a vector this is one instruction, where abs would widen each lane to 64 bits.
+pub inline fn magnitude(margin: Margin) -> u32 { u32(max(margin, -margin)) }

@@ -3,7 +3,7 @@
 // There are three measures, since each sees trouble that the others miss. A block's confidences
 // come from the worst of them.
 
-import ./constellation { Modulation }
+import ./constellation { Margin, Modulation, magnitude }
 import ./layout { group_size }
 import ./pair { Paths, Sample, Strength }
 import ./pilots { Track }
@@ -77,6 +77,6 @@ pub inline fn Scale.new(modulation: Modulation, noise: Noise) -> Scale {
   Scale { shift, divisor, reciprocal: ((1 << 28) - 1) / divisor }
 }
 
-pub inline fn Scale.confidence(self, margin: i32) -> u8 {
-  u8((min(margin.abs() >> @shift, @divisor) * @reciprocal) >> 20)
+pub inline fn Scale.confidence(self, margin: Margin) -> u8 {
+  u8((min(magnitude(margin) >> @shift, @divisor) * @reciprocal) >> 20)
 }

@@ -1,7 +1,7 @@
 test "a Scale stays within 1 of the exact quotient" (
   modulation: Modulation,
   noise: Noise,
-  margin: i32,
+  margin: Margin,
 ) {
   exact = min(256 * Int(margin.abs()) / (noise * Int(modulation.top_level).pow(2)), 255)
   expect (Int(Scale(modulation, noise).confidence(margin)) - exact).abs() <= 1

@@ -49,12 +49,11 @@ pub inline fn spread(a: Symbol, b: Symbol) -> (Instant, Instant) {
 
 // Separates a pair again. Returns the real and imaginary axes of a, and then those of b.
 pub inline fn combine(paths: Paths, early: Sample, late: Sample) -> [Combined; 4] {
-  [
-    dot(paths.first, early) + dot(late, paths.second),
-    cross(paths.first, early) + cross(late, paths.second),
-    dot(paths.second, early) - dot(late, paths.first),
-    cross(paths.second, early) - cross(late, paths.first),
-  ]
+  a_re: Combined = dot(paths.first, early) + dot(late, paths.second)
+  a_im: Combined = cross(paths.first, early) + cross(late, paths.second)
+  b_re: Combined = dot(paths.second, early) - dot(late, paths.first)
+  b_im: Combined = cross(paths.second, early) - cross(late, paths.first)
+  [a_re, a_im, b_re, b_im]
 }
 
 pub inline fn strength(paths: Paths) -> Strength {
@@ -67,4 +66,6 @@ inline fn sample(re: Part, im: Part) -> Sample { Sample { re: i16(re), im: i16(i
 inline fn dot(a: Sample, b: Sample) -> i32 { product(a.re, b.re) + product(a.im, b.im) }
 inline fn cross(a: Sample, b: Sample) -> i32 { product(a.re, b.im) - product(a.im, b.re) }
 
-inline fn product(a: i16, b: i16) -> i32 { (i32(a) * i32(b)) >> dropped_bits }
+type Product = i32 where -(1 << 26) <= it <= 1 << 26
+
+inline fn product(a: i16, b: i16) -> Product { (i32(a) * i32(b)) >> dropped_bits }
