@@ -5,12 +5,18 @@ pub module
 // Samples come from the air, so every index, sum and shift in the package has to be proved safe.
 must not panic
 
+import ./src/advice
 import ./src/constellation
 import ./src/erasure
 import ./src/layout
 import ./src/pair
 import ./src/receiver
 import ./src/sender
+import ./src/noise
+
+pub type Noise = noise.Noise
+
+pub type Energy = noise.Energy
 
 pub type Sample = pair.Sample
 pub type Instant = pair.Instant
@@ -30,6 +36,7 @@ pub type Level = erasure.Level
 pub const min_level = erasure.min_level
 
 pub type Reception = receiver.Reception
+pub type Quality = advice.Quality
 pub type WrongLength = receiver.WrongLength
 
 // Returns what the two antennas should send at each instant, pilots included.

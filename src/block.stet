@@ -14,6 +14,7 @@ pub data Block {
 
   // Bit k is set if pair k is erased.
   erased_pairs: u8,
+  data_noise: Noise,
 }
 
 // What the pilots say about the run that a block is in.
@@ -63,7 +64,7 @@ pub inline fn decode(
     }
   }
 
-  Block { bytes, confidences, erased_pairs: positive_lanes(erased) }
+  Block { bytes, confidences, erased_pairs: positive_lanes(erased), data_noise }
 }
 
 inline fn positive_lanes(row: [Margin; block_pairs]) -> u8 {

@@ -1,5 +1,6 @@
 // Turns the samples of a frame back into its message.
 
+import ./advice { Quality }
 import ./block { Run }
 import ./constellation { Modulation }
 import ./erasure { Level }
@@ -20,6 +21,8 @@ pub type Reception {
   // with 55 is wrong about once in a thousand times. An erased bit has 0.
   pub readonly confidences: List<u8>,
 
+  pub readonly quality: Quality,
+
   // A byte for each block, with a bit for each of its pairs.
   erased_pairs: List<u8>,
 }
@@ -28,8 +31,11 @@ pub type Reception {
 // Returns the message, or none if any of it was erased. There's no checksum, so noise may still
 // have flipped some bits.
 pub fn Reception.message(self) -> [u8]? {
-  if @erased_pairs.all(pairs => pairs == 0) { @best_guess } else { none }
+  if @erased_pairs.any(pairs => pairs != 0) { none } else { @best_guess }
 }
+
+// Returns the format that the sender should use for its next frame.
+pub fn Reception.advice(self) -> Format { advice.advise(@quality) }
 
 pub fn Reception.symbol_count(self) -> Int { @erased_pairs.size * block_size }
 
@@ -72,10 +78,21 @@ pub simd fn receive(
   expected = format.frame_size(message_size)
   if samples.size != expected { fail WrongLength { expected, found: samples.size } }
 
+  // The runs fill in the rest of this.
+  quality = Quality {
+    weakest_power: noise.power_of(paths_at(samples, known_paths)),
+    pilot_noise: measure_pilots(samples, format.modulation, format.pilot_spacing),
+    data_noise: 1,
+    largest_move: 0,
+    longest_run: 1,
+    has_erasures: false,
+  }
+
   var reception = Reception {
     modulation: format.modulation,
     best_guess: [],
     confidences: [],
+    quality,
     erased_pairs: [],
   }
 
@@ -110,26 +127,44 @@ inline fn Reception.add_runs(
   proved require modulation == @modulation
 
   thresholds = erasure.thresholds(usable_level, modulation)
-  pilot_noise = measure_pilots(samples, modulation, spacing)
-  var start = known_paths else pilots.estimate(samples[..group_size])
-  var rest = samples[group_size..]
+  var start = paths_at(samples, known_paths), rest = samples[group_size..], total_noise = i128(0)
   while rest.size >= block_size + group_size {
+    invariant 0 <= total_noise <= @erased_pairs.size * noise.max_noise
+
     blocks = min(spacing, (rest.size - group_size) / block_size)
-    end = known_paths else pilots.estimate(rest[blocks * block_size..][..group_size])
+    end = paths_at(rest[blocks * block_size..], known_paths)
     track = Track { start, end }
-    run_noise = max(pilot_noise, noise.of_movement(track))
+    run_noise = max(@quality.pilot_noise, noise.of_movement(track))
     run = Run { track, pairs: i32(blocks * block_pairs), noise: run_noise }
     for at in 0..blocks {
+      invariant 0 <= total_noise <= @erased_pairs.size * noise.max_noise
+
       heard = rest[at * block_size..][..block_size]
       decoded = block.decode(heard, modulation, thresholds, run, i32(at * block_pairs))
       @best_guess.extend(decoded.bytes[..block_bytes(modulation)])
       @confidences.extend(decoded.confidences[..8 * block_bytes(modulation)])
       @erased_pairs.push(decoded.erased_pairs)
+      total_noise += decoded.data_noise
     }
 
+    @quality.weakest_power = min(@quality.weakest_power, noise.power_of(end))
+    @quality.largest_move = max(@quality.largest_move, noise.movement(track))
+    @quality.longest_run = max(@quality.longest_run, blocks)
     start = end
     rest = rest[blocks * block_size + group_size..]
   }
+
+  @quality.has_erasures = @erased_pairs.any(pairs => pairs != 0)
+  if not @erased_pairs.is_empty() {
+    @quality.data_noise = max(Int(total_noise / @erased_pairs.size), 1)
+  }
+}
+
+// Returns the paths at the group of pilots that these samples start with.
+inline fn paths_at(samples: [Sample], known_paths: Paths?) -> Paths {
+  require samples.size >= group_size
+
+  known_paths else pilots.estimate(samples[..group_size])
 }
 
 // Returns the noise over all of a frame's pilots, since one group is too few samples to tell.

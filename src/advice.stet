@@ -1,0 +1,88 @@
+// Chooses the format of the next frame from what the receiver measured of the last one.
+
+import ./constellation { Modulation }
+import ./layout { Format, Spacing, block_pairs, max_spacing }
+import ./noise { Energy, Noise }
+
+pub data Quality {
+  // The power of both paths together, at the group of pilots where it was least.
+  weakest_power: Energy,
+
+  // The noise that the pilots showed, and the noise that the data's own scatter showed.
+  pilot_noise: Noise,
+  data_noise: Noise,
+
+  // The squared distance that the paths moved in the run where they moved most.
+  largest_move: Energy,
+
+  // The spacing that was really used, which is less than the format's if the message was short.
+  longest_run: Spacing,
+  has_erasures: Bool,
+}
+
+// A level has to be four deviations of the noise from its boundary, which noise crosses about three
+// times in 100,000. That leaves room for error in the measurements.
+const deviations_to_boundary = 4
+
+pub fn advise(quality: Quality) -> Format {
+  claim if quality.has_erasures { result == Format { modulation: :bpsk, pilot_spacing: 1 } }
+  claim result.pilot_spacing <= 2 * quality.longest_run
+
+  if quality.has_erasures { return Format { modulation: :bpsk, pilot_spacing: 1 } }
+  modulation = densest_modulation(quality, max(quality.pilot_noise, quality.data_noise))
+  Format { modulation, pilot_spacing: widest_spacing(quality, modulation) }
+}
+
+fn densest_modulation(quality: Quality, noise: Noise) -> Modulation {
+  if can_carry(quality, noise, :qam64) { return :qam64 }
+  if can_carry(quality, noise, :qam16) { return :qam16 }
+  if can_carry(quality, noise, :qpsk) { return :qpsk }
+  :bpsk
+}
+
+// The signal has to be strong enough, and the closest pilots have to be able to follow the paths.
+fn can_carry(quality: Quality, noise: Noise, modulation: Modulation) -> Bool {
+  reach = deviations_to_boundary * Int(modulation.top_level)
+  quality.weakest_power >= reach * reach * noise
+    and can_follow(quality, quality.largest_move / 2, modulation, 1)
+}
+
+fn widest_spacing(quality: Quality, modulation: Modulation) -> Spacing {
+  claim result <= 2 * quality.longest_run
+
+  // Noise alone makes the paths seem to move by one variance on average, and seldom by four.
+  real_move = max(quality.largest_move - 4 * quality.pilot_noise, 0)
+
+  // A quiet frame says little about runs that are far longer, so the spacing grows by steps.
+  limit = if pilots_missed_something(quality) {
+    quality.longest_run / 2
+  } else {
+    2 * quality.longest_run
+  }
+
+  for spacing in reverse 2..=min(limit, max_spacing) {
+    if can_follow(quality, real_move, modulation, spacing) { return spacing }
+  }
+
+  1
+}
+
+// Paths that turn a whole circle in each run look steady to the pilots, but the data shows it.
+fn pilots_missed_something(quality: Quality) -> Bool {
+  quality.data_noise > 4 * quality.pilot_noise
+    and densest_modulation(quality, quality.data_noise)
+      != densest_modulation(quality, quality.pilot_noise)
+}
+
+// If the paths turn by θ in a run, a straight line strays from them by θ²/8. Keeping θ² under
+// 1 / (4 × top_level) holds that to about a twentieth of the way from a corner to its boundary.
+fn can_follow(quality: Quality, move: Energy, modulation: Modulation, spacing: Spacing) -> Bool {
+  4 * Int(modulation.top_level) * move * squared_span(spacing)
+    <= quality.weakest_power * squared_span(quality.longest_run)
+}
+
+// The span is the number of pairs from the middle of one group of pilots to the middle of the next.
+fn squared_span(spacing: Spacing) -> Int {
+  span = spacing * block_pairs + 2
+  span * span
+}
