@@ -3,9 +3,60 @@
 
 import ./air { Gains }
 import ./src/advice { Quality, advise }
-import ./src/constellation { Modulation }
+import ./src/constellation { Modulation, PairBits, PowerLimit, to_margins, to_symbols, unit_within }
 import ./src/erasure { Level, thresholds }
-import ./src/pair { Paths, Sample }
+import ./src/pair { Part, Paths, Sample, combine, spread, strength }
+import ./src/pilots { Track, Weight }
+import ./src/recovery { is_close }
+import ./src/sender { pilot_pair }
+
+// Sends any pair through steady paths with no noise. If either path is usable, the pair isn't
+// erased and each bit comes back, whatever the other path is. The receiver's idea of the paths may
+// be off by a rounding, and the next two laws show that it's no worse than that.
+pub proof fn a_pair_survives(
+  bits: PairBits,
+  modulation: Modulation,
+  power_limit: PowerLimit,
+  gains: Gains,
+  paths: Paths,
+  level: Level,
+) {
+  spec unit = unit_within(power_limit, modulation)
+
+  require is_close(paths, gains, unit * modulation.top_level)
+  require is_usable(paths.first, level) or is_usable(paths.second, level)
+
+  spec symbols = to_symbols(modulation, unit, bits)
+  spec early = gains.arrival(spread(symbols.0, symbols.1).0)
+  spec late = gains.arrival(spread(symbols.0, symbols.1).1)
+  spec margins = to_margins(modulation, combine(paths, early, late), strength(paths))
+
+  claim not thresholds(level, modulation).erases(paths, early, late)
+  claim every at in 0..2 * modulation.bits { (margins[at] > 0) == bits[at] }
+
+  levels = recovery.levels_of(modulation, bits)
+  recovery.samples_fit(modulation, unit, bits, gains, paths, early, late)
+  recovery.usable_is_heard(modulation, level, levels, paths, early, late)
+  recovery.axes_land_near(modulation, levels, paths, early, late)
+  recovery.near_gives_bits(modulation, bits, combine(paths, early, late), strength(paths))
+}
+
+pub proof fn known_paths_are_close(modulation: Modulation, power_limit: PowerLimit, gains: Gains) {
+  spec peak = unit_within(power_limit, modulation) * modulation.top_level
+
+  claim is_close(gains.paths(modulation, power_limit), gains, peak)
+}
+
+pub proof fn estimated_paths_are_close(peak: Part, gains: Gains, weight: Weight) {
+  spec early = gains.arrival(pilot_pair(peak).0)
+  spec late = gains.arrival(pilot_pair(peak).1)
+  spec paths = pilots.estimate([early, late, early, late])
+
+  claim is_close(paths, gains, peak)
+
+  // Steady paths stay as they are along a run.
+  claim Track { start: paths, end: paths }.at(weight) == paths
+}
 
 pub proof fn two_weak_paths_erase(
   modulation: Modulation,

@@ -1,0 +1,274 @@
+// The lemmas behind a_pair_survives, in proved.stet. None of this is compiled.
+//
+// Alamouti's algebra is exact, so the work is in bounding the roundings. They move each sample by a
+// few units, and a usable path is long enough that this can't carry a level across its boundary.
+
+import ../air { Gains, unity }
+import ./constellation { Modulation, PairBits, level, to_margins, to_symbols }
+import ./erasure { Level, min_level, thresholds }
+import ./pair {
+  Combined, Part, Paths, Sample, Strength, Symbol, combine, max_part, spread, strength,
+}
+
+// Four numbers that go together: a pair's levels, or the parts of two samples or of two paths.
+pub spec data Four { a: Int, b: Int, c: Int, d: Int }
+
+pub spec fn levels_of(modulation: Modulation, bits: PairBits) -> Four {
+  Four {
+    a: level(modulation, bits, 0),
+    b: level(modulation, bits, 1),
+    c: level(modulation, bits, 2),
+    d: level(modulation, bits, 3),
+  }
+}
+
+pub spec fn are_valid(k: Four, top: Int) -> Bool {
+  1 <= k.a.abs() <= top
+    and 1 <= k.b.abs() <= top
+    and 1 <= k.c.abs() <= top
+    and 1 <= k.d.abs() <= top
+}
+
+spec fn is_within(a: Int, b: Int, most: Int) -> Bool { -most <= a - b <= most }
+
+// Each part of the paths is within 1 of the truth.
+pub spec fn is_close(paths: Paths, gains: Gains, peak: Int) -> Bool {
+  is_within(unity * paths.first.re, gains.first.re * peak, unity)
+    and is_within(unity * paths.first.im, gains.first.im * peak, unity)
+    and is_within(unity * paths.second.re, gains.second.re * peak, unity)
+    and is_within(unity * paths.second.im, gains.second.im * peak, unity)
+}
+
+// The four parts that a pair of levels would arrive as, with no rounding.
+spec fn ideal(p: Int, q: Int, r: Int, s: Int, k: Four) -> Four {
+  Four {
+    a: p * k.a - q * k.b + r * k.c - s * k.d,
+    b: p * k.b + q * k.a + r * k.d + s * k.c,
+    c: -p * k.c - q * k.d + r * k.a + s * k.b,
+    d: p * k.d - q * k.c - r * k.b + s * k.a,
+  }
+}
+
+spec fn expected(paths: Paths, k: Four) -> Four {
+  ideal(paths.first.re, paths.first.im, paths.second.re, paths.second.im, k)
+}
+
+// Each part of a sample is rounded by 1/2 and has four paths' errors in it, and top is at most 7.
+const slack = 32
+
+pub spec fn fits(top: Int, k: Four, paths: Paths, early: Sample, late: Sample) -> Bool {
+  y = expected(paths, k)
+  are_valid(k, top)
+    and is_within(top * early.re, y.a, slack)
+    and is_within(top * early.im, y.b, slack)
+    and is_within(top * late.re, y.c, slack)
+    and is_within(top * late.im, y.d, slack)
+}
+
+spec fn power_of(paths: Paths) -> Int {
+  (h, k) = (paths.first, paths.second)
+  h.re * h.re + h.im * h.im + k.re * k.re + k.im * k.im
+}
+
+pub proof fn samples_fit(
+  modulation: Modulation,
+  unit: Part,
+  bits: PairBits,
+  gains: Gains,
+  paths: Paths,
+  early: Sample,
+  late: Sample,
+) {
+  spec top = modulation.top_level
+
+  require 0 <= unit * top <= max_part, is_close(paths, gains, unit * top)
+
+  spec symbols = to_symbols(modulation, unit, bits)
+
+  require early == gains.arrival(spread(symbols.0, symbols.1).0)
+  require late == gains.arrival(spread(symbols.0, symbols.1).1)
+
+  claim fits(top, levels_of(modulation, bits), paths, early, late)
+
+  k = levels_of(modulation, bits)
+  prove are_valid(k, top)
+  (g, j) = (gains.first, gains.second)
+  t = ideal(g.re, g.im, j.re, j.im, k)
+  arrival_is_rounded(gains, spread(symbols.0, symbols.1).0)
+  arrival_is_rounded(gains, spread(symbols.0, symbols.1).1)
+  prove is_within(unity * early.re, unit * t.a, unity / 2)
+  prove is_within(unity * early.im, unit * t.b, unity / 2)
+  prove is_within(unity * late.re, unit * t.c, unity / 2)
+  prove is_within(unity * late.im, unit * t.d, unity / 2)
+  (p, q, r, s) = (paths.first.re, paths.first.im, paths.second.re, paths.second.im)
+  gain = Four { a: g.re, b: g.im, c: j.re, d: j.im }
+  path = Four { a: p, b: q, c: r, d: s }
+  part_fits(top, unit, gain, path, Four { a: k.a, b: -k.b, c: k.c, d: -k.d }, early.re)
+  part_fits(top, unit, gain, path, Four { a: k.b, b: k.a, c: k.d, d: k.c }, early.im)
+  part_fits(top, unit, gain, path, Four { a: -k.c, b: -k.d, c: k.a, d: k.b }, late.re)
+  part_fits(top, unit, gain, path, Four { a: k.d, b: -k.c, c: -k.b, d: k.a }, late.im)
+}
+
+spec fn dot(x: Four, y: Four) -> Int { x.a * y.a + x.b * y.b + x.c * y.c + x.d * y.d }
+
+proof fn arrival_is_rounded(gains: Gains, sent: pair.Instant) {
+  spec (h, x, k, y) = (gains.first, sent.first, gains.second, sent.second)
+
+  require Int(x.re).abs() <= max_part,
+    Int(x.im).abs() <= max_part,
+    Int(y.re).abs() <= max_part,
+    Int(y.im).abs() <= max_part
+
+  claim is_within(
+    unity * gains.arrival(sent).re,
+    h.re * x.re - h.im * x.im + k.re * y.re - k.im * y.im,
+    unity / 2,
+  )
+  claim is_within(
+    unity * gains.arrival(sent).im,
+    h.re * x.im + h.im * x.re + k.re * y.im + k.im * y.re,
+    unity / 2,
+  )
+}
+
+proof fn part_fits(top: Int, unit: Int, gain: Four, path: Four, k: Four, part: Int) {
+  require 1 <= top <= 7, are_valid(k, top), is_within(unity * part, unit * dot(gain, k), unity / 2)
+  require is_within(unity * path.a, gain.a * (unit * top), unity)
+  require is_within(unity * path.b, gain.b * (unit * top), unity)
+  require is_within(unity * path.c, gain.c * (unit * top), unity)
+  require is_within(unity * path.d, gain.d * (unit * top), unity)
+
+  claim is_within(top * part, dot(path, k), slack)
+
+  scale(unity * part, unit * dot(gain, k), unity / 2, top)
+  scale(unity * path.a, gain.a * (unit * top), unity, k.a)
+  scale(unity * path.b, gain.b * (unit * top), unity, k.b)
+  scale(unity * path.c, gain.c * (unit * top), unity, k.c)
+  scale(unity * path.d, gain.d * (unit * top), unity, k.d)
+}
+
+proof fn scale(a: Int, b: Int, most: Int, factor: Int) {
+  require is_within(a, b, most), -7 <= factor <= 7
+
+  claim is_within(a * factor, b * factor, 7 * most)
+}
+
+pub proof fn usable_is_heard(
+  modulation: Modulation,
+  usable: Level,
+  k: Four,
+  paths: Paths,
+  early: Sample,
+  late: Sample,
+) {
+  spec top = modulation.top_level
+
+  require fits(top, k, paths, early, late)
+  require max(paths.first.power(), paths.second.power()) >= usable * usable
+
+  claim not thresholds(usable, modulation).erases(paths, early, late)
+
+  y = expected(paths, k)
+  prove dot(y, y) == power_of(paths) * dot(k, k)
+  prove dot(k, k) >= 4
+  prove dot(y, y) >= 4 * power_of(paths)
+  square_stays_large(top * early.re, y.a)
+  square_stays_large(top * early.im, y.b)
+  square_stays_large(top * late.re, y.c)
+  square_stays_large(top * late.im, y.d)
+  prove usable * usable >= min_level * min_level
+  prove top * top * (early.power() + late.power()) >= 2 * usable * usable + 4096
+}
+
+proof fn square_stays_large(heard: Int, sent: Int) {
+  require is_within(heard, sent, slack)
+
+  claim 4 * heard * heard >= 3 * sent * sent - 12 * slack * slack
+
+  prove (4 * heard - 3 * sent) * (4 * heard - 3 * sent) >= 0
+  prove (heard - sent) * (heard - sent) <= slack * slack
+}
+
+// The axis is nearer to its own level than to a boundary.
+pub spec fn is_near(top: Int, axis: Int, level: Int, strength: Int) -> Bool {
+  is_within(top * axis, level * strength, strength - 1)
+}
+
+pub proof fn axes_land_near(
+  modulation: Modulation,
+  k: Four,
+  paths: Paths,
+  early: Sample,
+  late: Sample,
+) {
+  spec top = modulation.top_level
+  spec axes = combine(paths, early, late)
+
+  require fits(top, k, paths, early, late), power_of(paths) >= min_level * min_level
+
+  claim is_near(top, axes[0], k.a, strength(paths)) and is_near(top, axes[1], k.b, strength(paths))
+  claim is_near(top, axes[2], k.c, strength(paths)) and is_near(top, axes[3], k.d, strength(paths))
+
+  (p, q, r, s) =
+    (Int(paths.first.re), Int(paths.first.im), Int(paths.second.re), Int(paths.second.im))
+  heard = Four { a: early.re, b: early.im, c: late.re, d: late.im }
+  y = expected(paths, k)
+  axis_lands_near(top, Four { a: p, b: q, c: r, d: s }, heard, y, k.a, axes[0], strength(paths))
+  axis_lands_near(top, Four { a: -q, b: p, c: s, d: -r }, heard, y, k.b, axes[1], strength(paths))
+  axis_lands_near(top, Four { a: r, b: s, c: -p, d: -q }, heard, y, k.c, axes[2], strength(paths))
+  axis_lands_near(top, Four { a: -s, b: r, c: -q, d: p }, heard, y, k.d, axes[3], strength(paths))
+}
+
+proof fn axis_lands_near(
+  top: Int,
+  w: Four,
+  heard: Four,
+  y: Four,
+  level: Int,
+  axis: Int,
+  strength: Int,
+) {
+  require 1 <= top <= 7, -7 <= level <= 7, dot(w, w) >= min_level * min_level
+  require is_within(top * heard.a, y.a, slack), is_within(top * heard.b, y.b, slack)
+  require is_within(top * heard.c, y.c, slack), is_within(top * heard.d, y.d, slack)
+  require dot(w, y) == level * dot(w, w)
+  require is_within(16 * axis, dot(w, heard), 64), is_within(16 * strength, dot(w, w), 32)
+
+  claim is_near(top, axis, level, strength)
+
+  error_is_small(w.a, top * heard.a - y.a)
+  error_is_small(w.b, top * heard.b - y.b)
+  error_is_small(w.c, top * heard.c - y.c)
+  error_is_small(w.d, top * heard.d - y.d)
+  scale(16 * axis, dot(w, heard), 64, top)
+  scale(16 * strength, dot(w, w), 32, level)
+}
+
+proof fn error_is_small(weight: Int, error: Int) {
+  require -slack <= error <= slack
+
+  claim is_within(4 * weight * error, 0, weight * weight + 4 * slack * slack)
+
+  prove (weight - 2 * error) * (weight - 2 * error) >= 0
+  prove (weight + 2 * error) * (weight + 2 * error) >= 0
+  prove error * error <= slack * slack
+}
+
+pub proof fn near_gives_bits(
+  modulation: Modulation,
+  bits: PairBits,
+  axes: [Combined; 4],
+  strength: Strength,
+) {
+  spec top = modulation.top_level
+  spec k = levels_of(modulation, bits)
+
+  require is_near(top, axes[0], k.a, strength), is_near(top, axes[1], k.b, strength)
+  require is_near(top, axes[2], k.c, strength), is_near(top, axes[3], k.d, strength)
+
+  claim every at in 0..2 * modulation.bits {
+    (to_margins(modulation, axes, strength)[at] > 0) == bits[at]
+  } by {
+    cases modulation
+  }
+}
