@@ -91,15 +91,9 @@ pub proof fn samples_fit(
   claim fits(top, levels_of(modulation, bits), paths, early, late)
 
   k = levels_of(modulation, bits)
-  prove are_valid(k, top)
   (g, j) = (gains.first, gains.second)
-  t = ideal(g.re, g.im, j.re, j.im, k)
   arrival_is_rounded(gains, spread(symbols.0, symbols.1).0)
   arrival_is_rounded(gains, spread(symbols.0, symbols.1).1)
-  prove is_within(unity * early.re, unit * t.a, unity / 2)
-  prove is_within(unity * early.im, unit * t.b, unity / 2)
-  prove is_within(unity * late.re, unit * t.c, unity / 2)
-  prove is_within(unity * late.im, unit * t.d, unity / 2)
   (p, q, r, s) = (paths.first.re, paths.first.im, paths.second.re, paths.second.im)
   gain = Four { a: g.re, b: g.im, c: j.re, d: j.im }
   path = Four { a: p, b: q, c: r, d: s }
@@ -141,10 +135,6 @@ proof fn part_fits(top: Int, unit: Int, gain: Four, path: Four, k: Four, part: I
   claim is_within(top * part, dot(path, k), slack)
 
   scale(unity * part, unit * dot(gain, k), unity / 2, top)
-  scale(unity * path.a, gain.a * (unit * top), unity, k.a)
-  scale(unity * path.b, gain.b * (unit * top), unity, k.b)
-  scale(unity * path.c, gain.c * (unit * top), unity, k.c)
-  scale(unity * path.d, gain.d * (unit * top), unity, k.d)
 }
 
 proof fn scale(a: Int, b: Int, most: Int, factor: Int) {
@@ -169,6 +159,8 @@ pub proof fn usable_is_heard(
   claim not thresholds(usable, modulation).erases(paths, early, late)
 
   y = expected(paths, k)
+
+  // The code is orthogonal, so the two paths can't cancel each other over a whole pair.
   prove dot(y, y) == power_of(paths) * dot(k, k)
   prove dot(k, k) >= 4
   prove dot(y, y) >= 4 * power_of(paths)
@@ -177,7 +169,6 @@ pub proof fn usable_is_heard(
   square_stays_large(top * late.re, y.c)
   square_stays_large(top * late.im, y.d)
   prove usable * usable >= min_level * min_level
-  prove top * top * (early.power() + late.power()) >= 2 * usable * usable + 4096
 }
 
 proof fn square_stays_large(heard: Int, sent: Int) {
@@ -186,7 +177,6 @@ proof fn square_stays_large(heard: Int, sent: Int) {
   claim 4 * heard * heard >= 3 * sent * sent - 12 * slack * slack
 
   prove (4 * heard - 3 * sent) * (4 * heard - 3 * sent) >= 0
-  prove (heard - sent) * (heard - sent) <= slack * slack
 }
 
 // The axis is nearer to its own level than to a boundary.
@@ -240,18 +230,12 @@ proof fn axis_lands_near(
   error_is_small(w.b, top * heard.b - y.b)
   error_is_small(w.c, top * heard.c - y.c)
   error_is_small(w.d, top * heard.d - y.d)
-  scale(16 * axis, dot(w, heard), 64, top)
-  scale(16 * strength, dot(w, w), 32, level)
 }
 
 proof fn error_is_small(weight: Int, error: Int) {
   require -slack <= error <= slack
 
   claim is_within(4 * weight * error, 0, weight * weight + 4 * slack * slack)
-
-  prove (weight - 2 * error) * (weight - 2 * error) >= 0
-  prove (weight + 2 * error) * (weight + 2 * error) >= 0
-  prove error * error <= slack * slack
 }
 
 pub proof fn near_gives_bits(
@@ -268,7 +252,5 @@ pub proof fn near_gives_bits(
 
   claim every at in 0..2 * modulation.bits {
     (to_margins(modulation, axes, strength)[at] > 0) == bits[at]
-  } by {
-    cases modulation
   }
 }

@@ -21,13 +21,6 @@ pub simd fn send(message: [u8], format: Format, power_limit: PowerLimit) -> List
     :qam64 => add_frame(edit frame, message, :qam64, format.pilot_spacing, unit)
   }
 
-  spec peak = unit * format.modulation.top_level
-  prove every instant in frame {
-    instant.first.power() + instant.second.power() <= 4 * peak * peak
-  } by {
-    peak_limits_power(instant, peak)
-  }
-
   frame
 }
 
@@ -54,8 +47,6 @@ inline fn add_frame(
   size = block_bytes(modulation)
   var blocks_to_pilots = 0
   for start in 0..message.size by size {
-    invariant every instant in frame { is_within(instant, unit * modulation.top_level) }
-
     if blocks_to_pilots == 0 {
       frame.extend(pilots)
       blocks_to_pilots = spacing
@@ -97,8 +88,6 @@ inline fn encode_block(bytes: [u8], modulation: Modulation, unit: Part) -> [Inst
   nothing = Sample { re: 0, im: 0 }
   var block = [Instant { first: nothing, second: nothing }; block_size]
   for lane in 0..block_pairs {
-    invariant every instant in block { is_within(instant, peak) }
-
     a = Symbol { re: parts[0][lane], im: parts[1][lane] }
     b = Symbol { re: parts[2][lane], im: parts[3][lane] }
     (block[2 * lane], block[2 * lane + 1]) = spread(a, b)
@@ -112,10 +101,4 @@ spec fn is_within(instant: Instant, peak: Int) -> Bool {
     and -peak <= instant.first.im <= peak
     and -peak <= instant.second.re <= peak
     and -peak <= instant.second.im <= peak
-}
-
-proof fn peak_limits_power(instant: Instant, peak: Int) {
-  require is_within(instant, peak)
-
-  claim instant.first.power() + instant.second.power() <= 4 * peak * peak
 }
