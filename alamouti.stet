@@ -19,6 +19,7 @@ pub type Noise = noise.Noise
 pub type Energy = noise.Energy
 
 pub type Sample = pair.Sample
+pub type Power = pair.Power
 pub type Instant = pair.Instant
 pub type Paths = pair.Paths
 

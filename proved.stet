@@ -24,14 +24,15 @@ pub proof fn a_pair_survives(
   spec unit = unit_within(power_limit, modulation)
 
   require is_close(paths, gains, unit * modulation.top_level)
-  require is_usable(paths.first, level) or is_usable(paths.second, level)
+  require not are_both_weak(paths, level)
 
   spec symbols = to_symbols(modulation, unit, bits)
   spec early = gains.arrival(spread(symbols.0, symbols.1).0)
   spec late = gains.arrival(spread(symbols.0, symbols.1).1)
+  spec steady = Track { start: paths, end: paths }
   spec margins = to_margins(modulation, combine(paths, early, late), strength(paths))
 
-  claim not thresholds(level, modulation).erases(paths, early, late)
+  claim not thresholds(level, modulation, steady).erases(modulation, paths, early, late)
   claim every at in 0..2 * modulation.bits { (margins[at] > 0) == bits[at] }
 
   levels = recovery.levels_of(modulation, bits)
@@ -58,21 +59,21 @@ pub proof fn estimated_paths_are_close(peak: Part, gains: Gains, weight: Weight)
   claim Track { start: paths, end: paths }.at(weight) == paths
 }
 
-pub proof fn two_weak_paths_erase(
+// A pair is erased if both paths are weak where it is, or at either end of its run, or if it's
+// silent.
+pub proof fn weak_paths_erase(
   modulation: Modulation,
   level: Level,
+  track: Track,
   paths: Paths,
   early: Sample,
   late: Sample,
 ) {
-  require not is_usable(paths.first, level), not is_usable(paths.second, level)
+  spec is_erased = thresholds(level, modulation, track).erases(modulation, paths, early, late)
 
-  claim thresholds(level, modulation).erases(paths, early, late)
-}
-
-pub proof fn silence_erases(modulation: Modulation, level: Level, paths: Paths) {
-  claim thresholds(level, modulation)
-    .erases(paths, Sample { re: 0, im: 0 }, Sample { re: 0, im: 0 })
+  claim if are_both_weak(paths, level) { is_erased }
+  claim if are_both_weak(track.start, level) or are_both_weak(track.end, level) { is_erased }
+  claim if early == Sample { re: 0, im: 0 } and late == early { is_erased }
 }
 
 pub proof fn a_worse_signal_never_gets_more_bits(better: Quality, worse: Quality) {
@@ -83,6 +84,7 @@ pub proof fn a_worse_signal_never_gets_more_bits(better: Quality, worse: Quality
   claim advise(worse).modulation.bits <= advise(better).modulation.bits
 }
 
-spec fn is_usable(path: Sample, level: Int) -> Bool {
-  path.re * path.re + path.im * path.im >= level * level
+spec fn are_both_weak(paths: Paths, level: Int) -> Bool {
+  (h, k) = (paths.first, paths.second)
+  h.re * h.re + h.im * h.im < level * level and k.re * k.re + k.im * k.im < level * level
 }

@@ -18,13 +18,13 @@ pub data Block {
 }
 
 // What the pilots say about the run that a block is in.
-pub data Run { track: Track, pairs: i32, noise: Noise } where block_pairs <= pairs <= 256
+pub data Run { track: Track, pairs: i32, noise: Noise, thresholds: Thresholds }
+  where block_pairs <= pairs <= 256
 
 // first_pair is the block's position in its run.
 pub inline fn decode(
   samples: [Sample],
   modulation: Modulation,
-  thresholds: Thresholds,
   run: Run,
   first_pair: i32,
 ) -> Block {
@@ -40,7 +40,7 @@ pub inline fn decode(
     found = to_margins(modulation, axes, strengths[lane])
     for at in 0..block_bytes(modulation) { margins[at][lane] = found[at] }
     misses[lane] = to_miss(modulation, axes, strengths[lane])
-    erased[lane] = if thresholds.erases(paths, early, late) { 1 } else { 0 }
+    erased[lane] = if run.thresholds.erases(modulation, paths, early, late) { 1 } else { 0 }
   }
 
   var mean_miss = u32(0), mean_strength = i32(0)

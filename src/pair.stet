@@ -34,7 +34,10 @@ pub type Combined = i32 where -(1 << 28) <= it <= 1 << 28
 // The power of both paths together, in the same scale as a Combined.
 pub type Strength = i32 where 0 <= it <= 1 << 28
 
-pub inline fn Sample.power(self) -> u32 {
+// The range spares strength a guard, which would keep the receiver's loop from being vectorized.
+pub type Power = u32 where it <= 1 << 31
+
+pub inline fn Sample.power(self) -> Power {
   claim result == @re * @re + @im * @im
 
   u32(i32(@re) * i32(@re)) + u32(i32(@im) * i32(@im))

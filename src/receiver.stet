@@ -126,7 +126,6 @@ inline fn Reception.add_runs(
   require samples.size >= group_size
   proved require modulation == @modulation
 
-  thresholds = erasure.thresholds(usable_level, modulation)
   var start = paths_at(samples, known_paths), rest = samples[group_size..], total_noise = i128(0)
   while rest.size >= block_size + group_size {
     invariant 0 <= total_noise <= @erased_pairs.size * noise.max_noise
@@ -135,12 +134,13 @@ inline fn Reception.add_runs(
     end = paths_at(rest[blocks * block_size..], known_paths)
     track = Track { start, end }
     run_noise = max(@quality.pilot_noise, noise.of_movement(track))
-    run = Run { track, pairs: i32(blocks * block_pairs), noise: run_noise }
+    thresholds = erasure.thresholds(usable_level, modulation, track)
+    run = Run { track, pairs: i32(blocks * block_pairs), noise: run_noise, thresholds }
     for at in 0..blocks {
       invariant 0 <= total_noise <= @erased_pairs.size * noise.max_noise
 
       heard = rest[at * block_size..][..block_size]
-      decoded = block.decode(heard, modulation, thresholds, run, i32(at * block_pairs))
+      decoded = block.decode(heard, modulation, run, i32(at * block_pairs))
       @best_guess.extend(decoded.bytes[..block_bytes(modulation)])
       @confidences.extend(decoded.confidences[..8 * block_bytes(modulation)])
       @erased_pairs.push(decoded.erased_pairs)

@@ -9,6 +9,7 @@ import ./erasure { Level, min_level, thresholds }
 import ./pair {
   Combined, Part, Paths, Sample, Strength, Symbol, combine, max_part, spread, strength,
 }
+import ./pilots { Track }
 
 // Four numbers that go together: a pair's levels, or the parts of two samples or of two paths.
 pub spec data Four { a: Int, b: Int, c: Int, d: Int }
@@ -156,7 +157,9 @@ pub proof fn usable_is_heard(
   require fits(top, k, paths, early, late)
   require max(paths.first.power(), paths.second.power()) >= usable * usable
 
-  claim not thresholds(usable, modulation).erases(paths, early, late)
+  spec steady = Track { start: paths, end: paths }
+
+  claim not thresholds(usable, modulation, steady).erases(modulation, paths, early, late)
 
   y = expected(paths, k)
 

@@ -89,3 +89,21 @@ test "a fade between two groups of pilots erases its own symbols and bits, and n
     }
   }
 }
+
+test "a sudden fade is erased though noise fills it, along with any run whose pilots it reaches" {
+  format = Format { modulation: each(Modulation.all), pilot_spacing: 2 }
+  var rng = random.new(9)
+  message = rng.bytes(20 * format.modulation.bits)
+
+  // Run k has symbols 32k to 32k + 32, and its pilots start at instant 36k.
+  (instants, symbols) = each(((50, 60), (42, 52)), ((60, 90), (32, 96)), ((130, 999), (96, 160)))
+  var heard = air.carry(send(message, format, max_power), at => {
+    if instants.0 <= at < instants.1 { both_blocked } else { both_clear }
+  })
+
+  air.add_noise(edit heard, 100, edit rng)
+  reception = receive(heard, format, message.size, usable_level: 200)
+  for symbol in 0..reception.symbol_count() {
+    expect reception.is_symbol_erased(symbol) == (symbols.0 <= symbol < symbols.1)
+  }
+}

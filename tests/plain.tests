@@ -102,9 +102,10 @@ pub fn receive(samples: [Sample], format: Format, size: Int, usable_level: Int) 
     along = (F64(at - before) - 1.0) / F64(after - before)
     (start, end) = (paths_from(heard[before..before + 4]), paths_from(heard[after..after + 4]))
     paths = [0, 1].map(k => start[k].scaled(1.0 - along).plus(end[k].scaled(along)))
-    verdicts.extend(
-      read_pair(format.modulation, F64(usable_level), paths, heard[at], heard[at + 1])
-    )
+    least = min(stronger_of(paths), min(stronger_of(start), stronger_of(end)))
+    headroom = least - F64(usable_level)
+    pair = heard[at..at + 2]
+    verdicts.extend(read_pair(format.modulation, F64(usable_level), headroom, paths, pair))
   }
 
   verdicts
@@ -118,22 +119,26 @@ fn paths_from(group: [Complex]) -> [Complex; 2] {
   [early.minus(late), early.plus(late)]
 }
 
+fn stronger_of(paths: [Complex]) -> F64 { max(paths[0].power(), paths[1].power()).sqrt() }
+
+// headroom is how far the stronger path stays above the level, here and at both ends of the run.
 fn read_pair(
   modulation: Modulation,
   level: F64,
+  headroom: F64,
   paths: [Complex],
-  early: Complex,
-  late: Complex,
+  pair: [Complex],
 ) -> List<Verdict> {
+  (early, late) = (pair[0], pair[1])
   top = F64(gray_codes(modulation).size - 1)
   power = max(paths[0].power() + paths[1].power(), 1.0)
-  stronger = max(paths[0].power(), paths[1].power()).sqrt()
   loudness = ((early.power() + late.power()) / 2.0).sqrt()
-  is_erased = stronger < level or loudness < level / top
+  silence = max(level, power.sqrt() / 2.0) / top
+  is_erased = headroom < 0.0 or loudness < silence
 
   // Fixed point moves a path by 2, and by a part in 10,000 of how far it goes in a run.
   slack = 12.0
-  is_nearly_erased = (stronger - level).abs() < slack or (loudness - level / top).abs() < 1.0
+  is_nearly_erased = headroom.abs() < slack or (loudness - silence).abs() < slack / top
 
   a = paths[0].conj().times(early).plus(paths[1].times(late.conj()))
   b = paths[1].conj().times(early).minus(paths[0].times(late.conj()))
