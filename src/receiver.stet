@@ -136,6 +136,9 @@ inline fn Reception.add_runs(
     run_noise = max(@quality.pilot_noise, noise.of_movement(track))
     thresholds = erasure.thresholds(usable_level, modulation, track)
     run = Run { track, pairs: i32(blocks * block_pairs), noise: run_noise, thresholds }
+    astray_above = noise.astray_above(modulation, track, run_noise)
+    first_confidence = @confidences.size
+    var astray = 0
     for at in 0..blocks {
       invariant 0 <= total_noise <= @erased_pairs.size * noise.max_noise
 
@@ -145,7 +148,12 @@ inline fn Reception.add_runs(
       @confidences.extend(decoded.confidences[..8 * block_bytes(modulation)])
       @erased_pairs.push(decoded.erased_pairs)
       total_noise += decoded.data_noise
+      astray += Int(decoded.data_noise > astray_above)
     }
+
+    // Paths that turn a whole circle between pilots look steady. Even the blocks that seem clean
+    // are then wrong, since a constellation looks the same after a quarter turn.
+    if 2 * astray > blocks { @confidences[first_confidence..].fill(0) }
 
     @quality.weakest_power = min(@quality.weakest_power, noise.power_of(end))
     @quality.largest_move = max(@quality.largest_move, noise.movement(track))

@@ -1,4 +1,5 @@
 import alamouti { Format, Modulation, Sample, max_power, receive, send }
+import math { tau }
 import random
 import ../air { Gain, Gains }
 import ./plain
@@ -64,4 +65,18 @@ test "a burst of noise between pilots lowers its own block's confidences" {
   confidences = receive(heard, format, message.size).confidences
   expect confidences[..64].all(c => c == 255) and confidences[128..].all(c => c == 255)
   expect confidences[64..128].count(c => c < 55) > 20
+}
+
+test "bits aren't trusted when the paths turn one whole circle between pilots" {
+  format = Format { modulation: each(Modulation.all), pilot_spacing: 25 }
+  var rng = random.new(10)
+  message = rng.bytes(1200)
+  var heard = air.carry(send(message, format, max_power), at => {
+    angle = tau * F64(at) / 404.0
+    Gains { first: Gain.polar(0.3, angle), second: Gain.polar(0.4, angle + 1.0) }
+  })
+
+  air.add_noise(edit heard, 50, edit rng)
+  counts = tally(message, format, heard)
+  expect counts.wrong > 3000 and counts.trusted == 0
 }
