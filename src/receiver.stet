@@ -136,7 +136,7 @@ inline fn Reception.add_runs(
     run_noise = max(@quality.pilot_noise, noise.of_movement(track))
     thresholds = erasure.thresholds(usable_level, modulation, track)
     run = Run { track, pairs: i32(blocks * block_pairs), noise: run_noise, thresholds }
-    astray_above = noise.astray_above(modulation, track, run_noise)
+    astray_above = noise.astray_above(modulation, track, @quality.pilot_noise)
     first_confidence = @confidences.size
     var astray = 0
     for at in 0..blocks {

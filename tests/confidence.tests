@@ -1,5 +1,5 @@
 import alamouti { Format, Modulation, Sample, max_power, receive, send }
-import math { tau }
+import math { pi, tau }
 import random
 import ../air { Gain, Gains }
 import ./plain
@@ -67,16 +67,38 @@ test "a burst of noise between pilots lowers its own block's confidences" {
   expect confidences[64..128].count(c => c < 55) > 20
 }
 
-test "bits aren't trusted when the paths turn one whole circle between pilots" {
+test "bits aren't trusted when the paths turn about a whole circle between pilots" {
   format = Format { modulation: each(Modulation.all), pilot_spacing: 25 }
+  turn = each(5.7, tau, 7.0)
   var rng = random.new(10)
   message = rng.bytes(1200)
   var heard = air.carry(send(message, format, max_power), at => {
-    angle = tau * F64(at) / 404.0
+    angle = turn * F64(at) / 404.0
     Gains { first: Gain.polar(0.3, angle), second: Gain.polar(0.4, angle + 1.0) }
   })
 
   air.add_noise(edit heard, 50, edit rng)
   counts = tally(message, format, heard)
   expect counts.wrong > 3000 and counts.trusted == 0
+}
+
+test "trusted bits are right however the paths turn, up to half a circle between pilots" {
+  format = Format { modulation: each(Modulation.all), pilot_spacing: 8 }
+  var rng = random.new(11), trusted = 0, trusted_wrong = 0
+  for turn in [0.3, 0.6, 1.0, 2.0, pi] {
+    for deviation in [u16(30), 300, 1000] {
+      message = rng.bytes(500)
+      var heard = air.carry(send(message, format, max_power), at => {
+        angle = turn * F64(at) / 132.0
+        Gains { first: Gain.polar(0.3, angle), second: Gain.polar(0.4, 1.0 - angle) }
+      })
+
+      air.add_noise(edit heard, deviation, edit rng)
+      counts = tally(message, format, heard)
+      trusted += counts.trusted
+      trusted_wrong += counts.trusted_wrong
+    }
+  }
+
+  expect trusted > 5000 and trusted_wrong * 1000 <= trusted
 }
