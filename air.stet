@@ -12,7 +12,7 @@ import ./src/constellation { unit_within }
 pub const unity = 1 << gain_bits
 const gain_bits = 14
 
-// A path can't amplify, and that's what keeps a frame from overloading the receiver.
+// Neither part of a gain is more than unity, and that keeps a frame from overloading the receiver.
 pub type GainPart = Int where -unity <= it <= unity
 
 // The complex number that a path multiplies its antenna's signal by.

@@ -9,14 +9,10 @@ import ./src/advice
 import ./src/constellation
 import ./src/erasure
 import ./src/layout
+import ./src/noise
 import ./src/pair
 import ./src/receiver
 import ./src/sender
-import ./src/noise
-
-pub type Noise = noise.Noise
-
-pub type Energy = noise.Energy
 
 pub type Sample = pair.Sample
 pub type Power = pair.Power
@@ -37,8 +33,10 @@ pub type Level = erasure.Level
 pub const min_level = erasure.min_level
 
 pub type Reception = receiver.Reception
-pub type Quality = advice.Quality
 pub type WrongLength = receiver.WrongLength
+pub type Quality = advice.Quality
+pub type Noise = noise.Noise
+pub type Energy = noise.Energy
 
 // Returns what the two antennas should send at each instant, pilots included.
 pub fn send(message: [u8], format: Format, power_limit: PowerLimit) -> List<Instant> {

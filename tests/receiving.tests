@@ -45,6 +45,8 @@ test "a frame of the wrong length is refused" {
   expect receive(heard, Format {}, 3) fails WrongLength { expected: 44, found: 24 }
   expect receive([], Format {}, 0) fails WrongLength { expected: 4, found: 0 }
   expect receive(heard, Format {}, 1 << 56) fails WrongLength { .. }
+  expect "{WrongLength { expected: 4, found: 0 }}"
+    == "the frame should have 4 samples, but it has 0"
 }
 
 // Returns the share of symbols that were compared, since close calls may go either way.
