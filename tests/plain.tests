@@ -102,10 +102,16 @@ pub fn receive(samples: [Sample], format: Format, size: Int, usable_level: Int) 
     along = (F64(at - before) - 1.0) / F64(after - before)
     (start, end) = (paths_from(heard[before..before + 4]), paths_from(heard[after..after + 4]))
     paths = [0, 1].map(k => start[k].scaled(1.0 - along).plus(end[k].scaled(along)))
-    least = min(stronger_of(paths), min(stronger_of(start), stronger_of(end)))
-    headroom = least - F64(usable_level)
-    pair = heard[at..at + 2]
-    verdicts.extend(read_pair(format.modulation, F64(usable_level), headroom, paths, pair))
+    level = F64(usable_level)
+    if stronger_of(start) < level or stronger_of(end) < level {
+      verdicts.grow_by(2, Verdict {
+        bits: "0".repeat(format.modulation.bits),
+        is_erased: true,
+        is_close_call: false,
+      })
+    } else {
+      verdicts.extend(read_pair(format.modulation, level, paths, heard[at], heard[at + 1]))
+    }
   }
 
   verdicts
@@ -116,20 +122,24 @@ fn paths_from(group: [Complex]) -> [Complex; 2] {
   pilot = Complex { re: 1.0, im: 1.0 }
   early = group[0].plus(group[2]).times(pilot.conj()).scaled(1.0 / 8.0)
   late = group[1].plus(group[3]).times(pilot).scaled(1.0 / 8.0)
-  [early.minus(late), early.plus(late)]
+  [to_whole(early.minus(late)), to_whole(early.plus(late))]
+}
+
+// An estimate is kept as a sample, so whether it's usable is never a close call.
+fn to_whole(path: Complex) -> Complex {
+  Complex { re: min((path.re + 0.5).floor(), 32_767.0), im: min((path.im + 0.5).floor(), 32_767.0) }
 }
 
 fn stronger_of(paths: [Complex]) -> F64 { max(paths[0].power(), paths[1].power()).sqrt() }
 
-// headroom is how far the stronger path stays above the level, here and at both ends of the run.
 fn read_pair(
   modulation: Modulation,
   level: F64,
-  headroom: F64,
   paths: [Complex],
-  pair: [Complex],
+  early: Complex,
+  late: Complex,
 ) -> List<Verdict> {
-  (early, late) = (pair[0], pair[1])
+  headroom = stronger_of(paths) - level
   top = F64(gray_codes(modulation).size - 1)
   power = max(paths[0].power() + paths[1].power(), 1.0)
   loudness = ((early.power() + late.power()) / 2.0).sqrt()

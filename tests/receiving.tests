@@ -73,6 +73,14 @@ test "receive agrees with the plain version in noise and fading" (
   seed: u32,
   size: u8,
 ) {
+  compare_in_fading(format, seed, size)
+}
+
+test "receive agrees with the plain version where a group of pilots is barely usable" {
+  compare_in_fading(Format { modulation: :qam16, pilot_spacing: 27 }, 49, 233)
+}
+
+fn compare_in_fading(format: Format, seed: u32, size: u8) {
   var rng = random.new(seed)
   message = rng.bytes(Int(size) + 200)
   (phase, speed) = (6.3 * rng.float(), 0.01 * rng.float())
