@@ -6,6 +6,7 @@ import ./layout { block_bytes, block_pairs, block_size }
 import ./noise { Noise, Scale }
 import ./pair { Sample, Strength, combine, strength }
 import ./pilots { Track, weight_of }
+import ./scatter { Scatter, is_on_levels }
 
 // Only the first block_bytes(modulation) bytes are used, with eight confidences for each.
 pub data Block {
@@ -14,7 +15,7 @@ pub data Block {
 
   // Bit k is set if pair k is erased.
   erased_pairs: u8,
-  data_noise: Noise,
+  scatter: Scatter,
 }
 
 // What the pilots say about the run that a block is in.
@@ -43,14 +44,16 @@ pub inline fn decode(
     erased[lane] = if run.thresholds.erases(modulation, paths, early, late) { 1 } else { 0 }
   }
 
-  var mean_miss = u32(0), mean_strength = i32(0)
+  var worst_miss = u32(0), mean_miss = u32(0), mean_strength = i32(0)
   for lane in 0..block_pairs {
+    is_excused = (erased[lane] > 0) | is_on_levels(misses[lane], strengths[lane])
+    worst_miss = max(worst_miss, if is_excused { 0 } else { misses[lane] })
     mean_miss += misses[lane] / block_pairs
     mean_strength += strengths[lane] / block_pairs
   }
 
-  data_noise = noise.of_data(modulation, mean_miss, mean_strength)
-  scale = Scale(modulation, max(run.noise, data_noise))
+  scattered = Scatter { worst_miss, mean_miss, mean_strength }
+  scale = Scale(modulation, max(run.noise, scattered.noise(modulation)))
   var bytes = [u8(0); max_pair_bits], confidences = [u8(0); 8 * max_pair_bits]
   for at in 0..block_bytes(modulation) {
     // An erased pair leans to neither value of any bit.
@@ -64,7 +67,7 @@ pub inline fn decode(
     }
   }
 
-  Block { bytes, confidences, erased_pairs: positive_lanes(erased), data_noise }
+  Block { bytes, confidences, erased_pairs: positive_lanes(erased), scatter: scattered }
 }
 
 inline fn positive_lanes(row: [Margin; block_pairs]) -> u8 {

@@ -51,13 +51,6 @@ pub inline fn of_data(modulation: Modulation, mean_miss: u32, mean_strength: Str
   saturated(miss * miss / ((Int(mean_strength) / 25 + 1) * top * top))
 }
 
-// A block is astray if its scatter is above this. That's far more than the pilots account for, and
-// enough to put a level within four deviations of its boundary.
-pub inline fn astray_above(modulation: Modulation, track: Track, pilot_noise: Noise) -> Int {
-  top = Int(modulation.top_level)
-  max(4 * pilot_noise, power_of(track.start) / (16 * top * top))
-}
-
 pub fn movement(track: Track) -> Energy {
   squared_distance(track.start.first, track.end.first)
     + squared_distance(track.start.second, track.end.second)

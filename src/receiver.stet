@@ -1,13 +1,16 @@
 // Turns the samples of a frame back into its message.
 
 import ./advice { Quality }
+import ./background { Background }
 import ./block { Run }
 import ./constellation { Modulation }
 import ./erasure { Level }
 import ./layout { Format, Spacing, block_bytes, block_count, block_pairs, block_size, group_size }
-import ./noise { Noise }
+import ./noise
 import ./pair { Paths, Sample }
 import ./pilots { Track }
+import ./readings { Readings }
+import ./scatter { Allowance }
 
 // What the receiver made of a frame. Bits are numbered from the lowest bit of the first byte, and
 // symbols in the order that they were sent, leaving out the pilots.
@@ -78,94 +81,107 @@ pub simd fn receive(
   expected = format.frame_size(message_size)
   if samples.size != expected { fail WrongLength { expected, found: samples.size } }
 
+  var readings = Readings.with_room(format.modulation, message_size)
+
+  // Each arm gets its own vector code, with the modulation folded in.
+  spacing = format.pilot_spacing
+  quality = match format.modulation {
+    :bpsk => read_frame(edit readings, samples, :bpsk, spacing, usable_level, known_paths)
+    :qpsk => read_frame(edit readings, samples, :qpsk, spacing, usable_level, known_paths)
+    :qam16 => read_frame(edit readings, samples, :qam16, spacing, usable_level, known_paths)
+    :qam64 => read_frame(edit readings, samples, :qam64, spacing, usable_level, known_paths)
+  }
+
+  readings.bytes.truncate(message_size)
+  readings.confidences.truncate(8 * message_size)
+  Readings { bytes, confidences, erased_pairs } = take readings
+  Reception { modulation: format.modulation, best_guess: bytes, confidences, quality, erased_pairs }
+}
+
+inline fn read_frame(
+  edit readings: Readings,
+  samples: [Sample],
+  modulation: Modulation,
+  spacing: Spacing,
+  usable_level: Level,
+  known_paths: Paths?,
+) -> Quality {
+  require samples.size >= group_size
+
+  measured = background.measure(samples, modulation, spacing)
+  var start = paths_at(samples, known_paths), rest = samples[group_size..], total_noise = i128(0)
+
   // The runs fill in the rest of this.
-  quality = Quality {
-    weakest_power: noise.power_of(paths_at(samples, known_paths)),
-    pilot_noise: measure_pilots(samples, format.modulation, format.pilot_spacing),
+  var quality = Quality {
+    weakest_power: noise.power_of(start),
+    pilot_noise: measured.noise,
     data_noise: 1,
     largest_move: 0,
     longest_run: 1,
     has_erasures: false,
   }
 
-  var reception = Reception {
-    modulation: format.modulation,
-    best_guess: [],
-    confidences: [],
-    quality,
-    erased_pairs: [],
-  }
-
-  padded_size = message_size + block_bytes(format.modulation)
-  reception.best_guess.reserve(padded_size)
-  reception.confidences.reserve(8 * padded_size)
-  reception.erased_pairs.reserve(block_count(format.modulation, message_size))
-
-  // Each arm gets its own vector code, with the modulation folded in.
-  spacing = format.pilot_spacing
-  match format.modulation {
-    :bpsk => reception.add_runs(samples, :bpsk, spacing, usable_level, known_paths)
-    :qpsk => reception.add_runs(samples, :qpsk, spacing, usable_level, known_paths)
-    :qam16 => reception.add_runs(samples, :qam16, spacing, usable_level, known_paths)
-    :qam64 => reception.add_runs(samples, :qam64, spacing, usable_level, known_paths)
-  }
-
-  reception.best_guess.truncate(message_size)
-  reception.confidences.truncate(8 * message_size)
-  reception
-}
-
-inline fn Reception.add_runs(
-  edit self,
-  samples: [Sample],
-  modulation: Modulation,
-  spacing: Spacing,
-  usable_level: Level,
-  known_paths: Paths?,
-) {
-  require samples.size >= group_size
-  proved require modulation == @modulation
-
-  var start = paths_at(samples, known_paths), rest = samples[group_size..], total_noise = i128(0)
   while rest.size >= block_size + group_size {
-    invariant 0 <= total_noise <= @erased_pairs.size * noise.max_noise
+    invariant 0 <= total_noise <= readings.erased_pairs.size * noise.max_noise
 
     blocks = min(spacing, (rest.size - group_size) / block_size)
     end = paths_at(rest[blocks * block_size..], known_paths)
     track = Track { start, end }
-    run_noise = max(@quality.pilot_noise, noise.of_movement(track))
-    thresholds = erasure.thresholds(usable_level, modulation, track)
-    run = Run { track, pairs: i32(blocks * block_pairs), noise: run_noise, thresholds }
-    astray_above = noise.astray_above(modulation, track, @quality.pilot_noise)
-    first_confidence = @confidences.size
-    var astray = 0
-    for at in 0..blocks {
-      invariant 0 <= total_noise <= @erased_pairs.size * noise.max_noise
-
-      heard = rest[at * block_size..][..block_size]
-      decoded = block.decode(heard, modulation, run, i32(at * block_pairs))
-      @best_guess.extend(decoded.bytes[..block_bytes(modulation)])
-      @confidences.extend(decoded.confidences[..8 * block_bytes(modulation)])
-      @erased_pairs.push(decoded.erased_pairs)
-      total_noise += decoded.data_noise
-      astray += Int(decoded.data_noise > astray_above)
+    run = Run {
+      track,
+      pairs: i32(blocks * block_pairs),
+      noise: max(measured.noise, noise.of_movement(track)),
+      thresholds: erasure.thresholds(usable_level, modulation, track),
     }
 
-    // Paths that turn a whole circle between pilots look steady. Even the blocks that seem clean
-    // are then wrong, since a constellation looks the same after a quarter turn.
-    if 2 * astray > blocks { @confidences[first_confidence..].fill(0) }
-
-    @quality.weakest_power = min(@quality.weakest_power, noise.power_of(end))
-    @quality.largest_move = max(@quality.largest_move, noise.movement(track))
-    @quality.longest_run = max(@quality.longest_run, blocks)
+    total_noise += read_run(edit readings, rest[..blocks * block_size], modulation, run, measured)
+    quality.weakest_power = min(quality.weakest_power, noise.power_of(end))
+    quality.largest_move = max(quality.largest_move, noise.movement(track))
+    quality.longest_run = max(quality.longest_run, blocks)
     start = end
     rest = rest[blocks * block_size + group_size..]
   }
 
-  @quality.has_erasures = @erased_pairs.any(pairs => pairs != 0)
-  if not @erased_pairs.is_empty() {
-    @quality.data_noise = max(Int(total_noise / @erased_pairs.size), 1)
+  quality.has_erasures = readings.erased_pairs.any(pairs => pairs != 0)
+  if not readings.erased_pairs.is_empty() {
+    quality.data_noise = max(Int(total_noise / readings.erased_pairs.size), 1)
   }
+
+  quality
+}
+
+// Returns the sum of the noise that its blocks' scatter showed.
+inline fn read_run(
+  edit readings: Readings,
+  samples: [Sample],
+  modulation: Modulation,
+  run: Run,
+  measured: Background,
+) -> Int {
+  require samples.size == 2 * run.pairs
+
+  (first, blocks) = (readings.erased_pairs.size, samples.size / block_size)
+  allowance = Allowance(measured, run.noise)
+  var total_noise = 0, first_astray = blocks, after_astray = 0
+  for at in 0..blocks {
+    heard = samples[at * block_size..][..block_size]
+    decoded = block.decode(heard, modulation, run, i32(at * block_pairs))
+    readings.add(modulation, decoded)
+    total_noise += decoded.scatter.noise(modulation)
+    if decoded.scatter.is_astray(modulation, allowance) {
+      (first_astray, after_astray) = (min(first_astray, at), at + 1)
+    }
+  }
+
+  // Blocks between two that are astray may seem clean and still be wrong, since a constellation
+  // looks the same after a quarter turn. If that's most of the run, the pilots say little about it.
+  if 2 * (after_astray - first_astray) > blocks {
+    readings.distrust(modulation, first, first + blocks)
+  } else if first_astray < after_astray {
+    readings.distrust(modulation, first + first_astray, first + after_astray)
+  }
+
+  total_noise
 }
 
 // Returns the paths at the group of pilots that these samples start with.
@@ -173,18 +189,4 @@ inline fn paths_at(samples: [Sample], known_paths: Paths?) -> Paths {
   require samples.size >= group_size
 
   known_paths else pilots.estimate(samples[..group_size])
-}
-
-// Returns the noise over all of a frame's pilots, since one group is too few samples to tell.
-fn measure_pilots(samples: [Sample], modulation: Modulation, spacing: Spacing) -> Noise {
-  require samples.size >= group_size
-
-  last = samples.size - group_size
-  var total = i128(noise.mismatch_of(samples[last..])), groups = 1
-  for at in 0..last by group_size + spacing * block_size {
-    total += noise.mismatch_of(samples[at..at + group_size])
-    groups += 1
-  }
-
-  noise.of_pilots(modulation, Int(total / groups))
 }

@@ -1,27 +1,10 @@
-import alamouti { Format, Modulation, Sample, max_power, receive, send }
+import alamouti { Format, Modulation, max_power, receive, send }
 import math { pi, tau }
 import random
 import ../air { Gain, Gains }
-import ./plain
+import ./trust { tally }
 
 const steady = Gains { first: Gain.polar(0.3, 1.0), second: Gain.polar(0.4, -2.0) }
-
-data Tally { wrong: Int, foretold: F64, trusted: Int, trusted_wrong: Int }
-
-// A bit is trusted if it should be wrong less than once in a thousand times.
-fn tally(message: [u8], format: Format, heard: [Sample]) -> Tally {
-  reception = receive(heard, format, message.size)
-  var counts = Tally { wrong: 0, foretold: 0.0, trusted: 0, trusted_wrong: 0 }
-  for at, confidence in reception.confidences {
-    is_wrong = plain.bit_of(reception.best_guess, at) != plain.bit_of(message, at)
-    counts.wrong += Int(is_wrong)
-    counts.foretold += 1.0 / (1.0 + (F64(confidence) / 8.0).exp())
-    counts.trusted += Int(confidence >= 55)
-    counts.trusted_wrong += Int(confidence >= 55 and is_wrong)
-  }
-
-  counts
-}
 
 test "a clean frame has full confidence in each bit" (message: List<u8>, format: Format) {
   heard = air.carry(send(message, format, max_power), _ => steady)
