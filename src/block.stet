@@ -1,7 +1,7 @@
 // Decodes one block, with a pair in each lane of a vector.
 
 import ./constellation { Margin, Modulation, max_pair_bits, to_margins, to_miss }
-import ./erasure { Thresholds }
+import ./erasure { Level, Thresholds, is_quiet }
 import ./layout { block_bytes, block_pairs, block_size }
 import ./noise { Noise, Scale }
 import ./pair { Sample, Strength, combine, strength }
@@ -68,6 +68,21 @@ pub inline fn decode(
   }
 
   Block { bytes, confidences, erased_pairs: positive_lanes(erased), scatter: scattered }
+}
+
+// Returns a bit for each pair that unusable paths could have delivered. In a block that's astray,
+// one of its samples is enough, since a fade can start or end in the middle of a pair.
+pub inline fn quiet_pairs(samples: [Sample], usable_level: Level, is_astray: Bool) -> u8 {
+  require samples.size == block_size
+
+  var quiet = [Margin(0); block_pairs]
+  for lane in 0..block_pairs {
+    (early, late) = (Int(samples[2 * lane].power()), Int(samples[2 * lane + 1].power()))
+    power = if is_astray { min(early, late) } else { early + late }
+    quiet[lane] = if is_quiet(usable_level, power) { 1 } else { 0 }
+  }
+
+  positive_lanes(quiet)
 }
 
 inline fn positive_lanes(row: [Margin; block_pairs]) -> u8 {

@@ -45,6 +45,12 @@ pub inline fn Thresholds.erases(
   is_faded | is_silent
 }
 
+// Could two paths that are both unusable have delivered this much power? They deliver under
+// 8 × level² in a pair, which may all be in one of its samples. The rest is room for rounding.
+pub inline fn is_quiet(usable_level: Level, power: Int) -> Bool {
+  power < 9 * usable_level * usable_level
+}
+
 inline fn stronger_power(paths: Paths) -> u32 { max(paths.first.power(), paths.second.power()) }
 
 inline fn squared_top(modulation: Modulation) -> u32 {

@@ -2,7 +2,7 @@
 
 import ./block { Block }
 import ./constellation { Modulation }
-import ./layout { block_bytes, block_count }
+import ./layout { block_bytes, block_count, block_pairs }
 
 pub data Readings {
   bytes: List<u8>,
@@ -32,4 +32,18 @@ pub fn Readings.distrust(edit self, modulation: Modulation, start: Size, end: Si
   require start <= end, end * 8 * block_bytes(modulation) <= @confidences.size
 
   @confidences[start * 8 * block_bytes(modulation)..end * 8 * block_bytes(modulation)].fill(0)
+}
+
+// Erases the pairs of a block whose bits are set in the mask.
+pub fn Readings.erase(edit self, modulation: Modulation, at: Size, mask: u8) {
+  require at < @erased_pairs.size, (at + 1) * block_bytes(modulation) <= @bytes.size
+  require @confidences.size == 8 * @bytes.size
+
+  @erased_pairs[at] |= mask
+  for byte in at * block_bytes(modulation)..(at + 1) * block_bytes(modulation) {
+    @bytes[byte] &= ~mask
+    for lane in 0..block_pairs {
+      if (mask >> lane) & 1 == 1 { @confidences[8 * byte + lane] = 0 }
+    }
+  }
 }

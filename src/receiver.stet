@@ -5,12 +5,14 @@ import ./background { Background }
 import ./block { Run }
 import ./constellation { Modulation }
 import ./erasure { Level }
-import ./layout { Format, Spacing, block_bytes, block_count, block_pairs, block_size, group_size }
+import ./layout {
+  Format, Spacing, block_bytes, block_count, block_pairs, block_size, group_size, max_spacing,
+}
 import ./noise
 import ./pair { Paths, Sample }
 import ./pilots { Track }
 import ./readings { Readings }
-import ./scatter { Allowance }
+import ./scatter { Scatter }
 
 // What the receiver made of a frame. Bits are numbered from the lowest bit of the first byte, and
 // symbols in the order that they were sent, leaving out the pilots.
@@ -134,7 +136,8 @@ inline fn read_frame(
       thresholds: erasure.thresholds(usable_level, modulation, track),
     }
 
-    total_noise += read_run(edit readings, rest[..blocks * block_size], modulation, run, measured)
+    heard = rest[..blocks * block_size]
+    total_noise += read_run(edit readings, heard, modulation, run, measured, usable_level)
     quality.weakest_power = min(quality.weakest_power, noise.power_of(end))
     quality.largest_move = max(quality.largest_move, noise.movement(track))
     quality.longest_run = max(quality.longest_run, blocks)
@@ -157,28 +160,39 @@ inline fn read_run(
   modulation: Modulation,
   run: Run,
   measured: Background,
+  usable_level: Level,
 ) -> Int {
   require samples.size == 2 * run.pairs
 
   (first, blocks) = (readings.erased_pairs.size, samples.size / block_size)
-  allowance = Allowance(measured, run.noise)
-  var total_noise = 0, first_astray = blocks, after_astray = 0
+  var scatters = [Scatter {}; max_spacing], total_noise = 0, is_clean = true
   for at in 0..blocks {
     heard = samples[at * block_size..][..block_size]
     decoded = block.decode(heard, modulation, run, i32(at * block_pairs))
     readings.add(modulation, decoded)
+    scatters[at] = decoded.scatter
     total_noise += decoded.scatter.noise(modulation)
-    if decoded.scatter.is_astray(modulation, allowance) {
-      (first_astray, after_astray) = (min(first_astray, at), at + 1)
-    }
+    is_clean &= decoded.erased_pairs == 0 and decoded.scatter.worst_miss == 0
   }
 
-  // Blocks between two that are astray may seem clean and still be wrong, since a constellation
-  // looks the same after a quarter turn. If that's most of the run, the pilots say little about it.
-  if 2 * (after_astray - first_astray) > blocks {
+  if is_clean { return total_noise }
+
+  // If most of a run is astray, the pilots say little about the rest of it.
+  astray = scatter.astray_span(scatters[..blocks], modulation, measured, run.noise)
+  if 2 * (astray.end - astray.start) > blocks {
     readings.distrust(modulation, first, first + blocks)
-  } else if first_astray < after_astray {
-    readings.distrust(modulation, first + first_astray, first + after_astray)
+  } else if astray.start < astray.end {
+    readings.distrust(modulation, first + astray.start, first + astray.end)
+  }
+
+  // A faded pair can look just like a good one on lower levels. So once a run shows any sign of a
+  // fade, every pair that might have been in it is erased.
+  if astray.start < astray.end or readings.erased_pairs[first..].any(pairs => pairs != 0) {
+    for at in 0..blocks {
+      heard = samples[at * block_size..][..block_size]
+      quiet = block.quiet_pairs(heard, usable_level, astray.start <= at < astray.end)
+      if quiet != 0 { readings.erase(modulation, first + at, quiet) }
+    }
   }
 
   total_noise

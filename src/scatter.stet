@@ -18,9 +18,9 @@ pub inline fn is_on_levels(miss: u32, strength: Strength) -> Bool {
 // How far a block's pairs landed from their levels, in the margins' scale.
 pub data Scatter {
   // The largest miss of any pair that's off its levels and isn't erased, or 0 if there's none.
-  worst_miss: u32,
-  mean_miss: u32,
-  mean_strength: Strength,
+  worst_miss: u32 = 0,
+  mean_miss: u32 = 0,
+  mean_strength: Strength = 0,
 }
 
 pub inline fn Scatter.noise(self, modulation: Modulation) -> Noise {
@@ -33,17 +33,42 @@ pub inline fn Scatter.is_unreadable(self) -> Bool {
   @worst_miss > 0 and 8 * Int(@mean_miss) > 3 * Int(@mean_strength)
 }
 
-// The most noise that the pilots can account for, over a whole block and in a single pair.
-pub data Allowance { block: Int, pair: Int }
+inline fn Scatter.is_blurred(self) -> Bool { 4 * Int(@mean_miss) > @mean_strength }
 
-// A pair has only four axes to average, and a few groups of pilots can show far less noise than
-// there is, so a single pair gets much more room.
-pub inline fn Allowance.new(background: Background, run_noise: Noise) -> Allowance {
-  Allowance { block: 5 * background.noise / 2, pair: run_noise * (12 + 48 / background.groups) }
-}
+// Some of a run's blocks, which is none of them if start isn't below end.
+pub data Span { start: Size, end: Size }
 
-pub inline fn Scatter.is_astray(self, modulation: Modulation, allowance: Allowance) -> Bool {
-  @worst_miss > 0
-    and (noise.of_data(modulation, @worst_miss, @mean_strength) > allowance.pair
-      or (@is_unreadable() and @noise(modulation) > allowance.block))
+// Returns a run's blocks from the first that's astray to the last. Those between may seem clean and
+// still be wrong, since a constellation looks the same after a quarter turn.
+pub inline fn astray_span(
+  blocks: [Scatter],
+  modulation: Modulation,
+  measured: Background,
+  run_noise: Noise,
+) -> Span {
+  claim result.end <= blocks.size
+
+  // A few groups of pilots can show far less noise than there is, and the calmest block tells us.
+  var calmest = noise.max_noise
+  for block in blocks { calmest = min(calmest, block.noise(modulation)) }
+  most_hidden = measured.noise * (1 + 32 / measured.groups / measured.groups)
+  pair_noise = max(run_noise, min(2 * calmest, most_hidden))
+
+  var span = Span { start: blocks.size, end: 0 }
+  for at, block in blocks {
+    if block.worst_miss == 0 { continue }
+
+    // Noise alone takes under one pair in a million this far.
+    worst_noise = noise.of_data(modulation, block.worst_miss, block.mean_strength)
+    has_stray_pair = worst_noise > 16 * pair_noise
+
+    // Scatter stops growing as a block becomes unreadable, so the worse it is, the less room it
+    // gets. At its worst, the paths' movement is no excuse, since they may have gone the long way
+    // round.
+    is_unexplained = (block.is_blurred() and block.noise(modulation) > 8 * run_noise)
+      or (block.is_unreadable() and 2 * block.noise(modulation) > 5 * measured.noise)
+    if has_stray_pair or is_unexplained { span = Span { start: min(span.start, at), end: at + 1 } }
+  }
+
+  span
 }

@@ -3,22 +3,42 @@
 import alamouti { Format, Modulation, Sample, max_power, receive, send }
 import math { pi, tau }
 import random { Rng }
-import ../air { Gain, Gains }
+import ../air { Gain, GainPart, Gains }
+import ./plain
 import ./trust { Tally, tally }
 
-// Both paths fall from 300 to 100 for the middle two of the run's four blocks.
-fn through_shallow_fade(message: [u8], format: Format) -> List<Sample> {
+// Both paths fall to a third for the middle two of the run's four blocks. A path is half its gain.
+fn through_shallow_fade(message: [u8], format: Format, high: GainPart) -> List<Sample> {
   air.carry(send(message, format, max_power), at => {
-    gain = Gain { re: if 20 <= at < 52 { 200 } else { 600 }, im: 0 }
+    gain = Gain { re: if 20 <= at < 52 { high / 3 } else { high }, im: 0 }
     Gains { first: gain, second: gain }
   })
 }
 
-test "a shallow fade's bits aren't trusted, and those around it still are" {
+test "a shallow fade under the level is erased, and the pairs that are too loud for it aren't" {
   format = Format { modulation: each(Modulation.all), pilot_spacing: 4 }
   message = List.filled_by(8 * format.modulation.bits, at => u8(at))
-  confidences = receive(through_shallow_fade(message, format), format, message.size).confidences
-  block = 16 * format.modulation.bits
+  heard = through_shallow_fade(message, format, 600)
+  reception = receive(heard, format, message.size)
+  expect reception.message() is none
+  for symbol in 0..64 {
+    pair = heard[4 + symbol / 2 * 2..][..2]
+    is_quiet = pair.sum(sample => Int(sample.power())) < 9 * 128 * 128
+    expect reception.is_symbol_erased(symbol) == (16 <= symbol < 48 or is_quiet)
+    for bit in 0..format.modulation.bits {
+      at = plain.bit_position(format.modulation, symbol, bit)
+      is_read = not reception.is_symbol_erased(symbol)
+      expect reception.confidences[at] == if is_read { 255 } else { 0 }
+      expect plain.bit_of(reception.best_guess, at) == (is_read and plain.bit_of(message, at))
+    }
+  }
+}
+
+test "a shallow fade above the level isn't trusted, and the bits around it still are" {
+  format = Format { modulation: each(Modulation.all), pilot_spacing: 4 }
+  message = List.filled_by(8 * format.modulation.bits, at => u8(at))
+  reception = receive(through_shallow_fade(message, format, 15_000), format, message.size)
+  (confidences, block) = (reception.confidences, 16 * format.modulation.bits)
   expect confidences[block..3 * block].all(c => c == 0)
   expect confidences[..block].all(c => c == 255) and confidences[3 * block..].all(c => c == 255)
 }
@@ -63,6 +83,35 @@ test "in light noise, trusted bits are right through a fade of any depth, length
   expect counts.trusted > 4000 and counts.trusted_wrong * 1000 <= counts.trusted
 }
 
+test "in light noise, a fade under the level is erased, unless it's very brief and looks like data" {
+  format = Format { modulation: each(Modulation.all), pilot_spacing: 4 }
+  (is_smooth, noise) = (each(false, true), each(0.0, 0.03))
+  var rng = random.new(15), damaged = 0
+  for _ in 0..200 {
+    message = rng.bytes(8 * format.modulation.bits)
+    dip = Dip.anywhere(160.0 + 600.0 * rng.float(), 120.0, is_smooth, edit rng)
+    reception = receive(dip.carry(message, format, noise, edit rng), format, message.size)
+    damaged += Int(reception.message() is some(bytes) and bytes != message)
+    if dip.width < 8 { continue }
+    for symbol in 0..64 by 2 {
+      is_faded = max(dip.path_at(4 + symbol), dip.path_at(5 + symbol)) < 120.0
+      expect reception.is_symbol_erased(symbol) or not is_faded
+    }
+  }
+
+  expect damaged <= 1
+}
+
+// This is why no receiver can notice every fade, and why the test above has its exception.
+test "a fade can give exactly the samples of another message through steady paths" {
+  format = Format { modulation: :qam16, pilot_spacing: 4 }
+  corners = List.filled(32, u8(0))
+  inner = List.filled_by(32, at => if 8 <= at < 24 and at % 2 == 1 { u8(0xff) } else { 0 })
+  steady = Gains { first: Gain { re: 600, im: 0 }, second: Gain { re: 600, im: 0 } }
+  expect through_shallow_fade(corners, format, 600)
+    == air.carry(send(inner, format, max_power), _ => steady)
+}
+
 test "a block that looks clean isn't trusted between two that don't" {
   format = Format { modulation: :qam16, pilot_spacing: 8 }
 
@@ -76,13 +125,15 @@ test "a block that looks clean isn't trusted between two that don't" {
 
 test "steady noise that the advice allows is seldom taken for a fade" {
   format = Format { modulation: each(Modulation.all), pilot_spacing: each(1, 8) }
-  var rng = random.new(14), zeros = 0
+  var rng = random.new(14), zeros = 0, erased = 0
   for _ in 0..100 {
     message = rng.bytes(16 * format.modulation.bits)
     steady = Dip { start: 0, width: 0, high: 2500.0, low: 2500.0, is_smooth: false }
     heard = steady.carry(message, format, 0.25, edit rng)
-    zeros += receive(heard, format, message.size).confidences.count(c => c == 0)
+    reception = receive(heard, format, message.size)
+    zeros += reception.confidences.count(c => c == 0)
+    erased += Int(reception.message() is none)
   }
 
-  expect zeros * 100 < 100 * 128 * format.modulation.bits
+  expect zeros * 100 < 100 * 128 * format.modulation.bits and erased <= 1
 }

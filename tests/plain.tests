@@ -1,7 +1,8 @@
 // A slow and obvious version of the frame format, in floating point. It's written from the
-// description in README.md, and calls none of the package's code.
+// description in README.md and NOTES.md, and calls none of the package's code.
 
 import alamouti { Format, Instant, Modulation, Sample }
+import math { pi }
 
 pub data Complex { re: F64, im: F64 }
 
@@ -86,36 +87,143 @@ fn Complex.times(self, other: Complex) -> Complex {
   Complex { re: @re * other.re - @im * other.im, im: @re * other.im + @im * other.re }
 }
 
-// A symbol as it was read. It's a close call if rounding could change its bits or its erasure.
-pub data Verdict { bits: Text, is_erased: Bool, is_close_call: Bool }
+// A symbol as it was read. A part is none if it's a close call, which rounding could change.
+pub data Verdict { bits: Text?, is_erased: Bool? }
 
 // Returns a verdict for each data symbol.
 pub fn receive(samples: [Sample], format: Format, size: Int, usable_level: Int) -> List<Verdict> {
   heard = samples.map(sample => Complex { re: F64(sample.re), im: F64(sample.im) })
-  symbols = symbol_count(format.modulation, size)
-  run = 16 * format.pilot_spacing
+  var starts = List<Int>()
+  for at in 0..heard.size - 4 by 16 * format.pilot_spacing + 4 { starts.push(at) }
+  starts.push(heard.size - 4)
+  expect heard.size == 4 * starts.size + symbol_count(format.modulation, size)
+
+  top = F64(gray_codes(format.modulation).size - 1)
+  mismatch = starts.sum(at => distance(heard[at..at + 2], heard[at + 2..at + 4]))
+  groups = F64(starts.size)
+  noise = max(mismatch / groups / 8.0 * (1.0 + (top + 2.0) / (9.0 * top)), 1.0)
+  link = Link { modulation: format.modulation, top, level: F64(usable_level), noise, groups }
   var verdicts = List<Verdict>()
-  for symbol in 0..symbols by 2 {
-    before = symbol / run * (run + 4)
-    after = before + 4 + min(run, symbols - symbol / run * run)
-    at = before + 4 + symbol % run
-    along = (F64(at - before) - 1.0) / F64(after - before)
-    (start, end) = (paths_from(heard[before..before + 4]), paths_from(heard[after..after + 4]))
-    paths = [0, 1].map(k => start[k].scaled(1.0 - along).plus(end[k].scaled(along)))
-    level = F64(usable_level)
-    if stronger_of(start) < level or stronger_of(end) < level {
-      verdicts.grow_by(2, Verdict {
-        bits: "0".repeat(format.modulation.bits),
-        is_erased: true,
-        is_close_call: false,
+  for at in 1..starts.size {
+    verdicts.extend(link.read_run(heard[starts[at - 1]..starts[at] + 4]))
+  }
+
+  verdicts
+}
+
+data Link { modulation: Modulation, top: F64, level: F64, noise: F64, groups: F64 }
+
+// A pair as it was heard. Its points are in levels, and rounding may move them by `wobble`.
+data Pair { samples: [Complex; 2], paths: List<Complex>, points: List<Complex>, wobble: F64 }
+
+data Run { start: [Complex; 2], end: [Complex; 2], pairs: List<Pair> }
+
+// Fixed point moves a path by 2, and by a part in 10,000 of how far it goes in a run.
+const slack = 12.0
+
+// The samples have a group of pilots at each end.
+fn Link.read_run(self, heard: [Complex]) -> List<Verdict> {
+  after = heard.size - 4
+  var run = Run { start: paths_from(heard[..4]), end: paths_from(heard[after..]), pairs: [] }
+  for at in 4..after by 2 {
+    along = F64(at - 1) / F64(after)
+    paths = [0, 1].map(k => run.start[k].scaled(1.0 - along).plus(run.end[k].scaled(along)))
+    run.pairs.push(@combine(paths, heard[at], heard[at + 1]))
+  }
+
+  (surely, maybe) = (@erasures(run, -1.0), @erasures(run, 1.0))
+  var verdicts = List<Verdict>()
+  for at, pair in run.pairs {
+    for point in pair.points {
+      readings = [-pair.wobble, 0.0, pair.wobble].map(shift => {
+        nearest(@modulation, point.re + shift, point.im + shift)
       })
-    } else {
-      verdicts.extend(read_pair(format.modulation, level, paths, heard[at], heard[at + 1]))
+
+      verdicts.push(Verdict {
+        bits: if readings[0] == readings[2] { readings[1] } else { none },
+        is_erased: if surely[at] == maybe[at] { surely[at] } else { none },
+      })
     }
   }
 
   verdicts
 }
+
+fn Link.combine(self, paths: [Complex], early: Complex, late: Complex) -> Pair {
+  power = max(power_of(paths), 1.0)
+  loudness = (power_of([early, late]) / 2.0).sqrt()
+  a = paths[0].conj().times(early).plus(paths[1].times(late.conj()))
+  b = paths[1].conj().times(early).minus(paths[0].times(late.conj()))
+  Pair {
+    samples: [early, late],
+    paths: copy paths,
+    points: [a.scaled(@top / power), b.scaled(@top / power)],
+    wobble: slack * @top * (2.0 + 2.0 * loudness / power.sqrt()) / power.sqrt(),
+  }
+}
+
+// Says which pairs are erased if every rounding goes against that (a lean of -1), or for it (1).
+fn Link.erasures(self, run: Run, lean: F64) -> List<Bool> {
+  if min(stronger_of(run.start), stronger_of(run.end)) < @level { return run.pairs.map(_ => true) }
+  calmest = run.pairs.chunks(8).map(block => @scatter(block, -lean)).min() else panic("a block")
+  most_hidden = @noise * (1.0 + (32.0 / @groups / @groups).floor())
+  run_noise = max(@noise, noise_of_movement(run))
+  pair_noise = max(run_noise, min(2.0 * calmest, most_hidden))
+  astray = run.pairs.chunks(8).map(block => @is_astray(block, run_noise, pair_noise, lean))
+  is_troubled = astray.has(true) or run.pairs.any(pair => @is_lost(pair, lean))
+  List.filled_by(run.pairs.size, at => {
+    (early, late) = (run.pairs[at].samples[0].power(), run.pairs[at].samples[1].power())
+    is_amid_astray = astray[..at / 8 + 1].has(true) and astray[at / 8..].has(true)
+    power = if is_amid_astray { min(early, late) } else { early + late }
+    @is_lost(run.pairs[at], lean) or (is_troubled and power < 9.0 * @level * @level)
+  })
+}
+
+fn Link.is_lost(self, pair: Pair, lean: F64) -> Bool {
+  loudness = (power_of(pair.samples) / 2.0).sqrt()
+  silence = max(@level, power_of(pair.paths).sqrt() / 2.0)
+  stronger_of(pair.paths) < @level + lean * slack or loudness * @top < silence + lean * slack
+}
+
+fn Link.is_astray(self, block: [Pair], run_noise: F64, pair_noise: F64, lean: F64) -> Bool {
+  strays = block.filter(pair => @is_off_levels(pair, lean) and not @is_lost(pair, -lean))
+  worst = strays.map(pair => @miss(pair, lean)).max() else return false
+  mean = block.sum(pair => @miss(pair, lean)) / 8.0 / mean_power(block)
+  @noise_of(worst, mean_power(block), lean) > 16.0 * pair_noise
+    or (mean > 0.25 and @scatter(block, lean) > 8.0 * run_noise)
+    or (mean > 0.375 and @scatter(block, lean) > 2.5 * @noise)
+}
+
+fn Link.scatter(self, block: [Pair], lean: F64) -> F64 {
+  @noise_of(block.sum(pair => @miss(pair, lean)) / 8.0, mean_power(block), lean)
+}
+
+fn mean_power(block: [Pair]) -> F64 { max(block.sum(pair => power_of(pair.paths)) / 8.0, 1.0) }
+
+fn noise_of_movement(run: Run) -> F64 {
+  moved = distance(run.start, run.end)
+  moved * min(moved / (power_of(run.start) + power_of(run.end)), 2.0)
+}
+
+fn Link.is_off_levels(self, pair: Pair, lean: F64) -> Bool {
+  @miss(pair, lean) > power_of(pair.paths) / 8.0 + 3072.0
+}
+
+// Returns the mean distance of a pair's axes from their nearest levels, times its paths' power.
+fn Link.miss(self, pair: Pair, lean: F64) -> F64 {
+  axes = pair.points.flat_map(point => [point.re, point.im])
+  total = axes.sum(axis => (axis.abs() - min(2.0 * (axis.abs() / 2.0).floor() + 1.0, @top)).abs())
+  max(total / 4.0 + lean * pair.wobble / 16.0, 0.0) * power_of(pair.paths)
+}
+
+// Returns the variance of the Gaussian noise that would cause this miss.
+fn Link.noise_of(self, miss: F64, power: F64, lean: F64) -> F64 {
+  min(pi / 2.0 * miss * miss / power / (@top * @top) * (1.0 + 0.03 * lean), F64(1 << 32))
+}
+
+fn power_of(values: [Complex]) -> F64 { values.sum(value => value.power()) }
+
+fn distance(a: [Complex], b: [Complex]) -> F64 { power_of([a[0].minus(b[0]), a[1].minus(b[1])]) }
 
 // Pilots are a known pair, so combining them with the roles swapped gives the paths.
 fn paths_from(group: [Complex]) -> [Complex; 2] {
@@ -131,36 +239,6 @@ fn to_whole(path: Complex) -> Complex {
 }
 
 fn stronger_of(paths: [Complex]) -> F64 { max(paths[0].power(), paths[1].power()).sqrt() }
-
-fn read_pair(
-  modulation: Modulation,
-  level: F64,
-  paths: [Complex],
-  early: Complex,
-  late: Complex,
-) -> List<Verdict> {
-  headroom = stronger_of(paths) - level
-  top = F64(gray_codes(modulation).size - 1)
-  power = max(paths[0].power() + paths[1].power(), 1.0)
-  loudness = ((early.power() + late.power()) / 2.0).sqrt()
-  silence = max(level, power.sqrt() / 2.0) / top
-  is_erased = headroom < 0.0 or loudness < silence
-
-  // Fixed point moves a path by 2, and by a part in 10,000 of how far it goes in a run.
-  slack = 12.0
-  is_nearly_erased = headroom.abs() < slack or (loudness - silence).abs() < slack / top
-
-  a = paths[0].conj().times(early).plus(paths[1].times(late.conj()))
-  b = paths[1].conj().times(early).minus(paths[0].times(late.conj()))
-  [a, b].map(combined => {
-    point = combined.scaled(top / power)
-    wobble = slack * top * (2.0 + 2.0 * loudness / power.sqrt()) / power.sqrt()
-    readings =
-      [-wobble, 0.0, wobble].map(shift => nearest(modulation, point.re + shift, point.im + shift))
-    is_close_call = is_nearly_erased or (not is_erased and readings[0] != readings[2])
-    Verdict { bits: readings[1], is_erased, is_close_call }
-  })
-}
 
 fn nearest(modulation: Modulation, re: F64, im: F64) -> Text {
   codes = gray_codes(modulation)

@@ -49,23 +49,32 @@ test "a frame of the wrong length is refused" {
     == "the frame should have 4 samples, but it has 0"
 }
 
-// Returns the share of symbols that were compared, since close calls may go either way.
-fn compare_with_plain(heard: [Sample], format: Format, size: Size, level: Int) -> F64 {
+// The shares of symbols whose bits were compared, and whose erasures were. Close calls may go
+// either way, and one of those can decide the erasures of a whole run.
+data Compared { bits: F64, erasures: F64 }
+
+fn compare_with_plain(heard: [Sample], format: Format, size: Size, level: Int) -> Compared {
   reception = receive(heard, format, size, level)
   verdicts = plain.receive(heard, format, size, level)
   expect reception.symbol_count() == verdicts.size
   expect reception.best_guess.size == size and reception.confidences.size == 8 * size
+  var compared = 0
   for symbol, verdict in verdicts {
-    if verdict.is_close_call { continue }
-    expect reception.is_symbol_erased(symbol) == verdict.is_erased
-    for bit, digit in verdict.bits.bytes {
+    is_erased = reception.is_symbol_erased(symbol)
+    expect verdict.is_erased is none or verdict.is_erased == is_erased
+    digits = if is_erased { "0".repeat(format.modulation.bits) } else { verdict.bits else continue }
+    compared += 1
+    for bit, digit in digits.bytes {
       at = plain.bit_position(format.modulation, symbol, bit)
       if at >= 8 * size { continue }
-      expect plain.bit_of(reception.best_guess, at) == (digit == '1' and not verdict.is_erased)
+      expect plain.bit_of(reception.best_guess, at) == (digit == '1')
     }
   }
 
-  F64(verdicts.count(verdict => not verdict.is_close_call)) / F64(verdicts.size)
+  Compared {
+    bits: F64(compared) / F64(verdicts.size),
+    erasures: F64(verdicts.count(verdict => verdict.is_erased is not none)) / F64(verdicts.size),
+  }
 }
 
 test "receive agrees with the plain version in noise and fading" (
@@ -73,14 +82,29 @@ test "receive agrees with the plain version in noise and fading" (
   seed: u32,
   size: u8,
 ) {
-  compare_in_fading(format, seed, size)
+  _ = compare_in_fading(format, seed, size)
 }
 
 test "receive agrees with the plain version where a group of pilots is barely usable" {
-  compare_in_fading(Format { modulation: :qam16, pilot_spacing: 27 }, 49, 233)
+  expect compare_in_fading(Format { modulation: :qam16, pilot_spacing: 27 }, 49, 233) > 0.5
 }
 
-fn compare_in_fading(format: Format, seed: u32, size: u8) {
+test "receive agrees with the plain version where a run is barely astray" {
+  _ = compare_in_fading(Format { modulation: :qam64, pilot_spacing: 17 }, 1, 5)
+}
+
+test "the plain version is sure of nearly all of the erasures" {
+  modulation = each(Modulation.all)
+  var total = 0.0
+  for seed in 1..=16 {
+    total += compare_in_fading(Format { modulation, pilot_spacing: 2 * seed }, u32(seed), 0)
+  }
+
+  expect total / 16.0 > 0.9
+}
+
+// Returns the share of erasures that were compared.
+fn compare_in_fading(format: Format, seed: u32, size: u8) -> F64 {
   var rng = random.new(seed)
   message = rng.bytes(Int(size) + 200)
   (phase, speed) = (6.3 * rng.float(), 0.01 * rng.float())
@@ -90,7 +114,9 @@ fn compare_in_fading(format: Format, seed: u32, size: u8) {
   })
 
   air.add_noise(edit heard, u16(rng.below(1000)), edit rng)
-  expect compare_with_plain(heard, format, message.size, 3000) > 0.5
+  compared = compare_with_plain(heard, format, message.size, 3000)
+  expect compared.bits > 0.5
+  compared.erasures
 }
 
 test "any samples at all can be received" (format: Format, size: u8, seed: u32, known: Paths?) {
