@@ -4,19 +4,70 @@ import ./constellation { Modulation }
 import ./layout { Spacing, block_size, group_size }
 import ./noise { Noise }
 import ./pair { Sample }
+import ./pilots { Solved }
 
-// The fewer groups there are, the further the true noise may be from what they showed.
-pub data Background { noise: Noise, groups: Int } where groups >= 1
+pub type Background {
+  samples: [Sample],
+  modulation: Modulation,
+  stride: Int,
+  groups: Int,
+  pub readonly noise: Noise,
 
-pub fn measure(samples: [Sample], modulation: Modulation, spacing: Spacing) -> Background {
+  // Few frames need this, so it's only measured when it's asked for.
+  known_still_noise: Noise? = none,
+} where samples.size >= group_size and stride >= group_size and groups >= 1
+
+pub fn Background.new(samples: [Sample], modulation: Modulation, spacing: Spacing) -> Background {
   require samples.size >= group_size
 
-  last = samples.size - group_size
+  (last, stride) = (samples.size - group_size, group_size + spacing * block_size)
   var total = i128(noise.mismatch_of(samples[last..])), groups = 1
-  for at in 0..last by group_size + spacing * block_size {
+  for at in 0..last by stride {
     total += noise.mismatch_of(samples[at..at + group_size])
     groups += 1
   }
 
-  Background { noise: noise.of_pilots(modulation, Int(total / groups)), groups }
+  shown = noise.of_pilots(modulation, Int(total / groups))
+  Background { samples, modulation, stride, groups, noise: shown }
+}
+
+// A few groups can show far less noise than there is. This is about the most that they could hide.
+pub fn Background.most_noise(self) -> Noise {
+  noise.saturated(@noise * (1 + 32 / @groups / @groups))
+}
+
+// Paths that turn quickly make a group's two pairs differ, just as noise does. This leaves out what
+// a steady turn explains, so that it can't excuse the scatter that the same turn causes.
+pub fn Background.still_noise(edit self) -> Noise {
+  if @known_still_noise is some(known) { return known }
+  var first = Turn {}, second = Turn {}
+  last = @samples.size - group_size
+  for next in 0..last + @stride by @stride {
+    group = @samples[min(next, last)..][..group_size]
+    (before, after) = (pilots.solve(group[0], group[1]), pilots.solve(group[2], group[3]))
+    first.add(before.0, after.0)
+    second.add(before.1, after.1)
+  }
+
+  // Fitting the turns also takes out half of one group's worth of the noise.
+  turning = first.noise(@modulation, @groups) + second.noise(@modulation, @groups)
+  rest = max(@noise - turning, 0)
+  still = noise.saturated(rest + rest / (2 * @groups - 1))
+  @known_still_noise = still
+  still
+}
+
+// A least-squares fit of how fast one path turns from a group's first pair to its second.
+data Turn { sideways: i128 = 0, power: i128 = 0 }
+
+inline fn Turn.add(edit self, before: Solved, after: Solved) {
+  (re, im) = (before.re + after.re, before.im + after.im)
+  @sideways += before.re * after.im - before.im * after.re
+  @power += re * re + im * im
+}
+
+// Returns how much of the pilots' noise the turn explains.
+fn Turn.noise(self, modulation: Modulation, groups: Int) -> Noise {
+  sideways = @sideways / groups
+  noise.of_pilots(modulation, Int(min(sideways * sideways / (@power / groups + 1), 1 << 34)))
 }

@@ -52,8 +52,8 @@ pub inline fn decode(
     mean_strength += strengths[lane] / block_pairs
   }
 
-  scattered = Scatter { worst_miss, mean_miss, mean_strength }
-  scale = Scale(modulation, max(run.noise, scattered.noise(modulation)))
+  data_noise = noise.of_data(modulation, mean_miss, mean_strength)
+  scale = Scale(modulation, max(run.noise, data_noise))
   var bytes = [u8(0); max_pair_bits], confidences = [u8(0); 8 * max_pair_bits]
   for at in 0..block_bytes(modulation) {
     // An erased pair leans to neither value of any bit.
@@ -67,6 +67,7 @@ pub inline fn decode(
     }
   }
 
+  scattered = Scatter { worst_miss, mean_miss, mean_strength, noise: data_noise }
   Block { bytes, confidences, erased_pairs: positive_lanes(erased), scatter: scattered }
 }
 

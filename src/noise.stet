@@ -43,12 +43,17 @@ pub fn of_movement(track: Track) -> Noise {
 }
 
 // The third measure is how far a block's symbols landed from their levels, which shows trouble that
-// fell between the pilots. Gaussian noise has a variance of π/2 times its mean size squared, and a
-// Strength is 1/16 of a power, so the factor is 8π.
+// fell between the pilots.
 pub inline fn of_data(modulation: Modulation, mean_miss: u32, mean_strength: Strength) -> Noise {
-  top = Int(modulation.top_level)
   miss = Int(min(mean_miss, 1 << 31))
-  saturated(miss * miss / ((Int(mean_strength) / 25 + 1) * top * top))
+  saturated(miss * miss / squared_miss_of_one(modulation, mean_strength))
+}
+
+// Returns the square of the mean miss that a noise of 1 causes. Gaussian noise has a variance of
+// π/2 times its mean size squared, and a Strength is 1/16 of a power, so the factor is 8π.
+pub inline fn squared_miss_of_one(modulation: Modulation, strength: Strength) -> Int {
+  top = Int(modulation.top_level)
+  (Int(strength) / 25 + 1) * top * top
 }
 
 pub fn movement(track: Track) -> Energy {

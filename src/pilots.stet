@@ -11,19 +11,30 @@ pub type Weight = i32 where 0 <= it <= 1 << weight_bits
 // The paths at the two ends of a run.
 pub data Track { start: Paths, end: Paths }
 
-// With the pilot p = 1 + i, the early instants hear (first + second) × p, and the late ones hear
-// (second - first) × conj(p). This solves for the paths, and averages the group's two pairs.
+// Averages what the group's two pairs say.
 pub fn estimate(group: [Sample]) -> Paths {
   require group.size == group_size
 
-  (early_re, early_im) = (Int(group[0].re) + group[2].re, Int(group[0].im) + group[2].im)
-  (late_re, late_im) = (Int(group[1].re) + group[3].re, Int(group[1].im) + group[3].im)
-  (sum_re, sum_im) = (early_re + early_im, early_im - early_re)
-  (difference_re, difference_im) = (late_re - late_im, late_re + late_im)
-  Paths {
-    first: Sample { re: eighth(sum_re - difference_re), im: eighth(sum_im - difference_im) },
-    second: Sample { re: eighth(sum_re + difference_re), im: eighth(sum_im + difference_im) },
-  }
+  (before, after) = (solve(group[0], group[1]), solve(group[2], group[3]))
+  Paths { first: mean(before.0, after.0), second: mean(before.1, after.1) }
+}
+
+// Four times a path, as one pair of pilots shows it.
+pub data Solved { re: SolvedPart, im: SolvedPart }
+pub type SolvedPart = Int where -(1 << 17) <= it <= 1 << 17
+
+// With the pilot p = 1 + i, the early instant hears (first + second) × p, and the late one hears
+// (second - first) × conj(p). This solves for the two paths.
+pub inline fn solve(early: Sample, late: Sample) -> (Solved, Solved) {
+  (sum_re, sum_im) = (Int(early.re) + early.im, Int(early.im) - early.re)
+  (difference_re, difference_im) = (Int(late.re) - late.im, Int(late.re) + late.im)
+  first = Solved { re: sum_re - difference_re, im: sum_im - difference_im }
+  second = Solved { re: sum_re + difference_re, im: sum_im + difference_im }
+  (first, second)
+}
+
+inline fn mean(a: Solved, b: Solved) -> Sample {
+  Sample { re: eighth(a.re + b.re), im: eighth(a.im + b.im) }
 }
 
 // Rounding can take the very loudest pilots one past the top of an i16, so this saturates.

@@ -12,6 +12,7 @@ import ./noise
 import ./pair { Paths, Sample }
 import ./pilots { Track }
 import ./readings { Readings }
+import ./review { is_suspect, review }
 import ./scatter { Scatter }
 
 // What the receiver made of a frame. Bits are numbered from the lowest bit of the first byte, and
@@ -110,7 +111,7 @@ inline fn read_frame(
 ) -> Quality {
   require samples.size >= group_size
 
-  measured = background.measure(samples, modulation, spacing)
+  var measured = Background(samples, modulation, spacing), scatters = [Scatter {}; max_spacing]
   var start = paths_at(samples, known_paths), rest = samples[group_size..], total_noise = i128(0)
 
   // The runs fill in the rest of this.
@@ -137,7 +138,11 @@ inline fn read_frame(
     }
 
     heard = rest[..blocks * block_size]
-    total_noise += read_run(edit readings, heard, modulation, run, measured, usable_level)
+    if read_run(edit readings, edit scatters[..blocks], heard, modulation, run) {
+      review(edit readings, heard, scatters[..blocks], modulation, run, edit measured, usable_level)
+    }
+
+    total_noise += scatters[..blocks].sum(each => each.noise)
     quality.weakest_power = min(quality.weakest_power, noise.power_of(end))
     quality.largest_move = max(quality.largest_move, noise.movement(track))
     quality.longest_run = max(quality.longest_run, blocks)
@@ -153,49 +158,26 @@ inline fn read_frame(
   quality
 }
 
-// Returns the sum of the noise that its blocks' scatter showed.
+// Adds a run's blocks, and notes their scatters. Returns true if it needs a review.
 inline fn read_run(
   edit readings: Readings,
+  edit scatters: [Scatter],
   samples: [Sample],
   modulation: Modulation,
   run: Run,
-  measured: Background,
-  usable_level: Level,
-) -> Int {
-  require samples.size == 2 * run.pairs
+) -> Bool {
+  require samples.size == scatters.size * block_size, run.pairs == scatters.size * block_pairs
 
-  (first, blocks) = (readings.erased_pairs.size, samples.size / block_size)
-  var scatters = [Scatter {}; max_spacing], total_noise = 0, is_clean = true
-  for at in 0..blocks {
+  var needs_review = false
+  for at in 0..scatters.size {
     heard = samples[at * block_size..][..block_size]
     decoded = block.decode(heard, modulation, run, i32(at * block_pairs))
     readings.add(modulation, decoded)
     scatters[at] = decoded.scatter
-    total_noise += decoded.scatter.noise(modulation)
-    is_clean &= decoded.erased_pairs == 0 and decoded.scatter.worst_miss == 0
+    needs_review |= is_suspect(decoded, modulation, run)
   }
 
-  if is_clean { return total_noise }
-
-  // If most of a run is astray, the pilots say little about the rest of it.
-  astray = scatter.astray_span(scatters[..blocks], modulation, measured, run.noise)
-  if 2 * (astray.end - astray.start) > blocks {
-    readings.distrust(modulation, first, first + blocks)
-  } else if astray.start < astray.end {
-    readings.distrust(modulation, first + astray.start, first + astray.end)
-  }
-
-  // A faded pair can look just like a good one on lower levels. So once a run shows any sign of a
-  // fade, every pair that might have been in it is erased.
-  if astray.start < astray.end or readings.erased_pairs[first..].any(pairs => pairs != 0) {
-    for at in 0..blocks {
-      heard = samples[at * block_size..][..block_size]
-      quiet = block.quiet_pairs(heard, usable_level, astray.start <= at < astray.end)
-      if quiet != 0 { readings.erase(modulation, first + at, quiet) }
-    }
-  }
-
-  total_noise
+  needs_review
 }
 
 // Returns the paths at the group of pilots that these samples start with.

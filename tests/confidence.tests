@@ -65,6 +65,42 @@ test "bits aren't trusted when the paths turn about a whole circle between pilot
   expect counts.wrong > 3000 and counts.trusted == 0
 }
 
+test "a whole circle isn't trusted where the turn makes the pilots look noisy" {
+  format = Format { modulation: :qam64, pilot_spacing: 8 }
+  message = List.filled_by(96, at => u8(at))
+  heard = air.carry(send(message, format, max_power), at => {
+    angle = tau * F64(at) / 132.0
+    Gains { first: Gain.polar(0.3, angle), second: Gain.polar(0.4, angle + pi / 2.0) }
+  })
+
+  counts = tally(message, format, heard)
+  expect counts.wrong > 200 and counts.trusted == 0
+}
+
+// The first path turns with the second, or against it, or stands still.
+test "a whole circle between pilots gives no trusted wrong bits at any spacing, in light noise" {
+  (modulation, first_turns) = (each(Modulation.all), each(1.0, -1.0, 0.0))
+  var rng = random.new(12)
+  for pilot_spacing in 1..=32 {
+    for turn in [5.7, tau, 7.0] {
+      format = Format { modulation, pilot_spacing }
+      message = rng.bytes(2 * modulation.bits * pilot_spacing * (1 + rng.below(2)))
+      apart = tau * rng.float()
+      var heard = air.carry(send(message, format, max_power), at => {
+        angle = turn * F64(at) / F64(16 * pilot_spacing + 4)
+        Gains {
+          first: Gain.polar(0.3, first_turns * angle),
+          second: Gain.polar(0.4, angle + apart),
+        }
+      })
+
+      air.add_noise(edit heard, u16(rng.below(2) * 200 / modulation.top_level), edit rng)
+      counts = tally(message, format, heard)
+      expect counts.wrong > 0 and counts.trusted_wrong == 0
+    }
+  }
+}
+
 test "trusted bits are right however the paths turn, up to half a circle between pilots" {
   format = Format { modulation: each(Modulation.all), pilot_spacing: 8 }
   var rng = random.new(11), trusted = 0, trusted_wrong = 0

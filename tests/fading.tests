@@ -124,7 +124,9 @@ test "a block that looks clean isn't trusted between two that don't" {
 }
 
 test "steady noise that the advice allows is seldom taken for a fade" {
-  format = Format { modulation: each(Modulation.all), pilot_spacing: each(1, 8) }
+  // With only two groups, the pilots now and then show a quarter of the noise that there is.
+  (pilot_spacing, percent) = each((1, 1), (8, 3))
+  format = Format { modulation: each(Modulation.all), pilot_spacing }
   var rng = random.new(14), zeros = 0, erased = 0
   for _ in 0..100 {
     message = rng.bytes(16 * format.modulation.bits)
@@ -135,5 +137,5 @@ test "steady noise that the advice allows is seldom taken for a fade" {
     erased += Int(reception.message() is none)
   }
 
-  expect zeros * 100 < 100 * 128 * format.modulation.bits and erased <= 1
+  expect zeros < percent * 128 * format.modulation.bits and erased <= 1
 }

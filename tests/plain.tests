@@ -101,8 +101,17 @@ pub fn receive(samples: [Sample], format: Format, size: Int, usable_level: Int) 
   top = F64(gray_codes(format.modulation).size - 1)
   mismatch = starts.sum(at => distance(heard[at..at + 2], heard[at + 2..at + 4]))
   groups = F64(starts.size)
-  noise = max(mismatch / groups / 8.0 * (1.0 + (top + 2.0) / (9.0 * top)), 1.0)
-  link = Link { modulation: format.modulation, top, level: F64(usable_level), noise, groups }
+  share = (1.0 + (top + 2.0) / (9.0 * top)) / 8.0
+  turning = [0, 1].sum(path => turning_of(heard, starts, path))
+  link = Link {
+    modulation: format.modulation,
+    top,
+    level: F64(usable_level),
+    noise: max(mismatch / groups * share, 1.0),
+    still_noise: max((mismatch - turning) / (groups - 0.5) * share, 1.0),
+    groups,
+  }
+
   var verdicts = List<Verdict>()
   for at in 1..starts.size {
     verdicts.extend(link.read_run(heard[starts[at - 1]..starts[at] + 4]))
@@ -111,7 +120,27 @@ pub fn receive(samples: [Sample], format: Format, size: Int, usable_level: Int) 
   verdicts
 }
 
-data Link { modulation: Modulation, top: F64, level: F64, noise: F64, groups: F64 }
+// Returns how much of the pilots' mismatch comes from one path turning at a steady speed.
+fn turning_of(heard: [Complex], starts: [Int], path: Int) -> F64 {
+  var along = 0.0, power = 0.0
+  for at in starts {
+    (before, after) = (solve(heard[at..at + 2])[path], solve(heard[at + 2..at + 4])[path])
+    middle = before.plus(after).scaled(0.5)
+    along += middle.conj().times(after.minus(before)).im
+    power += middle.power()
+  }
+
+  4.0 * along * along / max(power, 1.0)
+}
+
+data Link {
+  modulation: Modulation,
+  top: F64,
+  level: F64,
+  noise: F64,
+  still_noise: F64,
+  groups: F64,
+}
 
 // A pair as it was heard. Its points are in levels, and rounding may move them by `wobble`.
 data Pair { samples: [Complex; 2], paths: List<Complex>, points: List<Complex>, wobble: F64 }
@@ -191,7 +220,7 @@ fn Link.is_astray(self, block: [Pair], run_noise: F64, pair_noise: F64, lean: F6
   mean = block.sum(pair => @miss(pair, lean)) / 8.0 / mean_power(block)
   @noise_of(worst, mean_power(block), lean) > 16.0 * pair_noise
     or (mean > 0.25 and @scatter(block, lean) > 8.0 * run_noise)
-    or (mean > 0.375 and @scatter(block, lean) > 2.5 * @noise)
+    or (mean > 0.375 and @scatter(block, lean) > 2.5 * @still_noise)
 }
 
 fn Link.scatter(self, block: [Pair], lean: F64) -> F64 {
@@ -226,11 +255,15 @@ fn power_of(values: [Complex]) -> F64 { values.sum(value => value.power()) }
 fn distance(a: [Complex], b: [Complex]) -> F64 { power_of([a[0].minus(b[0]), a[1].minus(b[1])]) }
 
 // Pilots are a known pair, so combining them with the roles swapped gives the paths.
-fn paths_from(group: [Complex]) -> [Complex; 2] {
+fn solve(pair: [Complex]) -> [Complex; 2] {
   pilot = Complex { re: 1.0, im: 1.0 }
-  early = group[0].plus(group[2]).times(pilot.conj()).scaled(1.0 / 8.0)
-  late = group[1].plus(group[3]).times(pilot).scaled(1.0 / 8.0)
-  [to_whole(early.minus(late)), to_whole(early.plus(late))]
+  (early, late) = (pair[0].times(pilot.conj()).scaled(0.25), pair[1].times(pilot).scaled(0.25))
+  [early.minus(late), early.plus(late)]
+}
+
+fn paths_from(group: [Complex]) -> [Complex; 2] {
+  (before, after) = (solve(group[..2]), solve(group[2..]))
+  [to_whole(before[0].plus(after[0]).scaled(0.5)), to_whole(before[1].plus(after[1]).scaled(0.5))]
 }
 
 // An estimate is kept as a sample, so whether it's usable is never a close call.

@@ -1,0 +1,31 @@
+import random
+import ../air { Gain, Gains }
+import ./constellation { max_power }
+import ./layout { Format }
+import ./sender { send }
+
+// The paths turn in opposite ways, by `speed` radians in each instant.
+fn pilots_heard(speed: F64, deviation: u16) -> List<Sample> {
+  var heard = air.carry(send(List.filled(800, u8(0)), Format {}, max_power), at => {
+    Gains { first: Gain.polar(0.3, speed * F64(at)), second: Gain.polar(0.4, -speed * F64(at)) }
+  })
+
+  var rng = random.new(1)
+  air.add_noise(edit heard, deviation, edit rng)
+  heard
+}
+
+// For BPSK, the error in the paths' estimates adds a third to the variance of 90,000.
+test "with steady paths, both measures give the noise" {
+  heard = pilots_heard(0.0, 300)
+  var measured = Background(heard, :bpsk, 1)
+  expect 110_000 < measured.noise < 130_000
+  expect 110_000 < measured.still_noise() < 130_000
+}
+
+test "a steady turn adds to the pilots' noise, but not to the still noise" {
+  heard = pilots_heard(0.1, 300)
+  var measured = Background(heard, :bpsk, 1)
+  expect measured.noise > 500_000
+  for _ in 0..2 { expect 110_000 < measured.still_noise() < 135_000 }
+}

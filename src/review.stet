@@ -1,0 +1,89 @@
+// Looks again at a run whose data shows that its pilots may have missed something, such as a fade
+// or a turn that came and went between them.
+//
+// A confidence supposes that the paths are right, and that the rest is noise. If they're wrong, a
+// symbol can land squarely on another level, so the bits near it mustn't be trusted at all.
+
+import ./background { Background }
+import ./block { Block, Run }
+import ./constellation { Modulation }
+import ./erasure { Level }
+import ./layout { block_size }
+import ./noise { Noise }
+import ./pair { Sample }
+import ./readings { Readings }
+import ./scatter { Scatter }
+
+// A review would change nothing in a run that has no such block.
+pub inline fn is_suspect(decoded: Block, modulation: Modulation, run: Run) -> Bool {
+  decoded.erased_pairs != 0
+    or decoded.scatter.is_blurred()
+    or decoded.scatter.has_stray_pair(modulation, run.noise)
+}
+
+// The run is the last that was read, and has a Scatter for each of its blocks.
+pub fn review(
+  edit readings: Readings,
+  samples: [Sample],
+  scatters: [Scatter],
+  modulation: Modulation,
+  run: Run,
+  edit background: Background,
+  usable_level: Level,
+) {
+  blocks = scatters.size
+  first = readings.erased_pairs.size - blocks
+  still_noise = background.still_noise()
+  astray = astray_span(scatters, modulation, run.noise, still_noise, background.most_noise())
+
+  // Paths that turn about a whole circle between pilots look steady, but blur most of the run.
+  blurred = scatters.count(each => each.is_blurred() and each.noise > 4 * still_noise)
+  if 2 * max(astray.end - astray.start, blurred) > blocks {
+    readings.distrust(modulation, first, first + blocks)
+  } else if astray.start < astray.end {
+    readings.distrust(modulation, first + astray.start, first + astray.end)
+  }
+
+  // A faded pair can look just like a good one on lower levels. So once a run shows any sign of a
+  // fade, every pair that might have been in it is erased.
+  if astray.start < astray.end or readings.erased_pairs[first..].any(pairs => pairs != 0) {
+    for at in 0..blocks {
+      heard = samples[at * block_size..][..block_size]
+      quiet = block.quiet_pairs(heard, usable_level, astray.start <= at < astray.end)
+      if quiet != 0 { readings.erase(modulation, first + at, quiet) }
+    }
+  }
+}
+
+// Some of a run's blocks, which is none of them if start isn't below end.
+data Span { start: Size, end: Size }
+
+// Returns a run's blocks from the first that's astray to the last. Those between may seem clean and
+// still be wrong, since a constellation looks the same after a quarter turn.
+fn astray_span(
+  scatters: [Scatter],
+  modulation: Modulation,
+  run_noise: Noise,
+  still_noise: Noise,
+  most_noise: Noise,
+) -> Span {
+  claim result.end <= scatters.size
+
+  // If the pilots showed less noise than there is, even the calmest block will have more.
+  var calmest: Noise = noise.max_noise
+  for each in scatters { calmest = min(calmest, each.noise) }
+  pair_noise = max(run_noise, min(2 * calmest, most_noise))
+
+  var span = Span { start: scatters.size, end: 0 }
+  for at, each in scatters {
+    // Scatter stops growing as a block becomes unreadable, so the worse it is, the less room it
+    // gets. At its worst, the paths' movement is no excuse, since they may have gone the long way
+    // round.
+    is_astray = each.has_stray_pair(modulation, pair_noise)
+      or (each.is_blurred() and each.noise > 8 * run_noise)
+      or (each.is_unreadable() and 2 * each.noise > 5 * still_noise)
+    if is_astray { span = Span { start: min(span.start, at), end: at + 1 } }
+  }
+
+  span
+}
