@@ -4,7 +4,9 @@ import ./constellation { Modulation }
 import ./layout { Spacing, block_size, group_size }
 import ./noise { Noise }
 import ./pair { Sample }
-import ./pilots { Solved }
+import ./pilots { Solved, Track }
+
+type Clearance = Int where 16 <= it <= 80 * 7
 
 pub type Background {
   samples: [Sample],
@@ -12,6 +14,9 @@ pub type Background {
   stride: Int,
   groups: Int,
   pub readonly noise: Noise,
+
+  // In sixteenths, how many times the noise an estimate's power has to be, to be believed.
+  clearance: Clearance,
 
   // Few frames need this, so it's only measured when it's asked for.
   known_still_noise: Noise? = none,
@@ -28,7 +33,19 @@ pub fn Background.new(samples: [Sample], modulation: Modulation, spacing: Spacin
   }
 
   shown = noise.of_pilots(modulation, Int(total / groups))
-  Background { samples, modulation, stride, groups, noise: shown }
+  clearance = (16 + 64 / groups) * modulation.top_level
+  Background { samples, modulation, stride, groups, noise: shown, clearance }
+}
+
+// Noise alone gives estimates of the paths too, with about half of its own power, and loud noise
+// takes those over any fixed level. Are these estimates too close to the noise to tell them from
+// it? The pilots may have been lucky, so the noise of the run's data counts as well.
+pub inline fn Background.drowns(self, track: Track, total_noise: Int, blocks: Spacing) -> Bool {
+  require 0 <= total_noise <= blocks * noise.max_noise
+
+  (start, end) = (noise.power_of(track.start), noise.power_of(track.end))
+  16 * min(start, end) < @clearance * @noise
+    or 8 * (start + end) * blocks < @clearance * total_noise
 }
 
 // A few groups can show far less noise than there is. This is about the most that they could hide.

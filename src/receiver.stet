@@ -137,12 +137,16 @@ inline fn read_frame(
       thresholds: erasure.thresholds(usable_level, modulation, track),
     }
 
-    heard = rest[..blocks * block_size]
-    if read_run(edit readings, edit scatters[..blocks], heard, modulation, run) {
+    (first, heard) = (readings.erased_pairs.size, rest[..blocks * block_size])
+    found = read_run(edit readings, edit scatters[..blocks], heard, modulation, run)
+    is_in_doubt = found.is_off_levels and known_paths is none
+    if is_in_doubt and measured.drowns(track, found.total_noise, blocks) {
+      for at in first..first + blocks { readings.erase(modulation, at, 0xff) }
+    } else if found.is_suspect {
       review(edit readings, heard, scatters[..blocks], modulation, run, edit measured, usable_level)
     }
 
-    total_noise += scatters[..blocks].sum(each => each.noise)
+    total_noise += found.total_noise
     quality.weakest_power = min(quality.weakest_power, noise.power_of(end))
     quality.largest_move = max(quality.largest_move, noise.movement(track))
     quality.longest_run = max(quality.longest_run, blocks)
@@ -158,26 +162,31 @@ inline fn read_frame(
   quality
 }
 
-// Adds a run's blocks, and notes their scatters. Returns true if it needs a review.
+// What a run's blocks showed, taken together.
+data Findings { total_noise: Int = 0, is_off_levels: Bool = false, is_suspect: Bool = false }
+
+// Adds a run's blocks, and notes their scatters.
 inline fn read_run(
   edit readings: Readings,
   edit scatters: [Scatter],
   samples: [Sample],
   modulation: Modulation,
   run: Run,
-) -> Bool {
+) -> Findings {
   require samples.size == scatters.size * block_size, run.pairs == scatters.size * block_pairs
 
-  var needs_review = false
+  var found = Findings {}
   for at in 0..scatters.size {
     heard = samples[at * block_size..][..block_size]
     decoded = block.decode(heard, modulation, run, i32(at * block_pairs))
     readings.add(modulation, decoded)
     scatters[at] = decoded.scatter
-    needs_review |= is_suspect(decoded, modulation, run)
+    found.total_noise += decoded.scatter.noise
+    found.is_off_levels |= decoded.scatter.worst_miss > 0
+    found.is_suspect |= is_suspect(decoded, modulation, run)
   }
 
-  needs_review
+  found
 }
 
 // Returns the paths at the group of pilots that these samples start with.

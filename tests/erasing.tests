@@ -67,6 +67,48 @@ test "noise alone isn't taken for a message" {
   expect reception.erased_symbol_count() == reception.symbol_count()
 }
 
+// A frame of one block and two groups of pilots is the easiest for noise to imitate. Noise that
+// clips does best, since its parts are nearly all at one of two values, as BPSK's and QPSK's are.
+test "noise of any loudness is seldom taken for a message, even a short one" {
+  format = Format { modulation: each(Modulation.all), pilot_spacing: 8 }
+  size = each(2, 12)
+  (deviation, most) = each((u16(200), 3), (400, 3), (4000, 3), (65_535, 10))
+  var rng = random.new(deviation), taken = 0
+  for _ in 0..1000 {
+    var heard = List.filled(format.frame_size(size), Sample { re: 0, im: 0 })
+    air.add_noise(edit heard, deviation, edit rng)
+    taken += Int(receive(heard, format, size).message() is not none)
+  }
+
+  expect taken <= if size == 12 and deviation <= 400 { 0 } else { most }
+}
+
+test "a signal that's lost to loud noise is erased from there on, and is read until then" {
+  format = Format { modulation: each(Modulation.all), pilot_spacing: 2 }
+  var rng = random.new(16)
+  message = rng.bytes(400 * format.modulation.bits)
+
+  // The first 50 of the 100 runs are heard, but the last of those loses its closing pilots.
+  var heard = air.carry(send(message, format, max_power), at => {
+    if at < 50 * 36 { both_clear } else { both_blocked }
+  })
+
+  air.add_noise(edit heard, 300, edit rng)
+  reception = receive(heard, format, message.size)
+  expect reception.best_guess[..message.size * 49 / 100] == message[..message.size * 49 / 100]
+  for symbol in 0..49 * 32 { expect not reception.is_symbol_erased(symbol) }
+  for symbol in 50 * 32..100 * 32 { expect reception.is_symbol_erased(symbol) }
+}
+
+test "noise doesn't erase paths that the caller knows to be usable" {
+  gains = Gains { first: Gain.polar(0.1, 1.0), second: air.blocked }
+  var heard = air.carry(send("rye", Format {}, max_power), _ => gains), rng = random.new(17)
+  air.add_noise(edit heard, 700, edit rng)
+  expect receive(heard, Format {}, 3).message() is none
+  expect receive(heard, Format {}, 3, known_paths: gains.paths(:bpsk, max_power)).message()
+    is not none
+}
+
 test "a fade between two groups of pilots erases its own symbols and bits, and no others" {
   format = Format { modulation: each(Modulation.all), pilot_spacing: 32 }
 

@@ -193,7 +193,8 @@ fn Link.combine(self, paths: [Complex], early: Complex, late: Complex) -> Pair {
 
 // Says which pairs are erased if every rounding goes against that (a lean of -1), or for it (1).
 fn Link.erasures(self, run: Run, lean: F64) -> List<Bool> {
-  if min(stronger_of(run.start), stronger_of(run.end)) < @level { return run.pairs.map(_ => true) }
+  has_faded_end = min(stronger_of(run.start), stronger_of(run.end)) < @level
+  if has_faded_end or @is_drowned(run, lean) { return run.pairs.map(_ => true) }
   calmest = run.pairs.chunks(8).map(block => @scatter(block, -lean)).min() else panic("a block")
   most_hidden = @noise * (1.0 + (32.0 / @groups / @groups).floor())
   run_noise = max(@noise, noise_of_movement(run))
@@ -206,6 +207,15 @@ fn Link.erasures(self, run: Run, lean: F64) -> List<Bool> {
     power = if is_amid_astray { min(early, late) } else { early + late }
     @is_lost(run.pairs[at], lean) or (is_troubled and power < 9.0 * @level * @level)
   })
+}
+
+fn Link.is_drowned(self, run: Run, lean: F64) -> Bool {
+  (start, end) = (power_of(run.start), power_of(run.end))
+  scatters = run.pairs.chunks(8).map(block => @scatter(block, lean))
+  clearance = @top * (1.0 + (64.0 / @groups).floor() / 16.0)
+  run.pairs.any(pair => @is_off_levels(pair, lean) and not @is_lost(pair, -lean))
+    and (min(start, end) < clearance * (@noise + 2.0 * lean)
+      or (start + end) / 2.0 < clearance * scatters.sum() / F64(scatters.size))
 }
 
 fn Link.is_lost(self, pair: Pair, lean: F64) -> Bool {
