@@ -80,6 +80,7 @@ pub proof fn a_worse_signal_never_gets_more_bits(better: Quality, worse: Quality
   require worse.weakest_power <= better.weakest_power, worse.largest_move >= better.largest_move
   require worse.pilot_noise >= better.pilot_noise, worse.data_noise >= better.data_noise
   require worse.has_erasures or not better.has_erasures, worse.longest_run == better.longest_run
+  require worse.has_unreadable_block or not better.has_unreadable_block
 
   claim advise(worse).modulation.bits <= advise(better).modulation.bits
 }

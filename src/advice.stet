@@ -18,6 +18,10 @@ pub data Quality {
   // The spacing that was really used, which is less than the format's if the message was short.
   longest_run: Spacing,
   has_erasures: Bool,
+
+  // Some block's symbols landed all over the place. Their scatter then stops growing, however bad
+  // the link is, so data_noise is only the least that there could be.
+  has_unreadable_block: Bool = false,
 }
 
 // A level has to be four deviations of the noise from its boundary, which noise crosses about three
@@ -26,10 +30,17 @@ const deviations_to_boundary = 4
 
 pub fn advise(quality: Quality) -> Format {
   claim if quality.has_erasures { result == Format { modulation: :bpsk, pilot_spacing: 1 } }
+  claim if quality.has_unreadable_block { result.modulation == :bpsk }
   claim result.pilot_spacing <= 2 * quality.longest_run
 
   if quality.has_erasures { return Format { modulation: :bpsk, pilot_spacing: 1 } }
-  modulation = densest_modulation(quality, max(quality.pilot_noise, quality.data_noise))
+  noise = max(quality.pilot_noise, quality.data_noise)
+  modulation: Modulation = if quality.has_unreadable_block {
+    :bpsk
+  } else {
+    densest_modulation(quality, noise)
+  }
+
   Format { modulation, pilot_spacing: widest_spacing(quality, modulation) }
 }
 

@@ -48,3 +48,7 @@ test "scatter that the pilots didn't show halves the spacing" {
 test "an erasure gets the sturdiest format" {
   expect advise(Quality { ..calm, has_erasures: true }) == Format {}
 }
+
+test "an unreadable block gets one bit in a symbol, however calm the rest was" {
+  expect advise(Quality { ..calm, has_unreadable_block: true }).modulation == :bpsk
+}

@@ -147,6 +147,7 @@ inline fn read_frame(
     }
 
     total_noise += found.total_noise
+    quality.has_unreadable_block |= found.is_unreadable
     quality.weakest_power = min(quality.weakest_power, noise.power_of(end))
     quality.largest_move = max(quality.largest_move, noise.movement(track))
     quality.longest_run = max(quality.longest_run, blocks)
@@ -163,7 +164,12 @@ inline fn read_frame(
 }
 
 // What a run's blocks showed, taken together.
-data Findings { total_noise: Int = 0, is_off_levels: Bool = false, is_suspect: Bool = false }
+data Findings {
+  total_noise: Int = 0,
+  is_off_levels: Bool = false,
+  is_suspect: Bool = false,
+  is_unreadable: Bool = false,
+}
 
 // Adds a run's blocks, and notes their scatters.
 inline fn read_run(
@@ -183,6 +189,7 @@ inline fn read_run(
     scatters[at] = decoded.scatter
     found.total_noise += decoded.scatter.noise
     found.is_off_levels |= decoded.scatter.worst_miss > 0
+    found.is_unreadable |= decoded.scatter.is_unreadable()
     found.is_suspect |= is_suspect(decoded, modulation, run)
   }
 

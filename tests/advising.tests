@@ -1,4 +1,5 @@
-// These tests close the loop: each frame is sent as the one before it advised.
+// The first tests close the loop: each frame is sent as the one before it advised. The last ones
+// send the same frame through worse and worse links.
 
 import alamouti { Format, Modulation, max_power, receive, send }
 import math { tau }
@@ -62,4 +63,65 @@ test "a lost frame gets the sturdiest format" {
   silence = Gains { first: air.blocked, second: air.blocked }
   heard = air.carry(send("wheat", format, max_power), _ => silence)
   expect receive(heard, format, 5).advice() == Format { modulation: :bpsk, pilot_spacing: 1 }
+}
+
+// `turn` is how far the paths turn in each run, `second` scales the second path, and `dip` scales
+// both for the first block.
+data Link {
+  gain: F64 = 0.5,
+  deviation: u16 = 10,
+  turn: F64 = 0.0,
+  second: F64 = 1.0,
+  dip: F64 = 1.0,
+}
+
+// A seed stands for one message and one pattern of noise, which the link only scales.
+fn advised_bits(link: Link, format: Format, runs: Int, seed: Int) -> Int {
+  var rng = random.new(seed)
+  message = rng.bytes(2 * format.modulation.bits * format.pilot_spacing * runs)
+  (apart, first_turns) = (tau * rng.float(), F64(rng.below(3) - 1))
+  var heard = air.carry(send(message, format, max_power), at => {
+    angle = link.turn * F64(at) / F64(16 * format.pilot_spacing + 4)
+    gain = if 4 <= at < 20 { link.gain * link.dip } else { link.gain }
+    Gains {
+      first: Gain.polar(0.6 * gain, first_turns * angle),
+      second: Gain.polar(0.8 * gain * link.second, apart + angle),
+    }
+  })
+
+  air.add_noise(edit heard, link.deviation, edit rng)
+  receive(heard, format, message.size).advice().modulation.bits
+}
+
+// The links go from best to worst, and the advice has to start at the most bits and come down to
+// one.
+fn expect_no_more_bits(links: [Link]) {
+  format = Format { modulation: each(Modulation.all), pilot_spacing: each(1, 4, 32) }
+  for seed in 0..6 {
+    bits = links.map(link => advised_bits(link, format, 1 + seed % 3, seed))
+    expect bits.reversed().is_sorted()
+    expect bits[0] == 6 and bits[bits.size - 1] == 1
+  }
+}
+
+test "more noise never gets advice for more bits" {
+  expect_no_more_bits(List.filled_by(13, k => Link { deviation: u16(15 << k) }))
+}
+
+test "weaker paths never get advice for more bits" {
+  expect_no_more_bits(List.filled_by(16, k => Link { gain: F64(0.7).powi(k), deviation: 40 }))
+}
+
+test "hiding an antenna never gets advice for more bits" {
+  (format, seed) = (Format { modulation: each(Modulation.all) }, each(0..3))
+  links = [1.0, 0.9, 0.3, 0.0].map(second => Link { second, deviation: 105 })
+  expect links.map(link => advised_bits(link, format, 100, seed)) == [6, 6, 4, 4]
+}
+
+test "faster paths never get advice for more bits, even if they turn a whole circle in a run" {
+  expect_no_more_bits(List.filled_by(16, k => Link { turn: tau * F64(k) / 12.0 }))
+}
+
+test "a deeper fade between pilots never gets advice for more bits" {
+  expect_no_more_bits([1.0, 0.9, 0.7, 0.5, 0.25, 0.1, 0.0].map(dip => Link { dip }))
 }
