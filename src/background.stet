@@ -11,8 +11,8 @@ type Clearance = Int where 16 <= it <= 80 * 7
 pub type Background {
   samples: [Sample],
   modulation: Modulation,
-  stride: Int,
-  groups: Int,
+  stride: Size,
+  groups: Size,
   pub readonly noise: Noise,
 
   // In sixteenths, how many times the noise an estimate's power has to be, to be believed.
@@ -60,6 +60,8 @@ pub fn Background.still_noise(edit self) -> Noise {
   var first = Turn {}, second = Turn {}
   last = @samples.size - group_size
   for next in 0..last + @stride by @stride {
+    invariant first.groups == second.groups and 4 * first.groups <= next
+
     group = @samples[min(next, last)..][..group_size]
     (before, after) = (pilots.solve(group[0], group[1]), pilots.solve(group[2], group[3]))
     first.add(before.0, after.0)
@@ -67,7 +69,7 @@ pub fn Background.still_noise(edit self) -> Noise {
   }
 
   // Fitting the turns also takes out half of one group's worth of the noise.
-  turning = first.noise(@modulation, @groups) + second.noise(@modulation, @groups)
+  turning = first.noise(@modulation) + second.noise(@modulation)
   rest = max(@noise - turning, 0)
   still = noise.saturated(rest + rest / (2 * @groups - 1))
   @known_still_noise = still
@@ -75,16 +77,24 @@ pub fn Background.still_noise(edit self) -> Noise {
 }
 
 // A least-squares fit of how fast one path turns from a group's first pair to its second.
-data Turn { sideways: i128 = 0, power: i128 = 0 }
+type Turn { groups: Size = 0, sideways: i128 = 0, power: i128 = 0 }
+  claim -(@groups << 35) <= @sideways <= @groups << 35 and 0 <= @power <= @groups << 37
 
 inline fn Turn.add(edit self, before: Solved, after: Solved) {
+  require @groups < 1 << 56
+
+  claim @groups == old @groups + 1
+
   (re, im) = (before.re + after.re, before.im + after.im)
+  @groups += 1
   @sideways += before.re * after.im - before.im * after.re
   @power += re * re + im * im
 }
 
 // Returns how much of the pilots' noise the turn explains.
-fn Turn.noise(self, modulation: Modulation, groups: Int) -> Noise {
-  sideways = @sideways / groups
-  noise.of_pilots(modulation, Int(min(sideways * sideways / (@power / groups + 1), 1 << 34)))
+fn Turn.noise(self, modulation: Modulation) -> Noise {
+  if @groups == 0 { return 1 }
+  (sideways, power) = (@sideways / @groups, @power / @groups)
+  prove -(1 << 35) <= sideways <= 1 << 35
+  noise.of_pilots(modulation, Int(min(sideways * sideways / (power + 1), 1 << 34)))
 }

@@ -2,7 +2,7 @@
 
 import ./constellation { Margin, Modulation, max_pair_bits, to_margins, to_miss }
 import ./erasure { Level, Thresholds, is_quiet }
-import ./layout { block_bytes, block_pairs, block_size }
+import ./layout { block_bytes, block_pairs, block_size, has_lane }
 import ./noise { Noise, Scale }
 import ./pair { Sample, Strength, combine, strength }
 import ./pilots { Track, weight_of }
@@ -18,6 +18,17 @@ pub data Block {
   scatter: Scatter,
 }
 
+// An erased pair's bits read as 0, and have a confidence of 0.
+pub spec fn Block.hides_erasures(self, modulation: Modulation) -> Bool {
+  every at in 0..block_bytes(modulation) {
+    every lane in 0..block_pairs {
+      if has_lane(@erased_pairs, lane) {
+        not has_lane(@bytes[at], lane) and @confidences[8 * at + lane] == 0
+      }
+    }
+  }
+}
+
 // What the pilots say about the run that a block is in.
 pub data Run { track: Track, pairs: i32, noise: Noise, thresholds: Thresholds }
   where block_pairs <= pairs <= 256
@@ -29,6 +40,29 @@ pub inline fn decode(
   run: Run,
   first_pair: i32,
 ) -> Block {
+  require samples.size == block_size, 0 <= first_pair <= run.pairs - block_pairs
+
+  claim result.hides_erasures(modulation)
+
+  lanes = read_lanes(samples, modulation, run, first_pair)
+  scattered = lanes.scatter(modulation)
+  lanes.pack(modulation, Scale(modulation, max(run.noise, scattered.noise)), scattered)
+}
+
+// Each array has an item for each pair. A pair is erased if its item is positive.
+data Lanes {
+  margins: [[Margin; block_pairs]; max_pair_bits],
+  erased: [Margin; block_pairs],
+  misses: [u32; block_pairs],
+  strengths: [Strength; block_pairs],
+}
+
+inline fn read_lanes(
+  samples: [Sample],
+  modulation: Modulation,
+  run: Run,
+  first_pair: i32,
+) -> Lanes {
   require samples.size == block_size, 0 <= first_pair <= run.pairs - block_pairs
 
   var margins = [[Margin(0); block_pairs]; max_pair_bits], erased = [Margin(0); block_pairs]
@@ -44,31 +78,46 @@ pub inline fn decode(
     erased[lane] = if run.thresholds.erases(modulation, paths, early, late) { 1 } else { 0 }
   }
 
+  Lanes { margins, erased, misses, strengths }
+}
+
+inline fn Lanes.scatter(self, modulation: Modulation) -> Scatter {
   var worst_miss = u32(0), mean_miss = u32(0), mean_strength = i32(0)
   for lane in 0..block_pairs {
-    is_excused = (erased[lane] > 0) | is_on_levels(misses[lane], strengths[lane])
-    worst_miss = max(worst_miss, if is_excused { 0 } else { misses[lane] })
-    mean_miss += misses[lane] / block_pairs
-    mean_strength += strengths[lane] / block_pairs
+    is_excused = (@erased[lane] > 0) | is_on_levels(@misses[lane], @strengths[lane])
+    worst_miss = max(worst_miss, if is_excused { 0 } else { @misses[lane] })
+    mean_miss += @misses[lane] / block_pairs
+    mean_strength += @strengths[lane] / block_pairs
   }
 
   data_noise = noise.of_data(modulation, mean_miss, mean_strength)
-  scale = Scale(modulation, max(run.noise, data_noise))
+  Scatter { worst_miss, mean_miss, mean_strength, noise: data_noise }
+}
+
+inline fn Lanes.pack(self, modulation: Modulation, scale: Scale, scattered: Scatter) -> Block {
+  claim result.hides_erasures(modulation)
+
   var bytes = [u8(0); max_pair_bits], confidences = [u8(0); 8 * max_pair_bits]
   for at in 0..block_bytes(modulation) {
-    // An erased pair leans to neither value of any bit.
-    for lane in 0..block_pairs {
-      margins[at][lane] = if erased[lane] > 0 { 0 } else { margins[at][lane] }
+    invariant every done in 0..at {
+      every lane in 0..block_pairs {
+        if @erased[lane] > 0 {
+          not has_lane(bytes[done], lane) and confidences[8 * done + lane] == 0
+        }
+      }
     }
 
-    bytes[at] = positive_lanes(margins[at])
+    // An erased pair leans to neither value of any bit.
+    var row = @margins[at]
     for lane in 0..block_pairs {
-      confidences[8 * at + lane] = scale.confidence(margins[at][lane])
+      row[lane] = if @erased[lane] > 0 { 0 } else { row[lane] }
     }
+
+    bytes[at] = positive_lanes(row)
+    for lane in 0..block_pairs { confidences[8 * at + lane] = scale.confidence(row[lane]) }
   }
 
-  scattered = Scatter { worst_miss, mean_miss, mean_strength, noise: data_noise }
-  Block { bytes, confidences, erased_pairs: positive_lanes(erased), scatter: scattered }
+  Block { bytes, confidences, erased_pairs: positive_lanes(@erased), scatter: scattered }
 }
 
 // Returns a bit for each pair that unusable paths could have delivered. In a block that's astray,
@@ -87,6 +136,8 @@ pub inline fn quiet_pairs(samples: [Sample], usable_level: Level, is_astray: Boo
 }
 
 inline fn positive_lanes(row: [Margin; block_pairs]) -> u8 {
+  claim every lane in 0..block_pairs { has_lane(result, lane) == (row[lane] > 0) }
+
   var mask = u32(0)
   for lane in 0..block_pairs {
     mask |= if row[lane] > 0 { u32(1) << lane } else { 0 }

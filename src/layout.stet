@@ -36,3 +36,8 @@ pub inline fn block_bytes(modulation: Modulation) -> Int { 2 * modulation.bits }
 pub fn block_count(modulation: Modulation, message_size: Size) -> Size {
   message_size.ceil_div(block_bytes(modulation))
 }
+
+// Bit k of a block's byte belongs to its pair k.
+pub spec fn has_lane(byte: u8, lane: Int) -> Bool {
+  0 <= lane < block_pairs and (byte >> lane) & 1 == 1
+}

@@ -83,5 +83,7 @@ pub inline fn Scale.new(modulation: Modulation, noise: Noise) -> Scale {
 }
 
 pub inline fn Scale.confidence(self, margin: Margin) -> u8 {
+  claim if margin == 0 { result == 0 }
+
   u8((min(magnitude(margin) >> @shift, @divisor) * @reciprocal) >> 20)
 }

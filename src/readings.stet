@@ -2,18 +2,43 @@
 
 import ./block { Block }
 import ./constellation { Modulation }
-import ./layout { block_bytes, block_count, block_pairs }
+import ./layout { block_bytes, block_count, block_pairs, has_lane }
 
-pub data Readings {
-  bytes: List<u8>,
-  confidences: List<u8>,
+pub type Readings {
+  pub readonly modulation: Modulation,
+  pub readonly bytes: List<u8>,
+  pub readonly confidences: List<u8>,
 
   // A byte for each block, with a bit for each of its pairs.
-  erased_pairs: List<u8>,
+  pub readonly erased_pairs: List<u8>,
+}
+  claim @bytes.size == @erased_pairs.size * block_bytes(@modulation)
+  claim @confidences.size == 8 * @bytes.size
+  claim hides_erasures(@modulation, @bytes, @confidences, @erased_pairs)
+
+// An erased pair's bits read as 0, and have a confidence of 0.
+pub spec fn hides_erasures(
+  modulation: Modulation,
+  bytes: [u8],
+  confidences: [u8],
+  erased_pairs: [u8],
+) -> Bool {
+  require bytes.size <= erased_pairs.size * block_bytes(modulation),
+    confidences.size == 8 * bytes.size
+
+  every byte in 0..bytes.size {
+    every lane in 0..block_pairs {
+      if has_lane(erased_pairs[byte / block_bytes(modulation)], lane) {
+        not has_lane(bytes[byte], lane) and confidences[8 * byte + lane] == 0
+      }
+    }
+  }
 }
 
 pub fn Readings.with_room(modulation: Modulation, message_size: Size) -> Readings {
-  var readings = Readings { bytes: [], confidences: [], erased_pairs: [] }
+  claim result.modulation == modulation and result.erased_pairs.is_empty()
+
+  var readings = Readings { modulation, bytes: [], confidences: [], erased_pairs: [] }
   padded_size = message_size + block_bytes(modulation)
   readings.bytes.reserve(padded_size)
   readings.confidences.reserve(8 * padded_size)
@@ -21,29 +46,64 @@ pub fn Readings.with_room(modulation: Modulation, message_size: Size) -> Reading
   readings
 }
 
+// The caller passes the modulation too, so that these copies have constant sizes.
 pub inline fn Readings.add(edit self, modulation: Modulation, decoded: Block) {
+  proved require modulation == @modulation, decoded.hides_erasures(modulation)
+
+  claim @modulation == modulation and @erased_pairs == old @erased_pairs + [decoded.erased_pairs]
+  claim @bytes == old @bytes + decoded.bytes[..block_bytes(modulation)]
+
   @bytes.extend(decoded.bytes[..block_bytes(modulation)])
   @confidences.extend(decoded.confidences[..8 * block_bytes(modulation)])
   @erased_pairs.push(decoded.erased_pairs)
 }
 
 // Gives a confidence of 0 to every bit of the blocks from start to end.
-pub fn Readings.distrust(edit self, modulation: Modulation, start: Size, end: Size) {
-  require start <= end, end * 8 * block_bytes(modulation) <= @confidences.size
+pub fn Readings.distrust(edit self, start: Size, end: Size) {
+  require start <= end <= @erased_pairs.size
 
-  @confidences[start * 8 * block_bytes(modulation)..end * 8 * block_bytes(modulation)].fill(0)
+  claim @modulation == old @modulation
+    and @bytes == old @bytes
+    and @erased_pairs == old @erased_pairs
+
+  bits = 8 * block_bytes(@modulation)
+  @confidences[start * bits..end * bits].fill(0)
 }
 
 // Erases the pairs of a block whose bits are set in the mask.
-pub fn Readings.erase(edit self, modulation: Modulation, at: Size, mask: u8) {
-  require at < @erased_pairs.size, (at + 1) * block_bytes(modulation) <= @bytes.size
-  require @confidences.size == 8 * @bytes.size
+pub fn Readings.erase(edit self, at: Size, mask: u8) {
+  require at < @erased_pairs.size
 
-  @erased_pairs[at] |= mask
-  for byte in at * block_bytes(modulation)..(at + 1) * block_bytes(modulation) {
+  claim @modulation == old @modulation and @erased_pairs.size == old @erased_pairs.size
+
+  size = block_bytes(@modulation)
+  for byte in at * size..(at + 1) * size {
+    invariant @bytes.size == old @bytes.size and @confidences.size == old @confidences.size
+    invariant hides_erasures(@modulation, @bytes, @confidences, @erased_pairs)
+    invariant every done in at * size..byte {
+      every lane in 0..block_pairs {
+        if has_lane(mask, lane) {
+          not has_lane(@bytes[done], lane) and @confidences[8 * done + lane] == 0
+        }
+      }
+    }
+
     @bytes[byte] &= ~mask
     for lane in 0..block_pairs {
       if (mask >> lane) & 1 == 1 { @confidences[8 * byte + lane] = 0 }
     }
   }
+
+  @erased_pairs[at] |= mask
+}
+
+// Returns the bytes and the confidences without their padding, and the erased pairs.
+pub fn Readings.finish(take self, message_size: Size) -> (List<u8>, List<u8>, List<u8>) {
+  claim result.0 == @bytes[..min(message_size, @bytes.size)] and result.2 == @erased_pairs
+  claim result.1 == @confidences[..8 * result.0.size]
+
+  var bytes = take @bytes, confidences = take @confidences
+  bytes.truncate(message_size)
+  confidences.truncate(8 * message_size)
+  (bytes, confidences, take @erased_pairs)
 }

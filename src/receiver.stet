@@ -11,7 +11,7 @@ import ./layout {
 import ./noise
 import ./pair { Paths, Sample }
 import ./pilots { Track }
-import ./readings { Readings }
+import ./readings { Readings, hides_erasures }
 import ./review { is_suspect, review }
 import ./scatter { Scatter }
 
@@ -33,6 +33,8 @@ pub type Reception {
   erased_pairs: List<u8>,
 }
   claim @best_guess.size <= @erased_pairs.size * block_bytes(@modulation)
+  claim @confidences.size == 8 * @best_guess.size
+  claim hides_erasures(@modulation, @best_guess, @confidences, @erased_pairs)
 
 // Returns the message, or none if any of it was erased. There's no checksum, so noise may still
 // have flipped some bits.
@@ -95,10 +97,8 @@ pub simd fn receive(
     :qam64 => read_frame(edit readings, samples, :qam64, spacing, usable_level, known_paths)
   }
 
-  readings.bytes.truncate(message_size)
-  readings.confidences.truncate(8 * message_size)
-  Readings { bytes, confidences, erased_pairs } = take readings
-  Reception { modulation: format.modulation, best_guess: bytes, confidences, quality, erased_pairs }
+  (best_guess, confidences, erased_pairs) = readings.finish(message_size)
+  Reception { modulation: format.modulation, best_guess, confidences, quality, erased_pairs }
 }
 
 inline fn read_frame(
@@ -110,6 +110,9 @@ inline fn read_frame(
   known_paths: Paths?,
 ) -> Quality {
   require samples.size >= group_size
+  proved require modulation == readings.modulation
+
+  claim readings.modulation == modulation
 
   var measured = Background(samples, modulation, spacing), scatters = [Scatter {}; max_spacing]
   var start = paths_at(samples, known_paths), rest = samples[group_size..], total_noise = i128(0)
@@ -141,9 +144,9 @@ inline fn read_frame(
     found = read_run(edit readings, edit scatters[..blocks], heard, modulation, run)
     is_in_doubt = found.is_off_levels and known_paths is none
     if is_in_doubt and measured.drowns(track, found.total_noise, blocks) {
-      for at in first..first + blocks { readings.erase(modulation, at, 0xff) }
+      for at in first..first + blocks { readings.erase(at, 0xff) }
     } else if found.is_suspect {
-      review(edit readings, heard, scatters[..blocks], modulation, run, edit measured, usable_level)
+      review(edit readings, heard, scatters[..blocks], run, edit measured, usable_level)
     }
 
     total_noise += found.total_noise
@@ -180,6 +183,11 @@ inline fn read_run(
   run: Run,
 ) -> Findings {
   require samples.size == scatters.size * block_size, run.pairs == scatters.size * block_pairs
+  proved require modulation == readings.modulation
+
+  claim readings.modulation == modulation
+    and readings.erased_pairs.size == old readings.erased_pairs.size + scatters.size
+  claim 0 <= result.total_noise <= scatters.size * noise.max_noise
 
   var found = Findings {}
   for at in 0..scatters.size {

@@ -26,22 +26,27 @@ pub fn review(
   edit readings: Readings,
   samples: [Sample],
   scatters: [Scatter],
-  modulation: Modulation,
   run: Run,
   edit background: Background,
   usable_level: Level,
 ) {
+  require samples.size == scatters.size * block_size, scatters.size <= readings.erased_pairs.size
+
+  claim readings.modulation == old readings.modulation
+    and readings.erased_pairs.size == old readings.erased_pairs.size
+
   blocks = scatters.size
   first = readings.erased_pairs.size - blocks
   still_noise = background.still_noise()
-  astray = astray_span(scatters, modulation, run.noise, still_noise, background.most_noise())
+  astray =
+    astray_span(scatters, readings.modulation, run.noise, still_noise, background.most_noise())
 
   // Paths that turn about a whole circle between pilots look steady, but blur most of the run.
   blurred = scatters.count(each => each.is_blurred() and each.noise > 4 * still_noise)
   if 2 * max(astray.end - astray.start, blurred) > blocks {
-    readings.distrust(modulation, first, first + blocks)
+    readings.distrust(first, first + blocks)
   } else if astray.start < astray.end {
-    readings.distrust(modulation, first + astray.start, first + astray.end)
+    readings.distrust(first + astray.start, first + astray.end)
   }
 
   // A faded pair can look just like a good one on lower levels. So once a run shows any sign of a
@@ -50,7 +55,7 @@ pub fn review(
     for at in 0..blocks {
       heard = samples[at * block_size..][..block_size]
       quiet = block.quiet_pairs(heard, usable_level, astray.start <= at < astray.end)
-      if quiet != 0 { readings.erase(modulation, first + at, quiet) }
+      if quiet != 0 { readings.erase(first + at, quiet) }
     }
   }
 }
