@@ -13,6 +13,7 @@ import ./src/noise
 import ./src/pair
 import ./src/receiver
 import ./src/sender
+import ./src/sent
 
 pub type Sample = pair.Sample
 pub type Power = pair.Power
@@ -43,6 +44,13 @@ pub fn send(message: [u8], format: Format, power_limit: PowerLimit) -> List<Inst
   claim every instant in result {
     instant.first.power() + instant.second.power() <= power_limit
   }
+
+  claim sent.is_frame_of(
+    result,
+    message,
+    format,
+    constellation.unit_within(power_limit, format.modulation),
+  )
 
   sender.send(message, format, power_limit)
 }

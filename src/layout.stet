@@ -41,3 +41,22 @@ pub fn block_count(modulation: Modulation, message_size: Size) -> Size {
 pub spec fn has_lane(byte: u8, lane: Int) -> Bool {
   0 <= lane < block_pairs and (byte >> lane) & 1 == 1
 }
+
+// Where a block starts in its frame. A group of pilots comes before its run, and before each other.
+pub spec fn block_start(spacing: Spacing, block: Int) -> Int {
+  block * block_size + (block / spacing + 1) * group_size
+}
+
+// Where the group of pilots before a block's run starts.
+pub spec fn group_before(spacing: Spacing, block: Int) -> Int {
+  block_start(spacing, block) - block % spacing * block_size - group_size
+}
+
+// How many blocks there are in a block's run, in a frame that has this many.
+pub spec fn run_length(spacing: Spacing, blocks: Int, block: Int) -> Int {
+  min(spacing, blocks - (block - block % spacing))
+}
+
+pub spec fn group_after(spacing: Spacing, blocks: Int, block: Int) -> Int {
+  group_before(spacing, block) + group_size + run_length(spacing, blocks, block) * block_size
+}

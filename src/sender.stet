@@ -1,13 +1,19 @@
 // Turns a message into the frame that the two antennas send.
 
 import ./constellation { Modulation, PowerLimit, max_pair_bits, to_symbols, unit_within }
-import ./layout { Format, Spacing, block_bytes, block_pairs, block_size }
+import ./sent { bits_of, carries, has_block, has_pilots, is_frame_of }
+import ./layout {
+  Format, Spacing, block_bytes, block_count, block_pairs, block_size, block_start, group_before,
+  group_size,
+}
 import ./pair { Instant, Part, Sample, Symbol, max_part, spread }
 
 pub simd fn send(message: [u8], format: Format, power_limit: PowerLimit) -> List<Instant> {
   claim every instant in result {
     instant.first.power() + instant.second.power() <= power_limit
   }
+
+  claim is_frame_of(result, message, format, unit_within(power_limit, format.modulation))
 
   unit = unit_within(power_limit, format.modulation)
   var frame = List<Instant>()
@@ -41,12 +47,21 @@ inline fn add_frame(
   proved require frame.is_empty()
 
   claim every instant in frame { is_within(instant, unit * modulation.top_level) }
+  claim is_frame_of(frame, message, Format { modulation, pilot_spacing: spacing }, unit)
 
   (early, late) = pilot_pair(unit * modulation.top_level)
   pilots = [early, late, early, late]
   size = block_bytes(modulation)
   var blocks_to_pilots = 0
-  for start in 0..message.size by size {
+  for block in 0..block_count(modulation, message.size) {
+    invariant blocks_to_pilots == if block % spacing == 0 { 0 } else { spacing - block % spacing }
+    invariant frame.size
+      == block_start(spacing, block) - if block % spacing == 0 { group_size } else { 0 }
+    invariant block % spacing == 0
+      or has_pilots(frame, group_before(spacing, block), modulation, unit)
+    invariant every done in 0..block { has_block(frame, message, modulation, spacing, unit, done) }
+
+    start = block * size
     if blocks_to_pilots == 0 {
       frame.extend(pilots)
       blocks_to_pilots = spacing
@@ -71,12 +86,21 @@ inline fn encode_block(bytes: [u8], modulation: Modulation, unit: Part) -> [Inst
   spec peak = unit * modulation.top_level
 
   claim every instant in result { is_within(instant, peak) }
+  claim carries(result, bytes, 0, modulation, unit)
 
   // This loop only stores numbers, so that it's vectorized. The next one builds the records.
   var parts = [[Part(0); block_pairs]; 4]
   for lane in 0..block_pairs {
     invariant every k in 0..block_pairs {
       every axis in 0..4 { -peak <= parts[axis][k] <= peak }
+    }
+
+    invariant every k in 0..lane {
+      to_symbols(modulation, unit, bits_of(bytes, 0, modulation, k))
+        == (
+          Symbol { re: parts[0][k], im: parts[1][k] },
+          Symbol { re: parts[2][k], im: parts[3][k] },
+        )
     }
 
     var bits = [false; max_pair_bits]
