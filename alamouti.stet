@@ -8,6 +8,7 @@ must not panic
 import ./src/advice
 import ./src/constellation
 import ./src/erasure
+import ./src/heard { Heard }
 import ./src/layout
 import ./src/noise
 import ./src/pair
@@ -66,6 +67,14 @@ pub fn receive(
   known_paths: Paths? = none,
 ) -> Reception fails WrongLength {
   claim fails == (samples.size != format.frame_size(message_size))
+  claim if succeeds {
+    result.best_guess.size == message_size
+      and receiver.agrees_with(
+        result,
+        Heard.of(samples, format, message_size, usable_level, known_paths),
+      )
+      and result.quality.has_erasures == (result.message() is none)
+  }
 
   receiver.receive(samples, format, message_size, usable_level, known_paths)
 }

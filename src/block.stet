@@ -2,6 +2,7 @@
 
 import ./constellation { Margin, Modulation, max_pair_bits, to_margins, to_miss }
 import ./erasure { Level, Thresholds, is_quiet }
+import ./heard { Verdict, judge, paths_along }
 import ./layout { block_bytes, block_pairs, block_size, has_lane }
 import ./noise { Noise, Scale }
 import ./pair { Sample, Strength, combine, strength }
@@ -33,6 +34,40 @@ pub spec fn Block.hides_erasures(self, modulation: Modulation) -> Bool {
 pub data Run { track: Track, pairs: i32, noise: Noise, thresholds: Thresholds }
   where block_pairs <= pairs <= 256
 
+// What a run says of one pair, given the samples and the position of that pair's block.
+pub spec fn Run.verdict(
+  self,
+  samples: [Sample],
+  modulation: Modulation,
+  first_pair: Int,
+  lane: Int,
+) -> Verdict {
+  require samples.size == block_size, 0 <= lane < block_pairs
+
+  paths = paths_along(@track, first_pair + lane, @pairs)
+  judge(modulation, @thresholds, paths, samples[2 * lane], samples[2 * lane + 1])
+}
+
+// The same, given the whole run's samples.
+pub spec fn Run.verdict_in(
+  self,
+  samples: [Sample],
+  modulation: Modulation,
+  block: Int,
+  lane: Int,
+) -> Verdict {
+  require 0 <= block, (block + 1) * block_size <= samples.size, 0 <= lane < block_pairs
+
+  @verdict(samples[block * block_size..][..block_size], modulation, block * block_pairs, lane)
+}
+
+pub spec fn Block.follows(self, modulation: Modulation, lane: Int, verdict: Verdict) -> Bool {
+  has_lane(@erased_pairs, lane) == verdict.is_lost
+    and (verdict.is_lost or every at in 0..block_bytes(modulation) {
+      has_lane(@bytes[at], lane) == (verdict.margins[at] > 0)
+    })
+}
+
 // first_pair is the block's position in its run.
 pub inline fn decode(
   samples: [Sample],
@@ -43,6 +78,15 @@ pub inline fn decode(
   require samples.size == block_size, 0 <= first_pair <= run.pairs - block_pairs
 
   claim result.hides_erasures(modulation)
+  claim every lane in 0..block_pairs {
+    result.follows(modulation, lane, run.verdict(samples, modulation, first_pair, lane))
+  }
+
+  claim if every lane in 0..block_pairs {
+    run.verdict(samples, modulation, first_pair, lane).is_clean()
+  } {
+    result.erased_pairs == 0 and result.scatter.worst_miss == 0
+  }
 
   lanes = read_lanes(samples, modulation, run, first_pair)
   scattered = lanes.scatter(modulation)
@@ -57,6 +101,14 @@ data Lanes {
   strengths: [Strength; block_pairs],
 }
 
+spec fn Lanes.holds(self, modulation: Modulation, lane: Int, verdict: Verdict) -> Bool {
+  require 0 <= lane < block_pairs
+
+  (@erased[lane] > 0) == verdict.is_lost
+    and is_on_levels(@misses[lane], @strengths[lane]) == verdict.is_on_levels
+    and every at in 0..block_bytes(modulation) { @margins[at][lane] == verdict.margins[at] }
+}
+
 inline fn read_lanes(
   samples: [Sample],
   modulation: Modulation,
@@ -65,9 +117,21 @@ inline fn read_lanes(
 ) -> Lanes {
   require samples.size == block_size, 0 <= first_pair <= run.pairs - block_pairs
 
+  claim every lane in 0..block_pairs {
+    result.holds(modulation, lane, run.verdict(samples, modulation, first_pair, lane))
+  }
+
   var margins = [[Margin(0); block_pairs]; max_pair_bits], erased = [Margin(0); block_pairs]
   var misses = [u32(0); block_pairs], strengths = [Strength(0); block_pairs]
   for lane in 0..block_pairs {
+    invariant every done in 0..lane {
+      Lanes { margins, erased, misses, strengths }.holds(
+        modulation,
+        done,
+        run.verdict(samples, modulation, first_pair, done),
+      )
+    }
+
     paths = run.track.at(weight_of(first_pair + i32(lane), run.pairs))
     (early, late) = (samples[2 * lane], samples[2 * lane + 1])
     axes = combine(paths, early, late)
@@ -82,6 +146,10 @@ inline fn read_lanes(
 }
 
 inline fn Lanes.scatter(self, modulation: Modulation) -> Scatter {
+  claim if every lane in 0..block_pairs { is_on_levels(@misses[lane], @strengths[lane]) } {
+    result.worst_miss == 0
+  }
+
   var worst_miss = u32(0), mean_miss = u32(0), mean_strength = i32(0)
   for lane in 0..block_pairs {
     is_excused = (@erased[lane] > 0) | is_on_levels(@misses[lane], @strengths[lane])
@@ -95,7 +163,14 @@ inline fn Lanes.scatter(self, modulation: Modulation) -> Scatter {
 }
 
 inline fn Lanes.pack(self, modulation: Modulation, scale: Scale, scattered: Scatter) -> Block {
-  claim result.hides_erasures(modulation)
+  claim result.hides_erasures(modulation) and result.scatter == scattered
+  claim every lane in 0..block_pairs { has_lane(result.erased_pairs, lane) == (@erased[lane] > 0) }
+  claim if every lane in 0..block_pairs { @erased[lane] <= 0 } { result.erased_pairs == 0 }
+  claim every at in 0..block_bytes(modulation) {
+    every lane in 0..block_pairs {
+      @erased[lane] > 0 or has_lane(result.bytes[at], lane) == (@margins[at][lane] > 0)
+    }
+  }
 
   var bytes = [u8(0); max_pair_bits], confidences = [u8(0); 8 * max_pair_bits]
   for at in 0..block_bytes(modulation) {
@@ -104,6 +179,12 @@ inline fn Lanes.pack(self, modulation: Modulation, scale: Scale, scattered: Scat
         if @erased[lane] > 0 {
           not has_lane(bytes[done], lane) and confidences[8 * done + lane] == 0
         }
+      }
+    }
+
+    invariant every done in 0..at {
+      every lane in 0..block_pairs {
+        @erased[lane] > 0 or has_lane(bytes[done], lane) == (@margins[done][lane] > 0)
       }
     }
 

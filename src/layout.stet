@@ -27,6 +27,8 @@ pub data Format { modulation: Modulation = :bpsk, pilot_spacing: Spacing = 1 }
 
 // Returns how many instants it takes to send a message of this many bytes.
 pub fn Format.frame_size(self, message_size: Size) -> Int {
+  claim result == frame_length(@pilot_spacing, block_count(@modulation, message_size))
+
   blocks = block_count(@modulation, message_size)
   blocks * block_size + (blocks.ceil_div(@pilot_spacing) + 1) * group_size
 }
@@ -40,6 +42,10 @@ pub fn block_count(modulation: Modulation, message_size: Size) -> Size {
 // Bit k of a block's byte belongs to its pair k.
 pub spec fn has_lane(byte: u8, lane: Int) -> Bool {
   0 <= lane < block_pairs and (byte >> lane) & 1 == 1
+}
+
+pub proof fn some_lane_is_set(byte: u8) {
+  claim (byte != 0) == any lane in 0..block_pairs { has_lane(byte, lane) }
 }
 
 // Where a block starts in its frame. A group of pilots comes before its run, and before each other.
@@ -59,4 +65,25 @@ pub spec fn run_length(spacing: Spacing, blocks: Int, block: Int) -> Int {
 
 pub spec fn group_after(spacing: Spacing, blocks: Int, block: Int) -> Int {
   group_before(spacing, block) + group_size + run_length(spacing, blocks, block) * block_size
+}
+
+// A frame ends with the group of pilots after its last block.
+pub spec fn frame_length(spacing: Spacing, blocks: Int) -> Int {
+  if blocks <= 0 { group_size } else { block_start(spacing, blocks - 1) + block_size + group_size }
+}
+
+// Where the parts of the run that starts with this block are.
+pub proof fn run_is_placed(spacing: Spacing, blocks: Int, first: Int) {
+  require 0 <= first < blocks, first % spacing == 0
+
+  spec (start, length) = (frame_length(spacing, first), min(spacing, blocks - first))
+
+  claim frame_length(spacing, first + length) == start + length * block_size + group_size
+  claim every block in first..first + length {
+    block % spacing == block - first
+      and run_length(spacing, blocks, block) == length
+      and block_start(spacing, block) == start + (block - first) * block_size
+      and group_before(spacing, block) == start - group_size
+      and group_after(spacing, blocks, block) == start + length * block_size
+  }
 }

@@ -2,6 +2,7 @@
 
 import ./block { Block }
 import ./constellation { Modulation }
+import ./heard { Heard, Verdict }
 import ./layout { block_bytes, block_count, block_pairs, has_lane }
 
 pub type Readings {
@@ -33,6 +34,43 @@ pub spec fn hides_erasures(
       }
     }
   }
+}
+
+pub spec fn Readings.is_erased(self, block: Int, lane: Int) -> Bool {
+  has_lane(@erased_pairs.get(block) else 0, lane)
+}
+
+pub spec fn Readings.bit(self, block: Int, lane: Int, at: Int) -> Bool {
+  has_lane(@bytes.get(block * block_bytes(@modulation) + at) else 0, lane)
+}
+
+// A pair is erased if its samples say that it's lost, and unless it's erased, it has their bits.
+pub spec fn Readings.follows(self, block: Int, lane: Int, verdict: Verdict) -> Bool {
+  @is_erased(block, lane)
+    or (not verdict.is_lost and every at in 0..block_bytes(@modulation) {
+      @bit(block, lane, at) == (verdict.margins[at] > 0)
+    })
+}
+
+// Every pair so far follows its samples.
+pub spec fn Readings.agrees_with(self, heard: Heard) -> Bool {
+  every block in 0..@erased_pairs.size {
+    every lane in 0..block_pairs { @follows(block, lane, heard.verdict(block, lane)) }
+  }
+}
+
+// These are the earlier readings, except that more pairs may be erased.
+pub spec fn Readings.only_erases_from(self, earlier: Readings) -> Bool {
+  @modulation == earlier.modulation
+    and @erased_pairs.size == earlier.erased_pairs.size
+    and every block in 0..@erased_pairs.size {
+      every lane in 0..block_pairs {
+        @is_erased(block, lane)
+          or (not earlier.is_erased(block, lane) and every at in 0..block_bytes(@modulation) {
+            @bit(block, lane, at) == earlier.bit(block, lane, at)
+          })
+      }
+    }
 }
 
 pub fn Readings.with_room(modulation: Modulation, message_size: Size) -> Readings {
@@ -74,12 +112,17 @@ pub fn Readings.distrust(edit self, start: Size, end: Size) {
 pub fn Readings.erase(edit self, at: Size, mask: u8) {
   require at < @erased_pairs.size
 
-  claim @modulation == old @modulation and @erased_pairs.size == old @erased_pairs.size
+  claim @only_erases_from(old self)
 
   size = block_bytes(@modulation)
   for byte in at * size..(at + 1) * size {
     invariant @bytes.size == old @bytes.size and @confidences.size == old @confidences.size
     invariant hides_erasures(@modulation, @bytes, @confidences, @erased_pairs)
+    invariant every other in 0..@bytes.size {
+      @bytes[other]
+        == if at * size <= other < byte { (old @bytes)[other] & ~mask } else { (old @bytes)[other] }
+    }
+
     invariant every done in at * size..byte {
       every lane in 0..block_pairs {
         if has_lane(mask, lane) {
@@ -95,6 +138,18 @@ pub fn Readings.erase(edit self, at: Size, mask: u8) {
   }
 
   @erased_pairs[at] |= mask
+}
+
+pub fn Readings.erase_blocks(edit self, start: Size, end: Size) {
+  require end <= @erased_pairs.size
+
+  claim @only_erases_from(old self)
+
+  for at in start..end {
+    invariant @only_erases_from(old self)
+
+    @erase(at, 0xff)
+  }
 }
 
 // Returns the bytes and the confidences without their padding, and the erased pairs.

@@ -5,8 +5,10 @@ import ./background { Background }
 import ./block { Run }
 import ./constellation { Modulation }
 import ./erasure { Level }
+import ./heard { Heard }
 import ./layout {
-  Format, Spacing, block_bytes, block_count, block_pairs, block_size, group_size, max_spacing,
+  Format, Spacing, block_bytes, block_count, block_pairs, block_size, block_start, frame_length,
+  group_size, has_lane, max_spacing,
 }
 import ./noise
 import ./pair { Paths, Sample }
@@ -39,6 +41,16 @@ pub type Reception {
 // Returns the message, or none if any of it was erased. There's no checksum, so noise may still
 // have flipped some bits.
 pub fn Reception.message(self) -> [u8]? {
+  claim (result is none) == any symbol in 0..@symbol_count() { @is_symbol_erased(symbol) }
+  claim if result is some(bytes) { bytes == @best_guess }
+
+  prove every block in 0..@erased_pairs.size {
+    (@erased_pairs[block] != 0)
+      == any lane in 0..block_pairs { @is_symbol_erased(block * block_size + 2 * lane) }
+  } by {
+    layout.some_lane_is_set(@erased_pairs[block])
+  }
+
   if @erased_pairs.any(pairs => pairs != 0) { none } else { @best_guess }
 }
 
@@ -56,13 +68,40 @@ pub fn Reception.erased_symbol_count(self) -> Int {
 pub fn Reception.is_symbol_erased(self, symbol: Int) -> Bool {
   require 0 <= symbol < @symbol_count()
 
+  claim result == has_lane(@erased_pairs[symbol / block_size], symbol % block_size / 2)
+
   (@erased_pairs[symbol / block_size] >> (symbol % block_size / 2)) & 1 == 1
 }
 
 pub fn Reception.is_bit_erased(self, bit: Int) -> Bool {
   require 0 <= bit < 8 * @best_guess.size
 
+  claim if result {
+    not has_lane(@best_guess[bit / 8], bit % 8) and @confidences[bit] == 0
+  }
+
   @is_symbol_erased(bit / 8 / block_bytes(@modulation) * block_size + bit % 8 * 2)
+}
+
+// A pair is erased if its samples say that it's lost, and unless it's erased, it has their bits.
+// Nothing is erased if every pair is on its levels and none is lost.
+pub spec fn agrees_with(reception: Reception, heard: Heard) -> Bool {
+  size = block_bytes(heard.modulation)
+  reception.modulation == heard.modulation
+    and reception.erased_pairs.size == heard.blocks
+    and every block in 0..heard.blocks {
+      every lane in 0..block_pairs {
+        verdict = heard.verdict(block, lane)
+        if has_lane(reception.erased_pairs[block], lane) {
+          not heard.is_clean()
+        } else {
+          not verdict.is_lost
+            and every at in 0..min(size, reception.best_guess.size - block * size) {
+              has_lane(reception.best_guess[block * size + at], lane) == (verdict.margins[at] > 0)
+            }
+        }
+      }
+    }
 }
 
 // There aren't as many samples as a frame of that format and size has.
@@ -82,6 +121,11 @@ pub simd fn receive(
   known_paths: Paths?,
 ) -> Reception fails WrongLength {
   claim fails == (samples.size != format.frame_size(message_size))
+  claim if succeeds {
+    result.best_guess.size == message_size
+      and agrees_with(result, Heard.of(samples, format, message_size, usable_level, known_paths))
+      and result.quality.has_erasures == (result.message() is none)
+  }
 
   expected = format.frame_size(message_size)
   if samples.size != expected { fail WrongLength { expected, found: samples.size } }
@@ -90,11 +134,12 @@ pub simd fn receive(
 
   // Each arm gets its own vector code, with the modulation folded in.
   spacing = format.pilot_spacing
+  blocks: ProofOnly<Int> = proof_only(block_count(format.modulation, message_size))
   quality = match format.modulation {
-    :bpsk => read_frame(edit readings, samples, :bpsk, spacing, usable_level, known_paths)
-    :qpsk => read_frame(edit readings, samples, :qpsk, spacing, usable_level, known_paths)
-    :qam16 => read_frame(edit readings, samples, :qam16, spacing, usable_level, known_paths)
-    :qam64 => read_frame(edit readings, samples, :qam64, spacing, usable_level, known_paths)
+    :bpsk => read_frame(edit readings, samples, :bpsk, spacing, usable_level, known_paths, blocks)
+    :qpsk => read_frame(edit readings, samples, :qpsk, spacing, usable_level, known_paths, blocks)
+    :qam16 => read_frame(edit readings, samples, :qam16, spacing, usable_level, known_paths, blocks)
+    :qam64 => read_frame(edit readings, samples, :qam64, spacing, usable_level, known_paths, blocks)
   }
 
   (best_guess, confidences, erased_pairs) = readings.finish(message_size)
@@ -108,11 +153,28 @@ inline fn read_frame(
   spacing: Spacing,
   usable_level: Level,
   known_paths: Paths?,
+  all_blocks: ProofOnly<Int>,
 ) -> Quality {
   require samples.size >= group_size
-  proved require modulation == readings.modulation
+  proved require modulation == readings.modulation, readings.erased_pairs.is_empty()
+  proved require all_blocks >= 0, samples.size == frame_length(spacing, all_blocks)
 
-  claim readings.modulation == modulation
+  spec heard = Heard {
+    samples,
+    modulation,
+    spacing,
+    blocks: all_blocks,
+    level: usable_level,
+    known_paths,
+  }
+
+  claim readings.modulation == modulation and readings.erased_pairs.size == all_blocks
+  claim readings.agrees_with(heard)
+  claim if heard.is_clean() {
+    every pairs in readings.erased_pairs { pairs == 0 }
+  }
+
+  claim result.has_erasures == any pairs in readings.erased_pairs { pairs != 0 }
 
   var measured = Background(samples, modulation, spacing), scatters = [Scatter {}; max_spacing]
   var start = paths_at(samples, known_paths), rest = samples[group_size..], total_noise = i128(0)
@@ -128,6 +190,17 @@ inline fn read_frame(
   }
 
   while rest.size >= block_size + group_size {
+    spec done = readings.erased_pairs.size
+
+    invariant readings.modulation == modulation and done <= all_blocks
+    invariant done == all_blocks or done % spacing == 0
+    invariant rest == samples[frame_length(spacing, done)..]
+    invariant start == heard.paths_at(frame_length(spacing, done) - group_size)
+    invariant readings.agrees_with(heard)
+    invariant if heard.is_clean() {
+      every pairs in readings.erased_pairs { pairs == 0 }
+    }
+
     invariant 0 <= total_noise <= readings.erased_pairs.size * noise.max_noise
 
     blocks = min(spacing, (rest.size - group_size) / block_size)
@@ -140,13 +213,23 @@ inline fn read_frame(
       thresholds: erasure.thresholds(usable_level, modulation, track),
     }
 
-    (first, heard) = (readings.erased_pairs.size, rest[..blocks * block_size])
-    found = read_run(edit readings, edit scatters[..blocks], heard, modulation, run)
+    (first, run_samples) = (readings.erased_pairs.size, rest[..blocks * block_size])
+    prove blocks == min(spacing, all_blocks - first)
+    proof layout.run_is_placed(spacing, all_blocks, first)
+    proof paths_are_heard(
+      heard,
+      frame_length(spacing, first) + blocks * block_size,
+      rest[blocks * block_size..],
+    )
+    proof run_is_heard(heard, first, run, run_samples)
+    spec earlier = readings
+    found = read_run(edit readings, edit scatters[..blocks], run_samples, modulation, run)
+    proof agreement_grows(earlier, readings, heard)
     is_in_doubt = found.is_off_levels and known_paths is none
     if is_in_doubt and measured.drowns(track, found.total_noise, blocks) {
-      for at in first..first + blocks { readings.erase(at, 0xff) }
+      readings.erase_blocks(first, first + blocks)
     } else if found.is_suspect {
-      review(edit readings, heard, scatters[..blocks], run, edit measured, usable_level)
+      review(edit readings, run_samples, scatters[..blocks], run, edit measured, usable_level)
     }
 
     total_noise += found.total_noise
@@ -188,11 +271,45 @@ inline fn read_run(
   claim readings.modulation == modulation
     and readings.erased_pairs.size == old readings.erased_pairs.size + scatters.size
   claim 0 <= result.total_noise <= scatters.size * noise.max_noise
+  claim (old readings.erased_pairs).is_prefix_of(readings.erased_pairs)
+    and (old readings.bytes).is_prefix_of(readings.bytes)
+
+  spec first = old readings.erased_pairs.size
+  spec is_clean = every at in 0..scatters.size {
+    every lane in 0..block_pairs { run.verdict_in(samples, modulation, at, lane).is_clean() }
+  }
+
+  claim every at in 0..scatters.size {
+    every lane in 0..block_pairs {
+      readings.follows(first + at, lane, run.verdict_in(samples, modulation, at, lane))
+    }
+  }
+
+  claim if is_clean {
+    not result.is_off_levels
+      and not result.is_suspect
+      and every at in 0..scatters.size { readings.erased_pairs[first + at] == 0 }
+  }
 
   var found = Findings {}
   for at in 0..scatters.size {
-    heard = samples[at * block_size..][..block_size]
-    decoded = block.decode(heard, modulation, run, i32(at * block_pairs))
+    invariant readings.modulation == modulation and readings.erased_pairs.size == first + at
+    invariant (old readings.erased_pairs).is_prefix_of(readings.erased_pairs)
+      and (old readings.bytes).is_prefix_of(readings.bytes)
+    invariant every done in 0..at {
+      every lane in 0..block_pairs {
+        readings.follows(first + done, lane, run.verdict_in(samples, modulation, done, lane))
+      }
+    }
+
+    invariant if is_clean {
+      not found.is_off_levels
+        and not found.is_suspect
+        and every done in 0..at { readings.erased_pairs[first + done] == 0 }
+    }
+
+    decoded =
+      block.decode(samples[at * block_size..][..block_size], modulation, run, i32(at * block_pairs))
     readings.add(modulation, decoded)
     scatters[at] = decoded.scatter
     found.total_noise += decoded.scatter.noise
@@ -209,4 +326,43 @@ inline fn paths_at(samples: [Sample], known_paths: Paths?) -> Paths {
   require samples.size >= group_size
 
   known_paths else pilots.estimate(samples[..group_size])
+}
+
+proof fn paths_are_heard(heard: Heard, at: Int, rest: [Sample]) {
+  require 0 <= at <= heard.samples.size - group_size, rest == heard.samples[at..]
+
+  claim heard.paths_at(at) == paths_at(rest, heard.known_paths)
+}
+
+proof fn run_is_heard(heard: Heard, first: Int, run: Run, samples: [Sample]) {
+  spec (start, length) =
+    (frame_length(heard.spacing, first), min(heard.spacing, heard.blocks - first))
+  spec end = start + length * block_size
+
+  require 0 <= first < heard.blocks, first % heard.spacing == 0
+  require end <= heard.samples.size,
+    samples == heard.samples[start..end],
+    run.pairs == length * block_pairs
+  require run.track == Track { start: heard.paths_at(start - group_size), end: heard.paths_at(end) }
+  require run.thresholds == erasure.thresholds(heard.level, heard.modulation, run.track)
+
+  claim every block in first..first + length {
+    every lane in 0..block_pairs {
+      run.verdict_in(samples, heard.modulation, block - first, lane) == heard.verdict(block, lane)
+    }
+  }
+
+  layout.run_is_placed(heard.spacing, heard.blocks, first)
+  prove every block in first..first + length { heard.track(block) == run.track }
+}
+
+proof fn agreement_grows(earlier: Readings, later: Readings, heard: Heard) {
+  require earlier.agrees_with(heard), earlier.modulation == later.modulation
+  require earlier.erased_pairs.is_prefix_of(later.erased_pairs),
+    earlier.bytes.is_prefix_of(later.bytes)
+  require every block in earlier.erased_pairs.size..later.erased_pairs.size {
+    every lane in 0..block_pairs { later.follows(block, lane, heard.verdict(block, lane)) }
+  }
+
+  claim later.agrees_with(heard)
 }

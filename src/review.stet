@@ -16,6 +16,8 @@ import ./scatter { Scatter }
 
 // A review would change nothing in a run that has no such block.
 pub inline fn is_suspect(decoded: Block, modulation: Modulation, run: Run) -> Bool {
+  claim if decoded.erased_pairs == 0 and decoded.scatter.worst_miss == 0 { not result }
+
   decoded.erased_pairs != 0
     or decoded.scatter.is_blurred()
     or decoded.scatter.has_stray_pair(modulation, run.noise)
@@ -32,8 +34,7 @@ pub fn review(
 ) {
   require samples.size == scatters.size * block_size, scatters.size <= readings.erased_pairs.size
 
-  claim readings.modulation == old readings.modulation
-    and readings.erased_pairs.size == old readings.erased_pairs.size
+  claim readings.only_erases_from(old readings)
 
   blocks = scatters.size
   first = readings.erased_pairs.size - blocks
@@ -53,6 +54,8 @@ pub fn review(
   // fade, every pair that might have been in it is erased.
   if astray.start < astray.end or readings.erased_pairs[first..].any(pairs => pairs != 0) {
     for at in 0..blocks {
+      invariant readings.only_erases_from(old readings)
+
       heard = samples[at * block_size..][..block_size]
       quiet = block.quiet_pairs(heard, usable_level, astray.start <= at < astray.end)
       if quiet != 0 { readings.erase(first + at, quiet) }
