@@ -66,6 +66,8 @@ pub fn receive(
   usable_level: Level = min_level,
   known_paths: Paths? = none,
 ) -> Reception fails WrongLength {
+  claim never panics
+  claim terminates
   claim fails == (samples.size != format.frame_size(message_size))
   claim if succeeds {
     result.best_guess.size == message_size

@@ -2,13 +2,186 @@
 // This file is only here for its proofs, so users can't import it.
 
 import ./air { Gains }
+import ./alamouti { Format, receive, send }
 import ./src/advice { Quality, advise }
-import ./src/constellation { Modulation, PairBits, PowerLimit, to_margins, to_symbols, unit_within }
+import ./src/constellation {
+  Modulation, PairBits, PowerLimit, to_margins, to_miss, to_symbols, unit_within,
+}
+import ./src/delivery { paths_seen }
 import ./src/erasure { Level, thresholds }
+import ./src/heard { Heard }
+import ./src/layout { block_bytes, block_pairs, block_size, has_lane }
 import ./src/pair { Part, Paths, Sample, combine, spread, strength }
 import ./src/pilots { Track, Weight }
 import ./src/recovery { is_close }
+import ./src/scatter { is_on_levels }
 import ./src/sender { pilot_pair }
+import ./src/sent
+
+// Sends any message through steady paths with no noise. If either path is usable, as the receiver
+// is told it or estimates it, the whole message comes back, whatever the other path is.
+pub proof fn a_message_survives(
+  message: [u8],
+  format: Format,
+  power_limit: PowerLimit,
+  gains: Gains,
+  level: Level,
+  known_paths: Paths?,
+) {
+  spec paths = paths_seen(gains, format.modulation, power_limit, known_paths is not none)
+
+  require known_paths is none or known_paths == gains.paths(format.modulation, power_limit)
+  require not are_both_weak(paths, level)
+
+  spec frame = send(message, format, power_limit)
+  spec samples = air.carry(frame, _ => gains)
+
+  claim receive(samples, format, message.size, level, known_paths).message() == message
+
+  modulation = format.modulation
+  size = block_bytes(modulation)
+  heard = Heard.of(samples, format, message.size, level, known_paths)
+  known_paths_are_close(modulation, power_limit, gains)
+  estimated_paths_are_close(unit_within(power_limit, modulation) * modulation.top_level, gains, 0)
+  prove every block in 0..heard.blocks {
+    every lane in 0..block_pairs {
+      heard.verdict(block, lane).is_clean() and every at in 0..size {
+        (heard.verdict(block, lane).margins[at] > 0)
+          == sent.bits_of(message, block * size, modulation, lane)[at]
+      }
+    }
+  } by {
+    delivery.pair_is_heard(frame, message, format, power_limit, gains, heard, block, lane)
+    a_pair_survives(
+      sent.bits_of(message, block * size, modulation, lane),
+      modulation,
+      power_limit,
+      gains,
+      paths,
+      level,
+    )
+  }
+
+  reception = receive(samples, format, message.size, level, known_paths)
+  prove heard.is_clean()
+  prove every byte in 0..message.size { reception.best_guess[byte] == message[byte] } by {
+    prove every lane in 0..block_pairs {
+      has_lane(reception.best_guess[byte], lane)
+        == (heard.verdict(byte / size, lane).margins[byte % size] > 0)
+    }
+
+    layout.same_lanes_are_equal(reception.best_guess[byte], message[byte])
+  }
+}
+
+// Sends any message through steady paths with no noise. If neither is usable, it's all erased.
+pub proof fn a_message_on_weak_paths_is_erased(
+  message: [u8],
+  format: Format,
+  power_limit: PowerLimit,
+  gains: Gains,
+  level: Level,
+  known_paths: Paths?,
+) {
+  require known_paths is none or known_paths == gains.paths(format.modulation, power_limit)
+  require are_both_weak(
+    paths_seen(gains, format.modulation, power_limit, known_paths is not none),
+    level,
+  )
+
+  spec frame = send(message, format, power_limit)
+  spec samples = air.carry(frame, _ => gains)
+  spec reception = receive(samples, format, message.size, level, known_paths)
+
+  claim every symbol in 0..reception.symbol_count() { reception.is_symbol_erased(symbol) }
+  claim message.is_empty() or reception.message() is none
+
+  prove samples.size == format.frame_size(message.size)
+  heard = Heard.of(samples, format, message.size, level, known_paths)
+  prove every symbol in 0..heard.blocks * block_size { reception.is_symbol_erased(symbol) } by {
+    delivery.pair_is_heard(
+      frame,
+      message,
+      format,
+      power_limit,
+      gains,
+      heard,
+      symbol / block_size,
+      0,
+    )
+    a_faded_symbol_is_erased(samples, format, message.size, level, known_paths, symbol)
+  }
+
+  prove message.is_empty() or reception.is_symbol_erased(0)
+}
+
+// With no noise, estimating the paths only matters to the laws above if one is within 2 of the
+// level.
+pub proof fn estimates_agree_on_what_is_usable(
+  modulation: Modulation,
+  power_limit: PowerLimit,
+  gains: Gains,
+  level: Level,
+) {
+  spec truth = gains.paths(modulation, power_limit)
+  spec estimated = paths_seen(gains, modulation, power_limit, false)
+
+  claim if not are_both_weak(truth, level + 2) { not are_both_weak(estimated, level) }
+  claim if are_both_weak(truth, level - 2) { are_both_weak(estimated, level) }
+
+  peak = unit_within(power_limit, modulation) * modulation.top_level
+  estimated_paths_are_close(peak, gains, 0)
+  delivery.neighbor_is_nearly_as_long(truth.first, estimated.first, level)
+  delivery.neighbor_is_nearly_as_long(truth.second, estimated.second, level)
+  delivery.neighbor_is_nearly_as_long(estimated.first, truth.first, level - 2)
+  delivery.neighbor_is_nearly_as_long(estimated.second, truth.second, level - 2)
+}
+
+// Takes any samples at all. A symbol is erased, and the message is withheld, if both paths are weak
+// at the pilots before or after its run, or on the line between them, or if its pair is silent.
+pub proof fn a_faded_symbol_is_erased(
+  samples: [Sample],
+  format: Format,
+  message_size: Size,
+  level: Level,
+  known_paths: Paths?,
+  symbol: Int,
+) {
+  spec heard = Heard.of(samples, format, message_size, level, known_paths)
+  spec (block, lane) = (symbol / block_size, symbol % block_size / 2)
+  spec (track, at) =
+    (heard.track(block), layout.block_start(format.pilot_spacing, block) + 2 * lane)
+  spec nothing = Sample { re: 0, im: 0 }
+
+  require samples.size == format.frame_size(message_size), 0 <= symbol < heard.blocks * block_size
+  require are_both_weak(track.start, level)
+    or are_both_weak(track.end, level)
+    or are_both_weak(heard.paths(block, lane), level)
+    or (heard.sample(at) == nothing and heard.sample(at + 1) == nothing)
+
+  spec reception = receive(samples, format, message_size, level, known_paths)
+
+  claim reception.is_symbol_erased(symbol) and reception.message() is none
+
+  // The pair has one bit of each of its block's bytes.
+  spec size = block_bytes(format.modulation)
+
+  claim every byte in block * size..min((block + 1) * size, message_size) {
+    reception.is_bit_erased(8 * byte + lane)
+      and reception.confidences[8 * byte + lane] == 0
+      and not has_lane(reception.best_guess[byte], lane)
+  }
+
+  weak_paths_erase(
+    format.modulation,
+    level,
+    track,
+    heard.paths(block, lane),
+    heard.sample(at),
+    heard.sample(at + 1),
+  )
+  prove heard.verdict(block, lane).is_lost
+}
 
 // Sends any pair through steady paths with no noise. If either path is usable, the pair isn't
 // erased and each bit comes back, whatever the other path is. The receiver's idea of the paths may
@@ -34,11 +207,16 @@ pub proof fn a_pair_survives(
 
   claim not thresholds(level, modulation, steady).erases(modulation, paths, early, late)
   claim every at in 0..2 * modulation.bits { (margins[at] > 0) == bits[at] }
+  claim is_on_levels(
+    to_miss(modulation, combine(paths, early, late), strength(paths)),
+    strength(paths),
+  )
 
   levels = recovery.levels_of(modulation, bits)
   recovery.samples_fit(modulation, unit, bits, gains, paths, early, late)
   recovery.usable_is_heard(modulation, level, levels, paths, early, late)
   recovery.axes_land_near(modulation, levels, paths, early, late)
+  recovery.pair_is_on_levels(modulation, bits, paths, early, late)
   recovery.near_gives_bits(modulation, bits, combine(paths, early, late), strength(paths))
 }
 

@@ -92,7 +92,7 @@ pub inline fn to_miss(modulation: Modulation, axes: [Combined; 4], strength: Str
     + miss(modulation, axes[3], strength) / 4
 }
 
-inline fn miss(modulation: Modulation, axis: Combined, strength: Strength) -> u32 {
+pub inline fn miss(modulation: Modulation, axis: Combined, strength: Strength) -> u32 {
   folds = to_folds(modulation, axis, strength)
   last = match modulation {
     :bpsk | :qpsk => folds.0

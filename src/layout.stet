@@ -48,6 +48,12 @@ pub proof fn some_lane_is_set(byte: u8) {
   claim (byte != 0) == any lane in 0..block_pairs { has_lane(byte, lane) }
 }
 
+pub proof fn same_lanes_are_equal(a: u8, b: u8) {
+  require every lane in 0..block_pairs { has_lane(a, lane) == has_lane(b, lane) }
+
+  claim a == b
+}
+
 // Where a block starts in its frame. A group of pilots comes before its run, and before each other.
 pub spec fn block_start(spacing: Spacing, block: Int) -> Int {
   block * block_size + (block / spacing + 1) * group_size

@@ -4,12 +4,13 @@
 // few units, and a usable path is long enough that this can't carry a level across its boundary.
 
 import ../air { Gains, unity }
-import ./constellation { Modulation, PairBits, level, to_margins, to_symbols }
+import ./constellation { Axis, Modulation, PairBits, level, miss, to_margins, to_miss, to_symbols }
 import ./erasure { Level, min_level, thresholds }
 import ./pair {
   Combined, Part, Paths, Sample, Strength, Symbol, combine, max_part, spread, strength,
 }
 import ./pilots { Track }
+import ./scatter { is_on_levels }
 
 // Four numbers that go together: a pair's levels, or the parts of two samples or of two paths.
 pub spec data Four { a: Int, b: Int, c: Int, d: Int }
@@ -256,4 +257,116 @@ pub proof fn near_gives_bits(
   claim every at in 0..2 * modulation.bits {
     (to_margins(modulation, axes, strength)[at] > 0) == bits[at]
   }
+}
+
+// The code is orthogonal, so the samples' errors are shared among the four axes. Their mean miss is
+// then far less than the worst that one of them could be.
+pub proof fn pair_is_on_levels(
+  modulation: Modulation,
+  bits: PairBits,
+  paths: Paths,
+  early: Sample,
+  late: Sample,
+) {
+  spec top = modulation.top_level
+  spec k = levels_of(modulation, bits)
+  spec axes = combine(paths, early, late)
+
+  require fits(top, k, paths, early, late)
+
+  claim is_on_levels(to_miss(modulation, axes, strength(paths)), strength(paths))
+
+  (p, q, r, s) =
+    (Int(paths.first.re), Int(paths.first.im), Int(paths.second.re), Int(paths.second.im))
+  heard = Four { a: early.re, b: early.im, c: late.re, d: late.im }
+  y = expected(paths, k)
+  error = Four {
+    a: top * heard.a - y.a,
+    b: top * heard.b - y.b,
+    c: top * heard.c - y.c,
+    d: top * heard.d - y.d,
+  }
+
+  (a, b) = (Four { a: p, b: q, c: r, d: s }, Four { a: -q, b: p, c: s, d: -r })
+  (c, d) = (Four { a: r, b: s, c: -p, d: -q }, Four { a: -s, b: r, c: -q, d: p })
+  shares = Four { a: dot(a, error), b: dot(b, error), c: dot(c, error), d: dot(d, error) }
+  prove dot(shares, shares) == power_of(paths) * dot(error, error)
+  shares_are_small(shares, error, power_of(paths))
+  axis_misses_by_its_share(top, a, heard, y, k.a, axes[0], strength(paths), shares.a)
+  axis_misses_by_its_share(top, b, heard, y, k.b, axes[1], strength(paths), shares.b)
+  axis_misses_by_its_share(top, c, heard, y, k.c, axes[2], strength(paths), shares.c)
+  axis_misses_by_its_share(top, d, heard, y, k.d, axes[3], strength(paths), shares.d)
+  miss_is_at_most_the_distance(modulation, bits, 0, axes[0], strength(paths))
+  miss_is_at_most_the_distance(modulation, bits, 1, axes[1], strength(paths))
+  miss_is_at_most_the_distance(modulation, bits, 2, axes[2], strength(paths))
+  miss_is_at_most_the_distance(modulation, bits, 3, axes[3], strength(paths))
+}
+
+proof fn shares_are_small(shares: Four, error: Four, power: Int) {
+  require power >= 0, dot(shares, shares) == power * dot(error, error)
+  require is_within(error.a, 0, slack),
+    is_within(error.b, 0, slack),
+    is_within(error.c, 0, slack),
+    is_within(error.d, 0, slack)
+
+  spec total = shares.a.abs() + shares.b.abs() + shares.c.abs() + shares.d.abs()
+
+  claim 2 * total <= power + 16 * slack * slack
+
+  prove dot(error, error) <= 4 * slack * slack
+  prove dot(shares, shares) <= 4 * slack * slack * power
+  square_of_sum(shares.a.abs(), shares.b.abs(), shares.c.abs(), shares.d.abs())
+  prove total * total <= 16 * slack * slack * power
+  root_is_under_mean(total, power, 16 * slack * slack)
+}
+
+proof fn square_of_sum(a: Int, b: Int, c: Int, d: Int) {
+  claim (a + b + c + d) * (a + b + c + d) <= 4 * (a * a + b * b + c * c + d * d)
+
+  prove (a - b) * (a - b) + (c - d) * (c - d) >= 0
+  prove (a + b - c - d) * (a + b - c - d) >= 0
+}
+
+proof fn root_is_under_mean(root: Int, a: Int, b: Int) {
+  require a >= 0, b >= 0, root * root <= a * b
+
+  claim 2 * root <= a + b
+
+  prove (a - b) * (a - b) >= 0
+  prove (2 * root) * (2 * root) <= (a + b) * (a + b)
+}
+
+// The products' dropped bits add up to 7 × 64 for the axis, and 7 × 32 for the strength.
+proof fn axis_misses_by_its_share(
+  top: Int,
+  w: Four,
+  heard: Four,
+  y: Four,
+  level: Int,
+  axis: Int,
+  strength: Int,
+  share: Int,
+) {
+  require 1 <= top <= 7,
+    -7 <= level <= 7,
+    dot(w, y) == level * dot(w, w),
+    share == top * dot(w, heard) - dot(w, y)
+  require is_within(16 * axis, dot(w, heard), 64), is_within(16 * strength, dot(w, w), 32)
+
+  claim is_within(16 * (top * axis - level * strength), share, 7 * (64 + 32))
+
+  scale(16 * axis, dot(w, heard), 64, top)
+  scale(16 * strength, dot(w, w), 32, level)
+}
+
+proof fn miss_is_at_most_the_distance(
+  modulation: Modulation,
+  bits: PairBits,
+  at: Axis,
+  axis: Combined,
+  strength: Strength,
+) {
+  spec distance = Int(modulation.top_level) * axis - Int(level(modulation, bits, at)) * strength
+
+  claim miss(modulation, axis, strength) <= max(distance, -distance) by { cases modulation }
 }

@@ -1,0 +1,86 @@
+// The lemmas that take the laws in proved.stet from one pair to a whole frame. None of this is
+// compiled.
+
+import ../air { Gains }
+import ./constellation { Modulation, PowerLimit, unit_within }
+import ./heard { Heard }
+import ./layout {
+  Format, block_bytes, block_count, block_pairs, block_start, group_after, group_before, group_size,
+  run_length,
+}
+import ./pair { Instant, Paths, Sample }
+import ./pilots { Track }
+import ./sender { pilot_pair }
+import ./sent { bits_of, has_block, has_pilots, is_frame_of, sent_pair }
+
+// What a receiver takes steady paths to be, if it's told them or if it has to estimate them.
+pub spec fn paths_seen(
+  gains: Gains,
+  modulation: Modulation,
+  power_limit: PowerLimit,
+  are_known: Bool,
+) -> Paths {
+  if are_known { return gains.paths(modulation, power_limit) }
+  (early, late) = pilot_pair(unit_within(power_limit, modulation) * modulation.top_level)
+  pilots.estimate([
+    gains.arrival(early),
+    gains.arrival(late),
+    gains.arrival(early),
+    gains.arrival(late),
+  ])
+}
+
+// With steady paths and no noise, every pair is heard through the same paths, as it was sent.
+pub proof fn pair_is_heard(
+  frame: [Instant],
+  message: [u8],
+  format: Format,
+  power_limit: PowerLimit,
+  gains: Gains,
+  heard: Heard,
+  block: Int,
+  lane: Int,
+) {
+  spec (modulation, spacing) = (format.modulation, format.pilot_spacing)
+  spec unit = unit_within(power_limit, modulation)
+  spec paths = paths_seen(gains, modulation, power_limit, heard.known_paths is not none)
+
+  require is_frame_of(frame, message, format, unit), heard.samples.size == frame.size
+  require every at in 0..frame.size { heard.samples[at] == gains.arrival(frame[at]) }
+  require heard.spacing == spacing, heard.blocks == block_count(modulation, message.size)
+  require heard.known_paths is none or heard.known_paths == gains.paths(modulation, power_limit)
+  require 0 <= block < heard.blocks, 0 <= lane < block_pairs
+
+  spec pair =
+    sent_pair(modulation, unit, bits_of(message, block * block_bytes(modulation), modulation, lane))
+  spec start = block_start(spacing, block) + 2 * lane
+
+  claim heard.track(block) == Track { start: paths, end: paths }
+    and heard.paths(block, lane) == paths
+  claim heard.sample(start) == gains.arrival(pair.0)
+    and heard.sample(start + 1) == gains.arrival(pair.1)
+
+  // The pilots after a run are either the frame's last, or those before the next run.
+  first = block - block % spacing
+  next = first + run_length(spacing, heard.blocks, block)
+  layout.run_is_placed(spacing, heard.blocks, first)
+  prove has_block(frame, message, modulation, spacing, unit, block)
+  if next < heard.blocks {
+    layout.run_is_placed(spacing, heard.blocks, next)
+    prove has_block(frame, message, modulation, spacing, unit, next)
+  }
+
+  prove has_pilots(frame, group_after(spacing, heard.blocks, block), modulation, unit)
+  prove heard.paths_at(group_before(spacing, block)) == paths
+  prove heard.paths_at(group_after(spacing, heard.blocks, block)) == paths
+}
+
+pub proof fn neighbor_is_nearly_as_long(path: Sample, neighbor: Sample, length: Int) {
+  require length >= 0, -1 <= path.re - neighbor.re <= 1, -1 <= path.im - neighbor.im <= 1
+
+  claim if path.power() >= (length + 2) * (length + 2) { neighbor.power() >= length * length }
+
+  (re, im) = (Int(neighbor.re).abs(), Int(neighbor.im).abs())
+  prove path.power() <= (re + 1) * (re + 1) + (im + 1) * (im + 1)
+  prove if neighbor.power() < length * length { re < length and im < length }
+}
