@@ -41,7 +41,6 @@ pub proof fn a_message_survives(
   modulation = format.modulation
   size = block_bytes(modulation)
   heard = Heard.of(samples, format, message.size, level, known_paths)
-  known_paths_are_close(modulation, power_limit, gains)
   estimated_paths_are_close(unit_within(power_limit, modulation) * modulation.top_level, gains, 0)
   prove every block in 0..heard.blocks {
     every lane in 0..block_pairs {
@@ -96,7 +95,6 @@ pub proof fn a_message_on_weak_paths_is_erased(
   claim every symbol in 0..reception.symbol_count() { reception.is_symbol_erased(symbol) }
   claim message.is_empty() or reception.message() is none
 
-  prove samples.size == format.frame_size(message.size)
   heard = Heard.of(samples, format, message.size, level, known_paths)
   prove every symbol in 0..heard.blocks * block_size { reception.is_symbol_erased(symbol) } by {
     delivery.pair_is_heard(

@@ -182,12 +182,6 @@ inline fn Lanes.pack(self, modulation: Modulation, scale: Scale, scattered: Scat
       }
     }
 
-    invariant every done in 0..at {
-      every lane in 0..block_pairs {
-        @erased[lane] > 0 or has_lane(bytes[done], lane) == (@margins[done][lane] > 0)
-      }
-    }
-
     // An erased pair leans to neither value of any bit.
     var row = @margins[at]
     for lane in 0..block_pairs {

@@ -65,13 +65,9 @@ pub proof fn pair_is_heard(
   next = first + run_length(spacing, heard.blocks, block)
   layout.run_is_placed(spacing, heard.blocks, first)
   prove has_block(frame, message, modulation, spacing, unit, block)
-  if next < heard.blocks {
-    layout.run_is_placed(spacing, heard.blocks, next)
-    prove has_block(frame, message, modulation, spacing, unit, next)
-  }
+  if next < heard.blocks { layout.run_is_placed(spacing, heard.blocks, next) }
 
   prove has_pilots(frame, group_after(spacing, heard.blocks, block), modulation, unit)
-  prove heard.paths_at(group_before(spacing, block)) == paths
   prove heard.paths_at(group_after(spacing, heard.blocks, block)) == paths
 }
 
@@ -81,6 +77,5 @@ pub proof fn neighbor_is_nearly_as_long(path: Sample, neighbor: Sample, length: 
   claim if path.power() >= (length + 2) * (length + 2) { neighbor.power() >= length * length }
 
   (re, im) = (Int(neighbor.re).abs(), Int(neighbor.im).abs())
-  prove path.power() <= (re + 1) * (re + 1) + (im + 1) * (im + 1)
   prove if neighbor.power() < length * length { re < length and im < length }
 }

@@ -116,12 +116,7 @@ pub fn Readings.erase(edit self, at: Size, mask: u8) {
 
   size = block_bytes(@modulation)
   for byte in at * size..(at + 1) * size {
-    invariant @bytes.size == old @bytes.size and @confidences.size == old @confidences.size
     invariant hides_erasures(@modulation, @bytes, @confidences, @erased_pairs)
-    invariant every other in 0..@bytes.size {
-      @bytes[other]
-        == if at * size <= other < byte { (old @bytes)[other] & ~mask } else { (old @bytes)[other] }
-    }
 
     invariant every done in at * size..byte {
       every lane in 0..block_pairs {
@@ -145,11 +140,7 @@ pub fn Readings.erase_blocks(edit self, start: Size, end: Size) {
 
   claim @only_erases_from(old self)
 
-  for at in start..end {
-    invariant @only_erases_from(old self)
-
-    @erase(at, 0xff)
-  }
+  for at in start..end { @erase(at, 0xff) }
 }
 
 // Returns the bytes and the confidences without their padding, and the erased pairs.

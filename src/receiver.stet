@@ -47,8 +47,6 @@ pub fn Reception.message(self) -> [u8]? {
   prove every block in 0..@erased_pairs.size {
     (@erased_pairs[block] != 0)
       == any lane in 0..block_pairs { @is_symbol_erased(block * block_size + 2 * lane) }
-  } by {
-    layout.some_lane_is_set(@erased_pairs[block])
   }
 
   if @erased_pairs.any(pairs => pairs != 0) { none } else { @best_guess }
@@ -195,6 +193,9 @@ inline fn read_frame(
     invariant readings.modulation == modulation and done <= all_blocks
     invariant done == all_blocks or done % spacing == 0
     invariant rest == samples[frame_length(spacing, done)..]
+
+    // Each run starts from the pilots that ended the last, and leaves the earlier ones as they
+    // were.
     invariant start == heard.paths_at(frame_length(spacing, done) - group_size)
     invariant readings.agrees_with(heard)
     invariant if heard.is_clean() {
@@ -216,11 +217,6 @@ inline fn read_frame(
     (first, run_samples) = (readings.erased_pairs.size, rest[..blocks * block_size])
     prove blocks == min(spacing, all_blocks - first)
     proof layout.run_is_placed(spacing, all_blocks, first)
-    proof paths_are_heard(
-      heard,
-      frame_length(spacing, first) + blocks * block_size,
-      rest[blocks * block_size..],
-    )
     proof run_is_heard(heard, first, run, run_samples)
     spec earlier = readings
     found = read_run(edit readings, edit scatters[..blocks], run_samples, modulation, run)
@@ -294,8 +290,6 @@ inline fn read_run(
   var found = Findings {}
   for at in 0..scatters.size {
     invariant readings.modulation == modulation and readings.erased_pairs.size == first + at
-    invariant (old readings.erased_pairs).is_prefix_of(readings.erased_pairs)
-      and (old readings.bytes).is_prefix_of(readings.bytes)
     invariant every done in 0..at {
       every lane in 0..block_pairs {
         readings.follows(first + done, lane, run.verdict_in(samples, modulation, done, lane))
@@ -328,12 +322,6 @@ inline fn paths_at(samples: [Sample], known_paths: Paths?) -> Paths {
   known_paths else pilots.estimate(samples[..group_size])
 }
 
-proof fn paths_are_heard(heard: Heard, at: Int, rest: [Sample]) {
-  require 0 <= at <= heard.samples.size - group_size, rest == heard.samples[at..]
-
-  claim heard.paths_at(at) == paths_at(rest, heard.known_paths)
-}
-
 proof fn run_is_heard(heard: Heard, first: Int, run: Run, samples: [Sample]) {
   spec (start, length) =
     (frame_length(heard.spacing, first), min(heard.spacing, heard.blocks - first))
@@ -353,7 +341,6 @@ proof fn run_is_heard(heard: Heard, first: Int, run: Run, samples: [Sample]) {
   }
 
   layout.run_is_placed(heard.spacing, heard.blocks, first)
-  prove every block in first..first + length { heard.track(block) == run.track }
 }
 
 proof fn agreement_grows(earlier: Readings, later: Readings, heard: Heard) {

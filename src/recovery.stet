@@ -290,6 +290,8 @@ pub proof fn pair_is_on_levels(
   (a, b) = (Four { a: p, b: q, c: r, d: s }, Four { a: -q, b: p, c: s, d: -r })
   (c, d) = (Four { a: r, b: s, c: -p, d: -q }, Four { a: -s, b: r, c: -q, d: p })
   shares = Four { a: dot(a, error), b: dot(b, error), c: dot(c, error), d: dot(d, error) }
+
+  // Combining only turns the errors and scales them by the paths.
   prove dot(shares, shares) == power_of(paths) * dot(error, error)
   shares_are_small(shares, error, power_of(paths))
   axis_misses_by_its_share(top, a, heard, y, k.a, axes[0], strength(paths), shares.a)
@@ -314,26 +316,13 @@ proof fn shares_are_small(shares: Four, error: Four, power: Int) {
   claim 2 * total <= power + 16 * slack * slack
 
   prove dot(error, error) <= 4 * slack * slack
-  prove dot(shares, shares) <= 4 * slack * slack * power
-  square_of_sum(shares.a.abs(), shares.b.abs(), shares.c.abs(), shares.d.abs())
-  prove total * total <= 16 * slack * slack * power
   root_is_under_mean(total, power, 16 * slack * slack)
-}
-
-proof fn square_of_sum(a: Int, b: Int, c: Int, d: Int) {
-  claim (a + b + c + d) * (a + b + c + d) <= 4 * (a * a + b * b + c * c + d * d)
-
-  prove (a - b) * (a - b) + (c - d) * (c - d) >= 0
-  prove (a + b - c - d) * (a + b - c - d) >= 0
 }
 
 proof fn root_is_under_mean(root: Int, a: Int, b: Int) {
   require a >= 0, b >= 0, root * root <= a * b
 
   claim 2 * root <= a + b
-
-  prove (a - b) * (a - b) >= 0
-  prove (2 * root) * (2 * root) <= (a + b) * (a + b)
 }
 
 // The products' dropped bits add up to 7 × 64 for the axis, and 7 × 32 for the strength.
@@ -354,9 +343,6 @@ proof fn axis_misses_by_its_share(
   require is_within(16 * axis, dot(w, heard), 64), is_within(16 * strength, dot(w, w), 32)
 
   claim is_within(16 * (top * axis - level * strength), share, 7 * (64 + 32))
-
-  scale(16 * axis, dot(w, heard), 64, top)
-  scale(16 * strength, dot(w, w), 32, level)
 }
 
 proof fn miss_is_at_most_the_distance(
@@ -368,5 +354,5 @@ proof fn miss_is_at_most_the_distance(
 ) {
   spec distance = Int(modulation.top_level) * axis - Int(level(modulation, bits, at)) * strength
 
-  claim miss(modulation, axis, strength) <= max(distance, -distance) by { cases modulation }
+  claim miss(modulation, axis, strength) <= max(distance, -distance)
 }

@@ -91,10 +91,6 @@ inline fn encode_block(bytes: [u8], modulation: Modulation, unit: Part) -> [Inst
   // This loop only stores numbers, so that it's vectorized. The next one builds the records.
   var parts = [[Part(0); block_pairs]; 4]
   for lane in 0..block_pairs {
-    invariant every k in 0..block_pairs {
-      every axis in 0..4 { -peak <= parts[axis][k] <= peak }
-    }
-
     invariant every k in 0..lane {
       to_symbols(modulation, unit, bits_of(bytes, 0, modulation, k))
         == (
