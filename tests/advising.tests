@@ -65,6 +65,28 @@ test "a lost frame gets the sturdiest format" {
   expect receive(heard, format, 5).advice() == Format { modulation: :bpsk, pilot_spacing: 1 }
 }
 
+test "the measurements are of the frame's weakest pilots, its largest move and its mean noise" {
+  format = Format { modulation: :qpsk, pilot_spacing: 3 }
+  var rng = random.new(2)
+  message = rng.bytes(1204)
+
+  // The path falls from 4,000 to 2,000 over 20 runs, comes back over 10, and then stays.
+  var heard = air.carry(send(message, format, max_power), at => {
+    run = F64(at) / 52.0
+    path = min(max(4000.0 - 100.0 * run, 200.0 * run - 2000.0), 4000.0)
+    Gains { first: air.blocked, second: Gain.polar(path / 8191.0, 1.0) }
+  })
+
+  clean = receive(heard, format, message.size).quality
+  expect 2000 <= clean.weakest_power.isqrt() < 2010 and 198 <= clean.largest_move.isqrt() <= 202
+  expect clean.longest_run == 3 and not clean.has_erasures and not clean.has_unreadable_block
+
+  // The variance is 10,000, and the error in the paths' estimates adds a third to that.
+  air.add_noise(edit heard, 100, edit rng)
+  noisy = receive(heard, format, message.size).quality
+  expect 11_500 < noisy.pilot_noise < 15_000 and 11_500 < noisy.data_noise < 15_000
+}
+
 // `turn` is how far the paths turn in each run, `second` scales the second path, and `dip` scales
 // both for the first block.
 data Link {

@@ -123,6 +123,19 @@ test "a block that looks clean isn't trusted between two that don't" {
   expect counts.wrong > 32 and counts.trusted == 5 * 64 and counts.trusted_wrong == 0
 }
 
+test "two brief fades that are most of a run apart leave none of it trusted" {
+  format = Format { modulation: :qam64, pilot_spacing: 4 }
+  var rng = random.new(18)
+  message = rng.bytes(96)
+  heard = air.carry(send(message, format, max_power), at => {
+    gain = Gain.polar(if at is 10..=11 | 40..=41 { 0.3 } else { 0.5 }, 1.0)
+    Gains { first: gain, second: air.blocked }
+  })
+
+  confidences = receive(heard, format, message.size).confidences
+  expect confidences == List.filled(384, u8(0)) + List.filled(384, u8(255))
+}
+
 test "steady noise that the advice allows is seldom taken for a fade" {
   // With only two groups, the pilots now and then show a quarter of the noise that there is.
   (pilot_spacing, percent) = each((1, 1), (8, 3))

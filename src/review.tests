@@ -1,0 +1,32 @@
+// With this strength, a miss of 1,000 is a hundredth of the way to a boundary.
+fn scatter_of(mean_miss: u32, worst_miss: u32) -> Scatter {
+  Scatter {
+    worst_miss,
+    mean_miss,
+    mean_strength: 100_000,
+    noise: noise.of_data(:qpsk, mean_miss, 100_000),
+  }
+}
+
+// The block is its run's only one, so as much as this can be put down to noise that the pilots hid.
+const most_noise = 50_000
+
+fn is_astray(mean_miss: u32, worst_miss: u32, run_noise: Noise, still_noise: Noise) -> Bool {
+  scatters = [scatter_of(mean_miss, worst_miss)]
+  astray_span(scatters, :qpsk, run_noise, still_noise, most_noise).end > 0
+}
+
+test is_astray {
+  // One pair stands out, unless the pilots' noise or the paths' movement explains it.
+  5000, 40_000, 1000, 1000         => true
+  5000, 40_000, 30_000, 1000       => false
+
+  // A little scatter everywhere may be noise that the pilots hid, but not a blurred block.
+  20_000, 30_000, 6000, 6000       => false
+  30_000, 40_000, 6000, 6000       => true
+  30_000, 40_000, 30_000, 6000     => false
+
+  // Only noise excuses an unreadable block.
+  50_000, 70_000, 900_000, 6000    => true
+  50_000, 70_000, 300_000, 300_000 => false
+}
