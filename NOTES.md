@@ -3,7 +3,7 @@
 ## Open questions
 - **What kind of limit is the power limit?** We take the strictest reading: it holds at every instant, for both antennas together, and not just on average.
 - **Is the usable level for each path, or for their sum?** SPEC.md says "both paths", so it's for each. Two paths that are just under it are erased, though together they might have been readable.
-- **What counts as a fade that the receiver must notice?** It only hears the paths at its pilots. A fade that reaches a group of them is erased in full, but a brief and shallow one between two groups can be missed (see below).
+- **What counts as a fade that the receiver must notice?** No receiver can notice them all: 16-QAM's corners at a third of the gain are exactly the samples of another message through steady paths, which rule 1 says must be delivered. So rules 3 and 5 can't be absolute between two groups of pilots. We erase when the pilots show a fade or the data shows a sign of one. Noise can hide that sign, and README.md says how much it takes. Closing that would take a checksum in the frame.
 - **How do the two ends agree?** SPEC.md has no header or return channel. So the caller tells the receiver a frame's format and size, and carries the advice back to the sender.
 
 ## Rules that always hold
@@ -18,9 +18,11 @@
 - A path is judged by the receiver's estimate, unless the caller gives the true one. So noise or rounding can put a path that's very near the usable level on either side of it.
 - When in doubt, erase. If both paths are unusable at a group of pilots, the runs on both sides are erased whole. A pair is also erased if it's 9 dB quieter than the faintest that its paths could deliver, which heavy noise occasionally causes too.
 - Both symbols of a pair are erased together, and padding counts among the symbols.
-- A fade that starts and ends between two groups of pilots is only erased if it makes the pairs that quiet, or quieter than any usable path could. Otherwise it lowers their block's confidences.
-- If most of a run's symbols are scattered far more than its pilots explain, all of its bits get a confidence of 0, but aren't erased. That catches paths that turn about a whole circle between pilots, except in heavy noise, where such bits can be wrong and still trusted.
-- The advice looks at one frame, and goes by its weakest pilots. It picks the most bits that leave each level four deviations of noise from its boundary, and that the closest pilots could follow.
+- A run is erased whole if its estimated paths can't be told from the noise. Their power at each end has to be above the pilots' noise, and on average above the data's, by a factor of 1 + 4 / the number of groups, times 3 for 16-QAM or 7 for 64-QAM. Paths that the caller gives are believed.
+- A pair is off its levels if it misses them by over an eighth of the way to a boundary, after allowing for rounding. A run with no such pair and no erasure is taken as it is, so a fade that's shallower than that isn't noticed.
+- A block is astray if one of its pairs, or the whole block, is further off its levels than noise explains. Every bit from a run's first such block to its last gets a confidence of 0. If that's most of the run, or most of its blocks are blurred, as when the paths turn a whole circle between pilots, all of the run's bits do. Steady noise near the most that the advice allows causes that too, in up to a few frames in a hundred.
+- If a run has an erased pair or a block that's astray, every pair in it that's quiet enough to have come by unusable paths is erased too, even if it was good. That's a pair with a power under 9 × level², or among the blocks that are astray, one with such a sample. Louder pairs stay, so `message()` can hold bits whose confidence is 0.
+- The advice looks at one frame, and goes by its weakest pilots. It picks the most bits that leave each level four deviations of noise from its boundary, and that the closest pilots could follow. If any block was unreadable, missing its levels by over 3/8 of the way to a boundary on average, it picks BPSK.
 - A message that's shorter than the spacing counts as having been sent at the spacing that it filled, so short messages don't get advice for a wide one.
 - An empty message is a frame of four pilots.
 - Samples that are sent keep to 14 bits, so that two paths at full gain can't clip the receiver. That sets `max_power`.

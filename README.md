@@ -34,7 +34,7 @@ The demo flies a drone over a field, with two antennas and then with one. The be
     stet build demo/main.stet -o tmp/demo && tmp/demo
     stet build bench/main.stet -o tmp/bench && tmp/bench
 
-On one core with AVX2, it sends 500 to 1,100 million instants a second, and receives 300 to 700 million.
+On one core with AVX2, it sends 300 to 1,100 million instants a second, and receives 140 to 450 million.
 
 ## Calls
 
@@ -50,7 +50,13 @@ On one core with AVX2, it sends 500 to 1,100 million instants a second, and rece
 
 A `Format` is a modulation (`:bpsk`, `:qpsk`, `:qam16` or `:qam64`, for 1, 2, 4 or 6 bits in a symbol) and a pilot spacing (1 to 32 blocks of 16 symbols). `Format {}` is the sturdiest, so start with that.
 
-The caller lines the samples up with the frame, one for each instant, and tells the receiver the format and size. There's no checksum or error correction: the confidences are there to feed one. They hold while the paths turn by under half a circle between pilots, and following the advice keeps them well inside that.
+The caller lines the samples up with the frame, one for each instant, and tells the receiver the format and size. There's no checksum or error correction: the confidences are there to feed one. They hold while the paths change smoothly and turn by under half a circle between pilots, and following the advice keeps them well inside that. The last section says what else can fool them.
+
+## Noise and the usable level
+
+Noise alone looks like a path with a magnitude of about half its deviation. So **set the level to at least twice the deviation of your receiver's noise,** on each part of a sample. The default suits a deviation of up to 64.
+
+If the noise is louder than that, the receiver still erases paths that it can't tell from the noise that it measures. But a short frame says little about its noise. Noise alone then passes for a message in up to about one short frame in a thousand, or a few in a thousand if it's loud enough to clip. And good BPSK or QPSK frames with only two groups of pilots start to be erased when the deviation is about a third of the paths' magnitude, so keep the pilots close on such a link.
 
 ## The frame
 
@@ -58,16 +64,31 @@ A frame starts and ends with four pilots, and has four more after each run of `p
 
 ## What's proved
 
+These hold for every message, format and power limit, on `send` and `receive` as you call them. The laws are in proved.stet and alamouti.stet.
+
 - No instant of any frame is over the power limit, pilots included.
-- With steady paths and no noise, a pair of symbols isn't erased and gives back every bit, as long as one path is usable as the receiver sees it. The other can be anything, including blocked. That covers every modulation and power limit and all of the rounding, with paths that are known or estimated from pilots. Packing pairs into a frame and taking them out again is only tested.
-- The receiver decides to erase a pair whenever it sees both paths below the usable level, at that pair or at either end of its run, or the pair is silent. Carrying that decision into the `Reception` is only tested.
-- No message or samples can make `send` or `receive` overflow or panic, short of running out of memory. `receive` refuses a frame exactly when its length isn't `frame_size`.
-- At the same spacing, measurements that are weaker, noisier or faster moving never get advice for more bits in a symbol. An erasure gets the sturdiest format, and the spacing at most doubles. Taking the measurements is only tested.
+- With steady paths and no noise, `message()` gives back the whole message, as long as one path is usable as the receiver sees it. The other can be anything, including blocked. If neither is usable, every symbol is erased. That covers paths that are known or estimated from pilots, and all of the rounding. An estimate can only fall on the other side of the level from the true path if that's within 2 of it. The paths are those that `air` simulates.
+- Whatever the samples are, a symbol is erased if both paths are below the level at the pilots before or after its run, or on the straight line between those, or if its pair is silent. This goes by what the pilots show, or by the paths that you give. Noticing a fade that the pilots don't show is only tested, unless it's silent.
+- However a symbol came to be erased, its bits read as 0 and have a confidence of 0. `message()` is none exactly when some symbol is erased.
+- No message or samples can make `send` or `receive` overflow or panic, short of running out of memory, and `receive` always ends. It refuses a frame exactly when its length isn't `frame_size`.
+- At the same spacing, measurements that are weaker, noisier, faster moving or less readable never get advice for more bits in a symbol. An erasure gets the sturdiest format, and the spacing at most doubles. Taking the measurements is only tested.
 
 ## What's only tested
 
-- Whole frames agree with a plain floating-point version of both ends, in noise and fading.
+Here, light noise has a deviation of up to a twentieth of the way from a level to its boundary, which is the paths' magnitude divided by 1 for BPSK and QPSK, 3 for 16-QAM or 7 for 64-QAM. The advice allows up to a quarter.
+
+- Whole frames agree with a plain floating-point version of both ends, in noise and fading. That's what checks the frame against its description above, and the bits and erasures in noise.
 - The confidences foretell the number of wrong bits in steady noise. Bits with 55 or more are wrong under once in a thousand times, with turning paths and with an antenna that's cut off.
+- In light noise, that's also true through a fade between two groups of pilots, of any depth, sudden or smooth. At up to 0.03 of the way to a boundary, such a fade is erased if it's under the level and lasts eight instants or more, and a briefer one damages `message()` in at most one frame in 200.
+- In light noise, paths that turn about one whole circle between pilots gave no trusted wrong bits in the tests' frames, which have every spacing.
+- Noise alone is erased, as described above.
+- The same frame gets no more bits from the advice as the noise grows, as the paths weaken or turn faster, as one antenna is hidden, or as a fade deepens. That's tried in coarse steps, with fixed patterns of noise.
 - On the simulated links that were tried, following the advice gets under one bit in a thousand wrong.
+
+## What can get past it
+
+- A fade between pilots that's hidden by noise, or that looks like data, gives wrong bits that are trusted and not erased. For 16-QAM and 64-QAM, that's common for a fade of a few instants once the noise is over about a tenth of the way to a boundary. Use a checksum if a wrong message would do harm.
+- So can a whole circle between pilots in more than light noise. In BPSK and QPSK at close spacings, two circles can do it even with no noise, and one did in 2 of 43,200 random frames in light noise.
+- The advice comes from one frame's measurements. So of two links that are nearly alike, the worse one now and then gets more bits, as does one whose fade got past the receiver.
 
 `is_symbol_erased`, `is_bit_erased` and `Gain.polar` check the range of their arguments as they run, and panic outside it.

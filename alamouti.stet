@@ -58,7 +58,7 @@ pub fn send(message: [u8], format: Format, power_limit: PowerLimit) -> List<Inst
 
 // Decodes a frame, given the format and the size in bytes that it was sent with. The paths are
 // estimated from the pilots, unless they're steady and the caller knows them. Symbols are erased
-// where the magnitudes of both paths are below usable_level.
+// where the magnitudes of both paths are below usable_level, or can't be told from the noise.
 pub fn receive(
   samples: [Sample],
   format: Format,

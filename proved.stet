@@ -252,6 +252,7 @@ pub proof fn weak_paths_erase(
   claim if early == Sample { re: 0, im: 0 } and late == early { is_erased }
 }
 
+// This starts from the measurements. That a worse link gives worse ones is only tested.
 pub proof fn a_worse_signal_never_gets_more_bits(better: Quality, worse: Quality) {
   require worse.weakest_power <= better.weakest_power, worse.largest_move >= better.largest_move
   require worse.pilot_noise >= better.pilot_noise, worse.data_noise >= better.data_noise

@@ -83,6 +83,16 @@ test "noise of any loudness is seldom taken for a message, even a short one" {
   expect taken <= if size == 12 and deviation <= 400 { 0 } else { most }
 }
 
+test "at a level of twice its deviation, noise alone is always erased" {
+  (format, deviation) = (Format { modulation: each(Modulation.all) }, u16(each(64, 400, 4000)))
+  var rng = random.new(deviation)
+  for _ in 0..1000 {
+    var heard = List.filled(format.frame_size(2), Sample { re: 0, im: 0 })
+    air.add_noise(edit heard, deviation, edit rng)
+    expect receive(heard, format, 2, 2 * Int(deviation)).erased_symbol_count() == 16
+  }
+}
+
 test "a signal that's lost to loud noise is erased from there on, and is read until then" {
   format = Format { modulation: each(Modulation.all), pilot_spacing: 2 }
   var rng = random.new(16)
