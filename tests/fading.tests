@@ -152,3 +152,22 @@ test "steady noise that the advice allows is seldom taken for a fade" {
 
   expect zeros < percent * 128 * format.modulation.bits and erased <= 1
 }
+
+const report = "Row 7 is dry. Row 8 is wet. Row 9 has blight at its northern end."
+
+// Both paths turn by `speed` radians in each instant.
+fn through_dip(message: [u8], format: Format, dip: Dip, speed: F64) -> List<Sample> {
+  air.carry(send(message, format, max_power), at => {
+    (fraction, angle) = (dip.path_at(at) / 8190.0, speed * F64(at))
+    Gains { first: Gain.polar(fraction, angle), second: Gain.polar(fraction, angle + 1.0) }
+  })
+}
+
+test "a fade under the level is erased while the paths turn as the advice allows" {
+  (message, format) = (report.bytes[..32], Format { modulation: :qam16, pilot_spacing: 4 })
+  dip = Dip { start: 20, width: 8, high: 300.0, low: 100.0, is_smooth: false }
+  heard = through_dip(message, format, dip, 0.004)
+  reception = receive(heard, format, message.size)
+  for symbol in 16..24 { expect reception.is_symbol_erased(symbol) }
+  expect tally(message, format, heard).trusted_wrong == 0
+}
