@@ -1,6 +1,6 @@
 // Fades that come and go between two groups of pilots, so that only the data can show them.
 
-import alamouti { Format, Modulation, Sample, max_power, receive, send }
+import alamouti { Format, Modulation, Sample, Spacing, max_power, receive, send }
 import math { pi, tau }
 import random { Rng }
 import ../air { Gain, GainPart, Gains }
@@ -170,4 +170,108 @@ test "a fade under the level is erased while the paths turn as the advice allows
   reception = receive(heard, format, message.size)
   for symbol in 16..24 { expect reception.is_symbol_erased(symbol) }
   expect tally(message, format, heard).trusted_wrong == 0
+}
+
+// A kind of link, and of frame, to drop a fade into. The noise is as a share of the way from a
+// level to its boundary, and the turn as a share of the most that the advice allows in a run.
+data Setting { modulation: Modulation, spacing: Spacing, runs: Int, noise: F64, turn: F64 }
+
+// Each path turns its own way, at its own speed.
+fn Setting.carry(self, message: [u8], dip: Dip, edit rng: Rng) -> List<Sample> {
+  top = F64(@modulation.top_level)
+  fastest = @turn * (0.25 / top).sqrt() / F64(16 * @spacing + 4)
+  speeds = [fastest, fastest * (2.0 * rng.float() - 1.0)]
+  angles = [tau * rng.float(), tau * rng.float()]
+  var heard = air.carry(send(message, @format(), max_power), at => {
+    fraction = dip.path_at(at) / 8190.0
+    Gains {
+      first: Gain.polar(fraction, angles[0] + speeds[0] * F64(at)),
+      second: Gain.polar(fraction, angles[1] + speeds[1] * F64(at)),
+    }
+  })
+
+  deviation = @noise * dip.high * F64(2).sqrt() / top
+  air.add_noise(edit heard, u16(deviation.to_int_clamped(0, 9999)), edit rng)
+  heard
+}
+
+fn Setting.format(self) -> Format { Format { modulation: @modulation, pilot_spacing: @spacing } }
+
+// A fade gets past if it leaves a wrong bit that's trusted, or if it's eight instants or longer and
+// leaves a pair that was under the level but isn't erased.
+fn Setting.lets_past(self, dip: Dip, edit rng: Rng) -> Bool {
+  message = rng.bytes(2 * @modulation.bits * @spacing * @runs)
+  heard = @carry(message, dip, edit rng)
+  if tally(message, @format(), heard).trusted_wrong > 0 { return true }
+  reception = receive(heard, @format(), message.size)
+  for symbol in 0..reception.symbol_count() by 2 {
+    at = symbol + 4 * (symbol / (16 * @spacing) + 1)
+    is_faded = max(dip.path_at(at), dip.path_at(at + 1)) < 120.0
+    if dip.width >= 8 and is_faded and not reception.is_symbol_erased(symbol) { return true }
+  }
+
+  false
+}
+
+// Half of these fall from a strong path to any depth, and half from a weak one to under the level.
+fn Dip.of_any_depth(start: Int, width: Int, edit rng: Rng) -> Dip {
+  (high, ceiling) = if rng.below(2) == 0 {
+    (2500.0, 2500.0)
+  } else {
+    (160.0 + 600.0 * rng.float(), 120.0)
+  }
+
+  Dip { start, width, high, low: ceiling * rng.float(), is_smooth: rng.below(2) == 0 }
+}
+
+fn Setting.dip_between_pilots(self, edit rng: Rng) -> Dip {
+  run = 16 * @spacing
+  width = 2 + rng.below(min(run - 1, 47))
+  start = rng.below(@runs) * (run + 4) + 4 + rng.below(run + 1 - width)
+  Dip.of_any_depth(start, width, edit rng)
+}
+
+test "in light noise, few fades between pilots get past, however the advice lets the paths turn" {
+  (modulation, noise, turn) = (each(Modulation.all), each(0.0, 0.05), each(0.0, 0.5, 1.0))
+  var rng = random.new(19), past = 0
+  for _ in 0..300 {
+    spacing = 1 + rng.below(8)
+    runs = Int(4).ceil_div(spacing) + rng.below(2)
+    setting = Setting { modulation, spacing, runs, noise, turn }
+    past += Int(setting.lets_past(setting.dip_between_pilots(edit rng), edit rng))
+  }
+
+  expect past <= 6
+}
+
+// These two keep the tests above from being met by erasing too much.
+test "paths that only turn, at up to twice what the advice allows, aren't taken for a fade" {
+  (modulation, turn) = (each(Modulation.all), each(1.0, 2.0))
+  var rng = random.new(20)
+  for spacing in 1..=32 {
+    setting = Setting { modulation, spacing, runs: 1 + spacing % 3, noise: 0.0, turn }
+    message = rng.bytes(2 * modulation.bits * spacing * setting.runs)
+    steady = Dip { start: 0, width: 0, high: 300.0, low: 300.0, is_smooth: false }
+    reception = receive(setting.carry(message, steady, edit rng), setting.format(), message.size)
+    expect reception.message() == message and not reception.confidences.has(0)
+  }
+}
+
+test "a faint message survives while one antenna fades out over two runs or more" {
+  format = Format { modulation: each(Modulation.bpsk, :qpsk), pilot_spacing: each(1, 8) }
+  var rng = random.new(21)
+  for _ in 0..50 {
+    message = rng.bytes(8 * format.modulation.bits * format.pilot_spacing)
+    span = 16 * format.pilot_spacing + 4
+    (start, width, angle) = (rng.below(span), 2 * span + rng.below(span), tau * rng.float())
+    heard = air.carry(send(message, format, max_power), at => {
+      hidden = (F64(at - start) / F64(width)).clamp(0.0, 1.0)
+      Gains {
+        first: Gain.polar(0.04, 0.0),
+        second: Gain.polar(0.02 * (1.0 + (pi * hidden).cos()), angle),
+      }
+    })
+
+    expect receive(heard, format, message.size).message() == message
+  }
 }
