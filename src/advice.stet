@@ -1,7 +1,7 @@
 // Chooses the format of the next frame from what the receiver measured of the last one.
 
 import ./constellation { Modulation }
-import ./layout { Format, Spacing, block_pairs, max_spacing }
+import ./layout { Format, Spacing, max_spacing, squared_span }
 import ./noise { Energy, Noise }
 
 pub data Quality {
@@ -90,10 +90,4 @@ fn pilots_missed_something(quality: Quality) -> Bool {
 fn can_follow(quality: Quality, move: Energy, modulation: Modulation, spacing: Spacing) -> Bool {
   4 * Int(modulation.top_level) * move * squared_span(spacing)
     <= quality.weakest_power * squared_span(quality.longest_run)
-}
-
-// The span is the number of pairs from the middle of one group of pilots to the middle of the next.
-fn squared_span(spacing: Spacing) -> Int {
-  span = spacing * block_pairs + 2
-  span * span
 }

@@ -1,7 +1,7 @@
 // Measures the noise over all of a frame's pilots, since one group is too few samples to tell.
 
 import ./constellation { Modulation }
-import ./layout { Spacing, block_size, group_size }
+import ./layout { Spacing, block_size, group_size, squared_span }
 import ./noise { Noise }
 import ./pair { Sample }
 import ./pilots { Solved, Track }
@@ -18,7 +18,7 @@ pub type Background {
   // In sixteenths, how many times the noise an estimate's power has to be, to be believed.
   clearance: Clearance,
 
-  // Few frames need this, so it's only measured when it's asked for.
+  // A clean frame doesn't need this, so it's only measured when it's asked for.
   known_still_noise: Noise? = none,
 } where samples.size >= group_size and stride >= group_size and groups >= 1
 
@@ -49,12 +49,19 @@ pub inline fn Background.drowns(self, track: Track, total_noise: Int, blocks: Sp
 }
 
 // A few groups can show far less noise than there is. This is about the most that they could hide.
-pub fn Background.most_noise(self) -> Noise {
-  noise.saturated(@noise * (1 + 32 / @groups / @groups))
+pub fn Background.most_noise(self, shown: Noise) -> Noise {
+  noise.saturated(shown * (1 + 32 / @groups / @groups))
+}
+
+// Returns the pilots' noise, less what this run's move adds to it. With few groups, still_noise can
+// take much of the real noise for a turn, but the move shows whether there was one.
+pub fn Background.noise_beside(edit self, track: Track, blocks: Spacing) -> Noise {
+  mismatch = noise.movement(track) / squared_span(blocks) * 4
+  max(min(@still_noise(), @noise), @noise - noise.of_pilots(@modulation, mismatch))
 }
 
 // Paths that turn quickly make a group's two pairs differ, just as noise does. This leaves out what
-// a steady turn explains, so that it can't excuse the scatter that the same turn causes.
+// a steady turn explains, so that it can't excuse a fade, or the scatter that the same turn causes.
 pub fn Background.still_noise(edit self) -> Noise {
   if @known_still_noise is some(known) { return known }
   var first = Turn {}, second = Turn {}

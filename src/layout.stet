@@ -39,6 +39,12 @@ pub fn block_count(modulation: Modulation, message_size: Size) -> Size {
   message_size.ceil_div(block_bytes(modulation))
 }
 
+// The span is the number of pairs from the middle of one group of pilots to the middle of the next.
+pub fn squared_span(spacing: Spacing) -> Int {
+  span = spacing * block_pairs + 2
+  span * span
+}
+
 // Bit k of a block's byte belongs to its pair k.
 pub spec fn has_lane(byte: u8, lane: Int) -> Bool {
   0 <= lane < block_pairs and (byte >> lane) & 1 == 1

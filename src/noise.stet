@@ -35,8 +35,17 @@ pub fn of_pilots(modulation: Modulation, mean_mismatch: Energy) -> Noise {
 
 // The second measure is for paths that moved between two groups, since we don't know how they got
 // there. A straight line is good for a small move, and its error grows with the square of the move.
-pub fn of_movement(track: Track) -> Noise {
-  moved = movement(track)
+pub fn of_movement(track: Track) -> Noise { of_move(track, movement(track)) }
+
+// That's generous, which is safe for a confidence, but would excuse a fade. A path that only turns
+// keeps far closer to the line, so this counts a move in full only where a path grew or shrank.
+pub fn of_straying(track: Track) -> Noise {
+  growth = squared_growth(track.start.first, track.end.first)
+    + squared_growth(track.start.second, track.end.second)
+  max(of_move(track, growth), of_movement(track) / 32)
+}
+
+fn of_move(track: Track, moved: Energy) -> Noise {
   power = (power_of(track.start) + power_of(track.end)) / 2
   fraction = min((moved << 16) / (power + 1), 4 << 16)
   saturated((moved * fraction) >> 17)
@@ -66,6 +75,11 @@ pub fn power_of(paths: Paths) -> Energy { Int(paths.first.power()) + paths.secon
 inline fn squared_distance(a: Sample, b: Sample) -> Int {
   (re, im) = (Int(a.re) - b.re, Int(a.im) - b.im)
   re * re + im * im
+}
+
+inline fn squared_growth(a: Sample, b: Sample) -> Int {
+  growth = Int(a.power()).isqrt() - Int(b.power()).isqrt()
+  growth * growth
 }
 
 // A confidence is 8 × ln(odds), which comes to 256 × margin / (noise × top_level²). A Scale does

@@ -14,7 +14,7 @@ import ./noise
 import ./pair { Paths, Sample }
 import ./pilots { Track }
 import ./readings { Readings, hides_erasures }
-import ./review { is_suspect, review }
+import ./review { review }
 import ./scatter { Scatter }
 
 // What the receiver made of a frame. Bits are numbered from the lowest bit of the first byte, and
@@ -224,8 +224,8 @@ inline fn read_frame(
     is_in_doubt = found.is_off_levels and known_paths is none
     if is_in_doubt and measured.drowns(track, found.total_noise, blocks) {
       readings.erase_blocks(first, first + blocks)
-    } else if found.is_suspect {
-      review(edit readings, run_samples, scatters[..blocks], run, edit measured, usable_level)
+    } else if found.is_off_levels or found.has_erasures {
+      review(edit readings, run_samples, scatters[..blocks], track, edit measured, usable_level)
     }
 
     total_noise += found.total_noise
@@ -249,7 +249,7 @@ inline fn read_frame(
 data Findings {
   total_noise: Int = 0,
   is_off_levels: Bool = false,
-  is_suspect: Bool = false,
+  has_erasures: Bool = false,
   is_unreadable: Bool = false,
 }
 
@@ -283,7 +283,7 @@ inline fn read_run(
 
   claim if is_clean {
     not result.is_off_levels
-      and not result.is_suspect
+      and not result.has_erasures
       and every at in 0..scatters.size { readings.erased_pairs[first + at] == 0 }
   }
 
@@ -298,7 +298,7 @@ inline fn read_run(
 
     invariant if is_clean {
       not found.is_off_levels
-        and not found.is_suspect
+        and not found.has_erasures
         and every done in 0..at { readings.erased_pairs[first + done] == 0 }
     }
 
@@ -309,7 +309,7 @@ inline fn read_run(
     found.total_noise += decoded.scatter.noise
     found.is_off_levels |= decoded.scatter.worst_miss > 0
     found.is_unreadable |= decoded.scatter.is_unreadable()
-    found.is_suspect |= is_suspect(decoded, modulation, run)
+    found.has_erasures |= decoded.erased_pairs != 0
   }
 
   found

@@ -5,42 +5,43 @@
 // symbol can land squarely on another level, so the bits near it mustn't be trusted at all.
 
 import ./background { Background }
-import ./block { Block, Run }
+import ./block
 import ./constellation { Modulation }
 import ./erasure { Level }
-import ./layout { block_size }
+import ./layout { block_size, max_spacing }
 import ./noise { Noise }
 import ./pair { Sample }
+import ./pilots { Track }
 import ./readings { Readings }
 import ./scatter { Scatter }
-
-// A review would change nothing in a run that has no such block.
-pub inline fn is_suspect(decoded: Block, modulation: Modulation, run: Run) -> Bool {
-  claim if decoded.erased_pairs == 0 and decoded.scatter.worst_miss == 0 { not result }
-
-  decoded.erased_pairs != 0
-    or decoded.scatter.is_blurred()
-    or decoded.scatter.has_stray_pair(modulation, run.noise)
-}
 
 // The run is the last that was read, and has a Scatter for each of its blocks.
 pub fn review(
   edit readings: Readings,
   samples: [Sample],
   scatters: [Scatter],
-  run: Run,
+  track: Track,
   edit background: Background,
   usable_level: Level,
 ) {
   require samples.size == scatters.size * block_size, scatters.size <= readings.erased_pairs.size
+  require 1 <= scatters.size <= max_spacing
 
   claim readings.only_erases_from(old readings)
 
   blocks = scatters.size
   first = readings.erased_pairs.size - blocks
-  still_noise = background.still_noise()
+  (still_noise, shown) = (background.still_noise(), background.noise_beside(track, blocks))
+  has_erasures = readings.erased_pairs[first..].any(pairs => pairs != 0)
+
+  // Most runs are only noisy, and the rest of this would change nothing in them.
+  is_suspect =
+    scatters.any(each => each.is_blurred() or each.has_stray_pair(readings.modulation, shown))
+  if not is_suspect and not has_erasures { return }
+
+  run_noise = max(shown, noise.of_straying(track))
   astray =
-    astray_span(scatters, readings.modulation, run.noise, still_noise, background.most_noise())
+    astray_span(scatters, readings.modulation, run_noise, still_noise, background.most_noise(shown))
 
   // Paths that turn about a whole circle between pilots look steady, but blur most of the run.
   blurred = scatters.count(each => each.is_blurred() and each.noise > 4 * still_noise)
@@ -52,7 +53,7 @@ pub fn review(
 
   // A faded pair can look just like a good one on lower levels. So once a run shows any sign of a
   // fade, every pair that might have been in it is erased.
-  if astray.start < astray.end or readings.erased_pairs[first..].any(pairs => pairs != 0) {
+  if astray.start < astray.end or has_erasures {
     for at in 0..blocks {
       invariant readings.only_erases_from(old readings)
 

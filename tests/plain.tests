@@ -101,7 +101,7 @@ pub fn receive(samples: [Sample], format: Format, size: Int, usable_level: Int) 
   top = F64(gray_codes(format.modulation).size - 1)
   mismatch = starts.sum(at => distance(heard[at..at + 2], heard[at + 2..at + 4]))
   groups = F64(starts.size)
-  share = (1.0 + (top + 2.0) / (9.0 * top)) / 8.0
+  share = share_of(top)
   turning = [0, 1].sum(path => turning_of(heard, starts, path))
   link = Link {
     modulation: format.modulation,
@@ -119,6 +119,9 @@ pub fn receive(samples: [Sample], format: Format, size: Int, usable_level: Int) 
 
   verdicts
 }
+
+// Returns the noise that a mismatch of 1 between a group's pairs stands for.
+fn share_of(top: F64) -> F64 { (1.0 + (top + 2.0) / (9.0 * top)) / 8.0 }
 
 // Returns how much of the pilots' mismatch comes from one path turning at a steady speed.
 fn turning_of(heard: [Complex], starts: [Int], path: Int) -> F64 {
@@ -196,8 +199,10 @@ fn Link.erasures(self, run: Run, lean: F64) -> List<Bool> {
   has_faded_end = min(stronger_of(run.start), stronger_of(run.end)) < @level
   if has_faded_end or @is_drowned(run, lean) { return run.pairs.map(_ => true) }
   calmest = run.pairs.chunks(8).map(block => @scatter(block, -lean)).min() else panic("a block")
-  most_hidden = @noise * (1.0 + (32.0 / @groups / @groups).floor())
-  run_noise = max(@noise, noise_of_movement(run))
+  turning = 4.0 * distance(run.start, run.end) / F64(run.pairs.size + 2).powi(2)
+  shown = max(min(@still_noise, @noise), @noise - turning * share_of(@top))
+  most_hidden = shown * (1.0 + (32.0 / @groups / @groups).floor())
+  run_noise = max(shown, noise_of_straying(run))
   pair_noise = max(run_noise, min(2.0 * calmest, most_hidden))
   astray = run.pairs.chunks(8).map(block => @is_astray(block, run_noise, pair_noise, lean))
   is_troubled = astray.has(true) or run.pairs.any(pair => @is_lost(pair, lean))
@@ -239,8 +244,13 @@ fn Link.scatter(self, block: [Pair], lean: F64) -> F64 {
 
 fn mean_power(block: [Pair]) -> F64 { max(block.sum(pair => power_of(pair.paths)) / 8.0, 1.0) }
 
-fn noise_of_movement(run: Run) -> F64 {
-  moved = distance(run.start, run.end)
+// A turn counts for a 32nd of what a change of magnitude does.
+fn noise_of_straying(run: Run) -> F64 {
+  growth = [0, 1].sum(k => (run.start[k].power().sqrt() - run.end[k].power().sqrt()).powi(2))
+  max(noise_of_move(run, growth), noise_of_move(run, distance(run.start, run.end)) / 32.0)
+}
+
+fn noise_of_move(run: Run, moved: F64) -> F64 {
   moved * min(moved / (power_of(run.start) + power_of(run.end)), 2.0)
 }
 
