@@ -1,4 +1,4 @@
-// Fades that come and go between two groups of pilots, so that only the data can show them.
+// Fades that no group of pilots sees the whole of, so that it takes the data to show them.
 
 import alamouti { Format, Modulation, Sample, Spacing, max_power, receive, send }
 import math { pi, tau }
@@ -170,6 +170,13 @@ test "a fade under the level is erased while the paths turn as the advice allows
   reception = receive(heard, format, message.size)
   for symbol in 16..24 { expect reception.is_symbol_erased(symbol) }
   expect tally(message, format, heard).trusted_wrong == 0
+}
+
+test "a fade under the level is erased though it reaches one of the pilots" {
+  (message, format) = (report.bytes[..32], Format { modulation: :qam16, pilot_spacing: 1 })
+  dip = Dip { start: 12, width: 9, high: 300.0, low: 100.0, is_smooth: false }
+  reception = receive(through_dip(message, format, dip, 0.0), format, message.size)
+  for symbol in 8..16 { expect reception.is_symbol_erased(symbol) }
 }
 
 // A kind of link, and of frame, to drop a fade into. The noise is as a share of the way from a
