@@ -251,6 +251,26 @@ test "in light noise, few fades between pilots get past, however the advice lets
   expect past <= 6
 }
 
+// One end of the fade is inside a group of pilots, and the rest is in the run before or after it.
+fn Setting.dip_into_pilots(self, edit rng: Rng) -> Dip {
+  span = 16 * @spacing + 4
+  width = 2 + rng.below(min(span - 5, 47))
+  edge = rng.below(@runs) * span + 1 + rng.below(3)
+  Dip.of_any_depth(if rng.below(2) == 0 { edge } else { edge + span - width }, width, edit rng)
+}
+
+test "in light noise, few fades that reach into a group of pilots get past" {
+  modulation = each(Modulation.all)
+  (noise, turn, percent) = each((0.0, 0.0, 2), (0.05, 0.0, 5), (0.0, 1.0, 5), (0.05, 1.0, 8))
+  var rng = random.new(22), past = 0
+  for _ in 0..300 {
+    setting = Setting { modulation, spacing: 1 + rng.below(4), runs: 1 + rng.below(4), noise, turn }
+    past += Int(setting.lets_past(setting.dip_into_pilots(edit rng), edit rng))
+  }
+
+  expect past <= 3 * percent
+}
+
 // These two keep the tests above from being met by erasing too much.
 test "paths that only turn, at up to twice what the advice allows, aren't taken for a fade" {
   (modulation, turn) = (each(Modulation.all), each(1.0, 2.0))
