@@ -20,7 +20,7 @@
 - Both symbols of a pair are erased together, and padding counts among the symbols.
 - A run is erased whole if its estimated paths can't be told from the noise. Their power at each end has to be above the pilots' noise, and on average above the data's, by a factor of 1 + 4 / the number of groups, times 3 for 16-QAM or 7 for 64-QAM. Paths that the caller gives are believed.
 - A pair is off its levels if it misses them by over an eighth of the way to a boundary, after allowing for rounding. A run with no such pair and no erasure is taken as it is, so a fade that's shallower than that isn't noticed.
-- A block is astray if one of its pairs, or the whole block, is further off its levels than noise explains. Paths that turn don't count as noise there, and excuse far less than paths that grow or shrink. Every bit from a run's first such block to its last gets a confidence of 0. If that's most of the run, or most of its blocks are blurred, as when the paths turn a whole circle between pilots, all of the run's bits do. Steady noise near the most that the advice allows causes that too, in up to a few frames in a hundred.
+- A block is astray if one of its pairs, or the whole block, is further off its levels than noise explains. That noise leaves out the paths' turning, and any group of pilots that shows 16 times as much as both its neighbors, or 64 times its only one. Paths that turn excuse far less than paths that grow or shrink. Every bit from a run's first such block to its last gets a confidence of 0. If that's most of the run, or most of its blocks are blurred, as when the paths turn a whole circle between pilots, all of the run's bits do. Steady noise near the most that the advice allows causes that too, in up to a few frames in a hundred.
 - If a run has an erased pair or a block that's astray, every pair in it that's quiet enough to have come by unusable paths is erased too, even if it was good. That's a pair with a power under 9 × level², or among the blocks that are astray, one with such a sample. Louder pairs stay, so `message()` can hold bits whose confidence is 0.
 - The advice looks at one frame, and goes by its weakest pilots. It picks the most bits that leave each level four deviations of noise from its boundary, and that the closest pilots could follow. If any block was unreadable, missing its levels by over 3/8 of the way to a boundary on average, it picks BPSK.
 - A message that's shorter than the spacing counts as having been sent at the spacing that it filled, so short messages don't get advice for a wide one.

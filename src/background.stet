@@ -2,7 +2,7 @@
 
 import ./constellation { Modulation }
 import ./layout { Spacing, block_size, group_size, squared_span }
-import ./noise { Noise }
+import ./noise { Energy, Noise }
 import ./pair { Sample }
 import ./pilots { Solved, Track }
 
@@ -19,7 +19,7 @@ pub type Background {
   clearance: Clearance,
 
   // A clean frame doesn't need this, so it's only measured when it's asked for.
-  known_still_noise: Noise? = none,
+  known_calm: Calm? = none,
 } where samples.size >= group_size and stride >= group_size and groups >= 1
 
 pub fn Background.new(samples: [Sample], modulation: Modulation, spacing: Spacing) -> Background {
@@ -53,34 +53,69 @@ pub fn Background.most_noise(self, shown: Noise) -> Noise {
   noise.saturated(shown * (1 + 32 / @groups / @groups))
 }
 
-// Returns the pilots' noise, less what this run's move adds to it. With few groups, still_noise can
-// take much of the real noise for a turn, but the move shows whether there was one.
-pub fn Background.noise_beside(edit self, track: Track, blocks: Spacing) -> Noise {
-  mismatch = noise.movement(track) / squared_span(blocks) * 4
-  max(min(@still_noise(), @noise), @noise - noise.of_pilots(@modulation, mismatch))
+// The noise that the pilots show, leaving out any group that a fade has disturbed.
+pub data Calm {
+  noise: Noise,
+
+  // Paths that turn quickly make a group's two pairs differ, just as noise does. This leaves out
+  // what a steady turn explains, so that it can't excuse the scatter that the same turn causes.
+  still_noise: Noise,
 }
 
-// Paths that turn quickly make a group's two pairs differ, just as noise does. This leaves out what
-// a steady turn explains, so that it can't excuse a fade, or the scatter that the same turn causes.
-pub fn Background.still_noise(edit self) -> Noise {
-  if @known_still_noise is some(known) { return known }
-  var first = Turn {}, second = Turn {}
-  last = @samples.size - group_size
-  for next in 0..last + @stride by @stride {
-    invariant first.groups == second.groups and 4 * first.groups <= next
+// Returns the noise, less what one run's move adds to it. With few groups, still_noise can take
+// much of the real noise for a turn, but the move shows whether there was one.
+pub fn Calm.noise_beside(self, modulation: Modulation, track: Track, blocks: Spacing) -> Noise {
+  mismatch = noise.movement(track) / squared_span(blocks) * 4
+  max(min(@still_noise, @noise), @noise - noise.of_pilots(modulation, mismatch))
+}
 
-    group = @samples[min(next, last)..][..group_size]
-    (before, after) = (pilots.solve(group[0], group[1]), pilots.solve(group[2], group[3]))
-    first.add(before.0, after.0)
-    second.add(before.1, after.1)
+pub fn Background.calm(edit self) -> Calm {
+  if @known_calm is some(known) { return known }
+  var first = Turn {}, second = Turn {}, total = i128(0)
+  var earlier: Energy? = none, mismatch = noise.mismatch_of(@group_at(0))
+  last = @samples.size - group_size
+  for at in 0..last + @stride by @stride {
+    invariant first.groups == second.groups and 4 * first.groups <= at
+    invariant 0 <= total <= first.groups << 34
+
+    later: Energy? = if at < last { noise.mismatch_of(@group_at(at + @stride)) } else { none }
+    if not is_disturbed(earlier, mismatch, later) {
+      group = @group_at(at)
+      (before, after) = (pilots.solve(group[0], group[1]), pilots.solve(group[2], group[3]))
+      first.add(before.0, after.0)
+      second.add(before.1, after.1)
+      total += mismatch
+    }
+
+    (earlier, mismatch) = (mismatch, later else break)
   }
 
+  // The calmest group is never left out, though the prover can't see that.
+  groups = max(first.groups, 1)
+  shown = noise.of_pilots(@modulation, Int(total / groups))
+
   // Fitting the turns also takes out half of one group's worth of the noise.
-  turning = first.noise(@modulation) + second.noise(@modulation)
-  rest = max(@noise - turning, 0)
-  still = noise.saturated(rest + rest / (2 * @groups - 1))
-  @known_still_noise = still
-  still
+  rest = max(shown - first.noise(@modulation) - second.noise(@modulation), 0)
+  calm = Calm { noise: shown, still_noise: noise.saturated(rest + rest / (2 * groups - 1)) }
+  @known_calm = calm
+  calm
+}
+
+// The last run may be short, so the last group may come before its stride.
+inline fn Background.group_at(self, at: Int) -> [Sample] {
+  require at >= 0
+
+  @samples[min(at, @samples.size - group_size)..][..group_size]
+}
+
+// A fade that starts or ends inside a group gives it a far greater mismatch than its neighbors
+// have. Steady noise does that to under one group in a thousand. The 8 is for rounding.
+inline fn is_disturbed(earlier: Energy?, mismatch: Energy, later: Energy?) -> Bool {
+  match (earlier, later) {
+    (some(a), some(b)) => mismatch > 16 * (max(a, b) + 8)
+    (some(only), none) | (none, some(only)) => mismatch > 64 * (only + 8)
+    (none, none) => false
+  }
 }
 
 // A least-squares fit of how fast one path turns from a group's first pair to its second.

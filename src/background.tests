@@ -20,12 +20,26 @@ test "with steady paths, both measures give the noise" {
   heard = pilots_heard(0.0, 300)
   var measured = Background(heard, :bpsk, 1)
   expect 110_000 < measured.noise < 130_000
-  expect 110_000 < measured.still_noise() < 130_000
+  expect 110_000 < measured.calm().still_noise < 130_000
 }
 
 test "a steady turn adds to the pilots' noise, but not to the still noise" {
   heard = pilots_heard(0.1, 300)
   var measured = Background(heard, :bpsk, 1)
   expect measured.noise > 500_000
-  for _ in 0..2 { expect 110_000 < measured.still_noise() < 135_000 }
+  for _ in 0..2 { expect 110_000 < measured.calm().still_noise < 135_000 }
+}
+
+test "a fade inside any one group adds to the pilots' noise, but not to the calm groups'" {
+  var heard = pilots_heard(0.0, 30)
+  heard[each(0, 201, heard.size - 1)] = Sample { re: 0, im: 0 }
+  var measured = Background(heard, :bpsk, 1)
+  expect measured.noise > 1500 and 1100 < measured.calm().noise < 1300
+}
+
+test "noise that covers several groups is counted in full" {
+  var heard = pilots_heard(0.0, 30), rng = random.new(2)
+  air.add_noise(edit heard[200..264], 1000, edit rng)
+  var measured = Background(heard, :bpsk, 1)
+  expect measured.calm().noise == measured.noise
 }

@@ -31,7 +31,8 @@ pub fn review(
 
   blocks = scatters.size
   first = readings.erased_pairs.size - blocks
-  (still_noise, shown) = (background.still_noise(), background.noise_beside(track, blocks))
+  calm = background.calm()
+  (still_noise, shown) = (calm.still_noise, calm.noise_beside(readings.modulation, track, blocks))
   has_erasures = readings.erased_pairs[first..].any(pairs => pairs != 0)
 
   // Most runs are only noisy, and the rest of this would change nothing in them.

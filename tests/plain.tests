@@ -99,16 +99,19 @@ pub fn receive(samples: [Sample], format: Format, size: Int, usable_level: Int) 
   expect heard.size == 4 * starts.size + symbol_count(format.modulation, size)
 
   top = F64(gray_codes(format.modulation).size - 1)
-  mismatch = starts.sum(at => distance(heard[at..at + 2], heard[at + 2..at + 4]))
+  mismatch = starts.sum(at => mismatch_at(heard, at))
   groups = F64(starts.size)
   share = share_of(top)
-  turning = [0, 1].sum(path => turning_of(heard, starts, path))
+  calm = undisturbed(heard, starts)
+  calm_mismatch = calm.sum(at => mismatch_at(heard, at))
+  turning = [0, 1].sum(path => turning_of(heard, calm, path))
   link = Link {
     modulation: format.modulation,
     top,
     level: F64(usable_level),
     noise: max(mismatch / groups * share, 1.0),
-    still_noise: max((mismatch - turning) / (groups - 0.5) * share, 1.0),
+    calm_noise: max(calm_mismatch / F64(calm.size) * share, 1.0),
+    still_noise: max((calm_mismatch - turning) / (F64(calm.size) - 0.5) * share, 1.0),
     groups,
   }
 
@@ -118,6 +121,24 @@ pub fn receive(samples: [Sample], format: Format, size: Int, usable_level: Int) 
   }
 
   verdicts
+}
+
+fn mismatch_at(heard: [Complex], at: Int) -> F64 {
+  distance(heard[at..at + 2], heard[at + 2..at + 4])
+}
+
+// Returns where the groups start that don't stand out from their neighbors.
+fn undisturbed(heard: [Complex], starts: [Int]) -> List<Int> {
+  var kept = List<Int>()
+  for k, at in starts {
+    neighbors = [k - 1, k + 1].filter_map(next => starts.get(next))
+    limit = if neighbors.size == 2 { 16.0 } else { 64.0 }
+    is_calm =
+      neighbors.any(next => mismatch_at(heard, at) <= limit * (mismatch_at(heard, next) + 8.0))
+    if is_calm or neighbors.is_empty() { kept.push(at) }
+  }
+
+  kept
 }
 
 // Returns the noise that a mismatch of 1 between a group's pairs stands for.
@@ -141,6 +162,7 @@ data Link {
   top: F64,
   level: F64,
   noise: F64,
+  calm_noise: F64,
   still_noise: F64,
   groups: F64,
 }
@@ -200,7 +222,7 @@ fn Link.erasures(self, run: Run, lean: F64) -> List<Bool> {
   if has_faded_end or @is_drowned(run, lean) { return run.pairs.map(_ => true) }
   calmest = run.pairs.chunks(8).map(block => @scatter(block, -lean)).min() else panic("a block")
   turning = 4.0 * distance(run.start, run.end) / F64(run.pairs.size + 2).powi(2)
-  shown = max(min(@still_noise, @noise), @noise - turning * share_of(@top))
+  shown = max(min(@still_noise, @calm_noise), @calm_noise - turning * share_of(@top))
   most_hidden = shown * (1.0 + (32.0 / @groups / @groups).floor())
   run_noise = max(shown, noise_of_straying(run))
   pair_noise = max(run_noise, min(2.0 * calmest, most_hidden))
