@@ -179,6 +179,15 @@ test "a fade under the level is erased though it reaches one of the pilots" {
   for symbol in 8..16 { expect reception.is_symbol_erased(symbol) }
 }
 
+test "a brief fade in a frame of one block isn't trusted, in light noise" {
+  (message, format) = (report.bytes[..12], Format { modulation: :qam64, pilot_spacing: 1 })
+  dip = Dip { start: 10, width: 2, high: 2500.0, low: 1700.0, is_smooth: false }
+  var heard = through_dip(message, format, dip, 0.0), rng = random.new(1)
+  air.add_noise(edit heard, 25, edit rng)
+  counts = tally(message, format, heard)
+  expect counts.wrong > 0 and counts.trusted_wrong == 0
+}
+
 // A kind of link, and of frame, to drop a fade into. The noise is as a share of the way from a
 // level to its boundary, and the turn as a share of the most that the advice allows in a run.
 data Setting { modulation: Modulation, spacing: Spacing, runs: Int, noise: F64, turn: F64 }
