@@ -260,6 +260,18 @@ test "in light noise, few fades between pilots get past, however the advice lets
   expect past <= 6
 }
 
+test "in light noise, few fades between pilots get past in a frame of under four blocks" {
+  (modulation, turn) = (each(Modulation.all), each(0.0, 1.0))
+  (spacing, runs) = each((1, 1), (2, 1), (1, 2), (3, 1), (1, 3))
+  var rng = random.new(23), past = 0
+  setting = Setting { modulation, spacing, runs, noise: 0.05, turn }
+  for _ in 0..400 {
+    past += Int(setting.lets_past(setting.dip_between_pilots(edit rng), edit rng))
+  }
+
+  expect past <= 16
+}
+
 // One end of the fade is inside a group of pilots, and the rest is in the run before or after it.
 fn Setting.dip_into_pilots(self, edit rng: Rng) -> Dip {
   span = 16 * @spacing + 4
