@@ -159,7 +159,7 @@ inline fn Lanes.scatter(self, modulation: Modulation) -> Scatter {
   }
 
   data_noise = noise.of_data(modulation, mean_miss, mean_strength)
-  Scatter { worst_miss, mean_miss, mean_strength, noise: data_noise }
+  Scatter { misses: @misses, worst_miss, mean_miss, mean_strength, noise: data_noise }
 }
 
 inline fn Lanes.pack(self, modulation: Modulation, scale: Scale, scattered: Scatter) -> Block {

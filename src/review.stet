@@ -79,10 +79,10 @@ fn astray_span(
 ) -> Span {
   claim result.end <= scatters.size
 
-  // If the pilots showed less noise than there is, even the calmest block will have more.
-  var calmest: Noise = noise.max_noise
-  for each in scatters { calmest = min(calmest, each.noise) }
-  pair_noise = max(run_noise, min(2 * calmest, most_noise))
+  // If the pilots showed less noise than there is, even the calmest block will have more. In a
+  // short run that block may be the one with the fade, which mustn't count as its own excuse.
+  calmest = scatters.min_by(each => each.noise) else return Span { start: 0, end: 0 }
+  pair_noise = max(run_noise, min(2 * calmest.background_noise(modulation), most_noise))
 
   var span = Span { start: scatters.size, end: 0 }
   for at, each in scatters {

@@ -1,6 +1,7 @@
 // With this strength, a miss of 1,000 is a hundredth of the way to a boundary.
 fn scatter_of(mean_miss: u32, worst_miss: u32) -> Scatter {
   Scatter {
+    misses: [mean_miss; 8],
     worst_miss,
     mean_miss,
     mean_strength: 100_000,
@@ -29,4 +30,11 @@ test is_astray {
   // Only noise excuses an unreadable block.
   50_000, 70_000, 900_000, 6000    => true
   50_000, 70_000, 300_000, 300_000 => false
+}
+
+test "a block's one stray pair doesn't count toward the noise that would excuse it" {
+  misses: [u32; 8] = [4000, 4000, 50_000, 4000, 4000, 4000, 4000, 4000]
+  scatter = Scatter { ..scatter_of(9750, 50_000), misses }
+  expect astray_span([scatter], :qpsk, 4000, 4000, most_noise).end == 1
+  expect not is_astray(9750, 50_000, 4000, 4000)
 }

@@ -1,6 +1,7 @@
 // Measures how far a block's pairs landed from their levels.
 
 import ./constellation { Modulation }
+import ./layout { block_pairs }
 import ./noise { Noise }
 import ./pair { Strength }
 
@@ -12,6 +13,8 @@ pub inline fn is_on_levels(miss: u32, strength: Strength) -> Bool {
 
 // The misses are in the margins' scale.
 pub data Scatter {
+  misses: [u32; block_pairs] = [0; block_pairs],
+
   // The largest miss of any pair that's off its levels and isn't erased, or 0 if there's none.
   worst_miss: u32 = 0,
   mean_miss: u32 = 0,
@@ -19,6 +22,15 @@ pub data Scatter {
 
   // The noise that would cause the mean miss.
   noise: Noise = 1,
+}
+
+// Returns the block's noise without the pairs that a brief fade may have hit. This goes by its
+// middle pair, with room for that to be lower than the mean.
+pub fn Scatter.background_noise(self, modulation: Modulation) -> Noise {
+  var misses = @misses
+  misses.sort()
+  typical = noise.of_data(modulation, misses[(block_pairs - 1) / 2], @mean_strength)
+  min(@noise, typical + typical / 2)
 }
 
 // At the most noise that the advice allows, symbols miss by a fifth of the way to a boundary, on

@@ -220,7 +220,7 @@ fn Link.combine(self, paths: [Complex], early: Complex, late: Complex) -> Pair {
 fn Link.erasures(self, run: Run, lean: F64) -> List<Bool> {
   has_faded_end = min(stronger_of(run.start), stronger_of(run.end)) < @level
   if has_faded_end or @is_drowned(run, lean) { return run.pairs.map(_ => true) }
-  calmest = run.pairs.chunks(8).map(block => @scatter(block, -lean)).min() else panic("a block")
+  calmest = @calmest(run, -lean)
   turning = 4.0 * distance(run.start, run.end) / F64(run.pairs.size + 2).powi(2)
   shown = max(min(@still_noise, @calm_noise), @calm_noise - turning * share_of(@top))
   most_hidden = shown * (1.0 + (32.0 / @groups / @groups).floor())
@@ -234,6 +234,19 @@ fn Link.erasures(self, run: Run, lean: F64) -> List<Bool> {
     power = if is_amid_astray { min(early, late) } else { early + late }
     @is_lost(run.pairs[at], lean) or (is_troubled and power < 9.0 * @level * @level)
   })
+}
+
+// Returns the noise of the calmest block, going by its middle pair if that shows less. Rounding
+// could make any block that's nearly as calm the calmest.
+fn Link.calmest(self, run: Run, lean: F64) -> F64 {
+  blocks = run.pairs.chunks(8).list()
+  least = blocks.map(block => @scatter(block, 1.0)).min() else panic("a block")
+  noises = blocks.filter(block => @scatter(block, -1.0) <= least).map(block => {
+    middle = block.map(pair => @miss(pair, lean)).sorted()[3]
+    min(@scatter(block, lean), 1.5 * @noise_of(middle, mean_power(block), lean))
+  })
+
+  (if lean < 0.0 { noises.min() } else { noises.max() }) else panic("a block")
 }
 
 fn Link.is_drowned(self, run: Run, lean: F64) -> Bool {
