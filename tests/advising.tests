@@ -65,6 +65,13 @@ test "a lost frame gets the sturdiest format" {
   expect receive(heard, format, 5).advice() == Format { modulation: :bpsk, pilot_spacing: 1 }
 }
 
+test "an empty message gets the sturdiest format just when neither path is usable" {
+  (path, modulation, pilot_spacing) = each((100, Modulation.bpsk, 1), (130, :qam64, 2))
+  gains = Gains { first: Gain { re: 2 * path, im: 0 }, second: air.blocked }
+  heard = air.carry(send("", Format {}, max_power), _ => gains)
+  expect receive(heard, Format {}, 0).advice() == Format { modulation, pilot_spacing }
+}
+
 test "the measurements are of the frame's weakest pilots, its largest move and its mean noise" {
   format = Format { modulation: :qpsk, pilot_spacing: 3 }
   var rng = random.new(2)
