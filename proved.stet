@@ -181,6 +181,25 @@ pub proof fn a_faded_symbol_is_erased(
   prove heard.verdict(block, lane).is_lost
 }
 
+// Takes any samples at all, even those of an empty message. If both paths are weak at the first
+// pilots, or any symbol is erased, the advice is the sturdiest format.
+pub proof fn a_lost_link_gets_the_sturdiest_format(
+  samples: [Sample],
+  format: Format,
+  message_size: Size,
+  level: Level,
+  known_paths: Paths?,
+) {
+  require samples.size == format.frame_size(message_size)
+
+  spec heard = Heard.of(samples, format, message_size, level, known_paths)
+  spec reception = receive(samples, format, message_size, level, known_paths)
+
+  claim if are_both_weak(heard.paths_at(0), level) or reception.message() is none {
+    reception.advice() == Format { modulation: :bpsk, pilot_spacing: 1 }
+  }
+}
+
 // Sends any pair through steady paths with no noise. If either path is usable, the pair isn't
 // erased and each bit comes back, whatever the other path is. The receiver's idea of the paths may
 // be off by a rounding, and the next two laws show that it's no worse than that.
