@@ -277,6 +277,7 @@ pub proof fn a_worse_signal_never_gets_more_bits(better: Quality, worse: Quality
   require worse.pilot_noise >= better.pilot_noise, worse.data_noise >= better.data_noise
   require worse.has_erasures or not better.has_erasures, worse.longest_run == better.longest_run
   require worse.has_unreadable_block or not better.has_unreadable_block
+  require worse.has_unusable_start or not better.has_unusable_start
 
   claim advise(worse).modulation.bits <= advise(better).modulation.bits
 }

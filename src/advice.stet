@@ -22,18 +22,23 @@ pub data Quality {
   // Some block's symbols landed all over the place. Their scatter then stops growing, however bad
   // the link is, so data_noise is only the least that there could be.
   has_unreadable_block: Bool = false,
+
+  // Neither path was usable at the first pilots. An empty message has no erasures to show that.
+  has_unusable_start: Bool = false,
 }
 
 // A level has to be four deviations of the noise from its boundary, which noise crosses about three
 // times in 100,000. That leaves room for error in the measurements.
 const deviations_to_boundary = 4
 
+const sturdiest = Format { modulation: :bpsk, pilot_spacing: 1 }
+
 pub fn advise(quality: Quality) -> Format {
-  claim if quality.has_erasures { result == Format { modulation: :bpsk, pilot_spacing: 1 } }
+  claim if quality.has_erasures or quality.has_unusable_start { result == sturdiest }
   claim if quality.has_unreadable_block { result.modulation == :bpsk }
   claim result.pilot_spacing <= 2 * quality.longest_run
 
-  if quality.has_erasures { return Format { modulation: :bpsk, pilot_spacing: 1 } }
+  if quality.has_erasures or quality.has_unusable_start { return sturdiest }
   noise = max(quality.pilot_noise, quality.data_noise)
   modulation: Modulation = if quality.has_unreadable_block {
     :bpsk

@@ -12,12 +12,16 @@ pub const min_level = 128
 // The powers below which the pairs of one run are erased.
 pub data Thresholds { path_power: u32, sample_power: u32 }
 
+pub inline fn is_unusable(usable_level: Level, paths: Paths) -> Bool {
+  stronger_power(paths) < usable_level * usable_level
+}
+
 pub inline fn thresholds(usable_level: Level, modulation: Modulation, track: Track) -> Thresholds {
   usable_power = u32(usable_level * usable_level)
 
   // If the paths are unusable at one end of a run, the pilots can't say where in it they fell, or
   // where they came back. No path is as strong as the largest u32, so that erases the whole run.
-  has_faded_end = min(stronger_power(track.start), stronger_power(track.end)) < usable_power
+  has_faded_end = is_unusable(usable_level, track.start) or is_unusable(usable_level, track.end)
 
   // The faintest pair that a usable path can deliver has level 1 on every axis, and a mean power of
   // 2 × usable_power / top_level². Half of that leaves room for rounding.

@@ -82,10 +82,12 @@ pub fn Reception.is_bit_erased(self, bit: Int) -> Bool {
 }
 
 // A pair is erased if its samples say that it's lost, and unless it's erased, it has their bits.
-// Nothing is erased if every pair is on its levels and none is lost.
+// Nothing is erased if every pair is on its levels and none is lost. The quality says whether the
+// first pilots were usable.
 pub spec fn agrees_with(reception: Reception, heard: Heard) -> Bool {
   size = block_bytes(heard.modulation)
   reception.modulation == heard.modulation
+    and reception.quality.has_unusable_start == erasure.is_unusable(heard.level, heard.paths_at(0))
     and reception.erased_pairs.size == heard.blocks
     and every block in 0..heard.blocks {
       every lane in 0..block_pairs {
@@ -173,6 +175,7 @@ inline fn read_frame(
   }
 
   claim result.has_erasures == any pairs in readings.erased_pairs { pairs != 0 }
+  claim result.has_unusable_start == erasure.is_unusable(usable_level, heard.paths_at(0))
 
   var measured = Background(samples, modulation, spacing), scatters = [Scatter {}; max_spacing]
   var start = paths_at(samples, known_paths), rest = samples[group_size..], total_noise = i128(0)
@@ -185,6 +188,7 @@ inline fn read_frame(
     largest_move: 0,
     longest_run: 1,
     has_erasures: false,
+    has_unusable_start: erasure.is_unusable(usable_level, start),
   }
 
   while rest.size >= block_size + group_size {
