@@ -2,7 +2,7 @@ import alamouti { Format, Modulation, max_power, receive, send }
 import math { pi, tau }
 import random
 import ../air { Gain, Gains }
-import ./trust { tally }
+import ./trust { Tally, tally }
 
 const steady = Gains { first: Gain.polar(0.3, 1.0), second: Gain.polar(0.4, -2.0) }
 
@@ -24,6 +24,24 @@ test "in steady noise, the confidences foretell the number of wrong bits" {
   expect counts.wrong > 300
   expect 0.8 < counts.foretold / F64(counts.wrong) < 1.25
   expect counts.trusted > 5000 and counts.trusted_wrong * 1000 <= counts.trusted
+}
+
+// Two groups of pilots say the least about the noise. Past 0.4 of the way to a boundary, so few
+// bits are trusted that the wrong ones are counted against all that were sent.
+test "in steady noise, a short frame's trusted bits are seldom wrong" {
+  format = Format { modulation: each(Modulation.all), pilot_spacing: each(1, 4) }
+  noise = each(0.25, 0.4, 0.7, 1.0, 2.0)
+  deviation = (noise * 4095.0 / F64(format.modulation.top_level)).to_int_clamped(0, 9999)
+  var rng = random.new(24), counts = Tally {}, sent = 0
+  while sent < 100_000 {
+    message = rng.bytes(2 * format.modulation.bits * format.pilot_spacing)
+    var heard = air.carry(send(message, format, max_power), _ => steady)
+    air.add_noise(edit heard, u16(deviation), edit rng)
+    counts.add(message, format, heard)
+    sent += 8 * message.size
+  }
+
+  expect counts.trusted_wrong * 1000 <= if noise <= 0.4 { counts.trusted } else { sent }
 }
 
 test "bits aren't trusted wrongly when an antenna is cut off between pilots" {

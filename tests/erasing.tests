@@ -93,6 +93,15 @@ test "at a level of twice its deviation, noise alone is always erased" {
   }
 }
 
+// This is why a receiver with a DC offset needs a higher level, or a checksum.
+test "a constant is exactly the samples of a message of ones, unless the level rules it out" {
+  format = Format { modulation: :qpsk }
+  constant = List.filled(format.frame_size(8), Sample { re: 300, im: 300 })
+  gains = Gains { first: Gain { re: 300, im: -300 }, second: Gain { re: 300, im: 300 } }
+  expect air.carry(send(List.filled(8, u8(0xff)), format, max_power), _ => gains) == constant
+  expect receive(constant, format, 8, 213).erased_symbol_count() == 32
+}
+
 test "a signal that's lost to loud noise is erased from there on, and is read until then" {
   format = Format { modulation: each(Modulation.all), pilot_spacing: 2 }
   var rng = random.new(16)
