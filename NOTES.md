@@ -3,7 +3,11 @@
 ## Open questions
 - **What kind of limit is the power limit?** We take the strictest reading: it holds at every instant, for both antennas together, and not just on average.
 - **Is the usable level for each path, or for their sum?** SPEC.md says "both paths", so it's for each. Two paths that are just under it are erased, though together they might have been readable.
-- **What counts as a fade that the receiver must notice?** No receiver can notice them all: 16-QAM's corners at a third of the gain are exactly the samples of another message through steady paths, which rule 1 says must be delivered. So rules 3 and 5 can't be absolute between two groups of pilots. We erase when the pilots show a fade or the data shows a sign of one. Noise can hide that sign, and README.md says how much it takes. Closing that would take a checksum in the frame.
+- **What counts as a fade that the receiver must notice?** No receiver can notice them all: 16-QAM's corners at a third of the gain are exactly the samples of another message through steady paths, which rule 1 says must be delivered. So rules 3 and 5 can't be absolute between two groups of pilots. We erase when the pilots show a fade or the data shows a sign of one. Noise can hide that sign, and README.md says how much it takes. A DC offset or a steady tone is likewise exactly a message, even with both paths blocked. Closing these would take a checksum in the frame.
+- **Should `message()` be withheld when the receiver knows that it lost track?** SPEC.md only erases when both paths are unusable, so we don't. If one antenna is cut off within a run, `message()` is wrong in up to a third of QPSK frames and nine tenths of 64-QAM ones, and only the confidences show it. Withholding it would also lose many BPSK messages that are right.
+- **Should data survive an antenna that's cut off suddenly?** SPEC.md guarantees it for steady paths, and we follow a fade that takes two runs or more. A sudden cut can get good pairs erased: with the other path at 2.5 times the level, that's 4% of BPSK frames at spacing 1, and 25% at spacing 8. Doing better would take estimating the paths from the data.
+- **Should anything be trusted in heavy noise?** Past twice the noise that the advice allows, rule 5 fails among the few bits that are still trusted. Trusting none would throw away confidences that are mostly still right, so we keep them.
+- **Should the advice keep clear of the usable level?** It doesn't. Levels are whole numbers, so 64-QAM's pilots can be weaker than BPSK's, by 5% at a power limit of 70,000 and more at lower ones. A path that close to the level is advised 64-QAM, and then loses every other frame.
 - **How do the two ends agree?** SPEC.md has no header or return channel. So the caller tells the receiver a frame's format and size, and carries the advice back to the sender.
 
 ## Rules that always hold
@@ -24,5 +28,5 @@
 - If a run has an erased pair or a block that's astray, every pair in it that's quiet enough to have come by unusable paths is erased too, even if it was good. That's a pair with a power under 9 × level², or among the blocks that are astray, one with such a sample. Louder pairs stay, so `message()` can hold bits whose confidence is 0.
 - The advice looks at one frame, and goes by its weakest pilots. It picks the most bits that leave each level four deviations of noise from its boundary, and that the closest pilots could follow. If any block was unreadable, missing its levels by over 3/8 of the way to a boundary on average, it picks BPSK.
 - A message that's shorter than the spacing counts as having been sent at the spacing that it filled, so short messages don't get advice for a wide one.
-- An empty message is a frame of four pilots.
+- An empty message is a frame of four pilots. It's never erased, so only its advice shows that the paths were unusable.
 - Samples that are sent keep to 14 bits, so that two paths at full gain can't clip the receiver. That sets `max_power`.

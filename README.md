@@ -43,7 +43,7 @@ On one core with AVX2, it sends 300 to 1,100 million instants a second, and rece
 | `send(message, format, power_limit)` | An `Instant` for each symbol, with a sample for each antenna. Power is re² + im², summed over both antennas. The limit can be from 196 to `max_power`. |
 | `receive(samples, format, message_size, usable_level, known_paths)` | A `Reception`, or the failure `WrongLength`. The last two arguments can be left out. The level is a path's magnitude in the receiver's units, and is `min_level` (128) or more. A simulated path with a gain of 1 has about 8,190 at `max_power`. |
 | `format.frame_size(message_size)` | The number of instants in a frame. |
-| `reception.message()` | The bytes, or none if any symbol was erased. |
+| `reception.message()` | The bytes, or none if any symbol was erased. They can be wrong even so, and can include bits whose confidence is 0. |
 | `reception.best_guess`, `.confidences` | The likeliest bytes, and for each bit, 8 × ln of the odds that it's right. 0 is a coin toss, 55 is about 1,000 to 1, and 255 is the most. |
 | `reception.is_symbol_erased(n)`, `.is_bit_erased(n)` | Where the erasures are. An erased bit reads as 0, with a confidence of 0. |
 | `reception.advice()`, `.quality` | The format for the next frame, and the measurements behind it. |
@@ -54,7 +54,7 @@ The caller lines the samples up with the frame, one for each instant, and tells 
 
 ## Noise and the usable level
 
-Noise alone looks like a path with a magnitude of about half its deviation. So **set the level to at least twice the deviation of your receiver's noise,** on each part of a sample. The default suits a deviation of up to 64.
+Noise alone looks like a path with a magnitude of about half its deviation. So **set the level to at least twice the deviation of your receiver's noise,** on each part of a sample. The default suits a deviation of up to 64. A DC offset or a steady tone is exactly the samples of a message, so remove it, or keep the level well over half of its magnitude.
 
 If the noise is louder than that, the receiver still erases paths that it can't tell from the noise that it measures. But a short frame says little about its noise. Noise alone then passes for a message in up to about one short frame in a thousand, or a few in a thousand if it's loud enough to clip. And good BPSK or QPSK frames with only two groups of pilots start to be erased when the deviation is about a third of the paths' magnitude, so keep the pilots close on such a link.
 
@@ -71,15 +71,18 @@ These hold for every message, format and power limit, on `send` and `receive` as
 - Whatever the samples are, a symbol is erased if both paths are below the level at the pilots before or after its run, or on the straight line between those, or if its pair is silent. This goes by what the pilots show, or by the paths that you give. Noticing a fade that the pilots don't show is only tested, unless it's silent.
 - However a symbol came to be erased, its bits read as 0 and have a confidence of 0. `message()` is none exactly when some symbol is erased.
 - No message or samples can make `send` or `receive` overflow or panic, short of running out of memory, and `receive` always ends. It refuses a frame exactly when its length isn't `frame_size`.
-- At the same spacing, measurements that are weaker, noisier, faster moving or less readable never get advice for more bits in a symbol. An erasure gets the sturdiest format, and the spacing at most doubles. Taking the measurements is only tested.
+- Whatever the samples are, the advice is the sturdiest format if any symbol is erased, or if both paths are below the level at the first pilots, even for an empty message.
+- At the same spacing, measurements that are weaker, noisier, faster moving or less readable never get advice for more bits in a symbol, and the spacing at most doubles. Taking the measurements is only tested, and so is that a good link gets more than BPSK.
 
 ## What's only tested
 
 Here, light noise has a deviation of up to a twentieth of the way from a level to its boundary, which is the paths' magnitude divided by 1 for BPSK and QPSK, 3 for 16-QAM or 7 for 64-QAM. The advice allows up to a quarter.
 
 - Whole frames agree with a plain floating-point version of both ends, in noise and fading. That's what checks the frame against its description above, and the bits and erasures in noise.
-- The confidences foretell the number of wrong bits in steady noise. Bits with 55 or more are wrong under once in a thousand times, with turning paths and with an antenna that's cut off.
-- In light noise, that's also true through a fade between two groups of pilots, of any depth, sudden or smooth. At up to 0.03 of the way to a boundary, such a fade is erased if it's under the level and lasts eight instants or more, and a briefer one damages `message()` in at most one frame in 200.
+- The confidences foretell the number of wrong bits in steady noise. Trusted bits, which are those with 55 or more, are wrong under once in a thousand times in noise of up to 0.4 of the way to a boundary. They were also tried with turning paths and with an antenna that's cut off.
+- In light noise, few fades get past, of any depth, sudden or smooth, with paths that turn as fast as the advice allows. A fade gets past if it leaves a trusted wrong bit, or if it lasts eight instants or more and leaves a pair that's clearly under the level unerased. Of those between two groups of pilots, up to 2% do, or 4% in a frame of under four blocks. Of those that reach into a group, up to 8% do, and somewhat more in a frame of one or two blocks.
+- Still paths do better, in a frame of four blocks. Through a fade between pilots in light noise, trusted bits are wrong under once in a thousand times. At up to 0.03 of the way to a boundary, a fade from 160 or more to under 120 is erased if it lasts eight instants or more, and a briefer one damages `message()` in at most one frame in 200.
+- With no noise, a BPSK or QPSK message survives while one antenna fades out over two runs or more.
 - In light noise, paths that turn about one whole circle between pilots gave no trusted wrong bits in the tests' frames, which have every spacing.
 - Noise alone is erased, as described above.
 - The same frame gets no more bits from the advice as the noise grows, as the paths weaken or turn faster, as one antenna is hidden, or as a fade deepens. That's tried in coarse steps, with fixed patterns of noise.
@@ -88,7 +91,9 @@ Here, light noise has a deviation of up to a twentieth of the way from a level t
 ## What can get past it
 
 - A fade between pilots that's hidden by noise, or that looks like data, gives wrong bits that are trusted and not erased. For 16-QAM and 64-QAM, that's common for a fade of a few instants once the noise is over about a tenth of the way to a boundary. Use a checksum if a wrong message would do harm.
-- So can a whole circle between pilots in more than light noise. In BPSK and QPSK at close spacings, two circles can do it even with no noise, and one did in 2 of 43,200 random frames in light noise.
+- So can a whole circle between pilots in more than light noise. In BPSK and QPSK at close spacings, one circle does it in up to 1 frame in 250 in light noise, and two circles in up to 1 in 40 with no noise.
+- So can steady noise of over half of the way to a boundary, most of all in a frame with few pilots. Few bits are trusted then, but far more than one in a thousand of those can be wrong. They stay under one in a thousand of all the bits that were sent.
+- An antenna that's cut off within one run often spoils that run, though the other is fine. `message()` is then none, or has wrong bits with low confidences.
 - The advice comes from one frame's measurements. So of two links that are nearly alike, the worse one now and then gets more bits, as does one whose fade got past the receiver.
 
 `is_symbol_erased`, `is_bit_erased` and `Gain.polar` check the range of their arguments as they run, and panic outside it.
