@@ -170,6 +170,7 @@ pub proof fn a_faded_symbol_is_erased(
       and not has_lane(reception.best_guess[byte], lane)
   }
 
+  // The pair's own verdict is that it's lost, and receive erases every such pair.
   weak_paths_erase(
     format.modulation,
     level,

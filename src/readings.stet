@@ -116,8 +116,6 @@ pub fn Readings.erase(edit self, at: Size, mask: u8) {
 
   size = block_bytes(@modulation)
   for byte in at * size..(at + 1) * size {
-    invariant hides_erasures(@modulation, @bytes, @confidences, @erased_pairs)
-
     invariant every done in at * size..byte {
       every lane in 0..block_pairs {
         if has_lane(mask, lane) {

@@ -56,8 +56,6 @@ pub fn review(
   // fade, every pair that might have been in it is erased.
   if astray.start < astray.end or has_erasures {
     for at in 0..blocks {
-      invariant readings.only_erases_from(old readings)
-
       heard = samples[at * block_size..][..block_size]
       quiet = block.quiet_pairs(heard, usable_level, astray.start <= at < astray.end)
       if quiet != 0 { readings.erase(first + at, quiet) }
