@@ -12,6 +12,7 @@ import ./src/heard { Heard }
 import ./src/layout
 import ./src/noise
 import ./src/pair
+import ./src/readings { Readings }
 import ./src/receiver
 import ./src/sender
 import ./src/sent
@@ -77,6 +78,9 @@ pub fn receive(
       )
       and result.quality.has_erasures == (result.message() is none)
   }
+
+  // No message is given from a frame in which any block was distrusted.
+  claim if succeeds { Readings.distrust never called or result.message() is none }
 
   receiver.receive(samples, format, message_size, usable_level, known_paths)
 }

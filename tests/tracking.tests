@@ -1,6 +1,8 @@
 // The receiver loses track when the data doesn't fit the pilots, and then withholds the message.
 
 import alamouti { Format, Modulation, Reception, max_power, receive, send }
+import math { tau }
+import random { Rng }
 import ../air { Gain, Gains }
 
 const reading = "row 7 is dry"
@@ -28,4 +30,40 @@ test "so is one in BPSK, where the antenna that's cut off was the stronger" {
   reception = receive_cut_off(:bpsk, 0.5, 20)
   for at, byte in reception.best_guess { expect (byte != reading[at]) == (2 <= at < 6) }
   expect reception.message() is none
+}
+
+// For a while, the first path is cut off, or fades or turns, and so may the second. A third of the
+// frames end before that starts.
+fn receive_upset(message: [u8], format: Format, edit rng: Rng) -> Reception {
+  frame = send(message, format, max_power)
+  (first, second, apart) = (0.1 + 0.4 * rng.float(), 0.1 + 0.4 * rng.float(), tau * rng.float())
+  (depth, turn) = (F64(rng.below(2)) * rng.float(), F64(rng.below(2)) * rng.float())
+  usual = Gains { first: Gain.polar(first, 0.0), second: Gain.polar(second, apart) }
+  upset = Gains {
+    first: Gain.polar(first * depth, turn),
+    second: if rng.below(2) == 0 { usual.second } else { Gain.polar(second / 2.0, apart + turn) },
+  }
+
+  (start, width) = (rng.below(frame.size * 3 / 2), rng.below(frame.size))
+  var heard = air.carry(frame, at => if start <= at < start + width { upset } else { usual })
+  air.add_noise(edit heard, u16(10 * rng.below(2)), edit rng)
+  receive(heard, format, message.size)
+}
+
+test "a message is withheld just when a symbol is erased or a whole block has no confidence" {
+  modulation = each(Modulation.all)
+  var rng = random.new(25), given = 0, only_distrusted = 0
+  for _ in 0..500 {
+    message = rng.bytes(2 * modulation.bits * (1 + rng.below(16)))
+    format = Format { modulation, pilot_spacing: 1 + rng.below(8) }
+    reception = receive_upset(message, format, edit rng)
+    is_erased = reception.erased_symbol_count() > 0
+    is_distrusted =
+      reception.confidences.chunks(16 * modulation.bits).any(block => block.all(c => c == 0))
+    expect (reception.message() is none) == (is_erased or is_distrusted)
+    given += Int(reception.message() is not none)
+    only_distrusted += Int(is_distrusted and not is_erased)
+  }
+
+  expect given > 100 and only_distrusted > 100
 }
