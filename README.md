@@ -22,6 +22,7 @@ fn main() {
   reception = receive(heard, format, message.size)
   match reception.message() {
     some(bytes) => Console.print(bytes.utf8_lossy())
+    none if reception.has_lost_track => Console.print("the receiver lost track")
     none => Console.print("{reception.erased_symbol_count()} symbols were erased")
   }
 
@@ -43,7 +44,8 @@ On one core with AVX2, it sends 300 to 1,100 million instants a second, and rece
 | `send(message, format, power_limit)` | An `Instant` for each symbol, with a sample for each antenna. Power is re² + im², summed over both antennas. The limit can be from 196 to `max_power`. |
 | `receive(samples, format, message_size, usable_level, known_paths)` | A `Reception`, or the failure `WrongLength`. The last two arguments can be left out. The level is a path's magnitude in the receiver's units, and is `min_level` (128) or more. A simulated path with a gain of 1 has about 8,190 at `max_power`. |
 | `format.frame_size(message_size)` | The number of instants in a frame. |
-| `reception.message()` | The bytes, or none if any symbol was erased. They can be wrong even so, and can include bits whose confidence is 0. |
+| `reception.message()` | The bytes, or none if any symbol was erased or the receiver lost track. They can be wrong even so, as noise can flip a bit. |
+| `reception.has_lost_track` | Whether some block's confidences were set to 0 because its data doesn't fit the pilots, as when an antenna is cut off. That erases nothing by itself, and the best guess may still be right. A bit that noise leaves on a boundary doesn't count. |
 | `reception.best_guess`, `.confidences` | The likeliest bytes, and for each bit, 8 × ln of the odds that it's right. 0 is a coin toss, 55 is about 1,000 to 1, and 255 is the most. |
 | `reception.is_symbol_erased(n)`, `.is_bit_erased(n)` | Where the erasures are. An erased bit reads as 0, with a confidence of 0. |
 | `reception.advice()`, `.quality` | The format for the next frame, and the measurements behind it. |
@@ -69,7 +71,8 @@ These hold for every message, format and power limit, on `send` and `receive` as
 - No instant of any frame is over the power limit, pilots included.
 - With steady paths and no noise, `message()` gives back the whole message, as long as one path is usable as the receiver sees it. The other can be anything, including blocked. If neither is usable, every symbol is erased. That covers paths that are known or estimated from pilots, and all of the rounding. An estimate can only fall on the other side of the level from the true path if that's within 2 of it. The paths are those that `air` simulates.
 - Whatever the samples are, a symbol is erased if both paths are below the level at the pilots before or after its run, or on the straight line between those, or if its pair is silent. This goes by what the pilots show, or by the paths that you give. Noticing a fade that the pilots don't show is only tested, unless it's silent.
-- However a symbol came to be erased, its bits read as 0 and have a confidence of 0. `message()` is none exactly when some symbol is erased.
+- However a symbol came to be erased, its bits read as 0 and have a confidence of 0.
+- Whatever the samples are, `message()` is none exactly when some symbol is erased or the receiver lost track, and `has_lost_track` is true exactly when it distrusted some block. That never happens with steady paths, no noise and a usable path. Which blocks it distrusts otherwise is only tested.
 - No message or samples can make `send` or `receive` overflow or panic, short of running out of memory, and `receive` always ends. It refuses a frame exactly when its length isn't `frame_size`.
 - Whatever the samples are, the advice is the sturdiest format if any symbol is erased, or if both paths are below the level at the first pilots, even for an empty message.
 - At the same spacing, measurements that are weaker, noisier, faster moving or less readable never get advice for more bits in a symbol, and the spacing at most doubles. Taking the measurements is only tested, and so is that a good link gets more than BPSK.
@@ -93,7 +96,7 @@ Here, light noise has a deviation of up to a twentieth of the way from a level t
 - A fade between pilots that's hidden by noise, or that looks like data, gives wrong bits that are trusted and not erased. For 16-QAM and 64-QAM, that's common for a fade of a few instants once the noise is over about a tenth of the way to a boundary. Use a checksum if a wrong message would do harm.
 - So can a whole circle between pilots in more than light noise. In BPSK and QPSK at close spacings, one circle does it in up to 1 frame in 250 in light noise, and two circles in up to 1 in 40 with no noise.
 - So can steady noise of over half of the way to a boundary, most of all in a frame with few pilots. Few bits are trusted then, but far more than one in a thousand of those can be wrong. They stay under one in a thousand of all the bits that were sent.
-- An antenna that's cut off within one run often spoils that run, though the other is fine. `message()` is then none, or has wrong bits with low confidences.
+- An antenna that's cut off within one run often spoils that run, though the other is fine. The receiver then usually loses track or erases some pairs, and withholds the message even if it was right. If it does neither, `message()` can have wrong bits with low confidences.
 - The advice comes from one frame's measurements. So of two links that are nearly alike, the worse one now and then gets more bits, as does one whose fade got past the receiver.
 
 `is_symbol_erased`, `is_bit_erased` and `Gain.polar` check the range of their arguments as they run, and panic outside it.

@@ -76,10 +76,11 @@ pub fn receive(
         result,
         Heard.of(samples, format, message_size, usable_level, known_paths),
       )
-      and result.quality.has_erasures == (result.message() is none)
+      and result.quality.has_erasures == result.has_erased_symbol()
   }
 
-  // No message is given from a frame in which any block was distrusted.
+  // Track is lost just when a block is distrusted, and no message is given from such a frame.
+  claim if succeeds { result.has_lost_track == Readings.distrust called }
   claim if succeeds { Readings.distrust never called or result.message() is none }
 
   receiver.receive(samples, format, message_size, usable_level, known_paths)

@@ -196,7 +196,7 @@ pub proof fn a_lost_link_gets_the_sturdiest_format(
   spec heard = Heard.of(samples, format, message_size, level, known_paths)
   spec reception = receive(samples, format, message_size, level, known_paths)
 
-  claim if are_both_weak(heard.paths_at(0), level) or reception.message() is none {
+  claim if are_both_weak(heard.paths_at(0), level) or reception.has_erased_symbol() {
     reception.advice() == Format { modulation: :bpsk, pilot_spacing: 1 }
   }
 }

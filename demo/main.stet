@@ -38,7 +38,14 @@ fn gains_at(before: Leg, leg: Leg, instant: Int, has_two_antennas: Bool) -> Gain
   }
 }
 
-data Tally { whole: Int = 0, damaged: Int = 0, erased: Int = 0, midway: Format = Format {} }
+// `lost` counts the frames that were withheld only because the receiver lost track.
+data Tally {
+  whole: Int = 0,
+  damaged: Int = 0,
+  erased: Int = 0,
+  lost: Int = 0,
+  midway: Format = Format {},
+}
 
 fn fly(has_two_antennas: Bool) -> List<Tally> {
   var format = Format {}, rng = random.new(1), tallies = List<Tally>()
@@ -55,7 +62,11 @@ fn fly(has_two_antennas: Bool) -> List<Tally> {
 
       reception = receive(heard, format, frame_bytes)
       match reception.message() {
-        none => tally.erased += 1
+        none => if reception.erased_symbol_count() > 0 {
+          tally.erased += 1
+        } else {
+          tally.lost += 1
+        }
         some(bytes) => if bytes == message { tally.whole += 1 } else { tally.damaged += 1 }
       }
 
@@ -71,8 +82,11 @@ fn fly(has_two_antennas: Bool) -> List<Tally> {
 
 fn main() {
   (two, one) = (fly(true), fly(false))
-  Console.print("                  advice midway          two antennas           one antenna")
-  Console.print("                  bits  spacing   whole damaged  erased   whole damaged  erased")
+  headings = "   whole damaged  erased    lost"
+  Console.print(
+    "                  advice midway              two antennas                    one antenna"
+  )
+  Console.print("                  bits  spacing{headings}{headings}")
   for at, leg in flight {
     advice = "{column(two[at].midway.modulation.bits, 4)}{column(two[at].midway.pilot_spacing, 9)}"
     Console.print("{leg.name.pad_end(18)}{advice}{counts(two[at])}{counts(one[at])}")
@@ -80,7 +94,7 @@ fn main() {
 }
 
 fn counts(tally: Tally) -> Text {
-  [tally.whole, tally.damaged, tally.erased].map(count => column(count, 8)).join("")
+  [tally.whole, tally.damaged, tally.erased, tally.lost].map(count => column(count, 8)).join("")
 }
 
 fn column(number: Int, width: Size) -> Text { "{number}".pad_start(width) }

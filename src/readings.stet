@@ -12,6 +12,9 @@ pub type Readings {
 
   // A byte for each block, with a bit for each of its pairs.
   pub readonly erased_pairs: List<u8>,
+
+  // Some block's confidences were set to 0, because its data doesn't fit the pilots.
+  pub readonly has_lost_track: Bool = false,
 }
   claim @bytes.size == @erased_pairs.size * block_bytes(@modulation)
   claim @confidences.size == 8 * @bytes.size
@@ -75,6 +78,7 @@ pub spec fn Readings.only_erases_from(self, earlier: Readings) -> Bool {
 
 pub fn Readings.with_room(modulation: Modulation, message_size: Size) -> Readings {
   claim result.modulation == modulation and result.erased_pairs.is_empty()
+  claim not result.has_lost_track
 
   var readings = Readings { modulation, bytes: [], confidences: [], erased_pairs: [] }
   padded_size = message_size + block_bytes(modulation)
@@ -96,16 +100,18 @@ pub inline fn Readings.add(edit self, modulation: Modulation, decoded: Block) {
   @erased_pairs.push(decoded.erased_pairs)
 }
 
-// Gives a confidence of 0 to every bit of the blocks from start to end.
+// Gives a confidence of 0 to every bit of the blocks from start to end, which is a loss of track.
 pub fn Readings.distrust(edit self, start: Size, end: Size) {
-  require start <= end <= @erased_pairs.size
+  require start < end <= @erased_pairs.size
 
   claim @modulation == old @modulation
     and @bytes == old @bytes
     and @erased_pairs == old @erased_pairs
+  claim @has_lost_track
 
   bits = 8 * block_bytes(@modulation)
   @confidences[start * bits..end * bits].fill(0)
+  @has_lost_track = true
 }
 
 // Erases the pairs of a block whose bits are set in the mask.

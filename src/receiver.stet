@@ -29,6 +29,10 @@ pub type Reception {
   // with 55 is wrong about once in a thousand times. An erased bit has 0.
   pub readonly confidences: List<u8>,
 
+  // Some block's confidences were set to 0, because its data doesn't fit the pilots. That withholds
+  // the message, whether or not anything is erased.
+  pub readonly has_lost_track: Bool,
+
   pub readonly quality: Quality,
 
   // A byte for each block, with a bit for each of its pairs.
@@ -38,18 +42,24 @@ pub type Reception {
   claim @confidences.size == 8 * @best_guess.size
   claim hides_erasures(@modulation, @best_guess, @confidences, @erased_pairs)
 
-// Returns the message, or none if any of it was erased. There's no checksum, so noise may still
-// have flipped some bits.
+// Returns the message, or none if any of it was erased or the receiver lost track. There's no
+// checksum, so noise may still have flipped some bits.
 pub fn Reception.message(self) -> [u8]? {
-  claim (result is none) == any symbol in 0..@symbol_count() { @is_symbol_erased(symbol) }
+  claim (result is none) == (@has_lost_track or @has_erased_symbol())
   claim if result is some(bytes) { bytes == @best_guess }
+
+  if @has_lost_track or @erased_pairs.any(pairs => pairs != 0) { none } else { @best_guess }
+}
+
+pub spec fn Reception.has_erased_symbol(self) -> Bool {
+  claim result == any pairs in @erased_pairs { pairs != 0 }
 
   prove every block in 0..@erased_pairs.size {
     (@erased_pairs[block] != 0)
       == any lane in 0..block_pairs { @is_symbol_erased(block * block_size + 2 * lane) }
   }
 
-  if @erased_pairs.any(pairs => pairs != 0) { none } else { @best_guess }
+  any symbol in 0..@symbol_count() { @is_symbol_erased(symbol) }
 }
 
 // Returns the format that the sender should use for its next frame.
@@ -82,13 +92,14 @@ pub fn Reception.is_bit_erased(self, bit: Int) -> Bool {
 }
 
 // A pair is erased if its samples say that it's lost, and unless it's erased, it has their bits.
-// Nothing is erased if every pair is on its levels and none is lost. The quality says whether the
-// first pilots were usable.
+// Nothing is erased, and track is kept, if every pair is on its levels and none is lost. The
+// quality says whether the first pilots were usable.
 pub spec fn agrees_with(reception: Reception, heard: Heard) -> Bool {
   size = block_bytes(heard.modulation)
   reception.modulation == heard.modulation
     and reception.quality.has_unusable_start == erasure.is_unusable(heard.level, heard.paths_at(0))
     and reception.erased_pairs.size == heard.blocks
+    and not (reception.has_lost_track and heard.is_clean())
     and every block in 0..heard.blocks {
       every lane in 0..block_pairs {
         verdict = heard.verdict(block, lane)
@@ -124,8 +135,10 @@ pub simd fn receive(
   claim if succeeds {
     result.best_guess.size == message_size
       and agrees_with(result, Heard.of(samples, format, message_size, usable_level, known_paths))
-      and result.quality.has_erasures == (result.message() is none)
+      and result.quality.has_erasures == result.has_erased_symbol()
   }
+
+  claim if succeeds { result.has_lost_track == Readings.distrust called }
 
   expected = format.frame_size(message_size)
   if samples.size != expected { fail WrongLength { expected, found: samples.size } }
@@ -142,8 +155,16 @@ pub simd fn receive(
     :qam64 => read_frame(edit readings, samples, :qam64, spacing, usable_level, known_paths, blocks)
   }
 
+  has_lost_track = readings.has_lost_track
   (best_guess, confidences, erased_pairs) = readings.finish(message_size)
-  Reception { modulation: format.modulation, best_guess, confidences, quality, erased_pairs }
+  Reception {
+    modulation: format.modulation,
+    best_guess,
+    confidences,
+    has_lost_track,
+    quality,
+    erased_pairs,
+  }
 }
 
 inline fn read_frame(
@@ -157,6 +178,7 @@ inline fn read_frame(
 ) -> Quality {
   require samples.size >= group_size
   proved require modulation == readings.modulation, readings.erased_pairs.is_empty()
+  proved require not readings.has_lost_track
   proved require all_blocks >= 0, samples.size == frame_length(spacing, all_blocks)
 
   spec heard = Heard {
@@ -171,9 +193,10 @@ inline fn read_frame(
   claim readings.modulation == modulation and readings.erased_pairs.size == all_blocks
   claim readings.agrees_with(heard)
   claim if heard.is_clean() {
-    every pairs in readings.erased_pairs { pairs == 0 }
+    not readings.has_lost_track and every pairs in readings.erased_pairs { pairs == 0 }
   }
 
+  claim readings.has_lost_track == Readings.distrust called
   claim result.has_erasures == any pairs in readings.erased_pairs { pairs != 0 }
   claim result.has_unusable_start == erasure.is_unusable(usable_level, heard.paths_at(0))
 
@@ -203,9 +226,10 @@ inline fn read_frame(
     invariant start == heard.paths_at(frame_length(spacing, done) - group_size)
     invariant readings.agrees_with(heard)
     invariant if heard.is_clean() {
-      every pairs in readings.erased_pairs { pairs == 0 }
+      not readings.has_lost_track and every pairs in readings.erased_pairs { pairs == 0 }
     }
 
+    invariant readings.has_lost_track == Readings.distrust called
     invariant 0 <= total_noise <= readings.erased_pairs.size * noise.max_noise
 
     blocks = min(spacing, (rest.size - group_size) / block_size)

@@ -28,6 +28,7 @@ pub fn review(
   require 1 <= scatters.size <= max_spacing
 
   claim readings.only_erases_from(old readings)
+  claim readings.has_lost_track == (old readings.has_lost_track or Readings.distrust called)
 
   blocks = scatters.size
   first = readings.erased_pairs.size - blocks

@@ -77,7 +77,7 @@ test "noise of any loudness is seldom taken for a message, even a short one" {
   for _ in 0..1000 {
     var heard = List.filled(format.frame_size(size), Sample { re: 0, im: 0 })
     air.add_noise(edit heard, deviation, edit rng)
-    taken += Int(receive(heard, format, size).message() is not none)
+    taken += Int(receive(heard, format, size).erased_symbol_count() == 0)
   }
 
   expect taken <= if size == 12 and deviation <= 400 { 0 } else { most }
@@ -123,7 +123,7 @@ test "noise doesn't erase paths that the caller knows to be usable" {
   gains = Gains { first: Gain.polar(0.1, 1.0), second: air.blocked }
   var heard = air.carry(send("rye", Format {}, max_power), _ => gains), rng = random.new(17)
   air.add_noise(edit heard, 700, edit rng)
-  expect receive(heard, Format {}, 3).message() is none
+  expect receive(heard, Format {}, 3).erased_symbol_count() > 0
   expect receive(heard, Format {}, 3, known_paths: gains.paths(:bpsk, max_power)).message()
     is not none
 }

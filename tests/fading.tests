@@ -91,7 +91,7 @@ test "in light noise, a fade under the level is erased, unless it's very brief a
     message = rng.bytes(8 * format.modulation.bits)
     dip = Dip.anywhere(160.0 + 600.0 * rng.float(), 120.0, is_smooth, edit rng)
     reception = receive(dip.carry(message, format, noise, edit rng), format, message.size)
-    damaged += Int(reception.message() is some(bytes) and bytes != message)
+    damaged += Int(reception.erased_symbol_count() == 0 and reception.best_guess != message)
     if dip.width < 8 { continue }
     for symbol in 0..64 by 2 {
       is_faded = max(dip.path_at(4 + symbol), dip.path_at(5 + symbol)) < 120.0
@@ -140,17 +140,19 @@ test "steady noise that the advice allows is seldom taken for a fade" {
   // With only two groups, the pilots now and then show a quarter of the noise that there is.
   (pilot_spacing, percent) = each((1, 1), (8, 3))
   format = Format { modulation: each(Modulation.all), pilot_spacing }
-  var rng = random.new(14), zeros = 0, erased = 0
+  var rng = random.new(14), zeros = 0, erased = 0, lost_track = 0
   for _ in 0..100 {
     message = rng.bytes(16 * format.modulation.bits)
     steady = Dip { start: 0, width: 0, high: 2500.0, low: 2500.0, is_smooth: false }
     heard = steady.carry(message, format, 0.25, edit rng)
     reception = receive(heard, format, message.size)
     zeros += reception.confidences.count(c => c == 0)
-    erased += Int(reception.message() is none)
+    erased += Int(reception.erased_symbol_count() > 0)
+    lost_track += Int(reception.has_lost_track)
   }
 
   expect zeros < percent * 128 * format.modulation.bits and erased <= 1
+  expect lost_track <= 2 * percent
 }
 
 const report = "Row 7 is dry. Row 8 is wet. Row 9 has blight at its northern end."

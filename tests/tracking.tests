@@ -1,6 +1,6 @@
 // The receiver loses track when the data doesn't fit the pilots, and then withholds the message.
 
-import alamouti { Format, Modulation, Reception, max_power, receive, send }
+import alamouti { Format, Modulation, Reception, Sample, max_power, receive, send }
 import math { tau }
 import random { Rng }
 import ../air { Gain, Gains }
@@ -23,13 +23,56 @@ fn receive_cut_off(modulation: Modulation, gain: F64, cut: Int) -> Reception {
 test "a message that an antenna's cut has damaged is withheld, though nothing is erased" {
   reception = receive_cut_off(:qam16, 0.25, 12)
   expect reception.best_guess.starts_with("2ow07") and reception.erased_symbol_count() == 0
-  expect reception.message() is none
+  expect reception.message() is none and reception.has_lost_track
 }
 
 test "so is one in BPSK, where the antenna that's cut off was the stronger" {
   reception = receive_cut_off(:bpsk, 0.5, 20)
   for at, byte in reception.best_guess { expect (byte != reading[at]) == (2 <= at < 6) }
-  expect reception.message() is none
+  expect reception.message() is none and reception.has_lost_track
+}
+
+test "a message is withheld after a cut even if the best guess is right" {
+  reception = receive_cut_off(:bpsk, 0.25, 12)
+  expect reception.best_guess == reading.bytes and reception.erased_symbol_count() == 0
+  expect reception.message() is none and reception.has_lost_track
+}
+
+test "track is kept while an antenna fades out over three runs" {
+  reception =
+    receive_reading(Format { modulation: :qpsk }, at => 0.25 * max(1.0 - F64(at) / 60.0, 0.0))
+  expect reception.message() == reading.bytes and not reception.has_lost_track
+}
+
+test "track is kept if an antenna is blocked throughout" {
+  reception = receive_cut_off(each(Modulation.all), 0.0, 0)
+  expect reception.message() == reading.bytes and not reception.has_lost_track
+}
+
+test "an erasure alone isn't a loss of track" {
+  format = Format { modulation: each(Modulation.all) }
+  silence = List.filled(format.frame_size(reading.size), Sample { re: 0, im: 0 })
+  reception = receive(silence, format, reading.size)
+  expect reception.message() is none and not reception.has_lost_track
+}
+
+test "a bit that noise leaves on a boundary isn't a loss of track" {
+  format = Format { modulation: each(Modulation.qpsk, :qam16, :qam64) }
+  var rng = random.new(26), found = 0
+  for _ in 0..2000 {
+    var heard = air.carry(send(reading, format, max_power), _ => {
+      Gains { first: air.blocked, second: Gain.polar(0.25, 0.0) }
+    })
+
+    air.add_noise(edit heard, u16(700 / format.modulation.top_level), edit rng)
+    reception = receive(heard, format, reading.size)
+    if reception.erased_symbol_count() == 0 and reception.confidences.count(c => c == 0) == 1 {
+      expect reception.message() == reception.best_guess and not reception.has_lost_track
+      found += 1
+    }
+  }
+
+  expect found > 5
 }
 
 // For a while, the first path is cut off, or fades or turns, and so may the second. A third of the
@@ -61,6 +104,7 @@ test "a message is withheld just when a symbol is erased or a whole block has no
     is_distrusted =
       reception.confidences.chunks(16 * modulation.bits).any(block => block.all(c => c == 0))
     expect (reception.message() is none) == (is_erased or is_distrusted)
+    expect is_erased or reception.has_lost_track == is_distrusted
     given += Int(reception.message() is not none)
     only_distrusted += Int(is_distrusted and not is_erased)
   }
