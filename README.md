@@ -81,7 +81,7 @@ These hold for every message, format and power limit, on `send` and `receive` as
 
 Here, light noise has a deviation of up to a twentieth of the way from a level to its boundary, which is the paths' magnitude divided by 1 for BPSK and QPSK, 3 for 16-QAM or 7 for 64-QAM. The advice allows up to a quarter.
 
-- Whole frames agree with a plain floating-point version of both ends, in noise and fading. That's what checks the frame against its description above, and the bits and erasures in noise.
+- Whole frames agree with a plain floating-point version of both ends, in noise and fading. That's what checks the frame against its description above, and the bits, erasures and losses of track in noise.
 - The confidences foretell the number of wrong bits in steady noise. Trusted bits, which are those with 55 or more, are wrong under once in a thousand times in noise of up to 0.4 of the way to a boundary. They were also tried with turning paths and with an antenna that's cut off.
 - In light noise, few fades get past, of any depth, sudden or smooth, with paths that turn as fast as the advice allows. A fade gets past if it leaves a trusted wrong bit, or if it lasts eight instants or more and leaves a pair that's clearly under the level unerased. Of those between two groups of pilots, up to 2% do, or 4% in a frame of under four blocks. Of those that reach into a group, up to 8% do, and somewhat more in a frame of one or two blocks.
 - Still paths do better, in a frame of four blocks. Through a fade between pilots in light noise, trusted bits are wrong under once in a thousand times. At up to 0.03 of the way to a boundary, a fade from 160 or more to under 120 is erased if it lasts eight instants or more, and a briefer one damages `message()` in at most one frame in 200.

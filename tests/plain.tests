@@ -90,8 +90,10 @@ fn Complex.times(self, other: Complex) -> Complex {
 // A symbol as it was read. A part is none if it's a close call, which rounding could change.
 pub data Verdict { bits: Text?, is_erased: Bool? }
 
-// Returns a verdict for each data symbol.
-pub fn receive(samples: [Sample], format: Format, size: Int, usable_level: Int) -> List<Verdict> {
+// A frame or a run as it was read, with a verdict for each data symbol.
+pub data Reading { verdicts: List<Verdict>, has_lost_track: Bool? }
+
+pub fn receive(samples: [Sample], format: Format, size: Int, usable_level: Int) -> Reading {
   heard = samples.map(sample => Complex { re: F64(sample.re), im: F64(sample.im) })
   var starts = List<Int>()
   for at in 0..heard.size - 4 by 16 * format.pilot_spacing + 4 { starts.push(at) }
@@ -115,12 +117,18 @@ pub fn receive(samples: [Sample], format: Format, size: Int, usable_level: Int) 
     groups,
   }
 
-  var verdicts = List<Verdict>()
-  for at in 1..starts.size {
-    verdicts.extend(link.read_run(heard[starts[at - 1]..starts[at] + 4]))
+  runs = List.filled_by(starts.size - 1, at => link.read_run(heard[starts[at]..starts[at + 1] + 4]))
+  Reading {
+    verdicts: runs.flat_map(run => run.verdicts),
+    has_lost_track: if_sure(
+      runs.any(run => run.has_lost_track == true),
+      runs.any(run => run.has_lost_track != false),
+    ),
   }
+}
 
-  verdicts
+fn if_sure(surely: Bool, maybe: Bool) -> Bool? {
+  if surely == maybe { surely } else { none }
 }
 
 fn mismatch_at(heard: [Complex], at: Int) -> F64 {
@@ -176,7 +184,7 @@ data Run { start: [Complex; 2], end: [Complex; 2], pairs: List<Pair> }
 const slack = 12.0
 
 // The samples have a group of pilots at each end.
-fn Link.read_run(self, heard: [Complex]) -> List<Verdict> {
+fn Link.read_run(self, heard: [Complex]) -> Reading {
   after = heard.size - 4
   var run = Run { start: paths_from(heard[..4]), end: paths_from(heard[after..]), pairs: [] }
   for at in 4..after by 2 {
@@ -195,12 +203,12 @@ fn Link.read_run(self, heard: [Complex]) -> List<Verdict> {
 
       verdicts.push(Verdict {
         bits: if readings[0] == readings[2] { readings[1] } else { none },
-        is_erased: if surely[at] == maybe[at] { surely[at] } else { none },
+        is_erased: if_sure(surely[at], maybe[at]),
       })
     }
   }
 
-  verdicts
+  Reading { verdicts, has_lost_track: if_sure(@loses_track(run, -1.0), @loses_track(run, 1.0)) }
 }
 
 fn Link.combine(self, paths: [Complex], early: Complex, late: Complex) -> Pair {
@@ -218,15 +226,8 @@ fn Link.combine(self, paths: [Complex], early: Complex, late: Complex) -> Pair {
 
 // Says which pairs are erased if every rounding goes against that (a lean of -1), or for it (1).
 fn Link.erasures(self, run: Run, lean: F64) -> List<Bool> {
-  has_faded_end = min(stronger_of(run.start), stronger_of(run.end)) < @level
-  if has_faded_end or @is_drowned(run, lean) { return run.pairs.map(_ => true) }
-  calmest = @calmest(run, -lean)
-  turning = 4.0 * distance(run.start, run.end) / F64(run.pairs.size + 2).powi(2)
-  shown = max(min(@still_noise, @calm_noise), @calm_noise - turning * share_of(@top))
-  most_hidden = shown * (1.0 + (32.0 / @groups / @groups).floor())
-  run_noise = max(shown, noise_of_straying(run))
-  pair_noise = max(run_noise, min(2.0 * calmest, most_hidden))
-  astray = run.pairs.chunks(8).map(block => @is_astray(block, run_noise, pair_noise, lean))
+  if @is_erased_whole(run, lean) { return run.pairs.map(_ => true) }
+  astray = @astray_blocks(run, lean)
   is_troubled = astray.has(true) or run.pairs.any(pair => @is_lost(pair, lean))
   List.filled_by(run.pairs.size, at => {
     (early, late) = (run.pairs[at].samples[0].power(), run.pairs[at].samples[1].power())
@@ -234,6 +235,33 @@ fn Link.erasures(self, run: Run, lean: F64) -> List<Bool> {
     power = if is_amid_astray { min(early, late) } else { early + late }
     @is_lost(run.pairs[at], lean) or (is_troubled and power < 9.0 * @level * @level)
   })
+}
+
+// Track is lost if a block is astray, or if most of the run's blocks are blurred.
+fn Link.loses_track(self, run: Run, lean: F64) -> Bool {
+  if @is_erased_whole(run, -lean) { return false }
+  blurred = run.pairs.chunks(8).list().count(block => @is_blurred(block, lean))
+  @astray_blocks(run, lean).has(true) or 2 * blurred > run.pairs.size / 8
+}
+
+fn Link.is_erased_whole(self, run: Run, lean: F64) -> Bool {
+  min(stronger_of(run.start), stronger_of(run.end)) < @level or @is_drowned(run, lean)
+}
+
+fn Link.astray_blocks(self, run: Run, lean: F64) -> List<Bool> {
+  calmest = @calmest(run, -lean)
+  turning = 4.0 * distance(run.start, run.end) / F64(run.pairs.size + 2).powi(2)
+  shown = max(min(@still_noise, @calm_noise), @calm_noise - turning * share_of(@top))
+  most_hidden = shown * (1.0 + (32.0 / @groups / @groups).floor())
+  run_noise = max(shown, noise_of_straying(run))
+  pair_noise = max(run_noise, min(2.0 * calmest, most_hidden))
+  run.pairs.chunks(8).map(block => @is_astray(block, run_noise, pair_noise, lean))
+}
+
+fn Link.is_blurred(self, block: [Pair], lean: F64) -> Bool {
+  block.any(pair => @is_off_levels(pair, lean) and not @is_lost(pair, -lean))
+    and block.sum(pair => @miss(pair, lean)) / 8.0 / mean_power(block) > 0.25
+    and @scatter(block, lean) > 4.0 * @still_noise
 }
 
 // Returns the noise of the calmest block, going by its middle pair if that shows less. Rounding

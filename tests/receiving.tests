@@ -55,7 +55,9 @@ data Compared { bits: F64, erasures: F64 }
 
 fn compare_with_plain(heard: [Sample], format: Format, size: Size, level: Int) -> Compared {
   reception = receive(heard, format, size, level)
-  verdicts = plain.receive(heard, format, size, level)
+  reading = plain.receive(heard, format, size, level)
+  verdicts = reading.verdicts
+  expect reading.has_lost_track is none or reading.has_lost_track == reception.has_lost_track
   expect reception.symbol_count() == verdicts.size
   expect reception.best_guess.size == size and reception.confidences.size == 8 * size
   var compared = 0

@@ -4,6 +4,7 @@ import alamouti { Format, Modulation, Reception, Sample, max_power, receive, sen
 import math { tau }
 import random { Rng }
 import ../air { Gain, Gains }
+import ./plain
 
 const reading = "row 7 is dry"
 
@@ -77,7 +78,7 @@ test "a bit that noise leaves on a boundary isn't a loss of track" {
 
 // For a while, the first path is cut off, or fades or turns, and so may the second. A third of the
 // frames end before that starts.
-fn receive_upset(message: [u8], format: Format, edit rng: Rng) -> Reception {
+fn through_upset(message: [u8], format: Format, edit rng: Rng) -> List<Sample> {
   frame = send(message, format, max_power)
   (first, second, apart) = (0.1 + 0.4 * rng.float(), 0.1 + 0.4 * rng.float(), tau * rng.float())
   (depth, turn) = (F64(rng.below(2)) * rng.float(), F64(rng.below(2)) * rng.float())
@@ -90,7 +91,7 @@ fn receive_upset(message: [u8], format: Format, edit rng: Rng) -> Reception {
   (start, width) = (rng.below(frame.size * 3 / 2), rng.below(frame.size))
   var heard = air.carry(frame, at => if start <= at < start + width { upset } else { usual })
   air.add_noise(edit heard, u16(10 * rng.below(2)), edit rng)
-  receive(heard, format, message.size)
+  heard
 }
 
 test "a message is withheld just when a symbol is erased or a whole block has no confidence" {
@@ -99,7 +100,7 @@ test "a message is withheld just when a symbol is erased or a whole block has no
   for _ in 0..500 {
     message = rng.bytes(2 * modulation.bits * (1 + rng.below(16)))
     format = Format { modulation, pilot_spacing: 1 + rng.below(8) }
-    reception = receive_upset(message, format, edit rng)
+    reception = receive(through_upset(message, format, edit rng), format, message.size)
     is_erased = reception.erased_symbol_count() > 0
     is_distrusted =
       reception.confidences.chunks(16 * modulation.bits).any(block => block.all(c => c == 0))
@@ -110,4 +111,19 @@ test "a message is withheld just when a symbol is erased or a whole block has no
   }
 
   expect given > 100 and only_distrusted > 100
+}
+
+test "track is lost just where the plain version loses it, which is seldom a close call" {
+  modulation = each(Modulation.all)
+  var rng = random.new(27), lost = 0, kept = 0
+  for _ in 0..200 {
+    message = rng.bytes(1 + rng.below(32 * modulation.bits))
+    format = Format { modulation, pilot_spacing: 1 + rng.below(8) }
+    heard = through_upset(message, format, edit rng)
+    expected = plain.receive(heard, format, message.size, 128).has_lost_track else continue
+    expect receive(heard, format, message.size).has_lost_track == expected
+    if expected { lost += 1 } else { kept += 1 }
+  }
+
+  expect lost > 40 and kept > 40 and lost + kept > 180
 }
