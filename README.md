@@ -85,7 +85,8 @@ Here, light noise has a deviation of up to a twentieth of the way from a level t
 - The confidences foretell the number of wrong bits in steady noise. Trusted bits, which are those with 55 or more, are wrong under once in a thousand times in noise of up to 0.4 of the way to a boundary. They were also tried with turning paths and with an antenna that's cut off.
 - In light noise, few fades get past, of any depth, sudden or smooth, with paths that turn as fast as the advice allows. A fade gets past if it leaves a trusted wrong bit, or if it lasts eight instants or more and leaves a pair that's clearly under the level unerased. Of those between two groups of pilots, up to 2% do, or 4% in a frame of under four blocks. Of those that reach into a group, up to 8% do, and somewhat more in a frame of one or two blocks.
 - Still paths do better, in a frame of four blocks. Through a fade between pilots in light noise, trusted bits are wrong under once in a thousand times. At up to 0.03 of the way to a boundary, a fade from 160 or more to under 120 is erased if it lasts eight instants or more, and a briefer one damages `message()` in at most one frame in 200.
-- With no noise, a BPSK or QPSK message survives while one antenna fades out over two runs or more.
+- With no noise, a BPSK or QPSK message survives while one antenna fades out over two runs or more, if that antenna was no stronger than the other. If it was up to three times as strong, the best guess is right unless something is erased, but up to one message in ten is withheld for a loss of track. Up to a quarter are erased if the other path is barely usable.
+- Steady noise of up to 0.15 of the way to a boundary seldom loses track. At the most that the advice allows, it does in a few short frames in a hundred, and in up to four in ten frames of 1,500 bytes. One block withholds a whole message and the advice doesn't allow for that, so keep messages short on such a link.
 - In light noise, paths that turn about one whole circle between pilots gave no trusted wrong bits in the tests' frames, which have every spacing.
 - Noise alone is erased, as described above.
 - The same frame gets no more bits from the advice as the noise grows, as the paths weaken or turn faster, as one antenna is hidden, or as a fade deepens. That's tried in coarse steps, with fixed patterns of noise.
@@ -96,7 +97,8 @@ Here, light noise has a deviation of up to a twentieth of the way from a level t
 - A fade between pilots that's hidden by noise, or that looks like data, gives wrong bits that are trusted and not erased. For 16-QAM and 64-QAM, that's common for a fade of a few instants once the noise is over about a tenth of the way to a boundary. Use a checksum if a wrong message would do harm.
 - So can a whole circle between pilots in more than light noise. In BPSK and QPSK at close spacings, one circle does it in up to 1 frame in 250 in light noise, and two circles in up to 1 in 40 with no noise.
 - So can steady noise of over half of the way to a boundary, most of all in a frame with few pilots. Few bits are trusted then, but far more than one in a thousand of those can be wrong. They stay under one in a thousand of all the bits that were sent.
-- An antenna that's cut off within one run often spoils that run, though the other is fine. The receiver then usually loses track or erases some pairs, and withholds the message even if it was right. If it does neither, `message()` can have wrong bits with low confidences.
+- An antenna that's cut off within one run often spoils that run, though the other is fine. The receiver then usually loses track or erases some pairs, and withholds the message even if it was right. In up to 3% of such frames it does neither and `message()` is wrong, nearly always in bits with low confidences.
+- An antenna that fades out over two runs can do the same, if it was many times as strong as the other. At ten times, about half of the messages can be withheld, and several in a hundred can be wrong.
 - The advice comes from one frame's measurements. So of two links that are nearly alike, the worse one now and then gets more bits, as does one whose fade got past the receiver.
 
 `is_symbol_erased`, `is_bit_erased` and `Gain.polar` check the range of their arguments as they run, and panic outside it.

@@ -1,7 +1,7 @@
 // The receiver loses track when the data doesn't fit the pilots, and then withholds the message.
 
 import alamouti { Format, Modulation, Reception, Sample, max_power, receive, send }
-import math { tau }
+import math { pi, tau }
 import random { Rng }
 import ../air { Gain, Gains }
 import ./plain
@@ -126,4 +126,82 @@ test "track is lost just where the plain version loses it, which is seldom a clo
   }
 
   expect lost > 40 and kept > 40 and lost + kept > 180
+}
+
+// One path keeps this gain, and the other starts at `ratio` times it and fades out over two to
+// three runs, in a straight line or along half of a cosine. The frame may miss part of that.
+fn receive_fade_out(
+  message: [u8],
+  format: Format,
+  gain: F64,
+  ratio: F64,
+  edit rng: Rng,
+) -> Reception {
+  span = 16 * format.pilot_spacing + 4
+  (start, width) = (rng.below(3 * span) - span, 2 * span + rng.below(2) * rng.below(span))
+  (is_straight, angle) = (rng.below(2) == 0, tau * rng.float())
+  heard = air.carry(send(message, format, max_power), at => {
+    hidden = (F64(at - start) / F64(width)).clamp(0.0, 1.0)
+    left = if is_straight { 1.0 - hidden } else { (1.0 + (pi * hidden).cos()) / 2.0 }
+    Gains { first: Gain.polar(gain * ratio * left, angle), second: Gain.polar(gain, 0.0) }
+  })
+
+  receive(heard, format, message.size)
+}
+
+test "a message survives while an antenna that's no stronger than the other fades out" {
+  format = Format { modulation: each(Modulation.bpsk, :qpsk), pilot_spacing: each(1, 2, 8) }
+  (gain, ratio) = (each(0.016, 0.1, 1.0), each(0.5, 1.0))
+  var rng = random.new(28)
+  for _ in 0..100 {
+    message = rng.bytes(1 + rng.below(12 * format.modulation.bits * format.pilot_spacing))
+    expect receive_fade_out(message, format, gain, ratio, edit rng).message() == message
+  }
+}
+
+// A gain of 0.016 is barely usable, and the fade moves its estimate under the level.
+test "if it was up to three times as strong, some messages are withheld, and none is wrong" {
+  format = Format { modulation: each(Modulation.bpsk, :qpsk), pilot_spacing: each(1, 2, 8) }
+  (gain, ratio) = (each(0.016, 0.1, 0.33), each(1.5, 3.0))
+  var rng = random.new(29), lost = 0, erased = 0
+  for _ in 0..200 {
+    message = rng.bytes(1 + rng.below(12 * format.modulation.bits * format.pilot_spacing))
+    reception = receive_fade_out(message, format, gain, ratio, edit rng)
+    expect reception.best_guess == message or reception.erased_symbol_count() > 0
+    lost += Int(reception.has_lost_track)
+    erased += Int(reception.erased_symbol_count() > 0)
+  }
+
+  expect lost <= 20 and erased <= if gain < 0.02 { 50 } else { 0 }
+}
+
+test "a sudden cut seldom leaves a wrong message" {
+  format = Format { modulation: each(Modulation.all), pilot_spacing: each(1, 2, 8) }
+  var rng = random.new(31), wrong = 0
+  for _ in 0..500 {
+    message = rng.bytes(1 + rng.below(8 * format.modulation.bits * format.pilot_spacing))
+    frame = send(message, format, max_power)
+    first = Gain.polar(0.04 + 0.46 * rng.float(), tau * rng.float())
+    (second, cut) = (Gain.polar(0.04 + 0.46 * rng.float(), 0.0), rng.below(frame.size))
+    heard =
+      air.carry(frame, at => Gains { first: if at < cut { first } else { air.blocked }, second })
+    wrong += Int(receive(heard, format, message.size).message() is some(bytes) and bytes != message)
+  }
+
+  expect wrong <= 15
+}
+
+test "steady noise seldom loses track of a long frame, until it nears the most that the advice allows" {
+  format = Format { modulation: each(Modulation.all), pilot_spacing: 8 }
+  (noise, most) = each((0.15, 1), (0.25, 20))
+  deviation = u16((noise * 4095.0 / F64(format.modulation.top_level)).to_int_clamped(0, 9999))
+  steady = Gains { first: Gain.polar(0.3, 1.0), second: Gain.polar(0.4, -2.0) }
+  var rng = random.new(30), lost = 0
+  for _ in 0..50 {
+    var heard = air.carry(send(rng.bytes(1500), format, max_power), _ => steady)
+    air.add_noise(edit heard, deviation, edit rng)
+    lost += Int(receive(heard, format, 1500).has_lost_track)
+  }
+
+  expect lost <= most
 }
