@@ -58,6 +58,19 @@ test "paths that turn one whole circle in each run don't fool it" {
   expect outcome.format.pilot_spacing <= 2 and outcome.wrong_bits == 0
 }
 
+const reading = "row 7 is dry"
+
+test "at a low power limit, following the advice loses no frame on a barely usable path" {
+  gains = Gains { first: air.blocked, second: air.clear }
+  var format = Format {}
+  for round in 0..8 {
+    reception = receive(air.carry(send(reading, format, 70_000), _ => gains), format, reading.size)
+    expect reception.message() == reading.bytes
+    format = reception.advice()
+    expect format.modulation == :qpsk and (round > 0 or format.pilot_spacing == 2)
+  }
+}
+
 test "a lost frame gets the sturdiest format" {
   format = Format { modulation: :qam64, pilot_spacing: 32 }
   silence = Gains { first: air.blocked, second: air.blocked }
