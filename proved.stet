@@ -2,7 +2,7 @@
 // This file is only here for its proofs, so users can't import it.
 
 import ./air { Gains }
-import ./alamouti { Format, receive, send }
+import ./alamouti { Format, Reception, Spacing, receive, send }
 import ./src/advice { Quality, advise }
 import ./src/constellation {
   Modulation, PairBits, PowerLimit, to_margins, to_miss, to_symbols, unit_within,
@@ -199,6 +199,37 @@ pub proof fn a_lost_link_gets_the_sturdiest_format(
   claim if are_both_weak(heard.paths_at(0), level) or reception.has_erased_symbol() {
     reception.advice() == Format { modulation: :bpsk, pilot_spacing: 1 }
   }
+}
+
+// Sends three messages through steady paths with no noise: the first in BPSK, the second in any
+// format, and the third as the second's reception advises. If the first arrives, so does the third.
+// The second may be any frame of a flight, so no frame that follows the advice is ever lost.
+pub proof fn following_the_advice_loses_no_frame(
+  first: [u8],
+  first_spacing: Spacing,
+  second: [u8],
+  format: Format,
+  third: [u8],
+  link: Link,
+) {
+  spec bpsk = Format { modulation: :bpsk, pilot_spacing: first_spacing }
+
+  // An empty message arrives even if both paths are blocked.
+  require not first.is_empty(), link.deliver(first, bpsk).message() is not none
+
+  claim link.deliver(third, link.deliver(second, format).advice()).message() == third
+}
+
+// Steady paths with no noise, and a receiver that's either told them or has to estimate them.
+pub data Link { gains: Gains, power_limit: PowerLimit, level: Level, are_paths_known: Bool }
+
+fn Link.known_paths(self, modulation: Modulation) -> Paths? {
+  if @are_paths_known { @gains.paths(modulation, @power_limit) } else { none }
+}
+
+fn Link.deliver(self, message: [u8], format: Format) -> Reception {
+  samples = air.carry(send(message, format, @power_limit), _ => @gains)
+  receive(samples, format, message.size, @level, @known_paths(format.modulation))
 }
 
 // Sends any pair through steady paths with no noise. If either path is usable, the pair isn't

@@ -1,9 +1,9 @@
 // The first tests close the loop: each frame is sent as the one before it advised. The last ones
 // send the same frame through worse and worse links.
 
-import alamouti { Format, Modulation, max_power, receive, send }
+import alamouti { Format, Modulation, Paths, max_power, min_level, receive, send }
 import math { tau }
-import random
+import random { Rng }
 import ../air { Gain, Gains }
 
 data Outcome { format: Format, wrong_bits: Int }
@@ -68,6 +68,41 @@ test "at a low power limit, following the advice loses no frame on a barely usab
     expect reception.message() == reading.bytes
     format = reception.advice()
     expect format.modulation == :qpsk and (round > 0 or format.pilot_spacing == 2)
+  }
+}
+
+// The limits are low, where the modulations' pilots differ most, and the level is near the stronger
+// path. Some of the messages are empty.
+test "on steady paths with no noise, once a BPSK frame arrives, so does each that follows the advice" {
+  are_known = each(false, true)
+  var rng = random.new(32), flights = 0, dense = 0
+  for _ in 0..1000 {
+    limit = 30_000 + rng.below(300_000)
+    gains = Gains { first: any_gain(edit rng), second: any_gain(edit rng) }
+    paths = gains.paths(:bpsk, limit)
+    stronger = Int(max(paths.first.power(), paths.second.power())).isqrt()
+    level = max(stronger * (85 + rng.below(17)) / 100, min_level)
+    var format = Format { pilot_spacing: 1 + rng.below(32) }
+    for round in 0..5 {
+      message = rng.bytes(if round == 0 { 12 } else { 12 * rng.below(4) })
+      known: Paths? = if are_known { gains.paths(format.modulation, limit) } else { none }
+      heard = air.carry(send(message, format, limit), _ => gains)
+      reception = receive(heard, format, message.size, level, known)
+      if round == 0 and reception.message() is none { break }
+      expect reception.message() == message
+      format = reception.advice()
+      flights += Int(round == 0)
+      dense += Int(round == 0 and format.modulation.bits > 2)
+    }
+  }
+
+  expect flights > 500 and dense > 100
+}
+
+fn any_gain(edit rng: Rng) -> Gain {
+  Gain {
+    re: rng.below(2 * air.unity + 1) - air.unity,
+    im: rng.below(2 * air.unity + 1) - air.unity,
   }
 }
 
