@@ -75,6 +75,8 @@ These hold for every message, format and power limit, on `send` and `receive` as
 - Whatever the samples are, `message()` is none exactly when some symbol is erased or the receiver lost track, and `has_lost_track` is true exactly when it distrusted some block. That never happens with steady paths, no noise and a usable path. Which blocks it distrusts otherwise is only tested.
 - No message or samples can make `send` or `receive` overflow or panic, short of running out of memory, and `receive` always ends. It refuses a frame exactly when its length isn't `frame_size`.
 - Whatever the samples are, the advice is the sturdiest format if any symbol is erased, or if both paths are below the level at the first pilots, even for an empty message.
+- Whatever the samples are, if neither path reaches 1.1 times the level at some group of pilots, advice that would have been for 16-QAM or 64-QAM is for QPSK. Any other advice is left as it is. The spacing for that QPSK is only tested.
+- With steady paths and no noise, once a BPSK message that isn't empty has arrived, so does every frame that's sent as an earlier one advised. The power limit and the level stay the same, and the paths are either always known or always estimated.
 - At the same spacing, measurements that are weaker, noisier, faster moving or less readable never get advice for more bits in a symbol, and the spacing at most doubles. Taking the measurements is only tested, and so is that a good link gets more than BPSK.
 
 ## What's only tested
@@ -99,6 +101,6 @@ Here, light noise has a deviation of up to a twentieth of the way from a level t
 - So can steady noise of over half of the way to a boundary, most of all in a frame with few pilots. Few bits are trusted then, but far more than one in a thousand of those can be wrong. They stay under one in a thousand of all the bits that were sent.
 - An antenna that's cut off within one run often spoils that run, though the other is fine. The receiver then usually loses track or erases some pairs, and withholds the message even if it was right. In up to 3% of such frames it does neither and `message()` is wrong, nearly always in bits with low confidences.
 - An antenna that fades out over two runs can do the same, if it was many times as strong as the other. At ten times, about half of the messages can be withheld, and several in a hundred can be wrong.
-- The advice comes from one frame's measurements. So of two links that are nearly alike, the worse one now and then gets more bits, as does one whose fade got past the receiver.
+- The advice comes from one frame's measurements. So of two links that are nearly alike, the worse one now and then gets more bits, as does one whose fade got past the receiver. Noise can do that by lifting the estimates of a path that's just under the level, or just under 1.1 times it.
 
 `is_symbol_erased`, `is_bit_erased` and `Gain.polar` check the range of their arguments as they run, and panic outside it.

@@ -11,7 +11,7 @@ import ./src/delivery { paths_seen }
 import ./src/erasure { Level, thresholds }
 import ./src/heard { Heard }
 import ./src/layout { block_bytes, block_pairs, block_size, has_lane }
-import ./src/pair { Part, Paths, Sample, combine, spread, strength }
+import ./src/pair { Instant, Part, Paths, Sample, combine, spread, strength }
 import ./src/pilots { Track, Weight }
 import ./src/recovery { is_close }
 import ./src/scatter { is_on_levels }
@@ -34,7 +34,7 @@ pub proof fn a_message_survives(
   require not are_both_weak(paths, level)
 
   spec frame = send(message, format, power_limit)
-  spec samples = air.carry(frame, _ => gains)
+  spec samples = carry_steadily(frame, gains)
 
   claim receive(samples, format, message.size, level, known_paths).message() == message
 
@@ -89,7 +89,7 @@ pub proof fn a_message_on_weak_paths_is_erased(
   )
 
   spec frame = send(message, format, power_limit)
-  spec samples = air.carry(frame, _ => gains)
+  spec samples = carry_steadily(frame, gains)
   spec reception = receive(samples, format, message.size, level, known_paths)
 
   claim every symbol in 0..reception.symbol_count() { reception.is_symbol_erased(symbol) }
@@ -201,6 +201,30 @@ pub proof fn a_lost_link_gets_the_sturdiest_format(
   }
 }
 
+// Takes any samples at all, even those of an empty message. If neither path reaches 1.1 times the
+// level at some group of pilots, the advice is QPSK at most. If one does at each, nothing's capped.
+pub proof fn a_marginal_link_gets_qpsk_at_most(
+  samples: [Sample],
+  format: Format,
+  message_size: Size,
+  level: Level,
+  known_paths: Paths?,
+) {
+  require samples.size == format.frame_size(message_size)
+
+  spec heard = Heard.of(samples, format, message_size, level, known_paths)
+  spec reception = receive(samples, format, message_size, level, known_paths)
+  spec uncapped = advise(Quality { ..reception.quality, has_marginal_pilots: false })
+  spec is_marginal = are_both_marginal(heard.paths_at(0), level)
+    or any block in 0..heard.blocks { are_both_marginal(heard.track(block).end, level) }
+
+  claim if is_marginal and uncapped.modulation.bits > 2 {
+    reception.advice().modulation == :qpsk
+  } else {
+    reception.advice() == uncapped
+  }
+}
+
 // Sends three messages through steady paths with no noise: the first in BPSK, the second in any
 // format, and the third as the second's reception advises. If the first arrives, so does the third.
 // The second may be any frame of a flight, so no frame that follows the advice is ever lost.
@@ -218,6 +242,80 @@ pub proof fn following_the_advice_loses_no_frame(
   require not first.is_empty(), link.deliver(first, bpsk).message() is not none
 
   claim link.deliver(third, link.deliver(second, format).advice()).message() == third
+
+  if are_both_weak(link.paths(:bpsk), link.level) { only_usable_paths_deliver(link, first, bpsk) }
+  advised_paths_are_usable(link, second, format)
+  usable_paths_deliver(link, third, link.deliver(second, format).advice())
+}
+
+proof fn only_usable_paths_deliver(link: Link, message: [u8], format: Format) {
+  require not message.is_empty(), are_both_weak(link.paths(format.modulation), link.level)
+
+  claim link.deliver(message, format).message() is none
+
+  a_message_on_weak_paths_is_erased(
+    message,
+    format,
+    link.power_limit,
+    link.gains,
+    link.level,
+    link.known_paths(format.modulation),
+  )
+}
+
+proof fn usable_paths_deliver(link: Link, message: [u8], format: Format) {
+  require not are_both_weak(link.paths(format.modulation), link.level)
+
+  claim link.deliver(message, format).message() == message
+
+  a_message_survives(
+    message,
+    format,
+    link.power_limit,
+    link.gains,
+    link.level,
+    link.known_paths(format.modulation),
+  )
+}
+
+// BPSK and QPSK have the same pilots, and the others are only advised with room to spare.
+proof fn advised_paths_are_usable(link: Link, message: [u8], format: Format) {
+  require not are_both_weak(link.paths(:bpsk), link.level)
+
+  spec next = link.deliver(message, format).advice().modulation
+
+  claim not are_both_weak(link.paths(next), link.level)
+
+  frame = send(message, format, link.power_limit)
+  heard = Heard.of(
+    carry_steadily(frame, link.gains),
+    format,
+    message.size,
+    link.level,
+    link.known_paths(format.modulation),
+  )
+  delivery.start_is_heard(frame, message, format, link.power_limit, link.gains, heard)
+  if next.bits > 2 {
+    the_margin_covers_any_modulation(link, format.modulation, next)
+  }
+}
+
+proof fn the_margin_covers_any_modulation(link: Link, shown: Modulation, next: Modulation) {
+  require not are_both_marginal(link.paths(shown), link.level)
+
+  claim not are_both_weak(link.paths(next), link.level)
+
+  (before, after) = (link.paths(shown), link.paths(next))
+  peaks = (
+    unit_within(link.power_limit, shown) * shown.top_level,
+    unit_within(link.power_limit, next) * next.top_level,
+  )
+  estimated_paths_are_close(peaks.0, link.gains, 0)
+  estimated_paths_are_close(peaks.1, link.gains, 0)
+  prove -6 <= peaks.0 - peaks.1 <= 6
+  delivery.close_paths_are_near(before, after, link.gains, peaks.0, peaks.1)
+  delivery.near_path_stays_usable(before.first, after.first, link.level)
+  delivery.near_path_stays_usable(before.second, after.second, link.level)
 }
 
 // Steady paths with no noise, and a receiver that's either told them or has to estimate them.
@@ -227,8 +325,12 @@ fn Link.known_paths(self, modulation: Modulation) -> Paths? {
   if @are_paths_known { @gains.paths(modulation, @power_limit) } else { none }
 }
 
+spec fn Link.paths(self, modulation: Modulation) -> Paths {
+  paths_seen(@gains, modulation, @power_limit, @are_paths_known)
+}
+
 fn Link.deliver(self, message: [u8], format: Format) -> Reception {
-  samples = air.carry(send(message, format, @power_limit), _ => @gains)
+  samples = carry_steadily(send(message, format, @power_limit), @gains)
   receive(samples, format, message.size, @level, @known_paths(format.modulation))
 }
 
@@ -310,11 +412,21 @@ pub proof fn a_worse_signal_never_gets_more_bits(better: Quality, worse: Quality
   require worse.has_erasures or not better.has_erasures, worse.longest_run == better.longest_run
   require worse.has_unreadable_block or not better.has_unreadable_block
   require worse.has_unusable_start or not better.has_unusable_start
+  require worse.has_marginal_pilots or not better.has_marginal_pilots
 
   claim advise(worse).modulation.bits <= advise(better).modulation.bits
 }
 
+fn carry_steadily(frame: [Instant], gains: Gains) -> List<Sample> { air.carry(frame, _ => gains) }
+
 spec fn are_both_weak(paths: Paths, level: Int) -> Bool {
   (h, k) = (paths.first, paths.second)
   h.re * h.re + h.im * h.im < level * level and k.re * k.re + k.im * k.im < level * level
+}
+
+// Ten times each path's magnitude is under eleven times the level.
+spec fn are_both_marginal(paths: Paths, level: Int) -> Bool {
+  (h, k, least) = (paths.first, paths.second, 11 * level)
+  100 * (h.re * h.re + h.im * h.im) < least * least
+    and 100 * (k.re * k.re + k.im * k.im) < least * least
 }

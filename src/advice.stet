@@ -25,6 +25,9 @@ pub data Quality {
 
   // Neither path was usable at the first pilots. An empty message has no erasures to show that.
   has_unusable_start: Bool = false,
+
+  // At some group of pilots, neither path reached 1.1 times the usable level.
+  has_marginal_pilots: Bool = false,
 }
 
 // A level has to be four deviations of the noise from its boundary, which noise crosses about three
@@ -36,12 +39,16 @@ const sturdiest = Format { modulation: :bpsk, pilot_spacing: 1 }
 pub fn advise(quality: Quality) -> Format {
   claim if quality.has_erasures or quality.has_unusable_start { result == sturdiest }
   claim if quality.has_unreadable_block { result.modulation == :bpsk }
+  claim if quality.has_marginal_pilots { result.modulation.bits <= 2 }
   claim result.pilot_spacing <= 2 * quality.longest_run
 
   if quality.has_erasures or quality.has_unusable_start { return sturdiest }
   noise = max(quality.pilot_noise, quality.data_noise)
   modulation: Modulation = if quality.has_unreadable_block {
     :bpsk
+  } else if quality.has_marginal_pilots {
+    // Levels are whole numbers, so a denser modulation's pilots can be weaker, and get it erased.
+    if can_carry(quality, noise, :qpsk) { :qpsk } else { :bpsk }
   } else {
     densest_modulation(quality, noise)
   }

@@ -45,6 +45,20 @@ test "scatter that the pilots didn't show halves the spacing" {
     == Format { modulation: :qam16, pilot_spacing: 4 }
 }
 
+test "marginal pilots get QPSK at most, at the spacing that suits it" {
+  marginal = Quality { ..calm, has_marginal_pilots: true }
+  expect advise(marginal) == Format { modulation: :qpsk, pilot_spacing: 16 }
+  expect advise(Quality { ..marginal, weakest_power: 15_999 }).modulation == :bpsk
+
+  // 64-QAM would need a spacing of 2 here.
+  expect advise(Quality { ..marginal, largest_move: 300_000 })
+    == Format { modulation: :qpsk, pilot_spacing: 6 }
+
+  // Scatter that the pilots didn't show still counts, though QPSK could bear it.
+  expect advise(Quality { ..marginal, data_noise: 5000 })
+    == Format { modulation: :qpsk, pilot_spacing: 4 }
+}
+
 test "an erasure gets the sturdiest format" {
   expect advise(Quality { ..calm, has_erasures: true }) == Format {}
 }

@@ -3,6 +3,7 @@
 
 import ../air { Gains }
 import ./constellation { Modulation, PowerLimit, unit_within }
+import ./erasure { Level }
 import ./heard { Heard }
 import ./layout {
   Format, block_bytes, block_count, block_pairs, block_start, group_after, group_before, group_size,
@@ -10,6 +11,7 @@ import ./layout {
 }
 import ./pair { Instant, Paths, Sample }
 import ./pilots { Track }
+import ./recovery { is_close }
 import ./sender { pilot_pair }
 import ./sent { bits_of, has_block, has_pilots, is_frame_of, sent_pair }
 
@@ -69,6 +71,54 @@ pub proof fn pair_is_heard(
 
   prove has_pilots(frame, group_after(spacing, heard.blocks, block), modulation, unit)
   prove heard.paths_at(group_after(spacing, heard.blocks, block)) == paths
+}
+
+// The same paths are heard at the first pilots, even if the message is empty.
+pub proof fn start_is_heard(
+  frame: [Instant],
+  message: [u8],
+  format: Format,
+  power_limit: PowerLimit,
+  gains: Gains,
+  heard: Heard,
+) {
+  spec modulation = format.modulation
+  spec unit = unit_within(power_limit, modulation)
+
+  require is_frame_of(frame, message, format, unit), heard.samples.size == frame.size
+  require every at in 0..frame.size { heard.samples[at] == gains.arrival(frame[at]) }
+  require heard.known_paths is none or heard.known_paths == gains.paths(modulation, power_limit)
+
+  claim heard.paths_at(0)
+    == paths_seen(gains, modulation, power_limit, heard.known_paths is not none)
+
+  if not message.is_empty() {
+    prove has_block(frame, message, modulation, format.pilot_spacing, unit, 0)
+  }
+
+  prove has_pilots(frame, 0, modulation, unit)
+}
+
+// Two modulations' peaks are at most 6 apart, and each view of a path may be off by 1.
+spec fn is_near(a: Sample, b: Sample) -> Bool { -8 <= a.re - b.re <= 8 and -8 <= a.im - b.im <= 8 }
+
+pub proof fn close_paths_are_near(a: Paths, b: Paths, gains: Gains, peak_a: Int, peak_b: Int) {
+  require is_close(a, gains, peak_a), is_close(b, gains, peak_b), -6 <= peak_a - peak_b <= 6
+
+  claim is_near(a.first, b.first) and is_near(a.second, b.second)
+}
+
+// That moves a path by under 12, and a tenth of the lowest level is more.
+pub proof fn near_path_stays_usable(path: Sample, other: Sample, level: Level) {
+  require is_near(path, other)
+
+  claim if 100 * path.power() >= 121 * level * level { other.power() >= level * level }
+
+  (re, im) = (Int(other.re).abs(), Int(other.im).abs())
+  prove (re + im) * (re + im) <= 2 * other.power()
+  prove if other.power() < level * level { 2 * (re + im) <= 3 * level }
+  prove path.power() <= (re + 8) * (re + 8) + (im + 8) * (im + 8)
+  prove level * level >= 128 * level
 }
 
 pub proof fn neighbor_is_nearly_as_long(path: Sample, neighbor: Sample, length: Int) {

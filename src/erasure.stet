@@ -16,6 +16,11 @@ pub inline fn is_unusable(usable_level: Level, paths: Paths) -> Bool {
   stronger_power(paths) < usable_level * usable_level
 }
 
+// Does neither path reach 1.1 times the level?
+pub inline fn is_marginal(usable_level: Level, paths: Paths) -> Bool {
+  100 * Int(stronger_power(paths)) < 121 * usable_level * usable_level
+}
+
 pub inline fn thresholds(usable_level: Level, modulation: Modulation, track: Track) -> Thresholds {
   usable_power = u32(usable_level * usable_level)
 

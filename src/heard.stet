@@ -2,7 +2,7 @@
 // of this is compiled.
 
 import ./constellation { Margins, Modulation, to_margins, to_miss }
-import ./erasure { Level, Thresholds, thresholds }
+import ./erasure { Level, Thresholds, is_marginal, thresholds }
 import ./layout {
   Format, Spacing, block_count, block_pairs, block_start, group_after, group_before, group_size,
   run_length,
@@ -74,6 +74,12 @@ pub spec fn Heard.track(self, block: Int) -> Track {
     start: @paths_at(group_before(@spacing, block)),
     end: @paths_at(group_after(@spacing, @blocks, block)),
   }
+}
+
+// The paths are marginal at the first pilots, or at those after one of the first `blocks` blocks.
+pub spec fn Heard.has_marginal_pilots(self, blocks: Int) -> Bool {
+  is_marginal(@level, @paths_at(0))
+    or any block in 0..blocks { is_marginal(@level, @track(block).end) }
 }
 
 // The paths at one of a block's pairs.

@@ -93,11 +93,12 @@ pub fn Reception.is_bit_erased(self, bit: Int) -> Bool {
 
 // A pair is erased if its samples say that it's lost, and unless it's erased, it has their bits.
 // Nothing is erased, and track is kept, if every pair is on its levels and none is lost. The
-// quality says whether the first pilots were usable.
+// quality says whether the first pilots were usable, and whether any were marginal.
 pub spec fn agrees_with(reception: Reception, heard: Heard) -> Bool {
   size = block_bytes(heard.modulation)
   reception.modulation == heard.modulation
     and reception.quality.has_unusable_start == erasure.is_unusable(heard.level, heard.paths_at(0))
+    and reception.quality.has_marginal_pilots == heard.has_marginal_pilots(heard.blocks)
     and reception.erased_pairs.size == heard.blocks
     and not (reception.has_lost_track and heard.is_clean())
     and every block in 0..heard.blocks {
@@ -199,6 +200,7 @@ inline fn read_frame(
   claim readings.has_lost_track == Readings.distrust called
   claim result.has_erasures == any pairs in readings.erased_pairs { pairs != 0 }
   claim result.has_unusable_start == erasure.is_unusable(usable_level, heard.paths_at(0))
+  claim result.has_marginal_pilots == heard.has_marginal_pilots(all_blocks)
 
   var measured = Background(samples, modulation, spacing), scatters = [Scatter {}; max_spacing]
   var start = paths_at(samples, known_paths), rest = samples[group_size..], total_noise = i128(0)
@@ -212,6 +214,7 @@ inline fn read_frame(
     longest_run: 1,
     has_erasures: false,
     has_unusable_start: erasure.is_unusable(usable_level, start),
+    has_marginal_pilots: erasure.is_marginal(usable_level, start),
   }
 
   while rest.size >= block_size + group_size {
@@ -230,6 +233,7 @@ inline fn read_frame(
     }
 
     invariant readings.has_lost_track == Readings.distrust called
+    invariant quality.has_marginal_pilots == heard.has_marginal_pilots(done)
     invariant 0 <= total_noise <= readings.erased_pairs.size * noise.max_noise
 
     blocks = min(spacing, (rest.size - group_size) / block_size)
@@ -258,6 +262,7 @@ inline fn read_frame(
 
     total_noise += found.total_noise
     quality.has_unreadable_block |= found.is_unreadable
+    quality.has_marginal_pilots |= erasure.is_marginal(usable_level, end)
     quality.weakest_power = min(quality.weakest_power, noise.power_of(end))
     quality.largest_move = max(quality.largest_move, noise.movement(track))
     quality.longest_run = max(quality.longest_run, blocks)

@@ -1,7 +1,7 @@
 // The first tests close the loop: each frame is sent as the one before it advised. The last ones
 // send the same frame through worse and worse links.
 
-import alamouti { Format, Modulation, Paths, max_power, min_level, receive, send }
+import alamouti { Format, Level, Modulation, Paths, Sample, max_power, min_level, receive, send }
 import math { tau }
 import random { Rng }
 import ../air { Gain, Gains }
@@ -71,6 +71,45 @@ test "at a low power limit, following the advice loses no frame on a barely usab
   }
 }
 
+fn advice_at(level: Level, known_paths: Paths?) -> Format {
+  gains = Gains { first: air.blocked, second: Gain.polar(0.25, 0.0) }
+  heard = air.carry(send(reading, Format {}, max_power), _ => gains)
+  reception = receive(heard, Format {}, reading.size, level, known_paths)
+  expect reception.message() == reading.bytes
+  reception.advice()
+}
+
+test "a path under 1.1 times the level gets QPSK" {
+  (level, modulation) = each((1850, Modulation.qam64), (1870, :qpsk))
+  expect advice_at(level, none) == Format { modulation, pilot_spacing: 2 }
+}
+
+test "paths that the caller gives are believed, and exactly 1.1 times the level is enough" {
+  (path, level, modulation) = each(
+    (i16(2048), 1861, Modulation.qam64),
+    (2048, 1862, :qpsk),
+    (2057, 1870, :qam64),
+    (2056, 1870, :qpsk),
+    (2030, 1850, :qpsk),
+  )
+  known = Paths { first: Sample { re: 0, im: 0 }, second: Sample { re: path, im: 0 } }
+  expect advice_at(level, known).modulation == modulation
+}
+
+test "one marginal group of pilots is enough, wherever it is, and the two paths don't add up" {
+  (format, weak_group) = (Format { modulation: :qpsk, pilot_spacing: 2 }, each(0..5))
+
+  // The groups start at instants 0, 36, 72 and 92, so the frame has no fifth.
+  start = [0, 36, 72, 92, 999][weak_group]
+  heard = air.carry(send(List.filled(20, u8(0x5a)), format, max_power), at => {
+    gain = Gain { re: if start <= at < start + 4 { 2196 } else { 2204 }, im: 0 }
+    Gains { first: gain, second: gain }
+  })
+
+  expect receive(heard, format, 20, 1000).advice().modulation.bits
+    == if weak_group < 4 { 2 } else { 6 }
+}
+
 // The limits are low, where the modulations' pilots differ most, and the level is near the stronger
 // path. Some of the messages are empty.
 test "on steady paths with no noise, once a BPSK frame arrives, so does each that follows the advice" {
@@ -114,7 +153,8 @@ test "a lost frame gets the sturdiest format" {
 }
 
 test "an empty message gets the sturdiest format just when neither path is usable" {
-  (path, modulation, pilot_spacing) = each((100, Modulation.bpsk, 1), (130, :qam64, 2))
+  (path, modulation, pilot_spacing) =
+    each((100, Modulation.bpsk, 1), (130, :qpsk, 2), (140, :qpsk, 2), (141, :qam64, 2))
   gains = Gains { first: Gain { re: 2 * path, im: 0 }, second: air.blocked }
   heard = air.carry(send("", Format {}, max_power), _ => gains)
   expect receive(heard, Format {}, 0).advice() == Format { modulation, pilot_spacing }
