@@ -1,24 +1,23 @@
 # Notes
 
 ## Open questions
-- **What kind of limit is the power limit?** We take the strictest reading: it holds at every instant, for both antennas together, and not just on average.
-- **Is the usable level for each path, or for their sum?** SPEC.md says "both paths", so it's for each. Two paths that are just under it are erased, though together they might have been readable.
-- **What counts as a fade that the receiver must notice?** No receiver can notice them all: 16-QAM's corners at a third of the gain are exactly the samples of another message through steady paths, which rule 1 says must be delivered. So rules 3 and 5 can't be absolute between two groups of pilots. We erase when the pilots show a fade or the data shows a sign of one. Noise can hide that sign, and README.md says how much it takes. A DC offset or a steady tone is likewise exactly a message, even with both paths blocked. Closing these would take a checksum in the frame.
-- **Should data survive an antenna that's cut off suddenly?** SPEC.md guarantees it for steady paths, and we follow a fade that takes two runs or more. A sudden cut can get good pairs erased: with the other path at 2.5 times the level, that's 4% of BPSK frames at spacing 1, and 25% at spacing 8. Doing better would take estimating the paths from the data.
-- **Should anything be trusted in heavy noise?** Past twice the noise that the advice allows, rule 5 fails among the few bits that are still trusted. Trusting none would throw away confidences that are mostly still right, so we keep them.
-- **How do the two ends agree?** SPEC.md has no header or return channel. So the caller tells the receiver a frame's format and size, and carries the advice back to the sender.
+- **Should the advice allow for losing track in steady noise?** It doesn't. Near the most noise that it allows, a block now and then goes astray, and one is enough to withhold a message. That costs up to four in ten BPSK frames of 1,500 bytes, a quarter in QPSK, and nearly all of 100,000 bytes in either. Stopping that would change the advice, or when track is lost.
 
 ## Rules that always hold
 1. With steady paths and no noise, I get my whole message, even if one antenna is completely blocked, as long as the other's path is usable.
-2. My two antennas together never transmit more than my power limit.
-3. When both paths are below the usable level, my symbols are marked as erased, and I'm never given a guess at them as if it were data.
+2. At every instant, my two antennas together transmit no more than my power limit.
+3. When both paths are below the usable level, my symbols are marked as erased, and I'm never given a guess at them as if it were data. The level is for each path, and not for their sum.
 4. Nothing that arrives over the air can crash my receiver.
-5. A bit that I'm told to trust is seldom wrong.
+5. A bit that I'm told to trust is seldom wrong, up to the noise that README.md names.
 6. A worse signal never gets me advice to send more bits in a symbol.
 7. I'm never given a message from a frame in which the receiver lost track.
 8. On steady simulated paths with no noise, if my first BPSK frame arrives and I follow the advice, every later frame arrives. That first frame can't be empty, since an empty message arrives over any paths.
 
 ## Other rules
+- The caller of `receive` supplies the frame's format and size, and carries the advice back to the sender.
+- A fade that looks like data or that noise hides, a DC offset and a steady tone are limits of `receive`, and so of rules 3 and 5. README.md gives them. The guesses at them aren't to be sharpened.
+- An antenna that's cut off suddenly may get good pairs erased.
+- Confidences are still given in heavy noise.
 - A path is judged by the receiver's estimate, unless the caller gives the true one. So noise or rounding can put a path that's very near the usable level on either side of it.
 - When in doubt, erase. If both paths are unusable at a group of pilots, the runs on both sides are erased whole. A pair is also erased if it's 9 dB quieter than the faintest that its paths could deliver, which heavy noise occasionally causes too.
 - Both symbols of a pair are erased together, and padding counts among the symbols.
