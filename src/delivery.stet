@@ -95,8 +95,6 @@ pub proof fn start_is_heard(
   if not message.is_empty() {
     prove has_block(frame, message, modulation, format.pilot_spacing, unit, 0)
   }
-
-  prove has_pilots(frame, 0, modulation, unit)
 }
 
 // Two modulations' peaks are at most 6 apart, and each view of a path may be off by 1.
@@ -117,8 +115,6 @@ pub proof fn near_path_stays_usable(path: Sample, other: Sample, level: Level) {
   (re, im) = (Int(other.re).abs(), Int(other.im).abs())
   prove (re + im) * (re + im) <= 2 * other.power()
   prove if other.power() < level * level { 2 * (re + im) <= 3 * level }
-  prove path.power() <= (re + 8) * (re + 8) + (im + 8) * (im + 8)
-  prove level * level >= 128 * level
 }
 
 pub proof fn neighbor_is_nearly_as_long(path: Sample, neighbor: Sample, length: Int) {
