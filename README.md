@@ -72,7 +72,7 @@ These hold for every message, format and power limit, on `send` and `receive` as
 - With steady paths and no noise, `message()` gives back the whole message, as long as one path is usable as the receiver sees it. The other can be anything, including blocked. If neither is usable, every symbol is erased. That covers paths that are known or estimated from pilots, and all of the rounding. An estimate can only fall on the other side of the level from the true path if that's within 2 of it. The paths are those that `air` simulates.
 - Whatever the samples are, a symbol is erased if both paths are below the level at the pilots before or after its run, or on the straight line between those, or if its pair is silent. This goes by what the pilots show, or by the paths that you give. Noticing a fade that the pilots don't show is only tested, unless it's silent.
 - However a symbol came to be erased, its bits read as 0 and have a confidence of 0.
-- Whatever the samples are, `message()` is none exactly when some symbol is erased or the receiver lost track, and `has_lost_track` is true exactly when it distrusted some block. That never happens with steady paths, no noise and a usable path. Which blocks it distrusts otherwise is only tested.
+- Whatever the samples are, `message()` is none exactly when some symbol is erased or the receiver lost track, and `has_lost_track` is true exactly when it judged that some block doesn't fit the pilots. That never happens with steady paths, no noise and a usable path. That judgment is otherwise only tested, as is setting the block's confidences to 0.
 - No message or samples can make `send` or `receive` overflow or panic, short of running out of memory, and `receive` always ends. It refuses a frame exactly when its length isn't `frame_size`.
 - Whatever the samples are, the advice is the sturdiest format if any symbol is erased, or if both paths are below the level at the first pilots, even for an empty message.
 - Whatever the samples are, if neither path reaches 1.1 times the level at some group of pilots, advice that would have been for 16-QAM or 64-QAM is for QPSK. Any other advice is left as it is. The spacing for that QPSK is only tested.
