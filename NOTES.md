@@ -1,17 +1,23 @@
 # Notes
 
 ## Open questions
-- **Should the advice allow for losing track in steady noise?** It doesn't. Near the most noise that it allows, a block now and then goes astray, and one is enough to withhold a message. That costs up to four in ten BPSK frames of 1,500 bytes, a quarter in QPSK, and nearly all of 100,000 bytes in either. Stopping that would change the advice, or when track is lost.
+None.
 
 ## Rules that always hold
 1. With steady paths and no noise, I get my whole message, even if one antenna is completely blocked, as long as the other's path is usable.
-2. At every instant, my two antennas together transmit no more than my power limit.
-3. When both paths are below the usable level, my symbols are marked as erased, and I'm never given a guess at them as if it were data. The level is for each path, and not for their sum.
-4. Nothing that arrives over the air can crash my receiver.
+2. At every instant, my two antennas together transmit no more than my power limit, in a plain frame or a packet.
+3. When both paths are below the usable level, a plain frame's symbols are marked as erased, and I'm never given a guess at them as if it were data. The level is for each path, and not for their sum.
+4. Nothing that arrives over the air can crash or hang my receiver, of plain frames or of packets.
 5. A bit that I'm told to trust is seldom wrong, up to the noise that README.md names.
 6. A worse signal never gets me advice to send more bits in a symbol.
-7. I'm never given a message from a frame in which the receiver lost track.
+7. I'm never given a message from a plain frame in which the receiver lost track.
 8. On steady simulated paths with no noise, if my first BPSK frame arrives and I follow the advice, every later frame arrives. That first frame can't be empty, since an empty message arrives over any paths.
+9. I'm never given a packet's message unless it passes its check, which covers its whole message, size and format. Erasures and a loss of track don't withhold one that passes.
+10. With steady paths, no noise and one usable path, every packet arrives whole, and following the advice loses no packet.
+11. No packet arrives over paths that are both unusable throughout, even an empty one.
+12. With no noise, and some path at twice the usable level except in a gap, a packet survives any one of these: a jump of the paths, a gap of up to 20 instants, or a gap of up to a tenth of its length from instant 300 on.
+13. On steady paths well above the level, with noise of a quarter of the way to a boundary, at least 99 packets in 100 arrive, at any size.
+14. A packet is at most 1.6 times as long as the plain frame, plus 500 instants, and its first 300 instants give its format and size. Samples after its end change nothing.
 
 ## Other rules
 - The caller of `receive` supplies the frame's format and size, and carries the advice back to the sender.
@@ -27,6 +33,8 @@
 - If a run has an erased pair or a block that's astray, every pair in it that's quiet enough to have come by unusable paths is erased too, even if it was good. That's a pair with a power under 9 × level², or among the blocks that are astray, one with such a sample. Louder pairs stay in the best guess.
 - The advice looks at one frame, and goes by its weakest pilots. It picks the most bits that leave each level four deviations of noise from its boundary, and that the closest pilots could follow. If any block was unreadable, missing its levels by over 3/8 of the way to a boundary on average, it picks BPSK.
 - If at any group of pilots neither path reaches 1.1 times the usable level, the advice is QPSK at most, even for an empty message. Exactly 1.1 times is enough. The spacing is then the one that suits the advised modulation. Levels are whole numbers, so at a low power limit a denser modulation's pilots can be weaker than BPSK's, and this covers the difference.
+- The advice doesn't allow for losing track in steady noise. Long messages belong in packets.
+- A packet's advice is the sturdiest format unless it arrived. Then the rules above apply to all of it, header included, as if it were one frame. They go by the spacing that it really had.
 - A message that's shorter than the spacing counts as having been sent at the spacing that it filled, so short messages don't get advice for a wide one.
 - An empty message is a frame of four pilots. It's never erased, so only its advice shows that the paths were unusable.
 - Samples that are sent keep to 14 bits, so that two paths at full gain can't clip the receiver. That sets `max_power`.
