@@ -1,0 +1,37 @@
+import random
+
+test "the check is the standard CRC-32C of the content and the label, and follows the content" {
+  expect Seal { content_size: 6, words: 1 }.close("123456", "789")[..10]
+    == concat(["123456", [0xe3, 0x06, 0x92, 0x83]])
+}
+
+test "a stretch of six wrong bytes for each word is repaired, wherever it is" {
+  (content_size, words) = each((0, 1), (4, 1), (0, 3), (13, 2), (50, 7), (239, 1), (482, 2))
+  var rng = random.new(1)
+  (seal, content) = (Seal { content_size, words }, rng.bytes(content_size))
+  sent = seal.close(content, "label")
+  expect seal.open(sent, "label") == content
+  for start in 0..=sent.size - 6 * words {
+    var heard = copy sent
+    for at in start..start + 6 * words { heard[at] ^= u8(1 + rng.below(255)) }
+    expect seal.open(heard, "label") == content
+  }
+}
+
+test "any damage at all gives the content or nothing" (content: List<u8>, seed: u32) {
+  var rng = random.new(seed)
+  seal = Seal { content_size: content.size, words: 1 + content.size / 20 }
+  var heard = seal.close(content, [])
+  for _ in 0..heard.size {
+    heard[rng.below(heard.size)] = u8(rng.below(256))
+    expect (seal.open(heard, []) else content) == content
+  }
+}
+
+test "whole words aren't enough, if they fail the check" {
+  seal = Seal { content_size: 12, words: 2 }
+  (dry, wet) = (seal.close("row 7 is dry", "a"), seal.close("row 7 is wet", "a"))
+  mixed = List.filled_by(dry.size, at => if at % 2 == 0 { dry[at] } else { wet[at] })
+  expect seal.repaired(mixed) == mixed and seal.open(mixed, "a") is none
+  expect seal.open(dry, "b") is none
+}
