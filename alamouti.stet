@@ -8,9 +8,11 @@ must not panic
 import ./src/advice
 import ./src/constellation
 import ./src/erasure
+import ./src/header
 import ./src/heard { Heard }
 import ./src/layout
 import ./src/noise
+import ./src/packet
 import ./src/pair
 import ./src/readings { Readings }
 import ./src/receiver
@@ -40,6 +42,9 @@ pub type WrongLength = receiver.WrongLength
 pub type Quality = advice.Quality
 pub type Noise = noise.Noise
 pub type Energy = noise.Energy
+
+pub const max_message_size = header.max_message_size
+pub type TooLong = packet.TooLong
 
 // Returns what the two antennas should send at each instant, pilots included.
 pub fn send(message: [u8], format: Format, power_limit: PowerLimit) -> List<Instant> {
@@ -84,4 +89,16 @@ pub fn receive(
   claim if succeeds { Readings.distrust never called or result.message() is none }
 
   receiver.receive(samples, format, message_size, usable_level, known_paths)
+}
+
+// Returns a packet, which tells its receiver its format and size, and can be repaired and checked.
+// Its pilots are as close as the format asks, or closer.
+pub fn send_packet(message: [u8], format: Format, power_limit: PowerLimit) -> List<Instant>
+    fails TooLong {
+  packet.send(message, packet.header_for(format, message.size), power_limit)
+}
+
+// Returns how many instants it takes to send a message of this many bytes as a packet.
+pub fn packet_length(format: Format, message_size: Size) -> Int fails TooLong {
+  packet.header_for(format, message_size).packet_length()
 }
