@@ -44,7 +44,11 @@ pub type Noise = noise.Noise
 pub type Energy = noise.Energy
 
 pub const max_message_size = header.max_message_size
+pub type MessageSize = header.MessageSize
+pub type Header = header.Header
 pub type TooLong = packet.TooLong
+pub type PacketReception = packet.PacketReception
+pub type Outcome = packet.Outcome
 
 // Returns what the two antennas should send at each instant, pilots included.
 pub fn send(message: [u8], format: Format, power_limit: PowerLimit) -> List<Instant> {
@@ -100,5 +104,11 @@ pub fn send_packet(message: [u8], format: Format, power_limit: PowerLimit) -> Li
 
 // Returns how many instants it takes to send a message of this many bytes as a packet.
 pub fn packet_length(format: Format, message_size: Size) -> Int fails TooLong {
-  packet.header_for(format, message_size).packet_length()
+  header.length_of(packet.header_for(format, message_size))
+}
+
+// Reads the packet that these samples start with. Any samples after its end are left alone. The
+// level is as for `receive`.
+pub fn receive_packet(samples: [Sample], usable_level: Level = min_level) -> PacketReception {
+  packet.receive(samples, usable_level)
 }

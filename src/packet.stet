@@ -1,9 +1,15 @@
 // Sends and receives packets, each of which is a header's frame and then a body's.
 
 import ./constellation { Modulation, PowerLimit, unit_within }
-import ./header { Header, MessageSize, header_format, header_seal, max_message_size }
+import ./erasure { Level }
+import ./header {
+  Header, MessageSize, body_format, body_seal, bytes_of, length_of, parse, header_format,
+  header_length, header_seal, max_message_size,
+}
 import ./layout { Format }
-import ./pair { Instant }
+import ./pair { Instant, Sample }
+import ./receiver { Reception }
+import ./seal { Seal }
 import ./sender
 
 // The message is more than a packet can carry.
@@ -22,10 +28,10 @@ pub fn header_for(format: Format, size: Size) -> Header fails TooLong {
 pub fn send(message: [u8], header: Header, power_limit: PowerLimit) -> List<Instant> {
   require message.size == header.message_size
 
-  head = header_seal.close(header.bytes(), [])
-  body = header.body_seal().close(message, header.bytes())
+  head = header_seal.close(bytes_of(header), [])
+  body = body_seal(header).close(message, bytes_of(header))
   sender.send(head, header_format, header_power(power_limit, header.format.modulation))
-    + sender.send(body, header.body_format(), power_limit)
+    + sender.send(body, body_format(header), power_limit)
 }
 
 // Levels are whole numbers, so BPSK's pilots can be a little louder than the body's. This makes
@@ -33,4 +39,53 @@ pub fn send(message: [u8], header: Header, power_limit: PowerLimit) -> List<Inst
 pub fn header_power(power_limit: PowerLimit, modulation: Modulation) -> PowerLimit {
   peak = Int(unit_within(power_limit, modulation) * modulation.top_level)
   max(4 * peak * peak, constellation.min_power)
+}
+
+// Lengths are in instants, and count from the packet's first.
+pub type Outcome =
+  | arrived(message: List<u8>, length: Int)  // The message passed its check.
+  | cut_short(needed: Int)  // Come back with this many samples in all.
+  | damaged(length: Int)  // The header was read, but the message is beyond repair.
+  | no_packet  // No header could be read.
+
+pub data PacketReception {
+  outcome: Outcome,
+
+  // The format and size that the packet was sent with, once they've been read.
+  header: Header? = none,
+}
+
+pub fn receive(samples: [Sample], usable_level: Level) -> PacketReception {
+  if samples.size < header_length {
+    return PacketReception { outcome: :cut_short(header_length) }
+  }
+
+  head = read_frame(samples[..header_length], header_format, header_seal, usable_level)
+  header = read_header(head.best_guess) else return PacketReception { outcome: :no_packet }
+
+  length = length_of(header)
+  if samples.size < length {
+    return PacketReception { outcome: :cut_short(length), header }
+  }
+
+  seal = body_seal(header)
+  body = read_frame(samples[header_length..length], body_format(header), seal, usable_level)
+
+  // The check decides, so this doesn't ask about erasures or a loss of track.
+  match seal.open(body.best_guess, bytes_of(header)) {
+    some(message) => PacketReception { outcome: :arrived(message, length), header }
+    none => PacketReception { outcome: :damaged(length), header }
+  }
+}
+
+fn read_header(heard: [u8]) -> Header? {
+  require heard.size == header_seal.size()
+
+  parse(try header_seal.open(heard, []))
+}
+
+fn read_frame(samples: [Sample], format: Format, seal: Seal, usable_level: Level) -> Reception {
+  require samples.size == format.frame_size(seal.size())
+
+  receiver.receive(samples, format, seal.size(), usable_level, none) catch _ { never }
 }

@@ -1,0 +1,138 @@
+import alamouti {
+  Format, Header, Modulation, Outcome, Sample, max_power, packet_length, receive_packet, send,
+}
+import random
+import ../air { Gain, Gains }
+import ./link { arrives, heard_packet, one_path, reading, silence }
+import ./plain_packet
+
+const qpsk_4 = Format { modulation: :qpsk, pilot_spacing: 4 }
+
+test "a packet survives either antenna being blocked" (message: List<u8>, format: Format) {
+  open = Gain.polar(0.3, 2.0)
+  gains =
+    each(Gains { first: open, second: air.blocked }, Gains { first: air.blocked, second: open })
+  expect arrives(heard_packet(message, format, gains), message)
+}
+
+test "four packets that go back to back arrive in order" {
+  packets: List<(List<u8>, Format)> = [
+    (copy reading.bytes, Format { modulation: :bpsk, pilot_spacing: 1 }),
+    ([], Format { modulation: :qpsk, pilot_spacing: 32 }),
+    (copy reading.bytes, Format { modulation: :qam64, pilot_spacing: 8 }),
+    (List.filled(1500, u8(0)), Format { modulation: :qam16, pilot_spacing: 8 }),
+  ]
+
+  heard = packets.flat_map(((message, format)) => heard_packet(message, format))
+  var rest = heard[..], lengths = List<Int>()
+  for (sent, format) in packets {
+    :arrived(message, length) = receive_packet(rest).outcome else panic("it should arrive")
+    expect message == sent and length == packet_length(format, sent.size)
+    lengths.push(length)
+    rest = rest[length..]
+  }
+
+  expect rest.is_empty() and lengths[0] <= 698 and lengths[3] <= 5472
+}
+
+test "the first 300 instants give the format and size" (format: Format, size: u16) {
+  message_size = size % 3000
+  heard = heard_packet(List.filled(message_size, u8(7)), format)
+  reception = receive_packet(heard[..300])
+  expect reception.header == Header { format, message_size }
+  expect reception.outcome == :cut_short(heard.size)
+}
+
+test "every start of a packet is cut short, and coming back with more ends with the message" {
+  heard = heard_packet(reading, qpsk_4)
+  for start in 0..heard.size {
+    var given = start
+    while given < heard.size {
+      :cut_short(needed) = receive_packet(heard[..given]).outcome else panic("it should be short")
+      expect given < needed <= heard.size
+      given = needed
+    }
+
+    expect arrives(heard[..given], reading)
+  }
+}
+
+test "samples after a packet's end change nothing, even if it's damaged" (after: List<Sample>) {
+  var heard = heard_packet(reading, qpsk_4)
+  heard[each(0, 300, heard.size)..].fill(silence)
+  expect receive_packet(heard + after) == receive_packet(heard)
+}
+
+fn not_packets() -> List<List<Sample>> {
+  quiet = List.filled(2000, silence)
+  var noise = copy quiet, rng = random.new(1)
+  air.add_noise(edit noise, 1000, edit rng)
+  weak = Gain.polar(0.01, 0.0)
+  [
+    copy quiet,
+    List.filled(2000, Sample { re: 300, im: 0 }),
+    noise,
+    air.carry(send(reading, Format {}, max_power), _ => one_path) + quiet,
+    heard_packet([], Format {}, Gains { first: weak, second: weak }),
+  ]
+}
+
+test "silence, a constant, noise, a plain frame and unusable paths are no packet" {
+  for heard in not_packets() {
+    reception = receive_packet(heard)
+    expect reception.outcome == :no_packet and reception.header is none
+  }
+}
+
+test "the level decides whether a packet arrives, even an empty one" (format: Format) {
+  message = each("", reading)
+  heard = heard_packet(message, format)
+  expect arrives(heard, message, 2046)
+  expect receive_packet(heard, 2050).outcome == :no_packet
+}
+
+test "a header that passes its check but names no format is no packet" {
+  bytes: [u8; 4] = each([0, 1, 0, 0], [3, 1, 0, 0], [8, 1, 0, 0], [1, 0, 0, 0], [1, 33, 0, 0])
+  frame = send(plain_packet.sealed(bytes, [], 1), Format {}, max_power)
+  expect receive_packet(air.carry(frame, _ => one_path)).outcome == :no_packet
+}
+
+test "the check covers the format and the size" {
+  // Each of these has a body that's laid out just as the first's is.
+  zeros = List.filled(12, u8(0))
+  heard = heard_packet(zeros, qpsk_4)
+  other = each(
+    heard_packet(zeros, Format { ..qpsk_4, pilot_spacing: 5 }),
+    heard_packet(zeros[1..], qpsk_4),
+  )
+  expect other.size == heard.size
+  expect receive_packet(other[..204] + heard[204..]).outcome == :damaged(heard.size)
+}
+
+test "two packets that are joined give one of their messages, or none" {
+  var rng = random.new(6), counts = [0, 0, 0]
+  (first, second) = (rng.bytes(200), rng.bytes(200))
+  (early, late) = (heard_packet(first, qpsk_4), heard_packet(second, qpsk_4))
+  for t in 0..=early.size {
+    match receive_packet(early[..t] + late[t..]).outcome {
+      :arrived(message, _) => {
+        expect message == first or message == second
+        counts[Int(message == second)] += 1
+      }
+      else => counts[2] += 1
+    }
+  }
+
+  expect counts.all(count => count > 0)
+}
+
+test "any samples at all can follow a header" (format: Format, size: u8, seed: u32) {
+  var rng = random.new(seed), heard = heard_packet(rng.bytes(size), format)
+  parts: [i16; 6] = [-32_768, -32_767, -1, 0, 12_345, 32_767]
+  for edit sample in heard[204..] {
+    sample = Sample { re: parts[rng.below(6)], im: parts[rng.below(6)] }
+  }
+
+  expect receive_packet(heard).outcome == :damaged(heard.size)
+  expect receive_packet(heard[204..] + heard[204..]).outcome == :no_packet
+}
