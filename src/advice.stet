@@ -30,11 +30,30 @@ pub data Quality {
   has_marginal_pilots: Bool = false,
 }
 
+// Returns the measurements of two frames as if they were one. Noise is a mean, so it's weighted by
+// the frames' lengths.
+pub fn joined(a: Quality, a_length: Int, b: Quality, b_length: Int) -> Quality {
+  require 1 <= a_length <= 1 << 24, 1 <= b_length <= 1 << 24
+
+  length = a_length + b_length
+  Quality {
+    weakest_power: min(a.weakest_power, b.weakest_power),
+    pilot_noise: (a.pilot_noise * a_length + b.pilot_noise * b_length) / length,
+    data_noise: (a.data_noise * a_length + b.data_noise * b_length) / length,
+    largest_move: max(a.largest_move, b.largest_move),
+    longest_run: max(a.longest_run, b.longest_run),
+    has_erasures: a.has_erasures or b.has_erasures,
+    has_unreadable_block: a.has_unreadable_block or b.has_unreadable_block,
+    has_unusable_start: a.has_unusable_start or b.has_unusable_start,
+    has_marginal_pilots: a.has_marginal_pilots or b.has_marginal_pilots,
+  }
+}
+
 // A level has to be four deviations of the noise from its boundary, which noise crosses about three
 // times in 100,000. That leaves room for error in the measurements.
 const deviations_to_boundary = 4
 
-const sturdiest = Format { modulation: :bpsk, pilot_spacing: 1 }
+pub const sturdiest = Format { modulation: :bpsk, pilot_spacing: 1 }
 
 pub fn advise(quality: Quality) -> Format {
   claim if quality.has_erasures or quality.has_unusable_start { result == sturdiest }

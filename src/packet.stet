@@ -1,5 +1,6 @@
 // Sends and receives packets, each of which is a header's frame and then a body's.
 
+import ./advice { advise, joined, sturdiest }
 import ./constellation { Modulation, PowerLimit, unit_within }
 import ./erasure { Level }
 import ./header {
@@ -53,6 +54,9 @@ pub data PacketReception {
 
   // The format and size that the packet was sent with, once they've been read.
   header: Header? = none,
+
+  // The format that the sender should use next. It's the sturdiest unless the packet arrived.
+  advice: Format = sturdiest,
 }
 
 pub fn receive(samples: [Sample], usable_level: Level) -> PacketReception {
@@ -72,10 +76,11 @@ pub fn receive(samples: [Sample], usable_level: Level) -> PacketReception {
   body = read_frame(samples[header_length..length], body_format(header), seal, usable_level)
 
   // The check decides, so this doesn't ask about erasures or a loss of track.
-  match seal.open(body.best_guess, bytes_of(header)) {
-    some(message) => PacketReception { outcome: :arrived(message, length), header }
-    none => PacketReception { outcome: :damaged(length), header }
-  }
+  message = seal.open(body.best_guess, bytes_of(header))
+    else return PacketReception { outcome: :damaged(length), header }
+
+  quality = joined(head.quality, header_length, body.quality, length - header_length)
+  PacketReception { outcome: :arrived(message, length), header, advice: advise(quality) }
 }
 
 fn read_header(heard: [u8]) -> Header? {

@@ -4,6 +4,7 @@ import alamouti { Format, Outcome, Sample, max_power, receive_packet, send_packe
 import ../air { Gain, Gains }
 
 pub const reading = "row 7 is dry"
+pub const sturdiest = Format { modulation: :bpsk, pilot_spacing: 1 }
 pub const silence = Sample { re: 0, im: 0 }
 
 // The first path is blocked, and the second has a magnitude of 2,048.

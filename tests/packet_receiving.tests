@@ -3,7 +3,7 @@ import alamouti {
 }
 import random
 import ../air { Gain, Gains }
-import ./link { arrives, heard_packet, one_path, reading, silence }
+import ./link { arrives, heard_packet, one_path, reading, silence, sturdiest }
 import ./plain_packet
 
 const qpsk_4 = Format { modulation: :qpsk, pilot_spacing: 4 }
@@ -33,6 +33,7 @@ test "four packets that go back to back arrive in order" {
   }
 
   expect rest.is_empty() and lengths[0] <= 698 and lengths[3] <= 5472
+  expect receive_packet(heard).advice.modulation == :qam64
 }
 
 test "the first 300 instants give the format and size" (format: Format, size: u16) {
@@ -40,7 +41,7 @@ test "the first 300 instants give the format and size" (format: Format, size: u1
   heard = heard_packet(List.filled(message_size, u8(7)), format)
   reception = receive_packet(heard[..300])
   expect reception.header == Header { format, message_size }
-  expect reception.outcome == :cut_short(heard.size)
+  expect reception.outcome == :cut_short(heard.size) and reception.advice == sturdiest
 }
 
 test "every start of a packet is cut short, and coming back with more ends with the message" {
@@ -81,6 +82,7 @@ test "silence, a constant, noise, a plain frame and unusable paths are no packet
   for heard in not_packets() {
     reception = receive_packet(heard)
     expect reception.outcome == :no_packet and reception.header is none
+    expect reception.advice == sturdiest
   }
 }
 
