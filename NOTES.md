@@ -13,7 +13,7 @@ None.
 7. I'm never given a message from a plain frame in which the receiver lost track.
 8. On steady simulated paths with no noise, if my first BPSK frame arrives and I follow the advice, every later frame arrives. That first frame can't be empty, since an empty message arrives over any paths.
 9. I'm never given a packet's message unless it passes its check, which covers its whole message, size and format. Erasures and a loss of track don't withhold one that passes.
-10. With steady paths, no noise and one usable path, every packet arrives whole, and following the advice loses no packet.
+10. With steady paths, no noise and one usable path, every packet arrives whole. Once any packet has arrived, following the advice loses no other.
 11. No packet arrives over paths that are both unusable throughout, even an empty one.
 12. With no noise, and some path at twice the usable level except in a gap, a packet survives any one of these: a jump of the paths, a gap of up to 20 instants, or a gap of up to a tenth of its length from instant 300 on.
 13. On steady paths well above the level, with noise of a quarter of the way to a boundary, at least 99 packets in 100 arrive, at any size.
@@ -34,6 +34,7 @@ None.
 - The advice looks at one frame, and goes by its weakest pilots. It picks the most bits that leave each level four deviations of noise from its boundary, and that the closest pilots could follow. If any block was unreadable, missing its levels by over 3/8 of the way to a boundary on average, it picks BPSK.
 - If at any group of pilots neither path reaches 1.1 times the usable level, the advice is QPSK at most, even for an empty message. Exactly 1.1 times is enough. The spacing is then the one that suits the advised modulation. Levels are whole numbers, so at a low power limit a denser modulation's pilots can be weaker than BPSK's, and this covers the difference.
 - The advice doesn't allow for losing track in steady noise. Long messages belong in packets.
+- A packet needs a path that's usable both at its header's pilots, which are BPSK's, and at its body's. At a low power limit a denser body's can be weaker, and the packet is then damaged.
 - A packet's advice is the sturdiest format unless it arrived. Then the rules above apply to all of it, header included, as if it were one frame. They go by the spacing that it really had.
 - A message that's shorter than the spacing counts as having been sent at the spacing that it filled, so short messages don't get advice for a wide one.
 - An empty message is a frame of four pilots. It's never erased, so only its advice shows that the paths were unusable.

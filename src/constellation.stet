@@ -29,8 +29,7 @@ pub type Margins = [Margin; max_pair_bits]
 
 // The most power that both antennas together may send at one instant. The least that's accepted
 // gives 64-QAM a whole number for each level, and the most fills a Part.
-pub type PowerLimit = Int where min_power <= it <= max_power
-pub const min_power = 4 * 7 * 7
+pub type PowerLimit = Int where 4 * 7 * 7 <= it <= max_power
 pub const max_power = (1 << 28) - 1
 
 // Returns the size of level 1, which is as large as it can be with both antennas at a corner.

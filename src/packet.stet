@@ -1,7 +1,7 @@
 // Sends and receives packets, each of which is a header's frame and then a body's.
 
 import ./advice { advise, joined, sturdiest }
-import ./constellation { Modulation, PowerLimit, unit_within }
+import ./constellation { PowerLimit }
 import ./erasure { Level }
 import ./header {
   Header, MessageSize, body_format, body_seal, bytes_of, length_of, parse, header_format,
@@ -31,15 +31,8 @@ pub fn send(message: [u8], header: Header, power_limit: PowerLimit) -> List<Inst
 
   head = header_seal.close(bytes_of(header), [])
   body = body_seal(header).close(message, bytes_of(header))
-  sender.send(head, header_format, header_power(power_limit, header.format.modulation))
+  sender.send(head, header_format, power_limit)
     + sender.send(body, body_format(header), power_limit)
-}
-
-// Levels are whole numbers, so BPSK's pilots can be a little louder than the body's. This makes
-// them the same, so that a path is usable for all of a packet or for none of it.
-pub fn header_power(power_limit: PowerLimit, modulation: Modulation) -> PowerLimit {
-  peak = Int(unit_within(power_limit, modulation) * modulation.top_level)
-  max(4 * peak * peak, constellation.min_power)
 }
 
 // Lengths are in instants, and count from the packet's first.

@@ -34,6 +34,22 @@ test "following the advice loses no packet on steady paths near the level" (seed
   }
 }
 
+test "a packet whose advice would be lost doesn't arrive, though its own pilots seem usable" {
+  // Rounding puts this first path just over the level in 16-QAM, and just under it in QPSK.
+  gains = Gains { first: Gain { re: -1987, im: -2710 }, second: Gain { re: 238, im: -1439 } }
+  for modulation in [Modulation.qam16, :qpsk] {
+    heard = air.carry(send_packet(reading, Format { modulation }, 1_566_099), _ => gains)
+    expect receive_packet(heard).outcome == :no_packet
+  }
+}
+
+test "a packet is damaged if its paths are only usable for its header, even if it's empty" {
+  // At this power limit, the path is 132 in BPSK and 126 in 64-QAM.
+  packet = send_packet(each("", reading), Format { modulation: :qam64 }, 70_000)
+  reception = receive_packet(air.carry(packet, _ => Gains { ..one_path, second: air.clear }))
+  expect reception.outcome == :damaged(packet.size) and reception.advice == sturdiest
+}
+
 test "an erased symbol gets the sturdiest format, wherever in the packet it is" {
   clean = heard_packet(reading, Format { modulation: :qpsk })
   for block in 0..20 {

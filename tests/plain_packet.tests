@@ -19,8 +19,7 @@ pub fn send(message: [u8], format: Format, power_limit: Int) -> List<Instant> {
     Format { ..format, pilot_spacing: spacing },
     power_limit,
   )
-  pilot_power = 4 * Int(body[0].first.re) * body[0].first.re
-  plain.send(sealed(header, [], 1), Format {}, max(pilot_power, 196)) + body
+  plain.send(sealed(header, [], 1), Format {}, power_limit) + body
 }
 
 pub fn sealed(content: [u8], label: [u8], words: Int) -> List<u8> {
