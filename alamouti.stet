@@ -6,6 +6,7 @@ pub module
 must not panic
 
 import ./src/advice
+import ./src/budget
 import ./src/constellation
 import ./src/erasure
 import ./src/header
@@ -99,16 +100,35 @@ pub fn receive(
 // Its pilots are as close as the format asks, or closer.
 pub fn send_packet(message: [u8], format: Format, power_limit: PowerLimit) -> List<Instant>
     fails TooLong {
+  claim never panics
+  claim fails == (message.size > 65_535)
+  claim if succeeds { result.size == packet_length(format, message.size) }
+  claim if succeeds {
+    every instant in result {
+      instant.first.power() + instant.second.power() <= power_limit
+    }
+  }
+
   packet.send(message, packet.header_for(format, message.size), power_limit)
 }
 
 // Returns how many instants it takes to send a message of this many bytes as a packet.
 pub fn packet_length(format: Format, message_size: Size) -> Int fails TooLong {
-  header.length_of(packet.header_for(format, message_size))
+  claim fails == (message_size > 65_535)
+  claim if succeeds {
+    300 < result and 10 * result <= 16 * format.frame_size(message_size) + 5000
+  }
+
+  described = packet.header_for(format, message_size)
+  proof budget.packet_is_short_enough(described)
+  header.length_of(described)
 }
 
 // Reads the packet that these samples start with. Any samples after its end are left alone. The
 // level is as for `receive`.
 pub fn receive_packet(samples: [Sample], usable_level: Level = min_level) -> PacketReception {
+  claim never panics
+  claim terminates
+
   packet.receive(samples, usable_level)
 }

@@ -58,10 +58,10 @@ pub fn body_seal(header: Header) -> Seal {
 // A gap of a tenth of the packet has to be repaired, and each run of repair adds two of parity, so
 // this is an eighth of the other runs. The 4 blocks are for rounding up to whole words. The 22 is
 // for the header's share of the tenth, and the runs that the gap's ends reach into.
-fn repairable_runs(header: Header) -> Int {
+pub fn repairable_runs(header: Header) -> Int {
   ((checked_blocks(header) + 4).ceil_div(body_format(header).pilot_spacing) + 22).ceil_div(8)
 }
 
-fn checked_blocks(header: Header) -> Size {
+pub fn checked_blocks(header: Header) -> Size {
   block_count(header.format.modulation, header.message_size + check_size)
 }

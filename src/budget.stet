@@ -1,0 +1,74 @@
+// The lemmas that weigh a packet's parity against its length. None of this is compiled.
+
+import ./header { Header, body_format, body_seal, checked_blocks, length_of, repairable_runs }
+import ./layout { Spacing, block_bytes, block_count, block_size, group_size }
+import ./reed_solomon { max_errors }
+
+pub proof fn packet_is_short_enough(header: Header) {
+  claim 10 * length_of(header) <= 16 * header.format.frame_size(header.message_size) + 5000
+
+  (blocks, spacing) = (checked_blocks(header), body_format(header).pilot_spacing)
+  plain = block_count(header.format.modulation, header.message_size)
+  all = block_count(header.format.modulation, body_seal(header).size())
+  prove blocks <= plain + 2
+  prove header.format.frame_size(header.message_size) >= block_size * plain + group_size
+  prove spacing == 1 or 16 * spacing * spacing <= blocks
+  parity_is_two_runs_for_each(header)
+  blocks_are_few_enough(plain, blocks, spacing, repairable_runs(header), all)
+}
+
+proof fn blocks_are_few_enough(plain: Size, blocks: Int, spacing: Spacing, runs: Int, all: Int) {
+  require 0 <= blocks <= plain + 2, spacing == 1 or 16 * spacing * spacing <= blocks
+  require runs == ((blocks + 4).ceil_div(spacing) + 22).ceil_div(8)
+  require 0 <= all <= blocks + 4 + 2 * runs * spacing
+
+  claim 10 * (208 + 16 * all + 4 * all.ceil_div(spacing)) <= 16 * (16 * plain + 4) + 5000
+
+  prove 8 * runs * spacing <= blocks + 3 + 30 * spacing by { cases spacing }
+  prove spacing == 1 or 2 * all.ceil_div(spacing) <= all + 1
+  prove spacing <= 2 or 48 * spacing <= blocks
+}
+
+proof fn parity_is_two_runs_for_each(header: Header) {
+  spec repairable = repairable_runs(header) * body_format(header).pilot_spacing
+
+  claim block_count(header.format.modulation, body_seal(header).size())
+    <= checked_blocks(header) + 4 + 2 * repairable
+  claim repairable * block_bytes(header.format.modulation) <= max_errors * body_seal(header).words
+}
+
+// A run is touched if any of its data is, or of the pilots at either end. This takes any two of the
+// body's runs that one gap touches, and says that all from one to the other can be repaired. A jump
+// touches no more than a short gap does.
+pub proof fn parity_covers_any_gap(header: Header, start: Int, gap: Int, first: Int, last: Int) {
+  spec spacing = body_format(header).pilot_spacing
+  spec stride = spacing * block_size + group_size
+
+  require gap <= 20 or 10 * gap <= length_of(header)
+  require start < (first + 1) * stride + group_size, last * stride < start + gap
+
+  claim (last - first + 1) * spacing * block_bytes(header.format.modulation)
+    <= max_errors * body_seal(header).words
+
+  (blocks, runs) = (checked_blocks(header), repairable_runs(header))
+  all = block_count(header.format.modulation, body_seal(header).size())
+  parity_is_two_runs_for_each(header)
+  runs_are_enough(blocks, spacing, runs, all, gap, last - first + 1)
+  prove (last - first + 1) * spacing <= runs * spacing
+}
+
+proof fn runs_are_enough(
+  blocks: Int,
+  spacing: Spacing,
+  runs: Int,
+  all: Int,
+  gap: Int,
+  touched: Int,
+) {
+  require blocks >= 0, runs == ((blocks + 4).ceil_div(spacing) + 22).ceil_div(8)
+  require 0 <= all <= blocks + 4 + 2 * runs * spacing
+  require gap <= 20 or 10 * gap <= 208 + 16 * all + 4 * all.ceil_div(spacing)
+  require (touched - 2) * (16 * spacing + 4) <= gap + 2
+
+  claim touched <= runs by { cases spacing }
+}
