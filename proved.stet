@@ -1,14 +1,20 @@
 // The package's laws, each stated on the functions that the sender and the receiver really call.
 // This file is only here for its proofs, so users can't import it.
 
+part proved_packets
+
+import crc { crc32c }
 import ./air { Gains }
-import ./alamouti { Format, Reception, Spacing, receive, send }
+import ./alamouti {
+  Format, PacketReception, Reception, Spacing, receive, receive_packet, send, send_packet,
+}
 import ./src/advice { Quality, advise }
 import ./src/constellation {
   Modulation, PairBits, PowerLimit, to_margins, to_miss, to_symbols, unit_within,
 }
 import ./src/delivery { paths_seen }
 import ./src/erasure { Level, thresholds }
+import ./src/header { Header, body_format, body_seal, bytes_of, header_seal, length_of }
 import ./src/heard { Heard }
 import ./src/layout { block_bytes, block_pairs, block_size, has_lane }
 import ./src/pair { Instant, Part, Paths, Sample, combine, spread, strength }
