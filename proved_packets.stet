@@ -82,6 +82,121 @@ pub proof fn a_packets_advice_is_cautious(samples: [Sample], level: Level) {
   }
 }
 
+// Sends any packet through steady paths with no noise. If either path is usable, as the receiver
+// estimates it from the header's pilots and from the body's, the whole message arrives.
+pub proof fn a_packet_survives(message: [u8], format: Format, link: Link) {
+  require message.size <= 65_535, not link.are_paths_known
+  require not are_both_weak(link.paths(:bpsk), link.level)
+  require not are_both_weak(link.paths(format.modulation), link.level)
+
+  spec samples = link.carry_packet(message, format)
+
+  claim has_arrived(receive_packet(samples, link.level), message, samples.size)
+
+  header = Header { format, message_size: message.size }
+  (head, body) = (sealed_header(header), sealed_body(message, header))
+  both_frames_are_delivered(message, header, link)
+  usable_paths_deliver(link, head, Format {})
+  usable_paths_deliver(link, body, body_format(header))
+  prove head_in(samples, link.level).best_guess == head
+  prove receive_packet(samples, link.level).header == header
+  prove body_in(samples, header, link.level).best_guess == body
+}
+
+// Sends any packet through steady paths with no noise. If neither is usable at the header's pilots,
+// which are the loudest, there's no packet, even if it's empty.
+pub proof fn a_packet_on_weak_paths_is_not_heard(message: [u8], format: Format, link: Link) {
+  require message.size <= 65_535, not link.are_paths_known
+  require are_both_weak(link.paths(:bpsk), link.level)
+
+  spec samples = link.carry_packet(message, format)
+
+  claim receive_packet(samples, link.level).outcome == :no_packet
+
+  header = Header { format, message_size: message.size }
+  head = sealed_header(header)
+  both_frames_are_delivered(message, header, link)
+  a_message_on_weak_paths_is_erased(head, Format {}, link.power_limit, link.gains, link.level, none)
+  heard = link.deliver(head, Format {})
+  prove every at in 0..head.size { heard.best_guess[at] == 0 } by {
+    prove every lane in 0..block_pairs { heard.is_bit_erased(8 * at + lane) }
+    layout.some_lane_is_set(heard.best_guess[at])
+  }
+}
+
+// Sends three packets through steady paths with no noise: the first two in any formats, and the
+// third as the second's reception advises. If the first arrives, so does the third. The second may
+// be any packet of a flight, so no packet that follows the advice is ever lost.
+pub proof fn following_the_advice_loses_no_packet(
+  first: [u8],
+  first_format: Format,
+  second: [u8],
+  format: Format,
+  third: [u8],
+  link: Link,
+) {
+  require first.size <= 65_535, second.size <= 65_535, third.size <= 65_535
+  require not link.are_paths_known
+  require receive_packet(link.carry_packet(first, first_format), link.level).outcome
+    is :arrived(_, _)
+
+  spec advice = receive_packet(link.carry_packet(second, format), link.level).advice
+  spec samples = link.carry_packet(third, advice)
+
+  claim has_arrived(receive_packet(samples, link.level), third, samples.size)
+
+  if are_both_weak(link.paths(:bpsk), link.level) {
+    a_packet_on_weak_paths_is_not_heard(first, first_format, link)
+  }
+
+  paths_are_usable_as_a_packet_advises(second, format, link)
+  a_packet_survives(third, advice, link)
+}
+
+proof fn paths_are_usable_as_a_packet_advises(message: [u8], format: Format, link: Link) {
+  require message.size <= 65_535, not link.are_paths_known
+  require not are_both_weak(link.paths(:bpsk), link.level)
+
+  spec samples = link.carry_packet(message, format)
+  spec next = receive_packet(samples, link.level).advice.modulation
+
+  claim not are_both_weak(link.paths(next), link.level)
+
+  header = Header { format, message_size: message.size }
+  head = sealed_header(header)
+  both_frames_are_delivered(message, header, link)
+  frame = send(head, Format {}, link.power_limit)
+  heard = Heard.of(carry_steadily(frame, link.gains), Format {}, head.size, link.level, none)
+  delivery.start_is_heard(frame, head, Format {}, link.power_limit, link.gains, heard)
+  a_packets_advice_is_cautious(samples, link.level)
+  if next.bits > 2 { the_margin_covers_any_modulation(link, :bpsk, next) }
+}
+
+// A packet's header and its body are each heard just as they would be alone.
+proof fn both_frames_are_delivered(message: [u8], header: Header, link: Link) {
+  require message.size == header.message_size
+
+  spec samples = link.carry_packet(message, header.format)
+  spec head = send(sealed_header(header), Format {}, link.power_limit)
+  spec body = send(sealed_body(message, header), body_format(header), link.power_limit)
+
+  claim samples.size == length_of(header)
+  claim samples[..204] == carry_steadily(head, link.gains)
+  claim samples[204..length_of(header)] == carry_steadily(body, link.gains)
+}
+
+fn Link.carry_packet(self, message: [u8], format: Format) -> List<Sample> {
+  carry_steadily(send_packet(message, format, @power_limit), @gains)
+}
+
+fn sealed_header(header: Header) -> List<u8> { header_seal.close(bytes_of(header), []) }
+
+fn sealed_body(message: [u8], header: Header) -> List<u8> {
+  require message.size == header.message_size
+
+  body_seal(header).close(message, bytes_of(header))
+}
+
 fn head_in(samples: [Sample], level: Level) -> Reception {
   require samples.size >= 204
 

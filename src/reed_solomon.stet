@@ -32,6 +32,8 @@ pub inline fn add_to_parity(edit parity: Parity, byte: u8) {
 pub fn repair(edit word: [u8]) -> Bool {
   require word.size <= max_word_size
 
+  claim if every byte in old word { byte == 0 } { word == old word }
+
   syndromes = syndromes_of(word)
   if syndromes.all(syndrome => syndrome == 0) { return true }
   (locator, errors) = find_locator(syndromes)
@@ -59,6 +61,10 @@ pub fn repair(edit word: [u8]) -> Bool {
 type Syndromes = [u8; parity_size]
 
 fn syndromes_of(word: [u8]) -> Syndromes {
+  claim if every byte in word { byte == 0 } {
+    every syndrome in result { syndrome == 0 }
+  }
+
   var syndromes = [u8(0); parity_size]
   for byte in word {
     for k in 0..parity_size { syndromes[k] = times(syndromes[k], power_of_two(k)) ^ byte }

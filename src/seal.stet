@@ -52,6 +52,11 @@ pub fn Seal.repaired(self, heard: [u8]) -> List<u8>? {
 
   claim if result is some(bytes) { bytes.size == heard.size }
 
+  // Erased bytes read as 0, and repair can't make anything out of nothing but those.
+  claim if result is some(bytes) and every byte in heard { byte == 0 } {
+    every byte in bytes { byte == 0 }
+  }
+
   var bytes = copy heard, word = [u8(0); max_word_size]
   for first in 0..@words {
     size = (bytes.size - first).ceil_div(@words)
