@@ -1,10 +1,15 @@
 // A drone flies up and down a field, sending readings to the ground. At the end of each row it
 // banks, which hides one antenna or the other. Each frame is sent as the one before it advised. The
 // same flight is then flown with a single antenna, which gets all of the power.
+//
+// Last, banks cut an antenna off suddenly, and plain frames are compared with packets.
 
-import alamouti { Format, max_power, receive, send }
-import math { pi }
-import random
+import alamouti {
+  Format, Instant, Modulation, Sample, max_power, packet_length, receive, receive_packet, send,
+  send_packet,
+}
+import math { pi, tau }
+import random { Rng }
 import ../air { Gain, Gains }
 
 const frame_bytes = 200
@@ -80,7 +85,81 @@ fn fly(has_two_antennas: Bool) -> List<Tally> {
   tallies
 }
 
+const cuts = 200
+const cut_spacing = 8
+
+// One antenna is cut off at a drawn instant of the transmission.
+fn through_a_cut(sent: [Instant], edit rng: Rng) -> List<Sample> {
+  both = Gains {
+    first: Gain.polar(0.3, tau * rng.float()),
+    second: Gain.polar(0.3, tau * rng.float()),
+  }
+
+  one = if rng.below(2) == 0 {
+    Gains { ..both, first: air.blocked }
+  } else {
+    Gains { ..both, second: air.blocked }
+  }
+
+  cut = rng.below(sent.size)
+  var heard = air.carry(sent, at => if at < cut { both } else { one })
+  air.add_noise(edit heard, noise_deviation, edit rng)
+  heard
+}
+
+data Score { whole: Int = 0, wrong: Int = 0, missed: Int = 0 }
+
+fn Score.add(edit self, sent: [u8], given: [u8]?) {
+  match given {
+    some(bytes) => if bytes == sent { @whole += 1 } else { @wrong += 1 }
+    none => @missed += 1
+  }
+}
+
+// Returns the scores of plain frames and of packets.
+fn compare_in_cuts(format: Format) -> (Score, Score) {
+  var frames = Score {}, packets = Score {}, rng = random.new(1)
+  for _ in 0..cuts {
+    message = rng.bytes(frame_bytes)
+    heard = through_a_cut(send(message, format, max_power), edit rng)
+    frames.add(message, receive(heard, format, frame_bytes).message())
+    match receive_packet(through_a_cut(send_packet(message, format, max_power), edit rng)).outcome {
+      :arrived(bytes, _) => packets.add(message, bytes)
+      :cut_short(_) | :damaged(_) | :no_packet => packets.add(message, none)
+    }
+  }
+
+  (frames, packets)
+}
+
 fn main() {
+  print_flight()
+  Console.print("")
+  print_cuts()
+}
+
+fn print_cuts() {
+  Console.print("a sudden cut{"plain frames".pad_start(38)}{"packets".pad_start(32)}")
+  Console.print("bits  spacing     {"  length   whole   wrong  missed".repeat(2)}")
+  for modulation in Modulation.all {
+    format = Format { modulation, pilot_spacing: cut_spacing }
+    (frames, packets) = compare_in_cuts(format)
+    numbers = [
+      format.frame_size(frame_bytes),
+      frames.whole,
+      frames.wrong,
+      frames.missed,
+      packet_length(format, frame_bytes),
+      packets.whole,
+      packets.wrong,
+      packets.missed,
+    ]
+    name = "{column(modulation.bits, 4)}{column(cut_spacing, 9)}"
+    Console.print("{name.pad_end(18)}{numbers.map(number => column(number, 8)).join("")}")
+  }
+}
+
+fn print_flight() {
   (two, one) = (fly(true), fly(false))
   headings = "   whole damaged  erased    lost"
   Console.print(

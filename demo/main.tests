@@ -7,3 +7,9 @@ test "two antennas lose nothing until the barn, where one loses frames each time
     expect (one[at].erased > 0) == (leg.hidden.0 == 1.0)
   }
 }
+
+test "sudden cuts lose many plain frames, and no packets" {
+  (frames, packets) =
+    compare_in_cuts(Format { modulation: each(Modulation.all), pilot_spacing: cut_spacing })
+  expect 4 * frames.missed > cuts and packets == Score { whole: cuts }
+}
