@@ -10,10 +10,6 @@ pub proof fn packet_is_short_enough(header: Header) {
   (blocks, spacing) = (checked_blocks(header), body_format(header).pilot_spacing)
   plain = block_count(header.format.modulation, header.message_size)
   all = block_count(header.format.modulation, body_seal(header).size())
-  prove blocks <= plain + 2
-  prove header.format.frame_size(header.message_size) >= block_size * plain + group_size
-  prove spacing == 1 or 16 * spacing * spacing <= blocks
-  parity_is_two_runs_for_each(header)
   blocks_are_few_enough(plain, blocks, spacing, repairable_runs(header), all)
 }
 
@@ -23,18 +19,6 @@ proof fn blocks_are_few_enough(plain: Size, blocks: Int, spacing: Spacing, runs:
   require 0 <= all <= blocks + 4 + 2 * runs * spacing
 
   claim 10 * (208 + 16 * all + 4 * all.ceil_div(spacing)) <= 16 * (16 * plain + 4) + 5000
-
-  prove 8 * runs * spacing <= blocks + 3 + 30 * spacing by { cases spacing }
-  prove spacing == 1 or 2 * all.ceil_div(spacing) <= all + 1
-  prove spacing <= 2 or 48 * spacing <= blocks
-}
-
-proof fn parity_is_two_runs_for_each(header: Header) {
-  spec repairable = repairable_runs(header) * body_format(header).pilot_spacing
-
-  claim block_count(header.format.modulation, body_seal(header).size())
-    <= checked_blocks(header) + 4 + 2 * repairable
-  claim repairable * block_bytes(header.format.modulation) <= max_errors * body_seal(header).words
 }
 
 // A run is touched if any of its data is, or of the pilots at either end. This takes any two of the
@@ -52,9 +36,7 @@ pub proof fn parity_covers_any_gap(header: Header, start: Int, gap: Int, first: 
 
   (blocks, runs) = (checked_blocks(header), repairable_runs(header))
   all = block_count(header.format.modulation, body_seal(header).size())
-  parity_is_two_runs_for_each(header)
   runs_are_enough(blocks, spacing, runs, all, gap, last - first + 1)
-  prove (last - first + 1) * spacing <= runs * spacing
 }
 
 proof fn runs_are_enough(
