@@ -92,6 +92,7 @@ pub proof fn a_packet_survives(message: [u8], format: Format, link: Link) {
   spec samples = link.carry_packet(message, format)
 
   claim has_arrived(receive_packet(samples, link.level), message, samples.size)
+  claim receive_packet(samples, link.level).header == Header { format, message_size: message.size }
 
   header = Header { format, message_size: message.size }
   (head, body) = (sealed_header(header), sealed_body(message, header))
