@@ -2,6 +2,8 @@
 
 `alamouti` sends a message from two antennas, so that it survives when the signal from either one fades. Symbols go out in Alamouti pairs. The receiver estimates both paths from pilot symbols and combines them in fixed point. It returns bits with confidences, marks what it couldn't hear as erased, and advises the sender on pilot spacing and bits per symbol. `air` simulates the two paths.
 
+A message goes as a plain frame, or as a [packet](#packets), which describes, repairs and checks itself. Long messages belong in packets.
+
 Add it to a project with `stet add PATH_TO_THIS_FOLDER radio/alamouti`, and then:
 
 ```stet
@@ -30,12 +32,12 @@ fn main() {
 }
 ```
 
-The demo flies a drone over a field, with two antennas and then with one. The benchmark times both ends.
+The demo flies a drone over a field, with two antennas and then with one, and compares packets with plain frames through sudden cuts. The benchmark times both ends of each.
 
     stet build demo/main.stet -o tmp/demo && tmp/demo
     stet build bench/main.stet -o tmp/bench && tmp/bench
 
-On one core with AVX2, it sends 300 to 1,100 million instants a second, and receives 140 to 450 million.
+On one core with AVX2, it sends 300 to 1,100 million instants a second, and receives 140 to 450 million. Packets take up to four times as long for each instant to send, and about as long to receive, or up to five times as long if they need repair.
 
 ## Calls
 
@@ -52,7 +54,7 @@ On one core with AVX2, it sends 300 to 1,100 million instants a second, and rece
 
 A `Format` is a modulation (`:bpsk`, `:qpsk`, `:qam16` or `:qam64`, for 1, 2, 4 or 6 bits in a symbol) and a pilot spacing (1 to 32 blocks of 16 symbols). `Format {}` is the sturdiest, so start with that.
 
-The caller lines the samples up with the frame, one for each instant, and tells the receiver the format and size. There's no checksum or error correction: the confidences are there to feed one. They hold while the paths change smoothly and turn by under half a circle between pilots, and following the advice keeps them well inside that. The last section says what else can fool them.
+The caller lines the samples up with the frame, one for each instant, and tells the receiver the format and size. A plain frame has no checksum or error correction: the confidences are there to feed one. They hold while the paths change smoothly and turn by under half a circle between pilots, and following the advice keeps them well inside that. The last section says what else can fool them.
 
 ## Noise and the usable level
 
@@ -63,6 +65,87 @@ If the noise is louder than that, the receiver still erases paths that it can't 
 ## The frame
 
 A frame starts and ends with four pilots, and has four more after each run of `pilot_spacing` blocks. A pilot is the constellation's top right corner. A block is eight pairs of symbols, and carries two bytes for each bit of a symbol, padded with zeros at the message's end. Pair k takes bit k of each of those bytes, counting from the lowest. They fill its first symbol and then its second, the real axis before the imaginary. Axes are Gray coded, and BPSK repeats its bit on both. For a pair (a, b), the first antenna sends a and then -conj(b), and the second sends b and then conj(a).
+
+## Packets
+
+```stet
+import radio/alamouti { Format, max_power, receive_packet, send_packet }
+import radio/alamouti/air { Gain, Gains }
+
+fn main() {
+  packet = send_packet("row 7 is dry", Format { modulation: :qam16, pilot_spacing: 8 }, max_power)
+
+  // A bank cuts the first antenna off in the middle of the packet.
+  open = Gain.polar(0.25, 0.0)
+  heard = air.carry(packet, at => {
+    Gains { first: if at < 250 { open } else { air.blocked }, second: open }
+  })
+
+  reception = receive_packet(heard)
+  match reception.outcome {
+    :arrived(message, length) => Console.print("{message.utf8_lossy()}, in {length} instants")
+    :cut_short(needed) => Console.print("come back with {needed} samples")
+    :damaged(length) => Console.print("skip {length} samples")
+    :no_packet => Console.print("no packet starts here")
+  }
+
+  Console.print("next time, send {reception.advice.modulation.bits} bits in each symbol")
+}
+```
+
+| Call | What it gives |
+|-|-|
+| `send_packet(message, format, power_limit)` | The packet's instants, or the failure `TooLong` for over 65,535 bytes. |
+| `packet_length(format, message_size)` | The number of instants in a packet, or `TooLong`. |
+| `receive_packet(samples, usable_level)` | A `PacketReception`. The samples start at the packet's first instant, and any after its end change nothing. The level can be left out. |
+| `reception.outcome` | One of the four above. `needed` counts the samples that you already gave. It's 204 until the header is there, and then the packet's length. |
+| `reception.header` | The `format` and `message_size` that the packet was sent with, or none if they haven't been read. |
+| `reception.advice` | The format to send next, which is the sturdiest unless the packet arrived. |
+
+With no noise, and some path at twice the usable level except in a gap, a packet survives any one of these:
+
+- The paths jump from one steady pair of gains to another, at any instant.
+- Steady paths are both blocked for up to 20 instants, anywhere.
+- They're blocked for up to a tenth of the packet, from instant 300 or later.
+
+On steady paths well above the level, with noise of a quarter of the way to a boundary, at least 99 packets in 100 arrive, at any size.
+
+### Layout
+
+A packet is two plain frames, back to back, at the same power limit.
+
+| Frame | Instants | Format | Bytes |
+|-|-|-|-|
+| Header | 204 | BPSK at spacing 1 | The bits in a symbol, the spacing that you asked for, two bytes of size, a check, and one word's parity |
+| Body | The rest | Your modulation, at spacing S | The message, a check, and W words' parity |
+
+Numbers have their highest byte first. The header's check is the CRC-32C of its first four bytes. The body's is the CRC-32C of the message followed by those same four.
+
+A frame's bytes are dealt out in turn to its Reed-Solomon words, so the body's byte n belongs to word n mod W. A word's last twelve bytes are its parity, which repairs any six of its bytes. With its first byte as the highest coefficient, a word is a polynomial that's 0 at each of 2⁰ to 2¹¹, in GF(256) modulo 0x11d.
+
+If the message and its check take B blocks, then:
+
+- S is the widest spacing, up to the one that you asked for, with 16 × S² ≤ B. It's 1 if there's none. A jump spoils whole runs, so short packets keep their runs short.
+- R = ⌈(⌈(B + 4) / S⌉ + 22) / 8⌉ runs in a row can be repaired.
+- W = ⌈R × S × the bits in a symbol / 3⌉.
+
+### Cost and limits
+
+A packet is at most 1.6 times as long as the plain frame, plus 500 instants. Here are some lengths at spacing 32, with the plain frame's in parentheses.
+
+| Bytes | BPSK | QPSK | 16-QAM | 64-QAM |
+|-:|-:|-:|-:|-:|
+| 0 | 488 (4) | 408 (4) | 408 (4) | 388 (4) |
+| 12 | 608 (104) | 468 (56) | 428 (40) | 408 (24) |
+| 200 | 2,800 (1,620) | 1,648 (812) | 1,028 (408) | 788 (280) |
+| 1,500 | 16,544 (12,100) | 8,640 (6,052) | 4,612 (3,036) | 3,268 (2,020) |
+| 65,535 | 663,884 (528,388) | 333,596 (264,196) | 168,388 (132,100) | 112,760 (88,080) |
+
+- Damage that's beyond repair passes the check at most about once in two billion times. That's 2 in 2³², as the check is tried before repair and after it. It's no defense against someone who forges a packet.
+- Two jumps or gaps, or one in heavy noise, may be more than a packet can repair. A gap of over 20 instants in the header can leave no packet, and then there's no length to skip.
+- Paths are judged by their estimates, as for plain frames. So noise now and then lets a packet arrive over paths that are a little under the level. It has still passed its check.
+- The receiver doesn't search for a packet's start.
+- The advice for spacing is at most twice S, so short packets aren't advised a wide one.
 
 ## What's proved
 
@@ -79,6 +162,17 @@ These hold for every message, format and power limit, on `send` and `receive` as
 - With steady paths and no noise, once a BPSK message that isn't empty has arrived, so does every frame that's sent as an earlier one advised. The power limit and the level stay the same, and the paths are either always known or always estimated.
 - At the same spacing, measurements that are weaker, noisier, faster moving or less readable never get advice for more bits in a symbol, and the spacing at most doubles. Taking the measurements is only tested, and so is that a good link gets more than BPSK.
 
+These hold for every packet, on `send_packet`, `packet_length` and `receive_packet`. The laws are in proved_packets.stet, src/budget.stet and alamouti.stet.
+
+- A message is refused exactly when it's over 65,535 bytes. Otherwise its packet has the length that `packet_length` gives, which keeps to the bound above, and no instant is over the power limit.
+- Whatever the samples are, once a header is read and all of its packet is there, a message arrives exactly when the body passes its check, as it was heard or after repair. That's checked on every call, and nothing arrives in any other way.
+- With steady paths and no noise, the whole message arrives, with the format and size that it was sent with, if one path is usable, as the receiver estimates it from the header's pilots and from the body's. If neither is usable at the header's, there's no packet, even for an empty message.
+- With steady paths and no noise, once any packet has arrived, so does every packet that's sent as an earlier one advised. The power limit and the level stay the same.
+- If some samples hold a whole packet, even a damaged one, what follows it changes nothing. Any shorter start of them is cut short, and asks for more than it has and at most the packet's length. The first 300 give the format and size.
+- Whatever the samples are, the advice is the sturdiest format unless a packet arrived with no symbol erased. It's QPSK at most if neither path reached 1.1 times the level at some group of the header's or the body's pilots.
+- No message or samples can make these calls overflow or panic, short of running out of memory, and `receive_packet` always ends.
+- The body has parity enough for all of the runs that one gap of 20 instants, or of a tenth of the packet, can touch. That repair then succeeds is only tested.
+
 ## What's only tested
 
 Here, light noise has a deviation of up to a twentieth of the way from a level to its boundary, which is the paths' magnitude divided by 1 for BPSK and QPSK, 3 for 16-QAM or 7 for 64-QAM. The advice allows up to a quarter.
@@ -88,15 +182,22 @@ Here, light noise has a deviation of up to a twentieth of the way from a level t
 - In light noise, few fades get past, of any depth, sudden or smooth, with paths that turn as fast as the advice allows. A fade gets past if it leaves a trusted wrong bit, or if it lasts eight instants or more and leaves a pair that's clearly under the level unerased. Of those between two groups of pilots, up to 2% do, or 4% in a frame of under four blocks. Of those that reach into a group, up to 8% do, and somewhat more in a frame of one or two blocks.
 - Still paths do better, in a frame of four blocks. Through a fade between pilots in light noise, trusted bits are wrong under once in a thousand times. At up to 0.03 of the way to a boundary, a fade from 160 or more to under 120 is erased if it lasts eight instants or more, and a briefer one damages `message()` in at most one frame in 200.
 - With no noise, a BPSK or QPSK message survives while one antenna fades out over two runs or more, if that antenna was no stronger than the other. If it was up to three times as strong, the best guess is right unless something is erased, but up to one message in ten is withheld for a loss of track. Up to a quarter are erased if the other path is barely usable.
-- Steady noise of up to 0.15 of the way to a boundary seldom loses track. At the most that the advice allows, it does in a few short frames in a hundred, and in up to four in ten frames of 1,500 bytes. One block withholds a whole message and the advice doesn't allow for that, so keep messages short on such a link.
+- Steady noise of up to 0.15 of the way to a boundary seldom loses track. At the most that the advice allows, it does in a few short frames in a hundred, and in up to four in ten frames of 1,500 bytes. One block withholds a whole message and the advice doesn't allow for that, so send long messages as packets on such a link.
 - In light noise, paths that turn about one whole circle between pilots gave no trusted wrong bits in the tests' frames, which have every spacing.
 - Noise alone is erased, as described above.
 - The same frame gets no more bits from the advice as the noise grows, as the paths weaken or turn faster, as one antenna is hidden, or as a fade deepens. That's tried in coarse steps, with fixed patterns of noise.
 - On the simulated links that were tried, following the advice gets under one bit in a thousand wrong.
+- Packets agree with a plain version of their layout, and six wrong bytes in a word are repaired.
+- Packets survive the jumps and gaps above. That's tried at every instant for messages of up to 255 bytes, in drawn formats and paths, and at drawn instants for longer ones.
+- Packets survive the noise above, in every modulation, at sizes from 0 to 65,535 bytes, on paths of about 3 and 16 times the level.
+- A body that's wholly erased fails its check, in every format and size.
+- The rest of a packet's advice, which takes its header and body as one frame.
 
 ## What can get past it
 
-- A fade between pilots that's hidden by noise, or that looks like data, gives wrong bits that are trusted and not erased. For 16-QAM and 64-QAM, that's common for a fade of a few instants once the noise is over about a tenth of the way to a boundary. Use a checksum if a wrong message would do harm.
+These are about plain frames. A packet's check stops the wrong messages, but its advice has the same limits.
+
+- A fade between pilots that's hidden by noise, or that looks like data, gives wrong bits that are trusted and not erased. For 16-QAM and 64-QAM, that's common for a fade of a few instants once the noise is over about a tenth of the way to a boundary. Use a packet if a wrong message would do harm.
 - So can a whole circle between pilots in more than light noise. In BPSK and QPSK at close spacings, one circle does it in up to 1 frame in 250 in light noise, and two circles in up to 1 in 40 with no noise.
 - So can steady noise of over half of the way to a boundary, most of all in a frame with few pilots. Few bits are trusted then, but far more than one in a thousand of those can be wrong. They stay under one in a thousand of all the bits that were sent.
 - An antenna that's cut off within one run often spoils that run, though the other is fine. The receiver then usually loses track or erases some pairs, and withholds the message even if it was right. In up to 3% of such frames it does neither and `message()` is wrong, nearly always in bits with low confidences.

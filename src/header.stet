@@ -14,8 +14,8 @@ import ./seal { Seal, check_size }
 pub const max_message_size = 65_535
 pub type MessageSize = Int where 0 <= it <= max_message_size
 
-// What a packet says about itself. The format is the one that the sender asked for. Users
-// get this type, so the functions below aren't its methods.
+// What a packet says about itself. The format is the one that the sender asked for. Users get this
+// type, so the functions below aren't its methods.
 pub data Header { format: Format, message_size: MessageSize }
 
 // One word repairs three runs of this format, and that's the most that a gap of 20 instants
