@@ -12,12 +12,14 @@ None.
 6. A worse signal never gets me advice to send more bits in a symbol.
 7. I'm never given a message from a plain frame in which the receiver lost track.
 8. On steady simulated paths with no noise, if my first BPSK frame arrives and I follow the advice, every later frame arrives. That first frame can't be empty, since an empty message arrives over any paths.
-9. I'm never given a packet's message unless it passes its check, which covers its whole message, size and format. Erasures and a loss of track don't withhold one that passes.
+9. I'm never given a packet's message unless it passes its check, which covers its whole message, size, format and number. So a message never arrives under another packet's number. Erasures and a loss of track don't withhold one that passes.
 10. With steady paths, no noise and one usable path, every packet arrives whole. Once any packet has arrived, following the advice loses no other.
 11. No packet arrives over paths that are both unusable throughout, even an empty one.
 12. With no noise, and some path at twice the usable level except in a gap, a packet survives any one of these: a jump of the paths, a gap of up to 20 instants, or a gap of up to a tenth of its length from instant 300 on.
 13. On steady paths well above the level, with noise of a quarter of the way to a boundary, at least 99 packets in 100 arrive, at any size.
 14. A packet is at most 1.6 times as long as the plain frame, plus 500 instants, and its first 300 instants give its format and size. Samples after its end change nothing.
+15. Whenever a packet's format and size can be read, so can its number. Otherwise there's no number, which isn't the same as 0.
+16. A packet's number is from 0 to 65,535, and its length doesn't depend on it.
 
 ## Other rules
 - The caller of `receive` supplies the frame's format and size, and carries the advice back to the sender.
@@ -35,7 +37,7 @@ None.
 - If at any group of pilots neither path reaches 1.1 times the usable level, the advice is QPSK at most, even for an empty message. Exactly 1.1 times is enough. The spacing is then the one that suits the advised modulation. Levels are whole numbers, so at a low power limit a denser modulation's pilots can be weaker than BPSK's, and this covers the difference.
 - The advice doesn't allow for losing track in steady noise. Long messages belong in packets.
 - A packet needs a path that's usable both at its header's pilots, which are BPSK's, and at its body's. At a low power limit a denser body's can be weaker, and the packet is then damaged.
-- A packet's advice is the sturdiest format unless it arrived. Then the rules above apply to all of it, header included, as if it were one frame. They go by the spacing that it really had.
+- A packet's advice is the sturdiest format unless it arrived. Then the rules above apply to all of it, header included, as if it were one frame. They go by the spacing that it really had, and take no notice of its number.
 - A message that's shorter than the spacing counts as having been sent at the spacing that it filled, so short messages don't get advice for a wide one.
 - An empty message is a frame of four pilots. It's never erased, so only its advice shows that the paths were unusable.
 - Samples that are sent keep to 14 bits, so that two paths at full gain can't clip the receiver. That sets `max_power`.
