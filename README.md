@@ -119,7 +119,7 @@ A packet is two plain frames, back to back, at the same power limit.
 | Header | 204 | BPSK at spacing 1 | The bits in a symbol, the spacing that you asked for, two bytes of size, a check, and one word's parity |
 | Body | The rest | Your modulation, at spacing S | The message, a check, and W words' parity |
 
-Numbers have their highest byte first. The header's check is the CRC-32C of its first four bytes. The body's is the CRC-32C of the message followed by those same four.
+Numbers have their highest byte first. The header's check is the CRC-32C of its first four bytes. The body's is the CRC-32C of the message followed by those same four. A CRC of 0 is sent as 1, since erased bytes read as 0.
 
 A frame's bytes are dealt out in turn to its Reed-Solomon words, so the body's byte n belongs to word n mod W. A word's last twelve bytes are its parity, which repairs any six of its bytes. With its first byte as the highest coefficient, a word is a polynomial that's 0 at each of 2⁰ to 2¹¹, in GF(256) modulo 0x11d.
 

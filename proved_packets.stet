@@ -214,9 +214,12 @@ spec fn has_arrived(reception: PacketReception, message: [u8], length: Int) -> B
   reception.outcome is :arrived(bytes, told) and bytes == message and told == length
 }
 
-// The message is followed by the CRC-32C of all of it, and then of its format and its size.
+// The message is followed by the CRC-32C of all of it, and then of its format and its size. A CRC
+// of 0 is sent as 1.
 fn is_checked(bytes: [u8], header: Header) -> Bool {
   (format, size) = (header.format, header.message_size)
   label = [u8(format.modulation.bits), u8(format.pilot_spacing), u8(size / 256), u8(size % 256)]
-  bytes.size >= size and bytes.be32(size) == crc32c(crc32c(0, bytes[..size]), label)
+  if bytes.size < size { return false }
+  sum = crc32c(crc32c(0, bytes[..size]), label)
+  bytes.be32(size) == if sum == 0 { 1 } else { sum }
 }

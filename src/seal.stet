@@ -35,6 +35,8 @@ pub fn Seal.close(self, content: [u8], label: [u8]) -> List<u8> {
 pub fn Seal.open(self, heard: [u8], label: [u8]) -> List<u8>? {
   require heard.size == @size()
 
+  claim if every byte in heard { byte == 0 } { result is none }
+
   if @passes_check(heard, label) { return copy heard[..@content_size] }
   bytes = try @repaired(heard)
   if @passes_check(bytes, label) { copy bytes[..@content_size] } else { none }
@@ -68,7 +70,9 @@ pub fn Seal.repaired(self, heard: [u8]) -> List<u8>? {
   bytes
 }
 
-fn check_of(content: [u8], label: [u8]) -> u32 { crc.crc32c(crc.crc32c(0, content), label) }
+// Erased bytes read as 0, and zeros are valid words. So a check is never 0, or with some labels,
+// silence would pass for content that's all zeros.
+fn check_of(content: [u8], label: [u8]) -> u32 { max(crc.crc32c(crc.crc32c(0, content), label), 1) }
 
 // Returns the bytes that complete each word, in the order that they follow the data.
 fn parity_of(data: [u8], words: Words) -> List<u8> {

@@ -35,3 +35,11 @@ test "whole words aren't enough, if they fail the check" {
   expect seal.repaired(mixed) == mixed and seal.open(mixed, "a") is none
   expect seal.open(dry, "b") is none
 }
+
+test "zeros don't pass, even with a label that makes their CRC 0" {
+  (seal, zeros) = (Seal { content_size: 12, words: 2 }, List.filled(12, u8(0)))
+  label: [u8; 4] = [0xf6, 0x2e, 0x80, 0xb0]
+  expect crc.crc32c(0, concat([zeros, label])) == 0
+  expect seal.open(List.filled(seal.size(), u8(0)), label) is none
+  expect seal.open(seal.close(zeros, label), label) == zeros
+}

@@ -24,7 +24,8 @@ pub fn send(message: [u8], format: Format, power_limit: Int) -> List<Instant> {
 
 pub fn sealed(content: [u8], label: [u8], words: Int) -> List<u8> {
   var bytes = copy content
-  bytes.put_be32(crc32c(concat([content, label])))
+  check = crc32c(concat([content, label]))
+  bytes.put_be32(if check == 0 { 1 } else { check })
   bytes.grow_by(12 * words, 0)
 
   // Long division leaves the remainder in each word's last twelve bytes.
