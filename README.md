@@ -116,10 +116,10 @@ A packet is two plain frames, back to back, at the same power limit.
 
 | Frame | Instants | Format | Bytes |
 |-|-|-|-|
-| Header | 204 | BPSK at spacing 1 | The bits in a symbol, the spacing that you asked for, two bytes of size, a check, and one word's parity |
-| Body | The rest | Your modulation, at spacing S | The message, a check, and W words' parity |
+| Header | 204 | BPSK at spacing 1 | A byte of format, two of size, two of number, three of check, and one word's parity |
+| Body | The rest | Your modulation, at spacing S | The message, four bytes of check, and W words' parity |
 
-Numbers have their highest byte first. The header's check is the CRC-32C of its first four bytes. The body's is the CRC-32C of the message followed by those same four. A CRC of 0 is sent as 1, since erased bytes read as 0.
+The format's byte is 32 × the bits in a symbol + the spacing that you asked for − 1. The size, the number and the checks have their highest byte first. The header's check is the last three bytes of the CRC-32C of its first five. The receiver also checks the first two bytes of the header's parity, which makes 40 bits. The body's check is the CRC-32C of the message followed by those same five bytes, or 1 if that's 0, since erased bytes read as 0.
 
 A frame's bytes are dealt out in turn to its Reed-Solomon words, so the body's byte n belongs to word n mod W. A word's last twelve bytes are its parity, which repairs any six of its bytes. With its first byte as the highest coefficient, a word is a polynomial that's 0 at each of 2⁰ to 2¹¹, in GF(256) modulo 0x11d.
 

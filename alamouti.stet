@@ -46,6 +46,7 @@ pub type Energy = noise.Energy
 
 pub const max_message_size = header.max_message_size
 pub type MessageSize = header.MessageSize
+pub type PacketNumber = header.PacketNumber
 pub type Header = header.Header
 pub type TooLong = packet.TooLong
 pub type PacketReception = packet.PacketReception
@@ -96,10 +97,14 @@ pub fn receive(
   receiver.receive(samples, format, message_size, usable_level, known_paths)
 }
 
-// Returns a packet, which tells its receiver its format and size, and can be repaired and checked.
-// Its pilots are as close as the format asks, or closer.
-pub fn send_packet(message: [u8], format: Format, power_limit: PowerLimit) -> List<Instant>
-    fails TooLong {
+// Returns a packet, which tells its receiver its format, size and number, and can be repaired and
+// checked. Its pilots are as close as the format asks, or closer. The number is the caller's own.
+pub fn send_packet(
+  message: [u8],
+  format: Format,
+  power_limit: PowerLimit,
+  number: PacketNumber = 0,
+) -> List<Instant> fails TooLong {
   claim never panics
   claim fails == (message.size > 65_535)
   claim if succeeds { result.size == packet_length(format, message.size) }
@@ -109,10 +114,11 @@ pub fn send_packet(message: [u8], format: Format, power_limit: PowerLimit) -> Li
     }
   }
 
-  packet.send(message, packet.header_for(format, message.size), power_limit)
+  packet.send(message, packet.header_for(format, message.size, number), power_limit)
 }
 
-// Returns how many instants it takes to send a message of this many bytes as a packet.
+// Returns how many instants it takes to send a message of this many bytes as a packet, with any
+// number.
 pub fn packet_length(format: Format, message_size: Size) -> Int fails TooLong {
   claim fails == (message_size > 65_535)
   claim if succeeds {

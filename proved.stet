@@ -14,7 +14,7 @@ import ./src/constellation {
 }
 import ./src/delivery { paths_seen }
 import ./src/erasure { Level, thresholds }
-import ./src/header { Header, body_format, body_seal, bytes_of, header_seal, length_of }
+import ./src/header { Header, body_format, body_seal, bytes_of, header_size, length_of, word_of }
 import ./src/heard { Heard }
 import ./src/layout { block_bytes, block_pairs, block_size, has_lane }
 import ./src/pair { Instant, Part, Paths, Sample, combine, spread, strength }

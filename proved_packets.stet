@@ -95,7 +95,7 @@ pub proof fn a_packet_survives(message: [u8], format: Format, link: Link) {
   claim receive_packet(samples, link.level).header == Header { format, message_size: message.size }
 
   header = Header { format, message_size: message.size }
-  (head, body) = (sealed_header(header), sealed_body(message, header))
+  (head, body) = (word_of(header), sealed_body(message, header))
   both_frames_are_delivered(message, header, link)
   usable_paths_deliver(link, head, Format {})
   usable_paths_deliver(link, body, body_format(header))
@@ -115,7 +115,7 @@ pub proof fn a_packet_on_weak_paths_is_not_heard(message: [u8], format: Format, 
   claim receive_packet(samples, link.level).outcome == :no_packet
 
   header = Header { format, message_size: message.size }
-  head = sealed_header(header)
+  head = word_of(header)
   both_frames_are_delivered(message, header, link)
   a_message_on_weak_paths_is_erased(head, Format {}, link.power_limit, link.gains, link.level, none)
   heard = link.deliver(head, Format {})
@@ -164,7 +164,7 @@ proof fn paths_are_usable_as_a_packet_advises(message: [u8], format: Format, lin
   claim not are_both_weak(link.paths(next), link.level)
 
   header = Header { format, message_size: message.size }
-  head = sealed_header(header)
+  head = word_of(header)
   both_frames_are_delivered(message, header, link)
   frame = send(head, Format {}, link.power_limit)
   heard = Heard.of(carry_steadily(frame, link.gains), Format {}, head.size, link.level, none)
@@ -178,7 +178,7 @@ proof fn both_frames_are_delivered(message: [u8], header: Header, link: Link) {
   require message.size == header.message_size
 
   spec samples = link.carry_packet(message, header.format)
-  spec head = send(sealed_header(header), Format {}, link.power_limit)
+  spec head = send(word_of(header), Format {}, link.power_limit)
   spec body = send(sealed_body(message, header), body_format(header), link.power_limit)
 
   claim samples.size == length_of(header)
@@ -190,8 +190,6 @@ fn Link.carry_packet(self, message: [u8], format: Format) -> List<Sample> {
   carry_steadily(send_packet(message, format, @power_limit), @gains)
 }
 
-fn sealed_header(header: Header) -> List<u8> { header_seal.close(bytes_of(header), []) }
-
 fn sealed_body(message: [u8], header: Header) -> List<u8> {
   require message.size == header.message_size
 
@@ -201,7 +199,7 @@ fn sealed_body(message: [u8], header: Header) -> List<u8> {
 fn head_in(samples: [Sample], level: Level) -> Reception {
   require samples.size >= 204
 
-  receive(samples[..204], Format {}, header_seal.size(), level)
+  receive(samples[..204], Format {}, header_size, level)
 }
 
 fn body_in(samples: [Sample], header: Header, level: Level) -> Reception {
@@ -214,11 +212,12 @@ spec fn has_arrived(reception: PacketReception, message: [u8], length: Int) -> B
   reception.outcome is :arrived(bytes, told) and bytes == message and told == length
 }
 
-// The message is followed by the CRC-32C of all of it, and then of its format and its size. A CRC
-// of 0 is sent as 1.
+// The message is followed by the CRC-32C of all of it, and then of its format, its size and its
+// number. A CRC of 0 is sent as 1.
 fn is_checked(bytes: [u8], header: Header) -> Bool {
-  (format, size) = (header.format, header.message_size)
-  label = [u8(format.modulation.bits), u8(format.pilot_spacing), u8(size / 256), u8(size % 256)]
+  (format, size, number) = (header.format, header.message_size, header.number)
+  format_byte = u8(32 * format.modulation.bits + format.pilot_spacing - 1)
+  label = [format_byte, u8(size / 256), u8(size % 256), u8(number / 256), u8(number % 256)]
   if bytes.size < size { return false }
   sum = crc32c(crc32c(0, bytes[..size]), label)
   bytes.be32(size) == if sum == 0 { 1 } else { sum }

@@ -1,41 +1,79 @@
 // Where things are in a packet, all of which follows from its header.
 //
 // A packet is two plain frames, back to back. The first carries the header in the sturdiest format,
-// and the second is the body, which carries the message. Each one's bytes are sealed.
+// and the second is the body, which carries the message, sealed with the header as its label.
 //
 // A jump or a gap spoils only the runs whose data or pilots it touches. So each frame has enough
 // parity to repair all of those, whatever was read from them.
 
+import crc
 import ./constellation { Modulation }
 import ./layout { Format, Spacing, block_bytes, block_count }
-import ./reed_solomon { max_errors }
+import ./reed_solomon { add_to_parity, max_errors, parity_size }
 import ./seal { Seal, check_size }
 
 pub const max_message_size = 65_535
 pub type MessageSize = Int where 0 <= it <= max_message_size
+pub type PacketNumber = Int where 0 <= it <= 65_535
 
 // What a packet says about itself. The format is the one that the sender asked for. Users get this
 // type, so the functions below aren't its methods.
-pub data Header { format: Format, message_size: MessageSize }
+pub data Header { format: Format, message_size: MessageSize, number: PacketNumber = 0 }
 
-// One word repairs three runs of this format, and that's the most that a gap of 20 instants
-// touches.
+// The header is one word, which repairs three runs of this format, and that's the most that a gap
+// of 20 instants touches. One more block would put an empty BPSK packet over its bound on length.
 pub const header_format = Format { modulation: :bpsk, pilot_spacing: 1 }
-pub const header_seal = Seal { content_size: 4, words: 1 }
+pub const header_size = 20
 pub const header_length = 204
 
-pub fn bytes_of(header: Header) -> [u8; 4] {
-  (format, size) = (header.format, header.message_size)
-  [u8(format.modulation.bits), u8(format.pilot_spacing), u8(size / 256), u8(size % 256)]
+// That leaves three bytes for the header's CRC, so the first two of its parity are checked too.
+const checked_size = 10
+
+pub fn bytes_of(header: Header) -> [u8; 5] {
+  Header { format, message_size, number } = header
+  [
+    u8(32 * format.modulation.bits + format.pilot_spacing - 1),
+    u8(message_size / 256),
+    u8(message_size % 256),
+    u8(number / 256),
+    u8(number % 256),
+  ]
 }
 
-pub fn parse(bytes: [u8]) -> Header? {
-  [bits, spacing, high, low] = bytes else return none
-  modulation = try Modulation.all.first_where(each => each.bits == bits)
+fn parse(bytes: [u8]) -> Header? {
+  [format, size_high, size_low, number_high, number_low, ..] = bytes else return none
+  modulation = try Modulation.all.first_where(each => each.bits == format / 32)
   Header {
-    format: Format { modulation, pilot_spacing: try Spacing.of(spacing) },
-    message_size: 256 * Int(high) + low,
+    format: Format { modulation, pilot_spacing: format % 32 + 1 },
+    message_size: 256 * Int(size_high) + size_low,
+    number: 256 * Int(number_high) + number_low,
   }
+}
+
+// Returns what the header's frame carries: its bytes, the end of their CRC, and the parity.
+pub fn word_of(header: Header) -> [u8; header_size] {
+  var word = [u8(0); header_size], parity = [u8(0); parity_size]
+  word[..5].copy_from(bytes_of(header))
+  word[5..8].copy_from(crc.crc32c(0, bytes_of(header)).be_bytes()[1..])
+  for byte in word[..8] { add_to_parity(edit parity, byte) }
+  word[8..].copy_from(parity)
+  word
+}
+
+// Returns the header, if it passes its check as it is or once it's repaired.
+pub fn read_header(heard: [u8]) -> Header? {
+  require heard.size == header_size
+
+  if checked_header(heard) is some(header) { return header }
+  var word = copy heard
+  if reed_solomon.repair(edit word) { checked_header(word) } else { none }
+}
+
+fn checked_header(word: [u8]) -> Header? {
+  require word.size == header_size
+
+  header = try parse(word)
+  if word[..checked_size] == word_of(header)[..checked_size] { header } else { none }
 }
 
 // The length of the whole packet, in instants.

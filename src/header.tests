@@ -1,22 +1,48 @@
-import crc
+import random
 
 test "a header reads back as it was written" (header: Header) {
-  expect parse(bytes_of(header)) == header
+  expect read_header(word_of(header)) == header
+}
+
+test "any six wrong bytes of a header are repaired" (header: Header, seed: u32) {
+  var rng = random.new(seed), heard = word_of(header)
+  for _ in 0..6 { heard[rng.below(header_size)] = u8(rng.below(256)) }
+  expect read_header(heard) == header
+}
+
+test "a header's first half is enough, and every byte of that is checked" (header: Header) {
+  var heard = word_of(header)
+  for edit byte in heard[10..] { byte = ~byte }
+  expect read_header(heard) == header
+
+  heard[each(0..10)] ^= 1
+  expect read_header(heard) is none
 }
 
 // A body that's erased reads as zeros, and zeros are valid words, so only the check can stop it.
-test "a body of nothing but zeros fails its check, in every format and size" {
+test "a body of nothing but zeros fails its check, in every format, size and number" {
   set_time_limit(120s)
   modulation = each(Modulation.all)
-  var of_message = u32(0), passes = 0
+
+  // A number flips the same bits of any CRC, so at most one can make it 0. Any other CRC fails.
+  var number_by_flips = Map<u32, Int>()
+  for number in 0..=65_535 {
+    number_by_flips[crc.crc32c(0, u16(number).be_bytes()) ^ crc.crc32c(0, [0, 0])] = number
+  }
+
+  var of_message = u32(0), tried = 0
   for message_size in 0..=max_message_size {
     for pilot_spacing in 1..=32 {
-      header = Header { format: Format { modulation, pilot_spacing }, message_size }
-      passes += Int(crc.crc32c(of_message, bytes_of(header)) == 0)
+      unnumbered = Header { format: Format { modulation, pilot_spacing }, message_size }
+      number = number_by_flips.get(crc.crc32c(of_message, bytes_of(unnumbered))) else continue
+      (label, seal) = (bytes_of(Header { ..unnumbered, number }), body_seal(unnumbered))
+      expect crc.crc32c(of_message, label) == 0
+      expect seal.open(List.filled(seal.size(), u8(0)), label) is none
+      tried += 1
     }
 
     of_message = crc.crc32c(of_message, [0])
   }
 
-  expect passes == 0
+  expect tried > 0
 }

@@ -4,13 +4,12 @@ import ./advice { advise, joined, sturdiest }
 import ./constellation { PowerLimit }
 import ./erasure { Level }
 import ./header {
-  Header, MessageSize, body_format, body_seal, bytes_of, length_of, parse, header_format,
-  header_length, header_seal, max_message_size,
+  Header, MessageSize, PacketNumber, body_format, body_seal, bytes_of, length_of, read_header,
+  word_of, header_format, header_length, header_size, max_message_size,
 }
 import ./layout { Format }
 import ./pair { Instant, Sample }
 import ./receiver { Reception }
-import ./seal { Seal }
 import ./sender
 
 // The message is more than a packet can carry.
@@ -22,16 +21,15 @@ TooLong is Shown {
   }
 }
 
-pub fn header_for(format: Format, size: Size) -> Header fails TooLong {
-  Header { format, message_size: MessageSize.of(size) else fail TooLong { size } }
+pub fn header_for(format: Format, size: Size, number: PacketNumber = 0) -> Header fails TooLong {
+  Header { format, message_size: MessageSize.of(size) else fail TooLong { size }, number }
 }
 
 pub fn send(message: [u8], header: Header, power_limit: PowerLimit) -> List<Instant> {
   require message.size == header.message_size
 
-  head = header_seal.close(bytes_of(header), [])
   body = body_seal(header).close(message, bytes_of(header))
-  sender.send(head, header_format, power_limit)
+  sender.send(word_of(header), header_format, power_limit)
     + sender.send(body, body_format(header), power_limit)
 }
 
@@ -45,7 +43,7 @@ pub type Outcome =
 pub data PacketReception {
   outcome: Outcome,
 
-  // The format and size that the packet was sent with, once they've been read.
+  // The format, size and number that the packet was sent with, once they've been read.
   header: Header? = none,
 
   // The format that the sender should use next. It's the sturdiest unless the packet arrived.
@@ -57,7 +55,7 @@ pub fn receive(samples: [Sample], usable_level: Level) -> PacketReception {
     return PacketReception { outcome: :cut_short(header_length) }
   }
 
-  head = read_frame(samples[..header_length], header_format, header_seal, usable_level)
+  head = read_frame(samples[..header_length], header_format, header_size, usable_level)
   header = read_header(head.best_guess) else return PacketReception { outcome: :no_packet }
 
   length = length_of(header)
@@ -66,7 +64,7 @@ pub fn receive(samples: [Sample], usable_level: Level) -> PacketReception {
   }
 
   seal = body_seal(header)
-  body = read_frame(samples[header_length..length], body_format(header), seal, usable_level)
+  body = read_frame(samples[header_length..length], body_format(header), seal.size(), usable_level)
 
   // The check decides, so this doesn't ask about erasures or a loss of track.
   message = seal.open(body.best_guess, bytes_of(header))
@@ -76,14 +74,8 @@ pub fn receive(samples: [Sample], usable_level: Level) -> PacketReception {
   PacketReception { outcome: :arrived(message, length), header, advice: advise(quality) }
 }
 
-fn read_header(heard: [u8]) -> Header? {
-  require heard.size == header_seal.size()
+fn read_frame(samples: [Sample], format: Format, size: Size, usable_level: Level) -> Reception {
+  require samples.size == format.frame_size(size)
 
-  parse(try header_seal.open(heard, []))
-}
-
-fn read_frame(samples: [Sample], format: Format, seal: Seal, usable_level: Level) -> Reception {
-  require samples.size == format.frame_size(seal.size())
-
-  receiver.receive(samples, format, seal.size(), usable_level, none) catch _ { never }
+  receiver.receive(samples, format, size, usable_level, none) catch _ { never }
 }

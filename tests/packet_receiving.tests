@@ -36,11 +36,15 @@ test "four packets that go back to back arrive in order" {
   expect receive_packet(heard).advice.modulation == :qam64
 }
 
-test "the first 300 instants give the format and size" (format: Format, size: u16) {
+test "the first 300 instants give the format, size and number" (
+  format: Format,
+  size: u16,
+  number: u16,
+) {
   message_size = size % 3000
-  heard = heard_packet(List.filled(message_size, u8(7)), format)
+  heard = heard_packet(List.filled(message_size, u8(7)), format, number: number)
   reception = receive_packet(heard[..300])
-  expect reception.header == Header { format, message_size }
+  expect reception.header == Header { format, message_size, number }
   expect reception.outcome == :cut_short(heard.size) and reception.advice == sturdiest
 }
 
@@ -94,18 +98,20 @@ test "the level decides whether a packet arrives, even an empty one" (format: Fo
 }
 
 test "a header that passes its check but names no format is no packet" {
-  bytes: [u8; 4] = each([0, 1, 0, 0], [3, 1, 0, 0], [8, 1, 0, 0], [1, 0, 0, 0], [1, 33, 0, 0])
-  frame = send(plain_packet.sealed(bytes, [], 1), Format {}, max_power)
+  bytes = [u8(32 * each(0, 3, 5, 7) + each(0, 31)), 0, 0, 0, 0]
+  frame = send(plain_packet.header_word(bytes), Format {}, max_power)
   expect receive_packet(air.carry(frame, _ => one_path)).outcome == :no_packet
 }
 
-test "the check covers the format and the size" {
+test "the check covers the format, the size and the number" {
   // Each of these has a body that's laid out just as the first's is.
   zeros = List.filled(12, u8(0))
   heard = heard_packet(zeros, qpsk_4)
   other = each(
     heard_packet(zeros, Format { ..qpsk_4, pilot_spacing: 5 }),
     heard_packet(zeros[1..], qpsk_4),
+    heard_packet(zeros, qpsk_4, number: 1),
+    heard_packet(zeros, qpsk_4, number: 256),
   )
   expect other.size == heard.size
   expect receive_packet(other[..204] + heard[204..]).outcome == :damaged(heard.size)

@@ -1,4 +1,6 @@
-import alamouti { Format, Modulation, PowerLimit, TooLong, max_power, packet_length, send_packet }
+import alamouti {
+  Format, Modulation, PacketNumber, PowerLimit, TooLong, max_power, packet_length, send_packet,
+}
 import random
 import ./plain_packet
 
@@ -6,9 +8,10 @@ test "a packet agrees with the plain version" (
   message: List<u8>,
   format: Format,
   limit: PowerLimit,
+  number: PacketNumber,
 ) {
-  packet = send_packet(message, format, limit)
-  expect packet == plain_packet.send(message, format, limit)
+  packet = send_packet(message, format, limit, number)
+  expect packet == plain_packet.send(message, format, limit, number)
   expect packet.size == packet_length(format, message.size)
 }
 

@@ -4,9 +4,11 @@
 import alamouti { Format, Instant }
 import ./plain
 
-pub fn send(message: [u8], format: Format, power_limit: Int) -> List<Instant> {
+pub fn send(message: [u8], format: Format, power_limit: Int, number: Int = 0) -> List<Instant> {
   bits = format.modulation.bits
-  header = [bits, format.pilot_spacing, message.size / 256, message.size % 256].map(n => u8(n))
+  var header: List<u8> = [u8(32 * bits + format.pilot_spacing - 1)]
+  header.put_be16(u16(message.size))
+  header.put_be16(u16(number))
 
   blocks = (message.size + 4).ceil_div(2 * bits)
   var spacing = format.pilot_spacing
@@ -19,23 +21,28 @@ pub fn send(message: [u8], format: Format, power_limit: Int) -> List<Instant> {
     Format { ..format, pilot_spacing: spacing },
     power_limit,
   )
-  plain.send(sealed(header, [], 1), Format {}, power_limit) + body
+  plain.send(header_word(header), Format {}, power_limit) + body
 }
 
-pub fn sealed(content: [u8], label: [u8], words: Int) -> List<u8> {
-  var bytes = copy content
-  check = crc32c(concat([content, label]))
-  bytes.put_be32(if check == 0 { 1 } else { check })
-  bytes.grow_by(12 * words, 0)
+pub fn header_word(header: [u8]) -> List<u8> {
+  with_parity(concat([header, crc32c(header).be_bytes()[1..]]), 1)
+}
 
+fn sealed(content: [u8], label: [u8], words: Int) -> List<u8> {
+  check = crc32c(concat([content, label]))
+  with_parity(concat([content, (if check == 0 { u32(1) } else { check }).be_bytes()]), words)
+}
+
+fn with_parity(data: [u8], words: Int) -> List<u8> {
   // Long division leaves the remainder in each word's last twelve bytes.
-  var rest = copy bytes
-  for at in 0..content.size + 4 {
+  var rest = copy data
+  rest.grow_by(12 * words, 0)
+  for at in 0..data.size {
     quotient = rest[at]
     for k, coefficient in generator { rest[at + k * words] ^= times(quotient, coefficient) }
   }
 
-  concat([bytes[..content.size + 4], rest[content.size + 4..]])
+  concat([data, rest[data.size..]])
 }
 
 // The highest coefficient comes first.
