@@ -1,7 +1,14 @@
-import alamouti { Format, Header, Sample, max_power, packet_length, receive_packet, send_packet }
-import ./link { arrives, heard_packet, reading, silence }
+import alamouti {
+  Format, Header, Outcome, PacketNumber, PacketReception, Sample, max_power, packet_length,
+  receive_packet, send_packet,
+}
+import random
+import ../air { Gain, Gains }
+import ./link { arrives, heard_packet, one_path, reading, silence }
+import ./plain_packet
 
 const qpsk_4 = Format { modulation: :qpsk, pilot_spacing: 4 }
+const qam16_8 = Format { modulation: :qam16, pilot_spacing: 8 }
 
 fn arrives_as(heard: [Sample], message: [u8], number: Int) -> Bool {
   arrives(heard, message) and receive_packet(heard).header?.number == number
@@ -28,4 +35,104 @@ test "a packet that's cut short has a number once its header is read, and silenc
   (nothing, quiet) = (receive_packet([]), receive_packet(List.filled(2000, silence)))
   expect nothing.outcome is :cut_short(_) and nothing.header is none
   expect quiet.outcome == :no_packet and quiet.header is none
+}
+
+// Receives packets that go back to back, until no samples are left.
+fn receive_all(heard: [Sample]) -> List<PacketReception> {
+  var rest = heard, receptions = List<PacketReception>()
+  while not rest.is_empty() {
+    reception = receive_packet(rest)
+    match reception.outcome {
+      :arrived(_, length) | :damaged(length) => rest = rest[length..]
+      :cut_short(_) | :no_packet => panic("a whole packet should start here")
+    }
+
+    receptions.push(reception)
+  }
+
+  receptions
+}
+
+test "a damaged packet between two that arrive gives its number" {
+  var rng = random.new(2)
+  messages = List.filled_by(3, _ => rng.bytes(200))
+  var heard = [41, 42, 43].flat_map(n => heard_packet(messages[n - 41], qam16_8, number: n))
+  length = packet_length(qam16_8, 200)
+  heard[length + 300..2 * length].fill(silence)
+
+  receptions = receive_all(heard)
+  expect receptions.map(reception => reception.header?.number) == [41, 42, 43]
+  expect receptions.map(reception => reception.outcome)
+    == [Outcome.arrived(messages[0], length), :damaged(length), :arrived(messages[2], length)]
+}
+
+test "numbers may repeat or go down" {
+  format = Format { modulation: :qam64, pilot_spacing: 8 }
+  receptions = receive_all([9, 9, 3].flat_map(n => heard_packet(reading, format, number: n)))
+  expect receptions.map(reception => reception.header?.number) == [9, 9, 3]
+  for reception in receptions {
+    expect reception.outcome == :arrived(copy reading.bytes, packet_length(format, reading.size))
+    expect reception.advice.modulation == :qam64
+  }
+}
+
+test "the number doesn't change the advice" (
+  message: List<u8>,
+  format: Format,
+  number: PacketNumber,
+) {
+  numbered = heard_packet(message, format, number: number)
+  expect arrives_as(numbered, message, number)
+  expect receive_packet(numbered).advice == receive_packet(heard_packet(message, format)).advice
+}
+
+test "two packets that are joined give a message under its own number, or none" {
+  var rng = random.new(4), counts = [0, 0, 0]
+  (first, second) = (rng.bytes(200), rng.bytes(200))
+  (early, late) = (heard_packet(first, qpsk_4, number: 7), heard_packet(second, qpsk_4, number: 8))
+  for t in 0..=early.size {
+    joined = early[..t] + late[t..]
+    if receive_packet(joined).outcome is :arrived(message, _) {
+      expect arrives_as(joined, first, 7) or arrives_as(joined, second, 8)
+      counts[Int(message == second)] += 1
+    } else {
+      counts[2] += 1
+    }
+  }
+
+  expect counts.all(count => count > 0)
+}
+
+test "a number survives a gap of 20 instants, or an antenna being cut off, at any instant" {
+  clean = heard_packet(reading, qam16_8, number: 40_000)
+  both = heard_packet(reading, qam16_8, Gains { ..one_path, first: Gain.polar(0.25, 0.0) }, 40_000)
+  for t in 0..clean.size {
+    var with_gap = copy clean
+    with_gap[t..min(t + 20, clean.size)].fill(silence)
+    expect arrives_as(with_gap, reading, 40_000)
+    expect arrives_as(both[..t] + clean[t..], reading, 40_000)
+  }
+}
+
+test "a packet that's silent from any instant on gives its own header, or none" (
+  format: Format,
+  number: PacketNumber,
+) {
+  var heard = heard_packet(reading, format, number: number)
+  for t in reverse 0..=204 {
+    heard[t..].fill(silence)
+    header = receive_packet(heard).header
+    expect header == Header { format, message_size: reading.size, number }
+      or t < 104 and header is none
+  }
+}
+
+test "a silent body isn't taken for zeros, even if their CRC with its header is 0" {
+  (zeros, format) = (List.filled(831, u8(0)), Format { modulation: :qam16, pilot_spacing: 30 })
+  expect send_packet(zeros, format, max_power, 58_037)
+    == plain_packet.send(zeros, format, max_power, 58_037)
+  var heard = heard_packet(zeros, format, number: 58_037)
+  expect arrives_as(heard, zeros, 58_037)
+  heard[204..].fill(silence)
+  expect receive_packet(heard).outcome == :damaged(heard.size)
 }
