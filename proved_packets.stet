@@ -25,6 +25,17 @@ pub proof fn a_message_arrives_just_if_it_is_checked(
   }
 }
 
+// Takes any bytes at all. A body that passes its check under one number fails it under every other.
+pub proof fn a_body_passes_under_one_number(bytes: [u8], header: Header, other: PacketNumber) {
+  require is_checked(bytes, header), other != header.number
+
+  claim not is_checked(bytes, Header { ..header, number: other })
+
+  of_message = crc32c(0, bytes[..header.message_size])
+  (own, others) = (bytes_of(header), bytes_of(Header { ..header, number: other }))
+  checksum.last_two_bytes_show(of_message, own, others)
+}
+
 // Takes any samples at all, and covers the cases that the law above leaves out.
 pub proof fn nothing_arrives_without_a_whole_packet(samples: [Sample], level: Level) {
   spec reception = receive_packet(samples, level)
@@ -83,18 +94,20 @@ pub proof fn a_packets_advice_is_cautious(samples: [Sample], level: Level) {
 }
 
 // Sends any packet through steady paths with no noise. If either path is usable, as the receiver
-// estimates it from the header's pilots and from the body's, the whole message arrives.
-pub proof fn a_packet_survives(message: [u8], format: Format, link: Link) {
+// estimates it from the header's pilots and from the body's, the whole message arrives, with
+// its number.
+pub proof fn a_packet_survives(message: [u8], format: Format, number: PacketNumber, link: Link) {
   require message.size <= 65_535, not link.are_paths_known
   require not are_both_weak(link.paths(:bpsk), link.level)
   require not are_both_weak(link.paths(format.modulation), link.level)
 
-  spec samples = link.carry_packet(message, format)
+  spec samples = link.carry_packet(message, format, number)
 
   claim has_arrived(receive_packet(samples, link.level), message, samples.size)
-  claim receive_packet(samples, link.level).header == Header { format, message_size: message.size }
+  claim receive_packet(samples, link.level).header
+    == Header { format, message_size: message.size, number }
 
-  header = Header { format, message_size: message.size }
+  header = Header { format, message_size: message.size, number }
   (head, body) = (word_of(header), sealed_body(message, header))
   both_frames_are_delivered(message, header, link)
   usable_paths_deliver(link, head, Format {})
@@ -106,15 +119,20 @@ pub proof fn a_packet_survives(message: [u8], format: Format, link: Link) {
 
 // Sends any packet through steady paths with no noise. If neither is usable at the header's pilots,
 // which are the loudest, there's no packet, even if it's empty.
-pub proof fn a_packet_on_weak_paths_is_not_heard(message: [u8], format: Format, link: Link) {
+pub proof fn a_packet_on_weak_paths_is_not_heard(
+  message: [u8],
+  format: Format,
+  number: PacketNumber,
+  link: Link,
+) {
   require message.size <= 65_535, not link.are_paths_known
   require are_both_weak(link.paths(:bpsk), link.level)
 
-  spec samples = link.carry_packet(message, format)
+  spec samples = link.carry_packet(message, format, number)
 
   claim receive_packet(samples, link.level).outcome == :no_packet
 
-  header = Header { format, message_size: message.size }
+  header = Header { format, message_size: message.size, number }
   head = word_of(header)
   both_frames_are_delivered(message, header, link)
   a_message_on_weak_paths_is_erased(head, Format {}, link.power_limit, link.gains, link.level, none)
@@ -131,39 +149,47 @@ pub proof fn a_packet_on_weak_paths_is_not_heard(message: [u8], format: Format, 
 pub proof fn following_the_advice_loses_no_packet(
   first: [u8],
   first_format: Format,
+  first_number: PacketNumber,
   second: [u8],
   format: Format,
+  number: PacketNumber,
   third: [u8],
+  third_number: PacketNumber,
   link: Link,
 ) {
   require first.size <= 65_535, second.size <= 65_535, third.size <= 65_535
   require not link.are_paths_known
-  require receive_packet(link.carry_packet(first, first_format), link.level).outcome
+  require receive_packet(link.carry_packet(first, first_format, first_number), link.level).outcome
     is :arrived(_, _)
 
-  spec advice = receive_packet(link.carry_packet(second, format), link.level).advice
-  spec samples = link.carry_packet(third, advice)
+  spec advice = receive_packet(link.carry_packet(second, format, number), link.level).advice
+  spec samples = link.carry_packet(third, advice, third_number)
 
   claim has_arrived(receive_packet(samples, link.level), third, samples.size)
 
   if are_both_weak(link.paths(:bpsk), link.level) {
-    a_packet_on_weak_paths_is_not_heard(first, first_format, link)
+    a_packet_on_weak_paths_is_not_heard(first, first_format, first_number, link)
   }
 
-  paths_are_usable_as_a_packet_advises(second, format, link)
-  a_packet_survives(third, advice, link)
+  paths_are_usable_as_a_packet_advises(second, format, number, link)
+  a_packet_survives(third, advice, third_number, link)
 }
 
-proof fn paths_are_usable_as_a_packet_advises(message: [u8], format: Format, link: Link) {
+proof fn paths_are_usable_as_a_packet_advises(
+  message: [u8],
+  format: Format,
+  number: PacketNumber,
+  link: Link,
+) {
   require message.size <= 65_535, not link.are_paths_known
   require not are_both_weak(link.paths(:bpsk), link.level)
 
-  spec samples = link.carry_packet(message, format)
+  spec samples = link.carry_packet(message, format, number)
   spec next = receive_packet(samples, link.level).advice.modulation
 
   claim not are_both_weak(link.paths(next), link.level)
 
-  header = Header { format, message_size: message.size }
+  header = Header { format, message_size: message.size, number }
   head = word_of(header)
   both_frames_are_delivered(message, header, link)
   frame = send(head, Format {}, link.power_limit)
@@ -177,7 +203,7 @@ proof fn paths_are_usable_as_a_packet_advises(message: [u8], format: Format, lin
 proof fn both_frames_are_delivered(message: [u8], header: Header, link: Link) {
   require message.size == header.message_size
 
-  spec samples = link.carry_packet(message, header.format)
+  spec samples = link.carry_packet(message, header.format, header.number)
   spec head = send(word_of(header), Format {}, link.power_limit)
   spec body = send(sealed_body(message, header), body_format(header), link.power_limit)
 
@@ -186,8 +212,8 @@ proof fn both_frames_are_delivered(message: [u8], header: Header, link: Link) {
   claim samples[204..length_of(header)] == carry_steadily(body, link.gains)
 }
 
-fn Link.carry_packet(self, message: [u8], format: Format) -> List<Sample> {
-  carry_steadily(send_packet(message, format, @power_limit), @gains)
+fn Link.carry_packet(self, message: [u8], format: Format, number: PacketNumber) -> List<Sample> {
+  carry_steadily(send_packet(message, format, @power_limit, number), @gains)
 }
 
 fn sealed_body(message: [u8], header: Header) -> List<u8> {

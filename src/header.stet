@@ -52,6 +52,8 @@ fn parse(bytes: [u8]) -> Header? {
 
 // Returns what the header's frame carries: its bytes, the end of their CRC, and the parity.
 pub fn word_of(header: Header) -> [u8; header_size] {
+  claim parse(result) == header
+
   var word = [u8(0); header_size], parity = [u8(0); parity_size]
   word[..5].copy_from(bytes_of(header))
   word[5..8].copy_from(crc.crc32c(0, bytes_of(header)).be_bytes()[1..])
@@ -63,6 +65,8 @@ pub fn word_of(header: Header) -> [u8; header_size] {
 // Returns the header, if it passes its check as it is or once it's repaired.
 pub fn read_header(heard: [u8]) -> Header? {
   require heard.size == header_size
+
+  claim if every byte in heard { byte == 0 } { result is none }
 
   if checked_header(heard) is some(header) { return header }
   var word = copy heard
