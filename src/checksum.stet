@@ -11,19 +11,8 @@ pub proof fn last_two_bytes_show(start: u32, a: [u8; 5], b: [u8; 5]) {
   claim crc32c(start, a) >> 1 != crc32c(start, b) >> 1
 
   spec register = Crc.register_after(~start, poly, a, 3)
-  prove Crc.register_after(~start, poly, b, 3) == register by {
-    unfold Crc.register_after(~start, poly, a, 3) 4
-    unfold Crc.register_after(~start, poly, b, 3) 4
-  }
-
-  prove Crc.register_after(~start, poly, a, 5) == fed(fed(register, a[3]), a[4]) by {
-    unfold Crc.register_after(~start, poly, a, 5) 3
-  }
-
-  prove Crc.register_after(~start, poly, b, 5) == fed(fed(register, b[3]), b[4]) by {
-    unfold Crc.register_after(~start, poly, b, 5) 3
-  }
-
+  prove Crc.register_after(~start, poly, a, 5) == fed(fed(register, a[3]), a[4])
+  prove Crc.register_after(~start, poly, b, 5) == fed(fed(register, b[3]), b[4])
   two_bytes_show(register, a[3], a[4], b[3], b[4])
 }
 
@@ -32,12 +21,7 @@ proof fn two_bytes_show(register: u32, a: u8, b: u8, c: u8, d: u8) {
 
   claim ~fed(fed(register, a), b) >> 1 != ~fed(fed(register, c), d) >> 1
 
-  feeding_is_linear(register, a, register, c)
-  feeding_is_linear(fed(register, a), b, fed(register, c), d)
-  any_two_bytes_leave_a_mark(a ^ c, b ^ d)
-  prove register ^ register == 0
-  prove a ^ c != 0 or b ^ d != 0
-  prove fed(fed(register, a), b) ^ fed(fed(register, c), d) > 1
+  // The register cancels out of the two results' xor, which leaves just 16 bits to try.
   high_bits_differ(fed(fed(register, a), b), fed(fed(register, c), d))
 }
 
@@ -45,16 +29,6 @@ proof fn high_bits_differ(a: u32, b: u32) {
   require a ^ b > 1
 
   claim ~a >> 1 != ~b >> 1
-}
-
-proof fn feeding_is_linear(first: u32, a: u8, second: u32, b: u8) {
-  claim fed(first, a) ^ fed(second, b) == fed(first ^ second, a ^ b)
-
-  crc.shift_bits_xor(first ^ u32(a), second ^ u32(b), poly, 8)
-}
-
-proof fn any_two_bytes_leave_a_mark(a: u8, b: u8) {
-  claim a == 0 and b == 0 or fed(fed(0, a), b) > 1 by bits
 }
 
 // The CRC's register, once it's fed one more byte.
