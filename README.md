@@ -73,7 +73,8 @@ import radio/alamouti { Format, max_power, receive_packet, send_packet }
 import radio/alamouti/air { Gain, Gains }
 
 fn main() {
-  packet = send_packet("row 7 is dry", Format { modulation: :qam16, pilot_spacing: 8 }, max_power)
+  format = Format { modulation: :qam16, pilot_spacing: 8 }
+  packet = send_packet("row 7 is dry", format, max_power, number: 42)
 
   // A bank cuts the first antenna off in the middle of the packet.
   open = Gain.polar(0.25, 0.0)
@@ -82,6 +83,9 @@ fn main() {
   })
 
   reception = receive_packet(heard)
+
+  // A damaged packet has its number too, so you can ask for it again.
+  if reception.header is some(header) { Console.print("packet {header.number}") }
   match reception.outcome {
     :arrived(message, length) => Console.print("{message.utf8_lossy()}, in {length} instants")
     :cut_short(needed) => Console.print("come back with {needed} samples")
@@ -95,12 +99,14 @@ fn main() {
 
 | Call | What it gives |
 |-|-|
-| `send_packet(message, format, power_limit)` | The packet's instants, or the failure `TooLong` for over 65,535 bytes. |
-| `packet_length(format, message_size)` | The number of instants in a packet, or `TooLong`. |
+| `send_packet(message, format, power_limit, number)` | The packet's instants, or the failure `TooLong` for over 65,535 bytes. The number is a `PacketNumber`, from 0 to 65,535, and is 0 if you leave it out. Like the power limit's, its range is part of its type, so any other is a compile error or a panic. |
+| `packet_length(format, message_size)` | The number of instants in a packet, whichever number it has, or `TooLong`. |
 | `receive_packet(samples, usable_level)` | A `PacketReception`. The samples start at the packet's first instant, and any after its end change nothing. The level can be left out. |
 | `reception.outcome` | One of the four above. `needed` counts the samples that you already gave. It's 204 until the header is there, and then the packet's length. |
-| `reception.header` | The `format` and `message_size` that the packet was sent with, or none if they haven't been read. |
+| `reception.header` | The `format`, `message_size` and `number` that the packet was sent with, or none if they haven't been read. They're read together, even if the packet is damaged or cut short after its header. |
 | `reception.advice` | The format to send next, which is the sturdiest unless the packet arrived. |
+
+The number is yours to choose. The package doesn't count packets, put them in order or drop repeats.
 
 With no noise, and some path at twice the usable level except in a gap, a packet survives any one of these:
 
@@ -142,7 +148,8 @@ A packet is at most 1.6 times as long as the plain frame, plus 500 instants. Her
 | 65,535 | 663,884 (528,388) | 333,596 (264,196) | 168,388 (132,100) | 112,760 (88,080) |
 
 - Damage that's beyond repair passes the check at most about once in two billion times. That's 2 in 2³², as the check is tried before repair and after it. It's no defense against someone who forges a packet.
-- Two jumps or gaps, or one in heavy noise, may be more than a packet can repair. A gap of over 20 instants in the header can leave no packet, and then there's no length to skip.
+- A packet that's damaged or cut short has only its header's check to vouch for its number. Random bytes pass that under once in a trillion times.
+- Two jumps or gaps, or one in heavy noise, may be more than a packet can repair. A gap of over 20 instants in the header can leave no packet, and then there's no number, and no length to skip.
 - Paths are judged by their estimates, as for plain frames. So noise now and then lets a packet arrive over paths that are a little under the level. It has still passed its check.
 - The receiver doesn't search for a packet's start.
 - The advice for spacing is at most twice S, so short packets aren't advised a wide one.
@@ -162,13 +169,14 @@ These hold for every message, format and power limit, on `send` and `receive` as
 - With steady paths and no noise, once a BPSK message that isn't empty has arrived, so does every frame that's sent as an earlier one advised. The power limit and the level stay the same, and the paths are either always known or always estimated.
 - At the same spacing, measurements that are weaker, noisier, faster moving or less readable never get advice for more bits in a symbol, and the spacing at most doubles. Taking the measurements is only tested, and so is that a good link gets more than BPSK.
 
-These hold for every packet, on `send_packet`, `packet_length` and `receive_packet`. The laws are in proved_packets.stet, src/budget.stet and alamouti.stet.
+These hold for every packet, on `send_packet`, `packet_length` and `receive_packet`. The laws are in proved_packets.stet, src/budget.stet, src/seal.stet and alamouti.stet.
 
-- A message is refused exactly when it's over 65,535 bytes. Otherwise its packet has the length that `packet_length` gives, which keeps to the bound above, and no instant is over the power limit.
+- A message is refused exactly when it's over 65,535 bytes. Otherwise, whatever its number, its packet has the length that `packet_length` gives, which keeps to the bound above, and no instant is over the power limit.
 - Whatever the samples are, once a header is read and all of its packet is there, a message arrives exactly when the body passes its check, as it was heard or after repair. That's checked on every call, and nothing arrives in any other way.
-- With steady paths and no noise, the whole message arrives, with the format and size that it was sent with, if one path is usable, as the receiver estimates it from the header's pilots and from the body's. If neither is usable at the header's, there's no packet, even for an empty message.
+- That check covers the number that you're told. The same bytes can't pass it under two numbers, in the same format and size. A body that reads as all zeros, as an erased one does, never passes.
+- With steady paths and no noise, the whole message arrives, with the format, size and number that it was sent with, if one path is usable, as the receiver estimates it from the header's pilots and from the body's. If neither is usable at the header's, there's no packet, even for an empty message.
 - With steady paths and no noise, once any packet has arrived, so does every packet that's sent as an earlier one advised. The power limit and the level stay the same.
-- If some samples hold a whole packet, even a damaged one, what follows it changes nothing. Any shorter start of them is cut short, and asks for more than it has and at most the packet's length. The first 300 give the format and size.
+- If some samples hold a whole packet, even a damaged one, what follows it changes nothing. Any shorter start of them is cut short, and asks for more than it has and at most the packet's length. The first 300 give the format, size and number.
 - Whatever the samples are, the advice is the sturdiest format unless a packet arrived with no symbol erased. It's QPSK at most if neither path reached 1.1 times the level at some group of the header's or the body's pilots.
 - No message or samples can make these calls overflow or panic, short of running out of memory, and `receive_packet` always ends.
 - The body has parity enough for all of the runs that one gap of 20 instants, or of a tenth of the packet, can touch. That repair then succeeds is only tested.
@@ -190,8 +198,8 @@ Here, light noise has a deviation of up to a twentieth of the way from a level t
 - Packets agree with a plain version of their layout, and six wrong bytes in a word are repaired.
 - Packets survive the jumps and gaps above. That's tried at every instant for messages of up to 255 bytes, in drawn formats and paths, and at drawn instants for longer ones.
 - Packets survive the noise above, in every modulation, at sizes from 0 to 65,535 bytes, on paths of about 3 and 16 times the level.
-- A body that's wholly erased fails its check, in every format and size.
-- The rest of a packet's advice, which takes its header and body as one frame.
+- A packet that's repaired, or whose body is damaged, keeps its number. Two packets that are joined at any instant give no message under the other's number.
+- The rest of a packet's advice, which takes its header and body as one frame, and that the number doesn't change it on a clean link.
 
 ## What can get past it
 
