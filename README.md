@@ -156,30 +156,53 @@ A packet is at most 1.6 times as long as the plain frame, plus 500 instants. Her
 
 ## What's proved
 
-These hold for every message, format and power limit, on `send` and `receive` as you call them. The laws are in proved.stet and alamouti.stet.
+These hold for every message, format and power limit, on the functions as you call them. Three limits apply to them all:
 
-- No instant of any frame is over the power limit, pilots included.
-- With steady paths and no noise, `message()` gives back the whole message, as long as one path is usable as the receiver sees it. The other can be anything, including blocked. If neither is usable, every symbol is erased. That covers paths that are known or estimated from pilots, and all of the rounding. An estimate can only fall on the other side of the level from the true path if that's within 2 of it. The paths are those that `air` simulates.
-- Whatever the samples are, a symbol is erased if both paths are below the level at the pilots before or after its run, or on the straight line between those, or if its pair is silent. This goes by what the pilots show, or by the paths that you give. Noticing a fade that the pilots don't show is only tested, unless it's silent.
-- However a symbol came to be erased, its bits read as 0 and have a confidence of 0.
-- Whatever the samples are, `message()` is none exactly when some symbol is erased or the receiver lost track, and `has_lost_track` is true exactly when it judged that some block doesn't fit the pilots. That never happens with steady paths, no noise and a usable path. That judgment is otherwise only tested, as is setting the block's confidences to 0.
-- No message or samples can make `send` or `receive` overflow or panic, short of running out of memory, and `receive` always ends. It refuses a frame exactly when its length isn't `frame_size`.
-- Whatever the samples are, the advice is the sturdiest format if any symbol is erased, or if both paths are below the level at the first pilots, even for an empty message.
-- Whatever the samples are, if neither path reaches 1.1 times the level at some group of pilots, advice that would have been for 16-QAM or 64-QAM is for QPSK. Any other advice is left as it is. The spacing for that QPSK is only tested.
-- With steady paths and no noise, once a BPSK message that isn't empty has arrived, so does every frame that's sent as an earlier one advised. The power limit and the level stay the same, and the paths are either always known or always estimated.
-- At the same spacing, measurements that are weaker, noisier, faster moving or less readable never get advice for more bits in a symbol, and the spacing at most doubles. Taking the measurements is only tested, and so is that a good link gets more than BPSK.
+- **Getting a message through is proved only on a steady link.** That means two paths, simulated by `air`, that never change and have no noise. Getting it through noise, fades, jumps and gaps is only tested.
+- **The paths are as the receiver sees them.** It estimates them from the pilots, unless you give them to `receive`. A path is usable if its magnitude reaches the usable level. On a steady link, the estimate can be wrong about that only if the true path is within 2 of the level. How well it follows paths that change is only tested.
+- **The advice is proved to be cautious, and not to be good.** That a good link gets more than BPSK is only tested, and so is choosing the spacing.
 
-These hold for every packet, on `send_packet`, `packet_length` and `receive_packet`. The laws are in proved_packets.stet, src/budget.stet, src/seal.stet and alamouti.stet.
+### Plain frames
 
-- A message is refused exactly when it's over 65,535 bytes. Otherwise, whatever its number, its packet has the length that `packet_length` gives, which keeps to the bound above, and no instant is over the power limit.
-- Whatever the samples are, once a header is read and all of its packet is there, a message arrives exactly when the body passes its check, as it was heard or after repair. That's checked on every call, and nothing arrives in any other way.
-- That check covers the number that you're told. The same bytes can't pass it under two numbers, in the same format and size. A body that reads as all zeros, as an erased one does, never passes.
-- With steady paths and no noise, the whole message arrives, with the format, size and number that it was sent with, if one path is usable, as the receiver estimates it from the header's pilots and from the body's. If neither is usable at the header's, there's no packet, even for an empty message.
-- With steady paths and no noise, once any packet has arrived, so does every packet that's sent as an earlier one advised. The power limit and the level stay the same.
-- If some samples hold a whole packet, even a damaged one, what follows it changes nothing. Any shorter start of them is cut short, and asks for more than it has and at most the packet's length. The first 300 give the format, size and number.
-- Whatever the samples are, the advice is the sturdiest format unless a packet arrived with no symbol erased. It's QPSK at most if neither path reached 1.1 times the level at some group of the header's or the body's pilots.
-- No message or samples can make these calls overflow or panic, short of running out of memory, and `receive_packet` always ends.
-- The body has parity enough for all of the runs that one gap of 20 instants, or of a tenth of the packet, can touch. That repair then succeeds is only tested.
+The laws are in proved.stet and alamouti.stet.
+
+On a steady link:
+
+- If either path is usable, `message()` gives back the whole message, even if the other is blocked. If neither is, every symbol is erased.
+- Once a BPSK message that isn't empty has arrived, following the advice loses no frame. You have to keep the same power limit and level, and give the paths always or never.
+
+On any link, whatever the samples are:
+
+- No instant is sent over the power limit, pilots included.
+- `send` and `receive` never overflow or panic, short of running out of memory, and `receive` always ends. It refuses a frame exactly when its length isn't `frame_size`.
+- A symbol is erased if neither path is usable at the pilots before it, at the pilots after it, or at its place on the straight line between those. It's also erased if both samples of its pair are exactly 0. Noticing any other fade is only tested.
+- An erased symbol's bits read as 0, and have a confidence of 0. The other confidences are only tested.
+- `message()` is none exactly when a symbol is erased or `has_lost_track` is true. Noticing that track is lost is only tested.
+- The advice is the sturdiest format if any symbol is erased, or if neither path is usable at the first pilots, even for an empty message.
+- If at some group of pilots neither path reaches 1.1 times the level, advice for 16-QAM or 64-QAM is lowered to QPSK.
+- At the same spacing, worse measurements (`reception.quality`) never get advice for more bits in a symbol. The advised spacing is at most twice the one that was measured. Taking the measurements is only tested.
+
+### Packets
+
+The laws are in proved_packets.stet, src/budget.stet, src/seal.stet and alamouti.stet.
+
+On a steady link:
+
+- If a path is usable at the header's pilots and at the body's, the whole message arrives, with its format, size and number. If neither is usable at the header's, there's no packet, even for an empty message.
+- Once any packet has arrived, following the advice loses no other. You have to keep the same power limit and level.
+
+On any link, whatever the samples are:
+
+- A message is refused exactly when it's over 65,535 bytes. Otherwise its packet has the length that `packet_length` gives, whatever its number. That's at most 1.6 times the plain frame's, plus 500.
+- No instant is sent over the power limit.
+- `send_packet`, `packet_length` and `receive_packet` never overflow or panic, short of running out of memory, and `receive_packet` always ends.
+- A message arrives exactly when a header is read, all of its packet is there, and the body passes its check, as it was heard or after repair. That's checked on every call. A body that's wholly erased never passes.
+- The check covers the number that you're told: the same body can't pass under two numbers, in the same format and size.
+- Samples after a packet's end change nothing, even if it's damaged. Given only a start of those samples, the receiver says that it's cut short, and asks for more, but never for more than the packet has. The first 300 give the same format, size and number as the whole.
+- The advice is the sturdiest format unless the packet arrived with no symbol erased. It's QPSK at most if neither path reached 1.1 times the level at some group of pilots, in the header or the body.
+- The body has enough parity for all of the runs that one gap touches, if that's up to 20 instants or a tenth of the packet. That the other runs are unharmed, and that repair succeeds, is only tested.
+
+**Passing the check doesn't prove that a message is the one that was sent,** or that it's under its own number. That's only tested, and it can fail if the message is made of records that end in their own CRC-32C: see REVIEWS.md. Nor is it proved that a packet which is damaged or cut short gives you the number that was sent.
 
 ## What's only tested
 
