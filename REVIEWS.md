@@ -59,3 +59,76 @@ I used a separate project that added this one with `stet add`. None of these sho
 - The same kinds of message in noise of a quarter of the way to a boundary, on a path of 2 to 16 times the level. No packet was lost. In plain frames, at up to 0.4, trusted bits were wrong at most 0.14 times in a thousand.
 - Flights that follow the advice on turning paths, in noise, with and without gaps. No message was wrong. Packets were lost only at the heaviest noise, nearly all of them with a gap too.
 - The largest packet, with a clipped, constant or random body. Each took under 4 ms and kept its number.
+
+## 2027-01-09, a second review, at 4f3bb53
+
+Two more bugs, with the same defaults as above. The code hasn't changed, so bugs 1 and 2 are still open.
+
+### Bug 3: cutting off the weaker antenna gives a wrong plain message far more often than README.md says
+
+There's no noise here, and the stronger path never changes.
+
+```stet
+format = Format { modulation: :qam16, pilot_spacing: 2 }
+heard = air.carry(send("row 7 is dry", format, max_power), at => Gains {
+  first: if at < 8 { Gain.polar(0.1, 0.8) } else { air.blocked },
+  second: Gain.polar(0.25, 0.0),
+})
+reception = receive(heard, format, 12)
+```
+
+- Right answer: the message, or none. README.md allows a wrong one "in up to 3% of such frames", and "nearly always in bits with low confidences". Neither holds on the links below.
+- What it did: `message()` is **"row,7 ic dry"**, with nothing erased and no loss of track. It's wrong for 12 of the 40 instants of the cut.
+- The wrong bits can be trusted ones. Use 64-QAM and `Gain.polar(0.06, 2.4)`, a link that's advised just that format. It gives "ro{ 7 is dry", and a wrong bit has **a confidence of 113**, or over a million to one.
+
+Each row is 5,000 frames at spacing 2, with the first path's angle and the instant of the cut drawn.
+
+| Message | Modulation | First gain | Wrong messages | Those with a trusted wrong bit |
+|-|-|-:|-:|-:|
+| 200 drawn bytes | QPSK | 0.25 | 255 (5%) | 0 |
+| 200 drawn bytes | 16-QAM | 0.1 | 832 (17%) | 4 |
+| 200 drawn bytes | 64-QAM | 0.06 | 741 (15%) | 87 |
+| "row 7 is dry" | 64-QAM | 0.06 | 191 (4%) | 98 |
+
+Each modulation has a narrow band of first gains that does this, so an average over drawn gains is much lower. With both angles at 0, "row 7 is dry" was never wrong. With 200 drawn bytes, spacings 1 and 8 stayed under 2%. BPSK was never wrong.
+
+### Bug 4: in mild noise, one loud sample can lose a whole packet
+
+A click of interference does this on steady paths. The noise is a tenth of the way to a boundary, and the link is advised 16-QAM.
+
+```stet
+var rng = random.new(1)
+message = rng.bytes(1500)
+packet = send_packet(message, Format { modulation: :qam16, pilot_spacing: 8 }, max_power, 42)
+var heard = air.carry(packet, _ => Gains { first: air.blocked, second: Gain.polar(0.05, 0.0) })
+air.add_noise(edit heard, 14, edit rng)
+heard[2024] = Sample { re: 8000, im: 0 }
+reception = receive_packet(heard)
+```
+
+- Right answer: the message. README.md promises nothing about clicks, but this is one sample of 4,612, in a packet that repairs itself. Silence the 461 samples from 1,800 on, the click among them, and it arrives.
+- What it did: `:damaged`. That happens for 344 of the 4,612 places for the click, such as 204 to 207 and 256 to 259.
+- A packet of 65,535 bytes in 64-QAM, with a deviation of 6, is lost to a sample of 16,000 at instant 204.
+- 12 bytes in BPSK, with a deviation of 41 and a sample of 4,000, give `:no_packet` at 44 of 608 places, so the number is lost too.
+- The same 1,500 bytes as a plain frame, with the click at instant 132, have all 3,008 symbols erased. Without it, none is.
+- No click lost a packet in noise of a twentieth or less. This resembles bug 2, so try a fix for either on both.
+
+### More for the owner to decide
+
+README.md or NOTES.md names each of these, but not how large it is.
+
+- **Paths that are well under the level can give a wrong plain message,** though SPEC.md says that they're erased, and NOTES.md excuses only paths "very near" it. With both at 110 and drawn angles, in noise of 64, which README.md says suits the default level, 12 bytes of QPSK at spacing 8 were given 754 times in 10,000, and 572 of those were wrong. With both at 90, 12 were given, all wrong. No packet arrived.
+- **The advice from an empty plain frame is often too bold.** In noise of 100, with a level of 200, following it gave a wrong 200-byte message 1,680 times in 10,000. After a frame of 12 bytes it was 0 in 2,000, and after an empty packet, every next packet arrived.
+- **Paths that you give are believed even when every pilot contradicts them.** If the true path has turned a quarter or a half of a circle, `message()` is wrong in every modulation, with no erasure or loss of track. At a half, every wrong bit is trusted.
+
+### What else I tried
+
+I used a separate project that added this one with `stet add`.
+
+- Packets while an antenna of up to 25 times the other's strength fades out over 10 to 1,000 instants, with no noise. All arrived. In noise of up to a fifth, so did those at 10 times.
+- Gaps in short packets, in noise of up to 0.15. Only 64-QAM packets of 0 and 12 bytes were lost, at most about once in a hundred.
+- 9,600 packets and as many plain frames that follow the advice on rippling and turning paths. Every packet arrived, and no message was wrong.
+- Plain frames on paths that turn by up to 0.49 of a circle between pilots. No trusted bit was wrong, though at 0.4 up to 1% of the messages of `ff` bytes were.
+- Searching streams for a packet's start, at 3.7 million offsets. Only the true starts gave a header.
+- Noisy plain frames of 1 MB and 8 MB. The time grows in proportion, and was under a second.
+- 3,000 frames and 3,000 packets in an optimized build and a `--dev` one. The answers were the same.
