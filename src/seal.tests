@@ -43,3 +43,13 @@ test "zeros don't pass, even with a label that makes their CRC 0" {
   expect seal.open(List.filled(seal.size(), u8(0)), label) is none
   expect seal.open(seal.close(zeros, label), label) == zeros
 }
+
+// Every CRC lets that through, whatever its polynomial. It means that some patterns of damage pass
+// in every message, and a checksum inside the content can make those patterns the likely ones.
+test "damage that turns one sealed content into another doesn't pass in a third" (seed: u32) {
+  var rng = random.new(seed)
+  seal = Seal { content_size: 8 + rng.below(200), words: 1 }
+  sealed = List.filled_by(3, _ => seal.close(rng.bytes(seal.content_size), "label"))
+  damaged = List.filled_by(seal.size(), at => sealed[0][at] ^ sealed[1][at] ^ sealed[2][at])
+  expect seal.open(damaged, "label") is none
+}

@@ -1,7 +1,8 @@
 // A packet's check has to protect a message that contains checksums of its own.
 
 import alamouti { Format, receive_packet }
-import crc
+import crc { Crc }
+import random { Rng }
 import ./link { arrives, heard_packet, silence }
 
 const qam16_8 = Format { modulation: :qam16, pilot_spacing: 8 }
@@ -57,4 +58,41 @@ test "one log doesn't arrive with another's header and check" {
   heard[204..684].copy_from(heard_packet(log_of("wet", checksum), qam16_8, number: 8)[204..684])
   reception = receive_packet(heard)
   expect reception.outcome == :damaged(heard.size) and reception.header?.number == 7
+}
+
+// The records are all of one size, and each ends in a CRC of its drawn bytes.
+fn drawn_log(count: Size, size: Size, table: Crc, mask: u32, edit rng: Rng) -> List<u8> {
+  var log = List<u8>()
+  for _ in 0..count {
+    text = rng.bytes(size - 4)
+    log.extend(concat([text, (table.update_raw(mask, text) ^ mask).le_bytes()]))
+  }
+
+  log
+}
+
+test "whatever CRC its records end in, a message arrives as it was sent or not at all" (
+  format: Format,
+  seed: u32,
+) {
+  set_time_limit(120s)
+  var rng = random.new(seed)
+  table = Crc.of(each(u32(0x82f6_3b78), 0xedb8_8320, 0xeb31_d82e))
+  (count, size, mask) = (1 + rng.below(12), 4 * (2 + rng.below(5)), each(u32(0), 0xffff_ffff))
+  logs = List.filled_by(2, _ => drawn_log(count, size, table, mask, edit rng))
+  numbers = [7, 7 + rng.below(2)]
+  packets = [0, 1].map(k => heard_packet(logs[k], format, number: numbers[k]))
+  sources = [packets[1], List.filled(packets[0].size, silence)]
+
+  // A stretch of the first packet is replaced by the second's, or by silence.
+  for _ in 0..50 {
+    var heard = copy packets[0]
+    start = rng.below(heard.size)
+    end = start + rng.below(heard.size - start)
+    heard[start..end].copy_from(sources[rng.below(2)][start..end])
+    reception = receive_packet(heard)
+    if reception.outcome is :arrived(message, _) {
+      expect [0, 1].any(k => message == logs[k] and reception.header?.number == numbers[k])
+    }
+  }
 }
