@@ -20,6 +20,7 @@ None.
 14. A packet is at most 1.6 times as long as the plain frame, plus 500 instants, and its first 300 instants give its format and size. Samples after its end change nothing.
 15. Whenever a packet's format and size can be read, so can its number. Otherwise there's no number, which isn't the same as 0.
 16. A packet's number is from 0 to 65,535, and its length doesn't depend on it.
+17. A packet's check protects a message that contains checksums as well as any other.
 
 ## Other rules
 - The caller of `receive` supplies the frame's format and size, and carries the advice back to the sender.

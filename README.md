@@ -125,7 +125,7 @@ A packet is two plain frames, back to back, at the same power limit.
 | Header | 204 | BPSK at spacing 1 | A byte of format, two of size, two of number, three of check, and one word's parity |
 | Body | The rest | Your modulation, at spacing S | The message, four bytes of check, and W words' parity |
 
-The format's byte is 32 × the bits in a symbol + the spacing that you asked for − 1. The size, the number and the checks have their highest byte first. The header's check is the last three bytes of the CRC-32C of its first five. The receiver also checks the first two bytes of the header's parity, which makes 40 bits. The body's check is the CRC-32C of the message followed by those same five bytes, or 1 if that's 0, since erased bytes read as 0.
+The format's byte is 32 × the bits in a symbol + the spacing that you asked for − 1. The size, the number and the checks have their highest byte first. The header's check is the last three bytes of the CRC-32C of its first five. The receiver also checks the first two bytes of the header's parity, which makes 40 bits. The body's check is the CRC-32C of thirteen bytes: the message's XXH64, with a seed of 0 and its highest byte first, and then those same five. It's sent as 1 if it's 0, since erased bytes read as 0. Both CRCs are the usual one, which starts at all ones and is inverted at the end.
 
 A frame's bytes are dealt out in turn to its Reed-Solomon words, so the body's byte n belongs to word n mod W. A word's last twelve bytes are its parity, which repairs any six of its bytes. With its first byte as the highest coefficient, a word is a polynomial that's 0 at each of 2⁰ to 2¹¹, in GF(256) modulo 0x11d.
 
@@ -147,7 +147,7 @@ A packet is at most 1.6 times as long as the plain frame, plus 500 instants. Her
 | 1,500 | 16,544 (12,100) | 8,640 (6,052) | 4,612 (3,036) | 3,268 (2,020) |
 | 65,535 | 663,884 (528,388) | 333,596 (264,196) | 168,388 (132,100) | 112,760 (88,080) |
 
-- Damage that's beyond repair passes the check at most about once in two billion times. That's 2 in 2³², as the check is tried before repair and after it. It's no defense against someone who forges a packet.
+- Damage that's beyond repair passes the check at most about once in two billion times. That's 2 in 2³², as the check is tried before repair and after it. The odds are the same if the message contains checksums of its own, since it's hashed before the CRC. The check is no defense against someone who forges a packet.
 - A packet that's damaged or cut short has only its header's check to vouch for its number. Random bytes pass that under once in a trillion times.
 - Two jumps or gaps, or one in heavy noise, may be more than a packet can repair. A gap of over 20 instants in the header can leave no packet, and then there's no number, and no length to skip.
 - Paths are judged by their estimates, as for plain frames. So noise now and then lets a packet arrive over paths that are a little under the level. It has still passed its check.
@@ -202,7 +202,7 @@ On any link, whatever the samples are:
 - The advice is the sturdiest format unless the packet arrived with no symbol erased. It's QPSK at most if neither path reached 1.1 times the level at some group of pilots, in the header or the body.
 - The body has enough parity for all of the runs that one gap touches, if that's up to 20 instants or a tenth of the packet. That the other runs are unharmed, and that repair succeeds, is only tested.
 
-**Passing the check doesn't prove that a message is the one that was sent,** or that it's under its own number. That's only tested, and it can fail if the message is made of records that end in their own CRC-32C: see REVIEWS.md. Nor is it proved that a packet which is damaged or cut short gives you the number that was sent.
+**Passing the check doesn't prove that a message is the one that was sent,** or that it's under its own number. That's only tested. Nor is it proved that a packet which is damaged or cut short gives you the number that was sent.
 
 ## What's only tested
 
@@ -222,6 +222,7 @@ Here, light noise has a deviation of up to a twentieth of the way from a level t
 - Packets survive the jumps and gaps above. That's tried at every instant for messages of up to 255 bytes, in drawn formats and paths, and at drawn instants for longer ones.
 - Packets survive the noise above, in every modulation, at sizes from 0 to 65,535 bytes, on paths of about 3 and 16 times the level.
 - A packet that's repaired, or whose body is damaged, keeps its number. Two packets that are joined at any instant give no message under the other's number.
+- Messages whose records end in their own CRCs, of three polynomials, arrive as they were sent or not at all, when any stretch is silenced or comes from another packet.
 - The rest of a packet's advice, which takes its header and body as one frame, and that the number doesn't change it on a clean link.
 
 ## What can get past it

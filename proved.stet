@@ -4,6 +4,7 @@
 part proved_packets
 
 import crc { crc32c }
+import xxh { xxh64 }
 import ./air { Gains }
 import ./alamouti {
   Format, PacketReception, Reception, Spacing, receive, receive_packet, send, send_packet,

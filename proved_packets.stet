@@ -31,7 +31,7 @@ pub proof fn a_body_passes_under_one_number(bytes: [u8], header: Header, other: 
 
   claim not is_checked(bytes, Header { ..header, number: other })
 
-  of_message = crc32c(0, bytes[..header.message_size])
+  of_message = crc32c(0, xxh64(bytes[..header.message_size]).be_bytes())
   (own, others) = (bytes_of(header), bytes_of(Header { ..header, number: other }))
   checksum.last_two_bytes_show(of_message, own, others)
 }
@@ -238,13 +238,13 @@ spec fn has_arrived(reception: PacketReception, message: [u8], length: Int) -> B
   reception.outcome is :arrived(bytes, told) and bytes == message and told == length
 }
 
-// The message is followed by the CRC-32C of all of it, and then of its format, its size and its
-// number. A CRC of 0 is sent as 1.
+// The message is followed by the CRC-32C of the hash of all of it, and then of its format, its size
+// and its number. A CRC of 0 is sent as 1.
 fn is_checked(bytes: [u8], header: Header) -> Bool {
   (format, size, number) = (header.format, header.message_size, header.number)
   format_byte = u8(32 * format.modulation.bits + format.pilot_spacing - 1)
   label = [format_byte, u8(size / 256), u8(size % 256), u8(number / 256), u8(number % 256)]
   if bytes.size < size { return false }
-  sum = crc32c(crc32c(0, bytes[..size]), label)
+  sum = crc32c(crc32c(0, xxh64(bytes[..size]).be_bytes()), label)
   bytes.be32(size) == if sum == 0 { 1 } else { sum }
 }

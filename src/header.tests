@@ -1,4 +1,5 @@
 import random
+import xxh { Xxh64 }
 
 test "a header reads back as it was written" (header: Header) {
   expect read_header(word_of(header)) == header
@@ -30,8 +31,9 @@ test "a body of nothing but zeros fails its check, in every format, size and num
     number_by_flips[crc.crc32c(0, u16(number).be_bytes()) ^ crc.crc32c(0, [0, 0])] = number
   }
 
-  var of_message = u32(0), tried = 0
+  var hash = Xxh64.new(), tried = 0
   for message_size in 0..=max_message_size {
+    of_message = crc.crc32c(0, hash.digest().be_bytes())
     for pilot_spacing in 1..=32 {
       unnumbered = Header { format: Format { modulation, pilot_spacing }, message_size }
       number = number_by_flips.get(crc.crc32c(of_message, bytes_of(unnumbered))) else continue
@@ -41,7 +43,7 @@ test "a body of nothing but zeros fails its check, in every format, size and num
       tried += 1
     }
 
-    of_message = crc.crc32c(of_message, [0])
+    hash.add([0])
   }
 
   expect tried > 0

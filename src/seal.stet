@@ -2,11 +2,12 @@
 //
 //   content  check  parity
 //
-// The check is a CRC-32C of the content and then of a label, which both ends know and which isn't
-// sent here. All three parts are dealt out in turn to a number of Reed-Solomon words, so byte n
-// belongs to word n % words. That shares a stretch of damage evenly among them.
+// The check covers the content and a label, which both ends know and which isn't sent here. All
+// three parts are dealt out in turn to a number of Reed-Solomon words, so byte n belongs to word
+// n % words. That shares a stretch of damage evenly among them.
 
-import crc
+import crc { crc32c }
+import xxh { xxh64 }
 import ./reed_solomon { Parity, add_to_parity, max_word_size, parity_size }
 
 pub const check_size = 4
@@ -70,9 +71,14 @@ pub fn Seal.repaired(self, heard: [u8]) -> List<u8>? {
   bytes
 }
 
+// The content is hashed first, because a CRC is blind to any record that ends in the same CRC. The
+// label goes straight into the CRC, which never misses a change to just two of its bytes.
+//
 // Erased bytes read as 0, and zeros are valid words. So a check is never 0, or with some labels,
 // silence would pass for content that's all zeros.
-fn check_of(content: [u8], label: [u8]) -> u32 { max(crc.crc32c(crc.crc32c(0, content), label), 1) }
+fn check_of(content: [u8], label: [u8]) -> u32 {
+  max(crc32c(crc32c(0, xxh64(content).be_bytes()), label), 1)
+}
 
 // Returns the bytes that complete each word, in the order that they follow the data.
 fn parity_of(data: [u8], words: Words) -> List<u8> {

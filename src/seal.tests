@@ -1,8 +1,9 @@
 import random
 
-test "the check is the standard CRC-32C of the content and the label, and follows the content" {
-  expect Seal { content_size: 6, words: 1 }.close("123456", "789")[..10]
-    == concat(["123456", [0xe3, 0x06, 0x92, 0x83]])
+// The XXH64 of "abc" is 44bc2cf5ad770999.
+test "the check is the CRC-32C of the content's XXH64 and the label, and follows the content" {
+  expect Seal { content_size: 3, words: 1 }.close("abc", "label")[..7]
+    == concat(["abc", [0x55, 0x6b, 0x8e, 0xdd]])
 }
 
 test "a stretch of six wrong bytes for each word is repaired, wherever it is" {
@@ -38,14 +39,14 @@ test "whole words aren't enough, if they fail the check" {
 
 test "zeros don't pass, even with a label that makes their CRC 0" {
   (seal, zeros) = (Seal { content_size: 12, words: 2 }, List.filled(12, u8(0)))
-  label: [u8; 4] = [0xf6, 0x2e, 0x80, 0xb0]
-  expect crc.crc32c(0, concat([zeros, label])) == 0
+  label: [u8; 4] = [0x59, 0x8a, 0xf9, 0xc3]
+  expect crc32c(0, concat([xxh64(zeros).be_bytes(), label])) == 0
   expect seal.open(List.filled(seal.size(), u8(0)), label) is none
   expect seal.open(seal.close(zeros, label), label) == zeros
 }
 
-// Every CRC lets that through, whatever its polynomial. It means that some patterns of damage pass
-// in every message, and a checksum inside the content can make those patterns the likely ones.
+// Any CRC of the content itself would fail this. Some patterns of damage would then pass in every
+// message, and a checksum inside the content can make those patterns the likely ones.
 test "damage that turns one sealed content into another doesn't pass in a third" (seed: u32) {
   var rng = random.new(seed)
   seal = Seal { content_size: 8 + rng.below(200), words: 1 }

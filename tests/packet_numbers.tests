@@ -128,11 +128,11 @@ test "a packet that's silent from any instant on gives its own header, or none" 
 }
 
 test "a silent body isn't taken for zeros, even if their CRC with its header is 0" {
-  (zeros, format) = (List.filled(831, u8(0)), Format { modulation: :qam16, pilot_spacing: 30 })
-  expect send_packet(zeros, format, max_power, 58_037)
-    == plain_packet.send(zeros, format, max_power, 58_037)
-  var heard = heard_packet(zeros, format, number: 58_037)
-  expect arrives_as(heard, zeros, 58_037)
+  (zeros, format) = (List.filled(815, u8(0)), Format { modulation: :qam16, pilot_spacing: 2 })
+  expect send_packet(zeros, format, max_power, 13_857)
+    == plain_packet.send(zeros, format, max_power, 13_857)
+  var heard = heard_packet(zeros, format, number: 13_857)
+  expect arrives_as(heard, zeros, 13_857)
   heard[204..].fill(silence)
   expect receive_packet(heard).outcome == :damaged(heard.size)
 }

@@ -2,6 +2,7 @@
 // and calls none of the package's code.
 
 import alamouti { Format, Instant }
+import xxh
 import ./plain
 
 pub fn send(message: [u8], format: Format, power_limit: Int, number: Int = 0) -> List<Instant> {
@@ -29,7 +30,7 @@ pub fn header_word(header: [u8]) -> List<u8> {
 }
 
 fn sealed(content: [u8], label: [u8], words: Int) -> List<u8> {
-  check = crc32c(concat([content, label]))
+  check = crc32c(concat([xxh.xxh64(content, 0).be_bytes(), label]))
   with_parity(concat([content, (if check == 0 { u32(1) } else { check }).be_bytes()]), words)
 }
 
