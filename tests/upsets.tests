@@ -1,7 +1,8 @@
 // One jump or one click should cost only the runs that it touches, even in noise.
 
-import alamouti { Format, Sample, max_power, receive, receive_packet, send }
-import random
+import alamouti { Format, Modulation, Sample, max_power, receive, receive_packet, send }
+import math { tau }
+import random { Rng }
 import ../air { Gain, Gains }
 import ./link { arrives, heard_packet, sturdiest }
 
@@ -55,4 +56,89 @@ test "a click in a long plain frame's pilots costs only the runs on either side"
   reception = receive(heard, qam16_8, message.size)
   for symbol in 256..3008 { expect not reception.is_symbol_erased(symbol) }
   expect reception.best_guess[128..] == message[128..]
+}
+
+// The weakest link that has to bear an upset: a path of just over twice the level, with or without
+// another, in noise of a quarter of the way to a boundary. The level is twice the most noise.
+data WeakLink { gains: Gains, deviation: u16 }
+
+fn WeakLink.drawn(modulation: Modulation, edit rng: Rng) -> WeakLink {
+  (gain, other) = (257.0 / 8191.0, F64(rng.below(2)) * rng.float())
+  magnitude = (257.0 * (1.0 + other * other).sqrt()).to_int_clamped(257, 364)
+  WeakLink {
+    gains: Gains {
+      first: Gain.polar(gain * other, tau * rng.float()),
+      second: Gain.polar(gain, tau * rng.float()),
+    },
+    deviation: u16(min(magnitude / 4 / modulation.top_level, 64)),
+  }
+}
+
+// A sample of any loudness, from silence to the most that there can be.
+fn drawn_click(edit rng: Rng) -> Sample {
+  reach = 1 << (5 + rng.below(11))
+  Sample { re: i16(rng.below(2 * reach) - reach), im: i16(rng.below(2 * reach) - reach) }
+}
+
+// These are the header's first and last pilots, the body's first two groups and its last, and an
+// instant that's drawn.
+fn upset_instant(place: Int, length: Int, stride: Int, edit rng: Rng) -> Int {
+  [0, 200, 204, 204 + stride, length - 4, rng.below(length - 4)][place] + rng.below(4)
+}
+
+type Upset = jump | click
+
+test "in the noise that the advice allows, 99 packets in 100 survive one upset, wherever it falls" {
+  set_time_limit(120s)
+  (upset, modulation) = (each(Upset.all), each(Modulation.all))
+
+  // The spacings are the widest that these numbers of blocks can have.
+  (blocks, pilot_spacing) = each((0, 1), (30, 1), (64, 2), (256, 4))
+  format = Format { modulation, pilot_spacing }
+  var rng = random.new(blocks)
+  for place in 0..6 {
+    var lost = 0
+    for _ in 0..100 {
+      (message, link) =
+        (rng.bytes(2 * modulation.bits * blocks), WeakLink.drawn(modulation, edit rng))
+      var heard = heard_packet(message, format, link.gains, 42)
+      t = upset_instant(place, heard.size, 16 * pilot_spacing + 4, edit rng)
+      if upset is :jump {
+        strong = Gain.polar(F64(0.032).pow(rng.float()), tau * rng.float())
+        second = [link.gains.second, Gain.polar(rng.float(), tau * rng.float())][rng.below(2)]
+        other = heard_packet(message, format, Gains { first: strong, second }, 42)
+        heard = if rng.below(2) == 0 { other[..t] + heard[t..] } else { heard[..t] + other[t..] }
+      }
+
+      air.add_noise(edit heard, link.deviation, edit rng)
+      if upset is :click { heard[t] = drawn_click(edit rng) }
+      lost += Int(not arrives_as_42(heard, message))
+    }
+
+    expect lost <= 1
+  }
+}
+
+test "a few clicks of any loudness leave a long frame's other runs their bits and their trust" {
+  format = Format { modulation: each(Modulation.all), pilot_spacing: each(1, 2, 8, 32) }
+  var rng = random.new(each(0..25))
+  (runs, stride) = (40, 16 * format.pilot_spacing + 4)
+  run_bytes = 2 * format.modulation.bits * format.pilot_spacing
+  message = rng.bytes(runs * run_bytes)
+  var heard = air.carry(send(message, format, max_power), _ => faint)
+  air.add_noise(edit heard, u16(41 / format.modulation.top_level), edit rng)
+
+  // Most of the clicks are in pilots.
+  clicks = List.filled_by(1 + rng.below(3), _ => {
+    min(rng.below(runs + 1) * stride + rng.below(6), heard.size - 1)
+  })
+
+  for t in clicks { heard[t] = drawn_click(edit rng) }
+  reception = receive(heard, format, message.size)
+  for run in 0..runs {
+    if clicks.any(t => run * stride <= t < (run + 1) * stride + 4) { continue }
+    (start, end) = (run * run_bytes, (run + 1) * run_bytes)
+    expect reception.best_guess[start..end] == message[start..end]
+    expect reception.confidences[8 * start..8 * end].all(confidence => confidence >= 55)
+  }
 }
