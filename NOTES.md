@@ -21,6 +21,7 @@ None.
 15. Whenever a packet's format and size can be read, so can its number. Otherwise there's no number, which isn't the same as 0.
 16. A packet's number is from 0 to 65,535, and its length doesn't depend on it.
 17. A packet's check protects a message that contains checksums as well as any other.
+18. In the noise that the advice allows, one jump or one click seldom costs me a packet. README.md gives the terms.
 
 ## Other rules
 - The caller of `receive` supplies the frame's format and size, and carries the advice back to the sender.
@@ -31,6 +32,7 @@ None.
 - When in doubt, erase. If both paths are unusable at a group of pilots, the runs on both sides are erased whole. A pair is also erased if it's 9 dB quieter than the faintest that its paths could deliver, which heavy noise occasionally causes too.
 - Both symbols of a pair are erased together, and padding counts among the symbols.
 - A run is erased whole if its estimated paths can't be told from the noise. Their power at each end has to be above the pilots' noise, and on average above the data's, by a factor of 1 + 4 / the number of groups, times 3 for 16-QAM or 7 for 64-QAM. Paths that the caller gives are believed.
+- A group of pilots that shows over 16 times the noise of the frame's median group counts only against the runs on either side of it, for that rule and for the confidences. It still counts for the advice.
 - A pair is off its levels if it misses them by over an eighth of the way to a boundary, after allowing for rounding. A run with no such pair and no erasure is taken as it is, so a fade that's shallower than that isn't noticed.
 - A block is astray if one of its pairs, or the whole block, is further off its levels than noise explains. That noise leaves out the paths' turning, and any group of pilots that shows 16 times as much as both its neighbors, or 64 times its only one. Paths that turn excuse far less than paths that grow or shrink. Every bit from a run's first such block to its last gets a confidence of 0. If that's most of the run, or most of its blocks are blurred, as when the paths turn a whole circle between pilots, all of the run's bits do. Either way, the receiver has lost track. That doesn't change the advice.
 - If a run has an erased pair or a block that's astray, every pair in it that's quiet enough to have come by unusable paths is erased too, even if it was good. That's a pair with a power under 9 × level², or among the blocks that are astray, one with such a sample. Louder pairs stay in the best guess.

@@ -62,6 +62,8 @@ Noise alone looks like a path with a magnitude of about half its deviation. So *
 
 If the noise is louder than that, the receiver still erases paths that it can't tell from the noise that it measures. But a short frame says little about its noise. Noise alone then passes for a message in up to about one short frame in a thousand, or a few in a thousand if it's loud enough to clip. And good BPSK or QPSK frames with only two groups of pilots start to be erased when the deviation is about a third of the paths' magnitude, so keep the pilots close on such a link.
 
+A click isn't taken for noise over a whole long frame. It costs only the run that it's in, or the two on either side if it's in the pilots, though it can lower the advice.
+
 ## The frame
 
 A frame starts and ends with four pilots, and has four more after each run of `pilot_spacing` blocks. A pilot is the constellation's top right corner. A block is eight pairs of symbols, and carries two bytes for each bit of a symbol, padded with zeros at the message's end. Pair k takes bit k of each of those bytes, counting from the lowest. They fill its first symbol and then its second, the real axis before the imaginary. Axes are Gray coded, and BPSK repeats its bit on both. For a pair (a, b), the first antenna sends a and then -conj(b), and the second sends b and then conj(a).
@@ -115,6 +117,11 @@ With no noise, and some path at twice the usable level except in a gap, a packet
 - They're blocked for up to a tenth of the packet, from instant 300 or later.
 
 On steady paths well above the level, with noise of a quarter of the way to a boundary, at least 99 packets in 100 arrive, at any size.
+
+As many survive one of these, at whichever instant it falls, in noise of up to a quarter on its weaker side. Some path has to be at twice the level throughout, and the level at least twice the noise's deviation.
+
+- The paths jump from one steady pair of gains to another.
+- On steady paths, a click replaces one sample by any value.
 
 ### Layout
 
@@ -221,6 +228,7 @@ Here, light noise has a deviation of up to a twentieth of the way from a level t
 - Packets agree with a plain version of their layout, and six wrong bytes in a word are repaired.
 - Packets survive the jumps and gaps above. That's tried at every instant for messages of up to 255 bytes, in drawn formats and paths, and at drawn instants for longer ones.
 - Packets survive the noise above, in every modulation, at sizes from 0 to 65,535 bytes, on paths of about 3 and 16 times the level.
+- They survive one jump or click in noise, on the weakest links above, at each end of the header and the body and at drawn instants. Up to three clicks in a plain frame of 40 runs leave the other runs' bits right and trusted.
 - A packet that's repaired, or whose body is damaged, keeps its number. Two packets that are joined at any instant give no message under the other's number.
 - Messages whose records end in their own CRCs, of three polynomials, arrive as they were sent or not at all, when any stretch is silenced or comes from another packet.
 - The rest of a packet's advice, which takes its header and body as one frame, and that the number doesn't change it on a clean link.

@@ -14,6 +14,7 @@ pub type Background {
   stride: Size,
   groups: Size,
   pub readonly noise: Noise,
+  outliers: Outliers?,
 
   // In sixteenths, how many times the noise an estimate's power has to be, to be believed.
   clearance: Clearance,
@@ -26,25 +27,67 @@ pub fn Background.new(samples: [Sample], modulation: Modulation, spacing: Spacin
   require samples.size >= group_size
 
   (last, stride) = (samples.size - group_size, group_size + spacing * block_size)
-  var total = i128(noise.mismatch_of(samples[last..])), groups = 1
-  for at in 0..last by stride {
-    total += noise.mismatch_of(samples[at..at + group_size])
-    groups += 1
+  groups = last.ceil_div(stride) + 1
+  mismatches: List<Energy> =
+    List.filled_by(groups, k => noise.mismatch_of(samples[min(k * stride, last)..][..group_size]))
+  Background {
+    samples,
+    modulation,
+    stride,
+    groups,
+    noise: mean_noise(modulation, mismatches),
+    outliers: outliers_among(modulation, mismatches),
+    clearance: (16 + 64 / groups) * modulation.top_level,
   }
+}
 
-  shown = noise.of_pilots(modulation, Int(total / groups))
-  clearance = (16 + 64 / groups) * modulation.top_level
-  Background { samples, modulation, stride, groups, noise: shown, clearance }
+fn mean_noise(modulation: Modulation, mismatches: [Energy]) -> Noise {
+  if mismatches.is_empty() { return 1 }
+  var total = i128(0)
+  for mismatch in mismatches { total += mismatch }
+  noise.of_pilots(modulation, Int(total / mismatches.size))
+}
+
+// A click or a jump inside one group can outweigh the noise of all the rest. A group is an outlier
+// if its mismatch is over the limit, and other_noise is what the rest show.
+data Outliers { limit: Int, other_noise: Noise }
+
+// The limit goes by the median, which a few outliers can't move however loud they are. Going by a
+// group's neighbors, as `calm` does, would miss some that are loud enough to drown a short frame.
+fn outliers_among(modulation: Modulation, mismatches: [Energy]) -> Outliers? {
+  // Most frames have none, which can be told without sorting.
+  loudest = try mismatches.max()
+  if 2 * mismatches.count(each => far_over(each) >= loudest) >= mismatches.size { return none }
+
+  limit = far_over(mismatches.sorted()[mismatches.size / 2])
+  Outliers { limit, other_noise: mean_noise(modulation, mismatches.filter(each => each <= limit)) }
+}
+
+// The 8 is for rounding.
+inline fn far_over(mismatch: Energy) -> Int { 16 * (mismatch + 8) }
+
+// Returns the pilots' noise for the run whose first pilots start here. Outliers count only against
+// the runs that they touch.
+pub inline fn Background.noise_of_run(self, at: Size) -> Noise {
+  outliers = @outliers else return @noise
+  is_touched = [at, at + @stride].any(group => noise.mismatch_of(@group_at(group)) > outliers.limit)
+  if is_touched { @noise } else { outliers.other_noise }
 }
 
 // Noise alone gives estimates of the paths too, with about half of its own power, and loud noise
 // takes those over any fixed level. Are these estimates too close to the noise to tell them from
 // it? The pilots may have been lucky, so the noise of the run's data counts as well.
-pub inline fn Background.drowns(self, track: Track, total_noise: Int, blocks: Spacing) -> Bool {
+pub inline fn Background.drowns(
+  self,
+  track: Track,
+  pilot_noise: Noise,
+  total_noise: Int,
+  blocks: Spacing,
+) -> Bool {
   require 0 <= total_noise <= blocks * noise.max_noise
 
   (start, end) = (noise.power_of(track.start), noise.power_of(track.end))
-  16 * min(start, end) < @clearance * @noise
+  16 * min(start, end) < @clearance * pilot_noise
     or 8 * (start + end) * blocks < @clearance * total_noise
 }
 
@@ -109,11 +152,11 @@ inline fn Background.group_at(self, at: Int) -> [Sample] {
 }
 
 // A fade that starts or ends inside a group gives it a far greater mismatch than its neighbors
-// have. Steady noise does that to under one group in a thousand. The 8 is for rounding.
+// have. Steady noise does that to under one group in a thousand.
 inline fn is_disturbed(earlier: Energy?, mismatch: Energy, later: Energy?) -> Bool {
   match (earlier, later) {
-    (some(a), some(b)) => mismatch > 16 * (max(a, b) + 8)
-    (some(only), none) | (none, some(only)) => mismatch > 64 * (only + 8)
+    (some(a), some(b)) => mismatch > far_over(max(a, b))
+    (some(only), none) | (none, some(only)) => mismatch > 4 * far_over(only)
     (none, none) => false
   }
 }

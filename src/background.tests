@@ -43,3 +43,12 @@ test "noise that covers several groups is counted in full" {
   var measured = Background(heard, :bpsk, 1)
   expect measured.calm().noise == measured.noise
 }
+
+test "a click in the pilots counts against the runs on either side, and no others" {
+  var heard = pilots_heard(0.0, 30)
+  for at in [41, 62] { heard[at] = Sample { re: 30_000, im: 0 } }
+  measured = Background(heard, :bpsk, 1)
+  expect measured.noise > 500_000
+  for at in [20, 40, 60] { expect measured.noise_of_run(at) == measured.noise }
+  for at in [0, 80, 7980] { expect 1100 < measured.noise_of_run(at) < 1300 }
+}

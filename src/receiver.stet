@@ -239,10 +239,11 @@ inline fn read_frame(
     blocks = min(spacing, (rest.size - group_size) / block_size)
     end = paths_at(rest[blocks * block_size..], known_paths)
     track = Track { start, end }
+    pilot_noise = measured.noise_of_run(samples.size - rest.size - group_size)
     run = Run {
       track,
       pairs: i32(blocks * block_pairs),
-      noise: max(measured.noise, noise.of_movement(track)),
+      noise: max(pilot_noise, noise.of_movement(track)),
       thresholds: erasure.thresholds(usable_level, modulation, track),
     }
 
@@ -254,7 +255,7 @@ inline fn read_frame(
     found = read_run(edit readings, edit scatters[..blocks], run_samples, modulation, run)
     proof agreement_grows(earlier, readings, heard)
     is_in_doubt = found.is_off_levels and known_paths is none
-    if is_in_doubt and measured.drowns(track, found.total_noise, blocks) {
+    if is_in_doubt and measured.drowns(track, pilot_noise, found.total_noise, blocks) {
       readings.erase_blocks(first, first + blocks)
     } else if found.is_off_levels or found.has_erasures {
       review(edit readings, run_samples, scatters[..blocks], track, edit measured, usable_level)

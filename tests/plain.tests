@@ -117,7 +117,16 @@ pub fn receive(samples: [Sample], format: Format, size: Int, usable_level: Int) 
     groups,
   }
 
-  runs = List.filled_by(starts.size - 1, at => link.read_run(heard[starts[at]..starts[at + 1] + 4]))
+  // Groups that are far noisier than the median count only against the runs that they touch.
+  mismatches = starts.map(at => mismatch_at(heard, at))
+  limit = 16.0 * (mismatches.sorted()[starts.size / 2] + 8.0)
+  usual = mismatches.filter(each => each <= limit)
+  untouched = Link { ..link, noise: max(usual.sum() / F64(usual.size) * share, 1.0) }
+  runs = List.filled_by(starts.size - 1, at => {
+    is_touched = max(mismatches[at], mismatches[at + 1]) > limit
+    (if is_touched { link } else { untouched }).read_run(heard[starts[at]..starts[at + 1] + 4])
+  })
+
   Reading {
     verdicts: runs.flat_map(run => run.verdicts),
     has_lost_track: if_sure(
