@@ -2,7 +2,7 @@
 
 import alamouti { Format, Modulation, Reception, Sample, max_power, receive, send }
 import math { tau }
-import random
+import random { Rng }
 import ../air { Gain, Gains }
 import ./link { one_path, reading }
 import ./trust { tally }
@@ -36,5 +36,74 @@ test "no drawn cut gives a wrong message, at the strengths that are hardest to n
     (message, first) = (rng.bytes(200), Gain.polar(gain, tau * rng.float()))
     heard = through_cut(message, format, first, rng.below(format.frame_size(200)))
     expect not is_wrong(receive(heard, format, 200), message)
+  }
+}
+
+// The second path keeps a gain of 0.1, and the first is `ratio` times that until it's cut off, or
+// once it comes back. The noise is a share of the way to a boundary on the second path alone.
+data Link { format: Format, blocks: Int, ratio: F64, noise: F64 }
+
+data Harm { wrong_messages: Int = 0, trusted_wrong_bits: Int = 0 }
+
+fn Link.harm_in(self, frames: Int, edit rng: Rng) -> Harm {
+  deviation = (@noise * 819.0 / F64(@format.modulation.top_level)).to_int_clamped(0, 819)
+  var harm = Harm {}
+  for _ in 0..frames {
+    message = rng.bytes(2 * @format.modulation.bits * @blocks)
+    frame = send(message, @format, max_power)
+    one = Gains { first: air.blocked, second: Gain.polar(0.1, tau * rng.float()) }
+    both = Gains { ..one, first: Gain.polar(0.1 * @ratio, tau * rng.float()) }
+    (t, is_cut_off) = (rng.below(frame.size), rng.below(2) == 0)
+    var heard = air.carry(frame, at => if (at < t) == is_cut_off { both } else { one })
+    air.add_noise(edit heard, u16(deviation), edit rng)
+    reception = receive(heard, @format, message.size)
+    if reception.best_guess == message { continue }
+    harm.wrong_messages += Int(is_wrong(reception, message))
+    harm.trusted_wrong_bits += tally(message, @format, heard).trusted_wrong
+  }
+
+  harm
+}
+
+// These go from a path that's too weak to matter to one that's far stronger than the other. Each is
+// judged alone, since an average would hide a narrow band that does harm.
+const ratios: List<F64> = List.filled_by(22, step => 0.08 * F64(1.25).powi(step))
+
+test "with no noise, an antenna of any strength can be cut off or come back, and do no harm" {
+  set_time_limit(120s)
+  (blocks, pilot_spacing) = each((1, 1), (3, 1), (2, 2), (5, 2), (3, 3), (4, 4), (9, 8))
+  format = Format { modulation: each(Modulation.all), pilot_spacing }
+  var rng = random.new(2)
+  for ratio in ratios {
+    expect Link { format, blocks, ratio, noise: 0.0 }.harm_in(100, edit rng) == Harm {}
+  }
+}
+
+test "in noise, it seldom gives a wrong message at any strength, even in a short frame" {
+  set_time_limit(120s)
+  (blocks, pilot_spacing) = each((1, 1), (2, 2), (6, 2))
+  format = Format { modulation: each(Modulation.all), pilot_spacing }
+  (noise, most) = each((0.05, 1), (0.1, 4), (0.15, 12))
+  var rng = random.new(3)
+  for ratio in ratios {
+    expect Link { format, blocks, ratio, noise }.harm_in(200, edit rng).wrong_messages <= most
+  }
+}
+
+// This keeps the tests above from being met by withholding too much.
+test "frames that follow the advice on turning paths are delivered" {
+  (speed, deviation) = (each(0.001, 0.003, 0.008, 0.02, 0.04), u16(each(0, 20, 60, 200)))
+  var rng = random.new(4), format = Format {}
+  for _ in 0..30 {
+    (message, apart, share) = (rng.bytes(200), tau * rng.float(), 2.0 * rng.float() - 1.0)
+    var heard = air.carry(send(message, format, max_power), at => {
+      angle = speed * F64(at)
+      Gains { first: Gain.polar(0.3, apart + share * angle), second: Gain.polar(0.4, angle) }
+    })
+
+    air.add_noise(edit heard, deviation, edit rng)
+    reception = receive(heard, format, message.size)
+    expect reception.message() == message
+    format = reception.advice()
   }
 }
