@@ -35,6 +35,7 @@ None.
 - A group of pilots that shows over 16 times the noise of the frame's median group counts only against the runs on either side of it, for that rule and for the confidences. It still counts for the advice.
 - A pair is off its levels if it misses them by over an eighth of the way to a boundary, after allowing for rounding. A run with no such pair and no erasure is taken as it is, so a fade that's shallower than that isn't noticed.
 - A block is astray if one of its pairs, or the whole block, is further off its levels than noise explains. That noise leaves out the paths' turning, and any group of pilots that shows 16 times as much as both its neighbors, or 64 times its only one. Paths that turn excuse far less than paths that grow or shrink. Every bit from a run's first such block to its last gets a confidence of 0. If that's most of the run, or most of its blocks are blurred, as when the paths turn a whole circle between pilots, all of the run's bits do. Either way, the receiver has lost track. That doesn't change the advice.
+- A run that's in doubt, as README.md describes, loses track without erasing anything or changing the advice. For that, the paths' change has to be over 3.5 deviations of the noise, and the pair has to be off its levels, by three times the noise's average miss. That noise also leaves out any group that shows over 16 times the median's.
 - If a run has an erased pair or a block that's astray, every pair in it that's quiet enough to have come by unusable paths is erased too, even if it was good. That's a pair with a power under 9 × level², or among the blocks that are astray, one with such a sample. Louder pairs stay in the best guess.
 - The advice looks at one frame, and goes by its weakest pilots. It picks the most bits that leave each level four deviations of noise from its boundary, and that the closest pilots could follow. If any block was unreadable, missing its levels by over 3/8 of the way to a boundary on average, it picks BPSK.
 - If at any group of pilots neither path reaches 1.1 times the usable level, the advice is QPSK at most, even for an empty message. Exactly 1.1 times is enough. The spacing is then the one that suits the advised modulation. Levels are whole numbers, so at a low power limit a denser modulation's pilots can be weaker than BPSK's, and this covers the difference.

@@ -64,6 +64,15 @@ If the noise is louder than that, the receiver still erases paths that it can't 
 
 A click isn't taken for noise over a whole long frame. It costs only the run that it's in, or the two on either side if it's in the pilots, though it can lower the advice.
 
+## When an antenna is cut off or comes back
+
+The pilots can't say whether a path changed smoothly or all at once, so **the receiver loses track when it's in doubt.** A run is in doubt if both of these hold:
+
+- From the pilots before it to those after, the paths grew or shrank by over 0.35 of the way from a level to its boundary, at the run's weaker end. Turning doesn't count.
+- One of its pairs missed its levels by over a quarter of that way, on average over its four axes, or by over 0.35 in BPSK and QPSK.
+
+Each also has to be more than the pilots' noise explains. All of the run's bits then get a confidence of 0, and the message is withheld even if it was right. So in 16-QAM and 64-QAM, an antenna that fades out over just a few runs often costs the message too. Packets aren't affected. The last section gives the worst that still gets past.
+
 ## The frame
 
 A frame starts and ends with four pilots, and has four more after each run of `pilot_spacing` blocks. A pilot is the constellation's top right corner. A block is eight pairs of symbols, and carries two bytes for each bit of a symbol, padded with zeros at the message's end. Pair k takes bit k of each of those bytes, counting from the lowest. They fill its first symbol and then its second, the real axis before the imaginary. Axes are Gray coded, and BPSK repeats its bit on both. For a pair (a, b), the first antenna sends a and then -conj(b), and the second sends b and then conj(a).
@@ -220,6 +229,7 @@ Here, light noise has a deviation of up to a twentieth of the way from a level t
 - In light noise, few fades get past, of any depth, sudden or smooth, with paths that turn as fast as the advice allows. A fade gets past if it leaves a trusted wrong bit, or if it lasts eight instants or more and leaves a pair that's clearly under the level unerased. Of those between two groups of pilots, up to 2% do, or 4% in a frame of under four blocks. Of those that reach into a group, up to 8% do, and somewhat more in a frame of one or two blocks.
 - Still paths do better, in a frame of four blocks. Through a fade between pilots in light noise, trusted bits are wrong under once in a thousand times. At up to 0.03 of the way to a boundary, a fade from 160 or more to under 120 is erased if it lasts eight instants or more, and a briefer one damages `message()` in at most one frame in 200.
 - With no noise, a BPSK or QPSK message survives while one antenna fades out over two runs or more, if that antenna was no stronger than the other. If it was up to three times as strong, the best guess is right unless something is erased, but up to one message in ten is withheld for a loss of track. Up to a quarter are erased if the other path is barely usable.
+- Cuts and returns are tried at 22 strengths, from a twelfth of the other path's to nine times it, in each modulation. With no noise, none gave a wrong message or a trusted wrong bit. Frames that follow the advice on turning paths are still delivered.
 - Steady noise of up to 0.15 of the way to a boundary seldom loses track. At the most that the advice allows, it does in a few short frames in a hundred, and in up to four in ten frames of 1,500 bytes. One block withholds a whole message and the advice doesn't allow for that, so send long messages as packets on such a link.
 - In light noise, paths that turn about one whole circle between pilots gave no trusted wrong bits in the tests' frames, which have every spacing.
 - Noise alone is erased, as described above.
@@ -240,8 +250,21 @@ These are about plain frames. A packet's check stops the wrong messages, but its
 - A fade between pilots that's hidden by noise, or that looks like data, gives wrong bits that are trusted and not erased. For 16-QAM and 64-QAM, that's common for a fade of a few instants once the noise is over about a tenth of the way to a boundary. Use a packet if a wrong message would do harm.
 - So can a whole circle between pilots in more than light noise. In BPSK and QPSK at close spacings, one circle does it in up to 1 frame in 250 in light noise, and two circles in up to 1 in 40 with no noise.
 - So can steady noise of over half of the way to a boundary, most of all in a frame with few pilots. Few bits are trusted then, but far more than one in a thousand of those can be wrong. They stay under one in a thousand of all the bits that were sent.
-- An antenna that's cut off within one run often spoils that run, though the other is fine. The receiver then usually loses track or erases some pairs, and withholds the message even if it was right. In up to 3% of such frames it does neither and `message()` is wrong, nearly always in bits with low confidences.
-- An antenna that fades out over two runs can do the same, if it was many times as strong as the other. At ten times, about half of the messages can be withheld, and several in a hundred can be wrong.
+- An antenna that's cut off or comes back can still give a wrong `message()`, mostly in a short frame, when that happens inside a group of pilots and passes for noise. The table below gives the worst.
+- So can an antenna that fades out over two runs, if it was many times as strong as the other. At ten times, about half of the messages can be withheld, and several in a hundred can be wrong.
 - The advice comes from one frame's measurements. So of two links that are nearly alike, the worse one now and then gets more bits, as does one whose fade got past the receiver. Noise can do that by lifting the estimates of a path that's just under the level, or just under 1.1 times it.
+
+These are the shares of wrong messages after one cut or return, on the worst links that a search of formats, sizes, strengths and angles found, rounded up. The messages are drawn bytes, and the noise is a share of the way to a boundary on the path that stays. More noise than this flips bits with no cut at all.
+
+| Noise | At a drawn instant | At the worst instant |
+|-|-:|-:|
+| None | 1 in 2,000 | 1 in 100 |
+| 0.05 | 1 in 1,000 | 1 in 100 |
+| 0.1 | 1 in 100 | 1 in 4 |
+| 0.15 | 1 in 20 | 2 in 3 |
+
+At a drawn instant, a wrong bit is trusted in up to one frame in 5,000 with no noise, or one in 200 at 0.15.
+
+A message that repeats the same two symbols throughout a run, as zeros do, is worse off, since none of its pairs may miss widely. Even with no noise, a cut inside the pilots can get it wrong every time, at just the wrong strength and angle. In 64-QAM on a path of under 160, where the allowance for rounding hides the misses, so can a cut at up to seven instants in ten, and the wrong bits can be trusted ones.
 
 `is_symbol_erased`, `is_bit_erased` and `Gain.polar` check the range of their arguments as they run, and panic outside it.

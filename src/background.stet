@@ -57,14 +57,17 @@ data Outliers { limit: Int, other_noise: Noise }
 fn outliers_among(modulation: Modulation, mismatches: [Energy]) -> Outliers? {
   // Most frames have none, which can be told without sorting.
   loudest = try mismatches.max()
-  if 2 * mismatches.count(each => far_over(each) >= loudest) >= mismatches.size { return none }
+  if 2 * mismatches.count(each => far_over(each) >= loudest) > mismatches.size { return none }
 
-  limit = far_over(mismatches.sorted()[mismatches.size / 2])
+  // This is the lower of the middle two, so that one of just two groups can be an outlier.
+  limit = far_over(mismatches.sorted()[(mismatches.size - 1) / 2])
   Outliers { limit, other_noise: mean_noise(modulation, mismatches.filter(each => each <= limit)) }
 }
 
 // The 8 is for rounding.
 inline fn far_over(mismatch: Energy) -> Int { 16 * (mismatch + 8) }
+
+pub fn Background.noise_without_outliers(self) -> Noise { @outliers?.other_noise else @noise }
 
 // Returns the pilots' noise for the run whose first pilots start here. Outliers count only against
 // the runs that they touch.

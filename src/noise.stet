@@ -40,9 +40,7 @@ pub fn of_movement(track: Track) -> Noise { of_move(track, movement(track)) }
 // That's generous, which is safe for a confidence, but would excuse a fade. A path that only turns
 // keeps far closer to the line, so this counts a move in full only where a path grew or shrank.
 pub fn of_straying(track: Track) -> Noise {
-  growth = squared_growth(track.start.first, track.end.first)
-    + squared_growth(track.start.second, track.end.second)
-  max(of_move(track, growth), of_movement(track) / 32)
+  max(of_move(track, growth(track)), of_movement(track) / 32)
 }
 
 fn of_move(track: Track, moved: Energy) -> Noise {
@@ -70,6 +68,12 @@ pub fn movement(track: Track) -> Energy {
     + squared_distance(track.start.second, track.end.second)
 }
 
+// The same, for the paths' magnitudes alone.
+pub fn growth(track: Track) -> Energy {
+  squared_growth(track.start.first, track.end.first)
+    + squared_growth(track.start.second, track.end.second)
+}
+
 pub fn power_of(paths: Paths) -> Energy { Int(paths.first.power()) + paths.second.power() }
 
 inline fn squared_distance(a: Sample, b: Sample) -> Int {
@@ -78,8 +82,8 @@ inline fn squared_distance(a: Sample, b: Sample) -> Int {
 }
 
 inline fn squared_growth(a: Sample, b: Sample) -> Int {
-  growth = Int(a.power()).isqrt() - Int(b.power()).isqrt()
-  growth * growth
+  change = Int(a.power()).isqrt() - Int(b.power()).isqrt()
+  change * change
 }
 
 // A confidence is 8 × ln(odds), which comes to 256 × margin / (noise × top_level²). A Scale does

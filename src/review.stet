@@ -36,6 +36,13 @@ pub fn review(
   (still_noise, shown) = (calm.still_noise, calm.noise_beside(readings.modulation, track, blocks))
   has_erasures = readings.erased_pairs[first..].any(pairs => pairs != 0)
 
+  // A cut inside a group of pilots looks like noise there, and mustn't count as its own excuse.
+  // Doubt erases nothing, so that a packet keeps the run's best guess.
+  least_noise = min(shown, background.noise_without_outliers())
+  if may_hide_a_cut(scatters, readings.modulation, track, least_noise) {
+    readings.distrust(first, first + blocks)
+  }
+
   // Most runs are only noisy, and the rest of this would change nothing in them.
   is_suspect =
     scatters.any(each => each.is_blurred() or each.has_stray_pair(readings.modulation, shown))
@@ -62,6 +69,24 @@ pub fn review(
       if quiet != 0 { readings.erase(first + at, quiet) }
     }
   }
+}
+
+// The pilots can't say whether a path grew or shrank smoothly or all at once. Once the change is
+// over 1/√8 of the way to a boundary, the data has to bear the straight line out. That's half of
+// what flips a bit, since a cut inside a group of pilots shows only part of its size.
+fn may_hide_a_cut(
+  scatters: [Scatter],
+  modulation: Modulation,
+  track: Track,
+  expected: Noise,
+) -> Bool {
+  if not scatters.any(each => each.has_doubtful_pair(modulation, expected)) { return false }
+  top = Int(modulation.top_level)
+  weaker_end = min(noise.power_of(track.start), noise.power_of(track.end))
+  growth = noise.growth(track)
+
+  // Noise moves the estimates too, and a few groups can show far less of it than there is.
+  8 * top * top * growth > weaker_end and growth > 12 * expected
 }
 
 // Some of a run's blocks, which is none of them if start isn't below end.

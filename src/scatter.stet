@@ -49,3 +49,13 @@ pub inline fn Scatter.has_stray_pair(self, modulation: Modulation, expected: Noi
   quarter = Int(@worst_miss / 4)
   quarter * quarter > expected * noise.squared_miss_of_one(modulation, @mean_strength)
 }
+
+// Is the worst miss three times what this much noise causes on average, and wide enough that a pair
+// near it may be on the wrong levels? In BPSK and QPSK a wrong pair comes with wider misses, and
+// the smooth fades that have to get through cause up to about a third of the way to a boundary.
+pub inline fn Scatter.has_doubtful_pair(self, modulation: Modulation, expected: Noise) -> Bool {
+  (miss, third) = (Int(@worst_miss), Int(@worst_miss / 3))
+  percent = if modulation.top_level == 1 { 35 } else { 25 }
+  100 * miss > percent * @mean_strength
+    and third * third > expected * noise.squared_miss_of_one(modulation, @mean_strength)
+}

@@ -28,6 +28,16 @@ test "cutting off the weaker antenna gives the message or none, and no trusted w
   }
 }
 
+test "nor does cutting off a stronger one inside the first pilots" {
+  (format, first) = (Format { modulation: :qpsk }, Gain.polar(0.45, 4.33))
+  var rng = random.new(5)
+  for _ in 0..500 {
+    message = rng.bytes(8)
+    heard = through_cut(message, format, first, 1 + rng.below(3))
+    expect not is_wrong(receive(heard, format, message.size), message)
+  }
+}
+
 test "no drawn cut gives a wrong message, at the strengths that are hardest to notice" {
   (modulation, gain) = each((Modulation.qpsk, 0.25), (:qam16, 0.1), (:qam64, 0.06))
   format = Format { modulation, pilot_spacing: 2 }

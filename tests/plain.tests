@@ -107,21 +107,23 @@ pub fn receive(samples: [Sample], format: Format, size: Int, usable_level: Int) 
   calm = undisturbed(heard, starts)
   calm_mismatch = calm.sum(at => mismatch_at(heard, at))
   turning = [0, 1].sum(path => turning_of(heard, calm, path))
+
+  // Groups that are far noisier than the median count only against the runs that they touch.
+  mismatches = starts.map(at => mismatch_at(heard, at))
+  limit = 16.0 * (mismatches.sorted()[(starts.size - 1) / 2] + 8.0)
+  usual = mismatches.filter(each => each <= limit)
   link = Link {
     modulation: format.modulation,
     top,
     level: F64(usable_level),
     noise: max(mismatch / groups * share, 1.0),
+    usual_noise: max(usual.sum() / F64(usual.size) * share, 1.0),
     calm_noise: max(calm_mismatch / F64(calm.size) * share, 1.0),
     still_noise: max((calm_mismatch - turning) / (F64(calm.size) - 0.5) * share, 1.0),
     groups,
   }
 
-  // Groups that are far noisier than the median count only against the runs that they touch.
-  mismatches = starts.map(at => mismatch_at(heard, at))
-  limit = 16.0 * (mismatches.sorted()[starts.size / 2] + 8.0)
-  usual = mismatches.filter(each => each <= limit)
-  untouched = Link { ..link, noise: max(usual.sum() / F64(usual.size) * share, 1.0) }
+  untouched = Link { ..link, noise: link.usual_noise }
   runs = List.filled_by(starts.size - 1, at => {
     is_touched = max(mismatches[at], mismatches[at + 1]) > limit
     (if is_touched { link } else { untouched }).read_run(heard[starts[at]..starts[at + 1] + 4])
@@ -179,6 +181,7 @@ data Link {
   top: F64,
   level: F64,
   noise: F64,
+  usual_noise: F64,
   calm_noise: F64,
   still_noise: F64,
   groups: F64,
@@ -246,11 +249,32 @@ fn Link.erasures(self, run: Run, lean: F64) -> List<Bool> {
   })
 }
 
-// Track is lost if a block is astray, or if most of the run's blocks are blurred.
+// Track is lost if a block is astray, if most of the run's blocks are blurred, or if it's in doubt.
 fn Link.loses_track(self, run: Run, lean: F64) -> Bool {
   if @is_erased_whole(run, -lean) { return false }
   blurred = run.pairs.chunks(8).list().count(block => @is_blurred(block, lean))
-  @astray_blocks(run, lean).has(true) or 2 * blurred > run.pairs.size / 8
+  @astray_blocks(run, lean).has(true) or 2 * blurred > run.pairs.size / 8 or @is_in_doubt(run, lean)
+}
+
+// The paths grew or shrank by over 0.35 of the way to a boundary, and by more than noise explains,
+// and some pair missed widely.
+fn Link.is_in_doubt(self, run: Run, lean: F64) -> Bool {
+  to_boundary = min(power_of(run.start), power_of(run.end)).sqrt() / @top
+  (width, noise) = (if @top == 1.0 { 0.35 } else { 0.25 }, min(@shown_noise(run), @usual_noise))
+  growth_of(run).sqrt() + 2.0 * lean > to_boundary / F64(8).sqrt()
+    and growth_of(run).sqrt() + 2.0 * lean > (12.0 * noise).sqrt()
+    and run.pairs.chunks(8).any(block => block.any(pair => {
+      @is_off_levels(pair, lean)
+        and not @is_lost(pair, -lean)
+        and @miss(pair, lean) > width * mean_power(block)
+        and @noise_of(@miss(pair, lean), mean_power(block), lean) > 9.0 * noise
+    }))
+}
+
+// Returns the pilots' noise, less what the run's own move explains.
+fn Link.shown_noise(self, run: Run) -> F64 {
+  turning = 4.0 * distance(run.start, run.end) / F64(run.pairs.size + 2).powi(2)
+  max(min(@still_noise, @calm_noise), @calm_noise - turning * share_of(@top))
 }
 
 fn Link.is_erased_whole(self, run: Run, lean: F64) -> Bool {
@@ -258,9 +282,7 @@ fn Link.is_erased_whole(self, run: Run, lean: F64) -> Bool {
 }
 
 fn Link.astray_blocks(self, run: Run, lean: F64) -> List<Bool> {
-  calmest = @calmest(run, -lean)
-  turning = 4.0 * distance(run.start, run.end) / F64(run.pairs.size + 2).powi(2)
-  shown = max(min(@still_noise, @calm_noise), @calm_noise - turning * share_of(@top))
+  (calmest, shown) = (@calmest(run, -lean), @shown_noise(run))
   most_hidden = shown * (1.0 + (32.0 / @groups / @groups).floor())
   run_noise = max(shown, noise_of_straying(run))
   pair_noise = max(run_noise, min(2.0 * calmest, most_hidden))
@@ -318,8 +340,11 @@ fn mean_power(block: [Pair]) -> F64 { max(block.sum(pair => power_of(pair.paths)
 
 // A turn counts for a 32nd of what a change of magnitude does.
 fn noise_of_straying(run: Run) -> F64 {
-  growth = [0, 1].sum(k => (run.start[k].power().sqrt() - run.end[k].power().sqrt()).powi(2))
-  max(noise_of_move(run, growth), noise_of_move(run, distance(run.start, run.end)) / 32.0)
+  max(noise_of_move(run, growth_of(run)), noise_of_move(run, distance(run.start, run.end)) / 32.0)
+}
+
+fn growth_of(run: Run) -> F64 {
+  [0, 1].sum(k => (run.start[k].power().sqrt() - run.end[k].power().sqrt()).powi(2))
 }
 
 fn noise_of_move(run: Run, moved: F64) -> F64 {

@@ -175,7 +175,7 @@ test "if it was up to three times as strong, some messages are withheld, and non
   expect lost <= 20 and erased <= if gain < 0.02 { 50 } else { 0 }
 }
 
-test "a sudden cut seldom leaves a wrong message" {
+test "no sudden cut between drawn paths leaves a wrong message" {
   format = Format { modulation: each(Modulation.all), pilot_spacing: each(1, 2, 8) }
   var rng = random.new(31), wrong = 0
   for _ in 0..500 {
@@ -188,7 +188,7 @@ test "a sudden cut seldom leaves a wrong message" {
     wrong += Int(receive(heard, format, message.size).message() is some(bytes) and bytes != message)
   }
 
-  expect wrong <= 15
+  expect wrong == 0
 }
 
 test "steady noise seldom loses track of a long frame, until it nears the most that the advice allows" {
