@@ -160,6 +160,40 @@ test "an empty message gets the sturdiest format just when neither path is usabl
   expect receive(heard, Format {}, 0).advice() == Format { modulation, pilot_spacing }
 }
 
+fn on_one_path(
+  message: [u8],
+  format: Format,
+  gain: F64,
+  deviation: u16,
+  edit rng: Rng,
+) -> List<Sample> {
+  gains = Gains { first: air.blocked, second: Gain.polar(gain, 0.0) }
+  var heard = air.carry(send(message, format, max_power), _ => gains)
+  air.add_noise(edit heard, deviation, edit rng)
+  heard
+}
+
+test "an empty frame in any format is advised BPSK, where one byte is enough for 64-QAM" {
+  format = Format { modulation: each(Modulation.all), pilot_spacing: each(1, 2, 32) }
+  (gain, pilot_spacing) = each((0.25, 2), (0.01, 1))
+  var rng = random.new(1)
+  expect receive(on_one_path("", format, gain, 0, edit rng), format, 0).advice()
+    == Format { modulation: :bpsk, pilot_spacing }
+  expect receive(on_one_path("a", Format {}, 0.25, 0, edit rng), Format {}, 1).advice()
+    == Format { modulation: :qam64, pilot_spacing: 2 }
+}
+
+test "following an empty frame's advice gives no wrong message in mild noise" {
+  var rng = random.new(8)
+  for _ in 0..2000 {
+    format = receive(on_one_path("", Format {}, 0.25, 100, edit rng), Format {}, 0, 200).advice()
+    message = rng.bytes(200)
+    reception =
+      receive(on_one_path(message, format, 0.25, 100, edit rng), format, message.size, 200)
+    expect (reception.message() else message) == message
+  }
+}
+
 test "the measurements are of the frame's weakest pilots, its largest move and its mean noise" {
   format = Format { modulation: :qpsk, pilot_spacing: 3 }
   var rng = random.new(2)

@@ -50,6 +50,11 @@ test "a packet is damaged if its paths are only usable for its header, even if i
   expect reception.outcome == :damaged(packet.size) and reception.advice == sturdiest
 }
 
+test "an empty packet can be advised any modulation, unlike an empty plain frame" {
+  expect receive_packet(heard_packet("", sturdiest)).advice
+    == Format { modulation: :qam64, pilot_spacing: 2 }
+}
+
 test "an erased symbol gets the sturdiest format, wherever in the packet it is" {
   clean = heard_packet(reading, Format { modulation: :qpsk })
   for block in 0..20 {
