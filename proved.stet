@@ -211,6 +211,18 @@ pub proof fn a_lost_link_gets_the_sturdiest_format(
   }
 }
 
+// Takes any samples at all, in any format. An empty message is never advised more than BPSK.
+pub proof fn an_empty_frame_gets_bpsk(
+  samples: [Sample],
+  format: Format,
+  level: Level,
+  known_paths: Paths?,
+) {
+  require samples.size == format.frame_size(0)
+
+  claim receive(samples, format, 0, level, known_paths).advice().modulation == :bpsk
+}
+
 // Takes any samples at all, even those of an empty message. If neither path reaches 1.1 times the
 // level at some group of pilots, the advice is QPSK at most. If one does at each, nothing's capped.
 pub proof fn a_marginal_link_gets_qpsk_at_most(
