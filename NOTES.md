@@ -22,6 +22,7 @@ None.
 16. A packet's number is from 0 to 65,535, and its length doesn't depend on it.
 17. A packet's check protects a message that contains checksums as well as any other.
 18. In the noise that the advice allows, one jump or one click seldom costs me a packet. README.md gives the terms.
+19. An empty plain frame never gets me advice for more than BPSK.
 
 ## Other rules
 - The caller of `receive` supplies the frame's format and size, and carries the advice back to the sender.
@@ -38,10 +39,10 @@ None.
 - A run that's in doubt, as README.md describes, loses track without erasing anything or changing the advice. For that, the paths' change has to be over 3.5 deviations of the noise, and the pair has to be off its levels, by three times the noise's average miss. That noise also leaves out any group that shows over 16 times the median's.
 - If a run has an erased pair or a block that's astray, every pair in it that's quiet enough to have come by unusable paths is erased too, even if it was good. That's a pair with a power under 9 × level², or among the blocks that are astray, one with such a sample. Louder pairs stay in the best guess.
 - The advice looks at one frame, and goes by its weakest pilots. It picks the most bits that leave each level four deviations of noise from its boundary, and that the closest pilots could follow. If any block was unreadable, missing its levels by over 3/8 of the way to a boundary on average, it picks BPSK.
-- If at any group of pilots neither path reaches 1.1 times the usable level, the advice is QPSK at most, even for an empty message. Exactly 1.1 times is enough. The spacing is then the one that suits the advised modulation. Levels are whole numbers, so at a low power limit a denser modulation's pilots can be weaker than BPSK's, and this covers the difference.
+- If at any group of pilots neither path reaches 1.1 times the usable level, the advice is QPSK at most. Exactly 1.1 times is enough. The spacing is then the one that suits the advised modulation. Levels are whole numbers, so at a low power limit a denser modulation's pilots can be weaker than BPSK's, and this covers the difference.
 - The advice doesn't allow for losing track in steady noise. Long messages belong in packets.
 - A packet needs a path that's usable both at its header's pilots, which are BPSK's, and at its body's. At a low power limit a denser body's can be weaker, and the packet is then damaged.
 - A packet's advice is the sturdiest format unless it arrived. Then the rules above apply to all of it, header included, as if it were one frame. They go by the spacing that it really had, and take no notice of its number.
 - A message that's shorter than the spacing counts as having been sent at the spacing that it filled, so short messages don't get advice for a wide one.
-- An empty message is a frame of four pilots. It's never erased, so only its advice shows that the paths were unusable.
+- An empty message is a frame of four pilots. It's never erased, so only its advice shows that the paths were unusable. That's BPSK at spacing 1 if they were, and otherwise at the spacing that suits BPSK. An empty packet is advised like any other.
 - Samples that are sent keep to 14 bits, so that two paths at full gain can't clip the receiver. That sets `max_power`.

@@ -195,8 +195,9 @@ On any link, whatever the samples are:
 - An erased symbol's bits read as 0, and have a confidence of 0. The other confidences are only tested.
 - `message()` is none exactly when a symbol is erased or `has_lost_track` is true. Noticing that track is lost is only tested.
 - The advice is the sturdiest format if any symbol is erased, or if neither path is usable at the first pilots, even for an empty message.
+- An empty message is always advised BPSK, since four pilots say too little about the noise. To probe a link for more, send some bytes, or an empty packet.
 - If at some group of pilots neither path reaches 1.1 times the level, advice for 16-QAM or 64-QAM is lowered to QPSK.
-- At the same spacing, worse measurements (`reception.quality`) never get advice for more bits in a symbol. The advised spacing is at most twice the one that was measured. Taking the measurements is only tested.
+- At the same spacing, worse measurements (`reception.quality`) never get advice for more bits in a symbol. Having no data to measure counts as worse. The advised spacing is at most twice the one that was measured. Taking the measurements is only tested.
 
 ### Packets
 

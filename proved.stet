@@ -435,6 +435,7 @@ pub proof fn a_worse_signal_never_gets_more_bits(better: Quality, worse: Quality
   require worse.has_unreadable_block or not better.has_unreadable_block
   require worse.has_unusable_start or not better.has_unusable_start
   require worse.has_marginal_pilots or not better.has_marginal_pilots
+  require worse.has_no_data or not better.has_no_data
 
   claim advise(worse).modulation.bits <= advise(better).modulation.bits
 }

@@ -28,6 +28,9 @@ pub data Quality {
 
   // At some group of pilots, neither path reached 1.1 times the usable level.
   has_marginal_pilots: Bool = false,
+
+  // The frame was just one group of pilots, which can show far less noise than there is.
+  has_no_data: Bool = false,
 }
 
 // Returns the measurements of two frames as if they were one. Noise is a mean, so it's weighted by
@@ -46,6 +49,7 @@ pub fn joined(a: Quality, a_length: Int, b: Quality, b_length: Int) -> Quality {
     has_unreadable_block: a.has_unreadable_block or b.has_unreadable_block,
     has_unusable_start: a.has_unusable_start or b.has_unusable_start,
     has_marginal_pilots: a.has_marginal_pilots or b.has_marginal_pilots,
+    has_no_data: a.has_no_data and b.has_no_data,
   }
 }
 
@@ -57,13 +61,13 @@ pub const sturdiest = Format { modulation: :bpsk, pilot_spacing: 1 }
 
 pub fn advise(quality: Quality) -> Format {
   claim if quality.has_erasures or quality.has_unusable_start { result == sturdiest }
-  claim if quality.has_unreadable_block { result.modulation == :bpsk }
+  claim if quality.has_unreadable_block or quality.has_no_data { result.modulation == :bpsk }
   claim if quality.has_marginal_pilots { result.modulation.bits <= 2 }
   claim result.pilot_spacing <= 2 * quality.longest_run
 
   if quality.has_erasures or quality.has_unusable_start { return sturdiest }
   noise = max(quality.pilot_noise, quality.data_noise)
-  modulation: Modulation = if quality.has_unreadable_block {
+  modulation: Modulation = if quality.has_unreadable_block or quality.has_no_data {
     :bpsk
   } else if quality.has_marginal_pilots {
     // Levels are whole numbers, so a denser modulation's pilots can be weaker, and get it erased.

@@ -93,12 +93,14 @@ pub fn Reception.is_bit_erased(self, bit: Int) -> Bool {
 
 // A pair is erased if its samples say that it's lost, and unless it's erased, it has their bits.
 // Nothing is erased, and track is kept, if every pair is on its levels and none is lost. The
-// quality says whether the first pilots were usable, and whether any were marginal.
+// quality says whether the first pilots were usable, whether any were marginal, and whether there
+// was any data.
 pub spec fn agrees_with(reception: Reception, heard: Heard) -> Bool {
   size = block_bytes(heard.modulation)
   reception.modulation == heard.modulation
     and reception.quality.has_unusable_start == erasure.is_unusable(heard.level, heard.paths_at(0))
     and reception.quality.has_marginal_pilots == heard.has_marginal_pilots(heard.blocks)
+    and reception.quality.has_no_data == (heard.blocks == 0)
     and reception.erased_pairs.size == heard.blocks
     and not (reception.has_lost_track and heard.is_clean())
     and every block in 0..heard.blocks {
@@ -201,6 +203,7 @@ inline fn read_frame(
   claim result.has_erasures == any pairs in readings.erased_pairs { pairs != 0 }
   claim result.has_unusable_start == erasure.is_unusable(usable_level, heard.paths_at(0))
   claim result.has_marginal_pilots == heard.has_marginal_pilots(all_blocks)
+  claim result.has_no_data == (all_blocks == 0)
 
   var measured = Background(samples, modulation, spacing), scatters = [Scatter {}; max_spacing]
   var start = paths_at(samples, known_paths), rest = samples[group_size..], total_noise = i128(0)
@@ -215,6 +218,7 @@ inline fn read_frame(
     has_erasures: false,
     has_unusable_start: erasure.is_unusable(usable_level, start),
     has_marginal_pilots: erasure.is_marginal(usable_level, start),
+    has_no_data: rest.is_empty(),
   }
 
   while rest.size >= block_size + group_size {

@@ -153,11 +153,10 @@ test "a lost frame gets the sturdiest format" {
 }
 
 test "an empty message gets the sturdiest format just when neither path is usable" {
-  (path, modulation, pilot_spacing) =
-    each((100, Modulation.bpsk, 1), (130, :qpsk, 2), (140, :qpsk, 2), (141, :qam64, 2))
+  (path, pilot_spacing) = each((100, 1), (130, 2), (140, 2), (141, 2))
   gains = Gains { first: Gain { re: 2 * path, im: 0 }, second: air.blocked }
   heard = air.carry(send("", Format {}, max_power), _ => gains)
-  expect receive(heard, Format {}, 0).advice() == Format { modulation, pilot_spacing }
+  expect receive(heard, Format {}, 0).advice() == Format { modulation: :bpsk, pilot_spacing }
 }
 
 fn on_one_path(
