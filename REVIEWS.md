@@ -1,5 +1,7 @@
 # Reviews
 
+Bugs 1 to 4 below have since been fixed, and so has the advice from an empty plain frame. README.md says what holds today.
+
 ## 2027-01-09, at 49f857f
 
 Two bugs. Unless a case says otherwise, the power limit is `max_power`, the level is 128, the first path is blocked, the second has a gain of 0.25, angles are 0 and there's no noise.
