@@ -1,6 +1,7 @@
 import alamouti { Format, Level, Modulation, Paths, PowerLimit, Sample, max_power, receive, send }
 import random
 import ../air { Gain, Gains }
+import ./link { one_path, reading, sturdiest }
 import ./plain
 
 const both_clear = Gains { first: air.clear, second: air.clear }
@@ -167,4 +168,13 @@ test "a sudden fade is erased though noise fills it, along with any run whose pi
   for symbol in 0..reception.symbol_count() {
     expect reception.is_symbol_erased(symbol) == (symbols.0 <= symbol < symbols.1)
   }
+}
+
+test "at the highest level, a frame is erased even on two clear paths" {
+  format = Format { modulation: :qam64 }
+  heard = air.carry(send(reading, format, max_power), _ => both_clear)
+  reception = receive(heard, format, reading.size, 32_767)
+  expect reception.erased_symbol_count() == 16 and reception.symbol_count() == 16
+  expect reception.best_guess == List.filled(12, u8(0)) and not reception.has_lost_track
+  expect reception.message() is none and reception.advice() == sturdiest
 }

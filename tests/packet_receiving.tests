@@ -1,5 +1,6 @@
 import alamouti {
-  Format, Header, Modulation, Outcome, Sample, max_power, packet_length, receive_packet, send,
+  Format, Header, Modulation, Outcome, PacketReception, Sample, max_power, packet_length,
+  receive_packet, send,
 }
 import random
 import ../air { Gain, Gains }
@@ -143,4 +144,38 @@ test "any samples at all can follow a header" (format: Format, size: u8, seed: u
 
   expect receive_packet(heard).outcome == :damaged(heard.size)
   expect receive_packet(heard[204..] + heard[204..]).outcome == :no_packet
+}
+
+const qam16_32 = Format { modulation: :qam16, pilot_spacing: 32 }
+
+test "a packet needs 204 samples for its header, and all of them for its message and advice" {
+  heard = heard_packet(reading, qam16_32, number: 42)
+  header = Header { format: qam16_32, message_size: 12, number: 42 }
+  expect receive_packet(heard[..203])
+    == PacketReception { outcome: :cut_short(204), header: none, advice: sturdiest }
+  expect receive_packet(heard[..each(204, 427)])
+    == PacketReception { outcome: :cut_short(428), header, advice: sturdiest }
+
+  advice = Format { modulation: :qam64, pilot_spacing: 2 }
+  expect receive_packet(heard)
+    == PacketReception { outcome: :arrived(copy reading.bytes, 428), header, advice }
+}
+
+test "a packet that's one sample late or early is no packet" {
+  (heard, quiet) = (heard_packet(reading, qam16_32, number: 42), List.filled(1, silence))
+  reception = receive_packet(each(quiet + heard, heard[1..] + quiet))
+  expect reception.outcome == :no_packet and reception.header is none
+}
+
+test "a packet whose header is mostly silent is no packet, and the next one still arrives" {
+  var heard = [42, 43].flat_map(n => heard_packet(reading, qam16_32, number: n))
+  heard[..140].fill(silence)
+  expect receive_packet(heard)
+    == PacketReception { outcome: :no_packet, header: none, advice: sturdiest }
+  expect arrives(heard[428..], reading) and receive_packet(heard[428..]).header?.number == 43
+}
+
+test "at the highest level, there's no packet even on two clear paths" {
+  heard = heard_packet(reading, qam16_32, Gains { first: air.clear, second: air.clear }, 42)
+  expect receive_packet(heard, 32_767).outcome == :no_packet
 }

@@ -1,6 +1,8 @@
 import alamouti { Format, Modulation, Paths, Sample, WrongLength, max_power, receive, send }
+import codec
 import random
 import ../air { Gain, Gains }
+import ./link { one_path, reading, silence }
 import ./plain
 
 test "a message survives either antenna being blocked" (message: List<u8>, format: Format) {
@@ -38,6 +40,19 @@ test "paths that turn through several circles in a frame are followed" {
   expect receive(heard, format, message.size).message() == message
 }
 
+test "paths that the caller gives are believed, even when the pilots contradict them" {
+  format = Format { modulation: :qpsk, pilot_spacing: 2 }
+  inverted = Gains { ..one_path, second: Gain.polar(-0.25, 0.0) }
+  heard = air.carry(send(reading, format, max_power), _ => inverted)
+  expect receive(heard, format, reading.size).message() == reading.bytes
+
+  wrong_paths = Paths { first: silence, second: Sample { re: 2048, im: 0 } }
+  reception = receive(heard, format, reading.size, known_paths: wrong_paths)
+  expect reception.erased_symbol_count() == 0 and not reception.has_lost_track
+  expect reception.message() == codec.from_hex("8d9088dfc8df968cdf9b8d86")
+  expect reception.best_guess == reading.bytes.map(byte => ~byte)
+}
+
 test "a frame of the wrong length is refused" {
   heard =
     air.carry(send("hi", Format {}, max_power), _ => Gains { first: air.clear, second: air.clear })
@@ -55,9 +70,9 @@ data Compared { bits: F64, erasures: F64 }
 
 fn compare_with_plain(heard: [Sample], format: Format, size: Size, level: Int) -> Compared {
   reception = receive(heard, format, size, level)
-  reading = plain.receive(heard, format, size, level)
-  verdicts = reading.verdicts
-  expect reading.has_lost_track is none or reading.has_lost_track == reception.has_lost_track
+  expected = plain.receive(heard, format, size, level)
+  verdicts = expected.verdicts
+  expect expected.has_lost_track is none or expected.has_lost_track == reception.has_lost_track
   expect reception.symbol_count() == verdicts.size
   expect reception.best_guess.size == size and reception.confidences.size == 8 * size
   var compared = 0

@@ -4,6 +4,7 @@ import alamouti { Format, Modulation, Reception, Sample, max_power, receive, sen
 import math { pi, tau }
 import random { Rng }
 import ../air { Gain, Gains }
+import ./link { one_path }
 import ./plain
 
 const reading = "row 7 is dry"
@@ -48,6 +49,19 @@ test "track is kept while an antenna fades out over three runs" {
 test "track is kept if an antenna is blocked throughout" {
   reception = receive_cut_off(each(Modulation.all), 0.0, 0)
   expect reception.message() == reading.bytes and not reception.has_lost_track
+}
+
+test "a click in a block's data loses track of that block alone, and erases nothing" {
+  var heard = air.carry(send(reading, Format {}, max_power), _ => one_path)
+  heard[50] = Sample { re: 8000, im: 0 }
+  reception = receive(heard, Format {}, reading.size)
+  expect reception.has_lost_track and reception.erased_symbol_count() == 0
+  expect reception.message() is none
+  for bit in 0..96 {
+    is_hit = 32 <= bit < 48
+    expect reception.confidences[bit] == if is_hit { 0 } else { 255 }
+    expect is_hit or plain.bit_of(reception.best_guess, bit) == plain.bit_of(reading, bit)
+  }
 }
 
 test "an erasure alone isn't a loss of track" {
