@@ -1,4 +1,18 @@
 // Measures the noise over all of a frame's pilots, since one group is too few samples to tell.
+//
+// A group's mismatch shows the noise, but a click, a jump or a fade inside the group raises it too.
+// So each decision has its own noise, which leaves out what would mislead it:
+//
+//   decision                  noise              leaves out
+//   the advice                frame_noise        nothing, so that the advice is cautious
+//   confidences and drowning  run_noise          outliers, unless one touches the run
+//   losing track              the run's Excuses  disturbed groups, and the paths' turning
+//
+// A loud group is an outlier if it stands out from the whole frame, and then it mustn't condemn the
+// runs that it doesn't touch. It's disturbed if it stands out from its neighbors, and then it
+// mustn't excuse the data that the same fade spoiled. Each of those has a part to itself.
+
+part background_outliers, background_disturbed
 
 import ./constellation { Modulation }
 import ./layout { Spacing, block_size, group_size, squared_span }
@@ -6,39 +20,104 @@ import ./noise { Energy, Noise }
 import ./pair { Sample }
 import ./pilots { Solved, Track }
 
-type Clearance = Int where 16 <= it <= 80 * 7
-
 pub type Background {
-  samples: [Sample],
+  groups: Groups,
   modulation: Modulation,
-  stride: Size,
-  groups: Size,
-  pub readonly noise: Noise,
-  outliers: Outliers?,
+  pub readonly frame_noise: Noise,
+  pub readonly clearance: Clearance,
 
-  // In sixteenths, how many times the noise an estimate's power has to be, to be believed.
-  clearance: Clearance,
+  // Each group's, in order.
+  mismatches: List<Energy>,
+  outliers: Outliers?,
 
   // A clean frame doesn't need this, so it's only measured when it's asked for.
   known_calm: Calm? = none,
-} where samples.size >= group_size and stride >= group_size and groups >= 1
+}
 
 pub fn Background.new(samples: [Sample], modulation: Modulation, spacing: Spacing) -> Background {
   require samples.size >= group_size
 
-  (last, stride) = (samples.size - group_size, group_size + spacing * block_size)
-  groups = last.ceil_div(stride) + 1
-  mismatches: List<Energy> =
-    List.filled_by(groups, k => noise.mismatch_of(samples[min(k * stride, last)..][..group_size]))
+  stride = group_size + spacing * block_size
+  groups = Groups { samples, stride, count: (samples.size - group_size).ceil_div(stride) + 1 }
+  mismatches: List<Energy> = List.filled_by(groups.count, k => noise.mismatch_of(groups.at(k)))
   Background {
-    samples,
-    modulation,
-    stride,
     groups,
-    noise: mean_noise(modulation, mismatches),
+    modulation,
+    frame_noise: mean_noise(modulation, mismatches),
+    clearance: clearance_for(groups.count, modulation),
     outliers: outliers_among(modulation, mismatches),
-    clearance: (16 + 64 / groups) * modulation.top_level,
+    mismatches,
   }
+}
+
+// Returns the noise for the run between this group and the next.
+pub inline fn Background.run_noise(self, group: Size) -> Noise {
+  outliers = @outliers else return @frame_noise
+  is_touched =
+    [group, group + 1].any(k => @mismatches.get(k) is some(each) and each > outliers.limit)
+  if is_touched { @frame_noise } else { outliers.other_noise }
+}
+
+// How much noise can be blamed for a run's misses, under each of the rules for losing track.
+pub data Excuses {
+  // The noise of the undisturbed groups, less what this run's own move adds to it.
+  for_straying: Noise,
+
+  // The most that there could really be, if those groups were lucky.
+  most_hidden: Noise,
+
+  // A cut inside a group of pilots looks like noise there, so this leaves out the outliers too.
+  for_doubt: Noise,
+
+  // A whole circle between pilots shows no move, so this leaves out any steady turn instead.
+  for_blur: Noise,
+}
+
+pub inline fn Background.excuses(edit self, track: Track, blocks: Spacing) -> Excuses {
+  calm = @calm()
+  shown = calm.less_move(@modulation, track, blocks)
+  Excuses {
+    for_straying: shown,
+    most_hidden: noise.saturated(shown * calm.most_shortfall),
+    for_doubt: min(shown, @outliers?.other_noise else @frame_noise),
+    for_blur: calm.less_turn,
+  }
+}
+
+inline fn Background.calm(edit self) -> Calm {
+  if @known_calm is some(known) { return known }
+  calm = Calm.of(@groups, @mismatches, @modulation)
+  @known_calm = calm
+  calm
+}
+
+// In sixteenths, how many times the noise an estimate's power has to be, not to be drowned.
+pub type Clearance = Int where 16 <= it <= 80 * 7
+
+// This is 1 + 4 / groups, and more for a modulation whose levels are closer. The fewer the groups,
+// the likelier they are to show too little noise. In BPSK, noise alone would clear a factor of 1 at
+// one group in 9 if there are two, but at one in 33 in a long frame. The 4 / groups holds that to
+// under one in 100 for up to eight groups, and costs a long frame next to nothing.
+fn clearance_for(groups: Count, modulation: Modulation) -> Clearance {
+  (16 + 64 / groups) * modulation.top_level
+}
+
+// Returns about how many times the noise that a few groups show there could really be. It's a fit
+// to their luck: two groups show under a ninth of the noise once in 900 times, and three under a
+// quarter, or four under a third, about once in 200. From six on it's 1, since they seldom show
+// under half, and the rule for a stray pair has room for that.
+fn most_shortfall(groups: Count) -> Shortfall { 1 + 32 / groups / groups }
+
+type Shortfall = Int where 1 <= it <= 33
+
+// A frame's groups of pilots, which start every `stride` instants.
+data Groups { samples: [Sample], stride: Size, count: Count } where samples.size >= group_size
+
+type Count = Size where it >= 1
+
+// The last run may be short, so the last group may come before its stride.
+inline fn Groups.at(self, index: Size) -> [Sample] {
+  @samples[min(index * @stride, @samples.size - group_size)..][..group_size]
 }
 
 fn mean_noise(modulation: Modulation, mismatches: [Energy]) -> Noise {
@@ -48,141 +127,5 @@ fn mean_noise(modulation: Modulation, mismatches: [Energy]) -> Noise {
   noise.of_pilots(modulation, Int(total / mismatches.size))
 }
 
-// A click or a jump inside one group can outweigh the noise of all the rest. A group is an outlier
-// if its mismatch is over the limit, and other_noise is what the rest show.
-data Outliers { limit: Int, other_noise: Noise }
-
-// The limit goes by the median, which a few outliers can't move however loud they are. Going by a
-// group's neighbors, as `calm` does, would miss some that are loud enough to drown a short frame.
-fn outliers_among(modulation: Modulation, mismatches: [Energy]) -> Outliers? {
-  // Most frames have none, which can be told without sorting.
-  loudest = try mismatches.max()
-  if 2 * mismatches.count(each => far_over(each) >= loudest) > mismatches.size { return none }
-
-  // This is the lower of the middle two, so that one of just two groups can be an outlier.
-  limit = far_over(mismatches.sorted()[(mismatches.size - 1) / 2])
-  Outliers { limit, other_noise: mean_noise(modulation, mismatches.filter(each => each <= limit)) }
-}
-
-// The 8 is for rounding.
+// A mismatch over this stands out from the one that's given. The 8 is for rounding.
 inline fn far_over(mismatch: Energy) -> Int { 16 * (mismatch + 8) }
-
-pub fn Background.noise_without_outliers(self) -> Noise { @outliers?.other_noise else @noise }
-
-// Returns the pilots' noise for the run whose first pilots start here. Outliers count only against
-// the runs that they touch.
-pub inline fn Background.noise_of_run(self, at: Size) -> Noise {
-  outliers = @outliers else return @noise
-  is_touched = [at, at + @stride].any(group => noise.mismatch_of(@group_at(group)) > outliers.limit)
-  if is_touched { @noise } else { outliers.other_noise }
-}
-
-// Noise alone gives estimates of the paths too, with about half of its own power, and loud noise
-// takes those over any fixed level. Are these estimates too close to the noise to tell them from
-// it? The pilots may have been lucky, so the noise of the run's data counts as well.
-pub inline fn Background.drowns(
-  self,
-  track: Track,
-  pilot_noise: Noise,
-  total_noise: Int,
-  blocks: Spacing,
-) -> Bool {
-  require 0 <= total_noise <= blocks * noise.max_noise
-
-  (start, end) = (noise.power_of(track.start), noise.power_of(track.end))
-  16 * min(start, end) < @clearance * pilot_noise
-    or 8 * (start + end) * blocks < @clearance * total_noise
-}
-
-// A few groups can show far less noise than there is. This is about the most that they could hide.
-pub fn Background.most_noise(self, shown: Noise) -> Noise {
-  noise.saturated(shown * (1 + 32 / @groups / @groups))
-}
-
-// The noise that the pilots show, leaving out any group that a fade has disturbed.
-pub data Calm {
-  noise: Noise,
-
-  // Paths that turn quickly make a group's two pairs differ, just as noise does. This leaves out
-  // what a steady turn explains, so that it can't excuse the scatter that the same turn causes.
-  still_noise: Noise,
-}
-
-// Returns the noise, less what one run's move adds to it. With few groups, still_noise can take
-// much of the real noise for a turn, but the move shows whether there was one.
-pub fn Calm.noise_beside(self, modulation: Modulation, track: Track, blocks: Spacing) -> Noise {
-  mismatch = noise.movement(track) / squared_span(blocks) * 4
-  max(min(@still_noise, @noise), @noise - noise.of_pilots(modulation, mismatch))
-}
-
-pub fn Background.calm(edit self) -> Calm {
-  if @known_calm is some(known) { return known }
-  var first = Turn {}, second = Turn {}, total = i128(0)
-  var earlier: Energy? = none, mismatch = noise.mismatch_of(@group_at(0))
-  last = @samples.size - group_size
-  for at in 0..last + @stride by @stride {
-    invariant first.groups == second.groups and 4 * first.groups <= at
-    invariant 0 <= total <= first.groups << 34
-
-    later: Energy? = if at < last { noise.mismatch_of(@group_at(at + @stride)) } else { none }
-    if not is_disturbed(earlier, mismatch, later) {
-      group = @group_at(at)
-      (before, after) = (pilots.solve(group[0], group[1]), pilots.solve(group[2], group[3]))
-      first.add(before.0, after.0)
-      second.add(before.1, after.1)
-      total += mismatch
-    }
-
-    (earlier, mismatch) = (mismatch, later else break)
-  }
-
-  // The calmest group is never left out, though the prover can't see that.
-  groups = max(first.groups, 1)
-  shown = noise.of_pilots(@modulation, Int(total / groups))
-
-  // Fitting the turns also takes out half of one group's worth of the noise.
-  rest = max(shown - first.noise(@modulation) - second.noise(@modulation), 0)
-  calm = Calm { noise: shown, still_noise: noise.saturated(rest + rest / (2 * groups - 1)) }
-  @known_calm = calm
-  calm
-}
-
-// The last run may be short, so the last group may come before its stride.
-inline fn Background.group_at(self, at: Int) -> [Sample] {
-  require at >= 0
-
-  @samples[min(at, @samples.size - group_size)..][..group_size]
-}
-
-// A fade that starts or ends inside a group gives it a far greater mismatch than its neighbors
-// have. Steady noise does that to under one group in a thousand.
-inline fn is_disturbed(earlier: Energy?, mismatch: Energy, later: Energy?) -> Bool {
-  match (earlier, later) {
-    (some(a), some(b)) => mismatch > far_over(max(a, b))
-    (some(only), none) | (none, some(only)) => mismatch > 4 * far_over(only)
-    (none, none) => false
-  }
-}
-
-// A least-squares fit of how fast one path turns from a group's first pair to its second.
-type Turn { groups: Size = 0, sideways: i128 = 0, power: i128 = 0 }
-  claim -(@groups << 35) <= @sideways <= @groups << 35 and 0 <= @power <= @groups << 37
-
-inline fn Turn.add(edit self, before: Solved, after: Solved) {
-  require @groups < 1 << 56
-
-  claim @groups == old @groups + 1
-
-  (re, im) = (before.re + after.re, before.im + after.im)
-  @groups += 1
-  @sideways += before.re * after.im - before.im * after.re
-  @power += re * re + im * im
-}
-
-// Returns how much of the pilots' noise the turn explains.
-fn Turn.noise(self, modulation: Modulation) -> Noise {
-  if @groups == 0 { return 1 }
-  (sideways, power) = (@sideways / @groups, @power / @groups)
-  prove -(1 << 35) <= sideways <= 1 << 35
-  noise.of_pilots(modulation, Int(min(sideways * sideways / (power + 1), 1 << 34)))
-}

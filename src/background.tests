@@ -19,36 +19,36 @@ fn pilots_heard(speed: F64, deviation: u16) -> List<Sample> {
 test "with steady paths, both measures give the noise" {
   heard = pilots_heard(0.0, 300)
   var measured = Background(heard, :bpsk, 1)
-  expect 110_000 < measured.noise < 130_000
-  expect 110_000 < measured.calm().still_noise < 130_000
+  expect 110_000 < measured.frame_noise < 130_000
+  expect 110_000 < measured.calm().less_turn < 130_000
 }
 
-test "a steady turn adds to the pilots' noise, but not to the still noise" {
+test "a steady turn adds to the pilots' noise, but not to the noise less the turn" {
   heard = pilots_heard(0.1, 300)
   var measured = Background(heard, :bpsk, 1)
-  expect measured.noise > 500_000
-  for _ in 0..2 { expect 110_000 < measured.calm().still_noise < 135_000 }
+  expect measured.frame_noise > 500_000
+  for _ in 0..2 { expect 110_000 < measured.calm().less_turn < 135_000 }
 }
 
 test "a fade inside any one group adds to the pilots' noise, but not to the calm groups'" {
   var heard = pilots_heard(0.0, 30)
   heard[each(0, 201, heard.size - 1)] = Sample { re: 0, im: 0 }
   var measured = Background(heard, :bpsk, 1)
-  expect measured.noise > 1500 and 1100 < measured.calm().noise < 1300
+  expect measured.frame_noise > 1500 and 1100 < measured.calm().noise < 1300
 }
 
 test "noise that covers several groups is counted in full" {
   var heard = pilots_heard(0.0, 30), rng = random.new(2)
   air.add_noise(edit heard[200..264], 1000, edit rng)
   var measured = Background(heard, :bpsk, 1)
-  expect measured.calm().noise == measured.noise
+  expect measured.calm().noise == measured.frame_noise
 }
 
 test "a click in the pilots counts against the runs on either side, and no others" {
   var heard = pilots_heard(0.0, 30)
   for at in [41, 62] { heard[at] = Sample { re: 30_000, im: 0 } }
   measured = Background(heard, :bpsk, 1)
-  expect measured.noise > 500_000
-  for at in [20, 40, 60] { expect measured.noise_of_run(at) == measured.noise }
-  for at in [0, 80, 7980] { expect 1100 < measured.noise_of_run(at) < 1300 }
+  expect measured.frame_noise > 500_000
+  for group in [1, 2, 3] { expect measured.run_noise(group) == measured.frame_noise }
+  for group in [0, 4, 399] { expect 1100 < measured.run_noise(group) < 1300 }
 }

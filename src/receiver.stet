@@ -14,7 +14,7 @@ import ./noise
 import ./pair { Paths, Sample }
 import ./pilots { Track }
 import ./readings { Readings, hides_erasures }
-import ./review { review }
+import ./review { is_drowned, review }
 import ./scatter { Scatter }
 
 // What the receiver made of a frame. Bits are numbered from the lowest bit of the first byte, and
@@ -207,11 +207,12 @@ inline fn read_frame(
 
   var measured = Background(samples, modulation, spacing), scatters = [Scatter {}; max_spacing]
   var start = paths_at(samples, known_paths), rest = samples[group_size..], total_noise = i128(0)
+  var group = 0
 
   // The runs fill in the rest of this.
   var quality = Quality {
     weakest_power: noise.power_of(start),
-    pilot_noise: measured.noise,
+    pilot_noise: measured.frame_noise,
     data_noise: 1,
     largest_move: 0,
     longest_run: 1,
@@ -224,7 +225,7 @@ inline fn read_frame(
   while rest.size >= block_size + group_size {
     spec done = readings.erased_pairs.size
 
-    invariant readings.modulation == modulation and done <= all_blocks
+    invariant readings.modulation == modulation and 0 <= group <= done <= all_blocks
     invariant done == all_blocks or done % spacing == 0
     invariant rest == samples[frame_length(spacing, done)..]
 
@@ -243,7 +244,7 @@ inline fn read_frame(
     blocks = min(spacing, (rest.size - group_size) / block_size)
     end = paths_at(rest[blocks * block_size..], known_paths)
     track = Track { start, end }
-    pilot_noise = measured.noise_of_run(samples.size - rest.size - group_size)
+    pilot_noise = measured.run_noise(group)
     run = Run {
       track,
       pairs: i32(blocks * block_pairs),
@@ -259,7 +260,8 @@ inline fn read_frame(
     found = read_run(edit readings, edit scatters[..blocks], run_samples, modulation, run)
     proof agreement_grows(earlier, readings, heard)
     is_in_doubt = found.is_off_levels and known_paths is none
-    if is_in_doubt and measured.drowns(track, pilot_noise, found.total_noise, blocks) {
+    if is_in_doubt
+        and is_drowned(track, pilot_noise, found.total_noise, blocks, measured.clearance) {
       readings.erase_blocks(first, first + blocks)
     } else if found.is_off_levels or found.has_erasures {
       review(edit readings, run_samples, scatters[..blocks], track, edit measured, usable_level)
@@ -272,6 +274,7 @@ inline fn read_frame(
     quality.largest_move = max(quality.largest_move, noise.movement(track))
     quality.longest_run = max(quality.longest_run, blocks)
     start = end
+    group += 1
     rest = rest[blocks * block_size + group_size..]
   }
 

@@ -4,11 +4,11 @@
 // A confidence supposes that the paths are right, and that the rest is noise. If they're wrong, a
 // symbol can land squarely on another level, so the bits near it mustn't be trusted at all.
 
-import ./background { Background }
+import ./background { Background, Clearance }
 import ./block
 import ./constellation { Modulation }
 import ./erasure { Level }
-import ./layout { block_size, max_spacing }
+import ./layout { Spacing, block_size, max_spacing }
 import ./noise { Noise }
 import ./pair { Sample }
 import ./pilots { Track }
@@ -32,14 +32,12 @@ pub fn review(
 
   blocks = scatters.size
   first = readings.erased_pairs.size - blocks
-  calm = background.calm()
-  (still_noise, shown) = (calm.still_noise, calm.noise_beside(readings.modulation, track, blocks))
+  excuses = background.excuses(track, blocks)
+  (still_noise, shown) = (excuses.for_blur, excuses.for_straying)
   has_erasures = readings.erased_pairs[first..].any(pairs => pairs != 0)
 
-  // A cut inside a group of pilots looks like noise there, and mustn't count as its own excuse.
   // Doubt erases nothing, so that a packet keeps the run's best guess.
-  least_noise = min(shown, background.noise_without_outliers())
-  if may_hide_a_cut(scatters, readings.modulation, track, least_noise) {
+  if may_hide_a_cut(scatters, readings.modulation, track, excuses.for_doubt) {
     readings.distrust(first, first + blocks)
   }
 
@@ -49,8 +47,7 @@ pub fn review(
   if not is_suspect and not has_erasures { return }
 
   run_noise = max(shown, noise.of_straying(track))
-  astray =
-    astray_span(scatters, readings.modulation, run_noise, still_noise, background.most_noise(shown))
+  astray = astray_span(scatters, readings.modulation, run_noise, still_noise, excuses.most_hidden)
 
   // Paths that turn about a whole circle between pilots look steady, but blur most of the run.
   blurred = scatters.count(each => each.is_blurred() and each.noise > 4 * still_noise)
@@ -69,6 +66,23 @@ pub fn review(
       if quiet != 0 { readings.erase(first + at, quiet) }
     }
   }
+}
+
+// Noise alone gives estimates of the paths too, with about half of its own power, and loud noise
+// takes those over any fixed level. Are these estimates too close to the noise to tell them from
+// it? The pilots may have been lucky, so the noise of the run's data counts as well.
+pub inline fn is_drowned(
+  track: Track,
+  pilot_noise: Noise,
+  total_noise: Int,
+  blocks: Spacing,
+  clearance: Clearance,
+) -> Bool {
+  require 0 <= total_noise <= blocks * noise.max_noise
+
+  (start, end) = (noise.power_of(track.start), noise.power_of(track.end))
+  16 * min(start, end) < clearance * pilot_noise
+    or 8 * (start + end) * blocks < clearance * total_noise
 }
 
 // The pilots can't say whether a path grew or shrank smoothly or all at once. Once the change is
