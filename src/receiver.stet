@@ -14,8 +14,8 @@ import ./noise
 import ./pair { Paths, Sample }
 import ./pilots { Track }
 import ./readings { Readings, hides_erasures }
-import ./review { is_drowned, review }
-import ./scatter { Scatter }
+import ./review { Evidence, review }
+import ./scatter { Findings, Scatter }
 
 // What the receiver made of a frame. Bits are numbered from the lowest bit of the first byte, and
 // symbols in the order that they were sent, leaving out the pilots.
@@ -205,14 +205,14 @@ inline fn read_frame(
   claim result.has_marginal_pilots == heard.has_marginal_pilots(all_blocks)
   claim result.has_no_data == (all_blocks == 0)
 
-  var measured = Background(samples, modulation, spacing), scatters = [Scatter {}; max_spacing]
+  var background = Background(samples, modulation, spacing), scatters = [Scatter {}; max_spacing]
   var start = paths_at(samples, known_paths), rest = samples[group_size..], total_noise = i128(0)
   var group = 0
 
   // The runs fill in the rest of this.
   var quality = Quality {
     weakest_power: noise.power_of(start),
-    pilot_noise: measured.frame_noise,
+    pilot_noise: background.frame_noise,
     data_noise: 1,
     largest_move: 0,
     longest_run: 1,
@@ -244,7 +244,7 @@ inline fn read_frame(
     blocks = min(spacing, (rest.size - group_size) / block_size)
     end = paths_at(rest[blocks * block_size..], known_paths)
     track = Track { start, end }
-    pilot_noise = measured.run_noise(group)
+    pilot_noise = background.run_noise(group)
     run = Run {
       track,
       pairs: i32(blocks * block_pairs),
@@ -259,12 +259,17 @@ inline fn read_frame(
     spec earlier = readings
     found = read_run(edit readings, edit scatters[..blocks], run_samples, modulation, run)
     proof agreement_grows(earlier, readings, heard)
-    is_in_doubt = found.is_off_levels and known_paths is none
-    if is_in_doubt
-        and is_drowned(track, pilot_noise, found.total_noise, blocks, measured.clearance) {
-      readings.erase_blocks(first, first + blocks)
-    } else if found.is_off_levels or found.has_erasures {
-      review(edit readings, run_samples, scatters[..blocks], track, edit measured, usable_level)
+    if found.is_off_levels or found.has_erasures {
+      evidence = Evidence {
+        samples: run_samples,
+        scatters: scatters[..blocks],
+        found,
+        track,
+        are_paths_known: known_paths is not none,
+        pilot_noise,
+      }
+
+      review(edit readings, evidence, edit background, usable_level)
     }
 
     total_noise += found.total_noise
@@ -284,14 +289,6 @@ inline fn read_frame(
   }
 
   quality
-}
-
-// What a run's blocks showed, taken together.
-data Findings {
-  total_noise: Int = 0,
-  is_off_levels: Bool = false,
-  has_erasures: Bool = false,
-  is_unreadable: Bool = false,
 }
 
 // Adds a run's blocks, and notes their scatters.

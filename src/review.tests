@@ -1,3 +1,5 @@
+import ./pair { Paths }
+
 // With this strength, a miss of 1,000 is a hundredth of the way to a boundary.
 fn scatter_of(mean_miss: u32, worst_miss: u32) -> Scatter {
   Scatter {
@@ -10,11 +12,22 @@ fn scatter_of(mean_miss: u32, worst_miss: u32) -> Scatter {
 }
 
 // The block is its run's only one, so as much as this can be put down to noise that the pilots hid.
-const most_noise = 50_000
+const most_hidden = 50_000
 
-fn is_astray(mean_miss: u32, worst_miss: u32, run_noise: Noise, still_noise: Noise) -> Bool {
-  scatters = [scatter_of(mean_miss, worst_miss)]
-  astray_span(scatters, :qpsk, run_noise, still_noise, most_noise).end > 0
+const path = Sample { re: 900, im: 0 }
+
+const steady = Track {
+  start: Paths { first: path, second: path },
+  end: Paths { first: path, second: path },
+}
+
+fn span_of(scatter: Scatter, for_straying: Noise, for_blur: Noise) -> Span {
+  excuses = Excuses { for_straying, most_hidden, for_doubt: for_straying, for_blur }
+  astray_span([scatter], :qpsk, steady, excuses)
+}
+
+fn is_astray(mean_miss: u32, worst_miss: u32, for_straying: Noise, for_blur: Noise) -> Bool {
+  span_of(scatter_of(mean_miss, worst_miss), for_straying, for_blur).end > 0
 }
 
 test is_astray {
@@ -35,6 +48,6 @@ test is_astray {
 test "a block's one stray pair doesn't count toward the noise that would excuse it" {
   misses: [u32; 8] = [4000, 4000, 50_000, 4000, 4000, 4000, 4000, 4000]
   scatter = Scatter { ..scatter_of(9750, 50_000), misses }
-  expect astray_span([scatter], :qpsk, 4000, 4000, most_noise).end == 1
+  expect span_of(scatter, 4000, 4000).end == 1
   expect not is_astray(9750, 50_000, 4000, 4000)
 }

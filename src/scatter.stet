@@ -43,19 +43,23 @@ pub inline fn Scatter.is_unreadable(self) -> Bool {
   @worst_miss > 0 and 8 * Int(@mean_miss) > 3 * Int(@mean_strength)
 }
 
-// Would it take 16 times this much noise to cause the worst miss? This much does that to under one
-// pair in a million.
-pub inline fn Scatter.has_stray_pair(self, modulation: Modulation, expected: Noise) -> Bool {
-  quarter = Int(@worst_miss / 4)
-  quarter * quarter > expected * noise.squared_miss_of_one(modulation, @mean_strength)
+// Is the worst miss over so many times the miss that this much noise causes on average?
+pub inline fn Scatter.has_miss_over(
+  self,
+  modulation: Modulation,
+  usual: Noise,
+  times: u32,
+) -> Bool {
+  require times >= 2
+
+  share = Int(@worst_miss / times)
+  share * share > usual * noise.squared_miss_of_one(modulation, @mean_strength)
 }
 
-// Is the worst miss three times what this much noise causes on average, and wide enough that a pair
-// near it may be on the wrong levels? In BPSK and QPSK a wrong pair comes with wider misses, and
-// the smooth fades that have to get through cause up to about a third of the way to a boundary.
-pub inline fn Scatter.has_doubtful_pair(self, modulation: Modulation, expected: Noise) -> Bool {
-  (miss, third) = (Int(@worst_miss), Int(@worst_miss / 3))
-  percent = if modulation.top_level == 1 { 35 } else { 25 }
-  100 * miss > percent * @mean_strength
-    and third * third > expected * noise.squared_miss_of_one(modulation, @mean_strength)
+// What a run's blocks showed, taken together.
+pub data Findings {
+  total_noise: Int = 0,
+  is_off_levels: Bool = false,
+  has_erasures: Bool = false,
+  is_unreadable: Bool = false,
 }
