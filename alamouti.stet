@@ -6,6 +6,7 @@ pub module
 must not panic
 
 import ./src/advice
+import ./src/body { Plan }
 import ./src/budget
 import ./src/constellation
 import ./src/erasure
@@ -114,7 +115,8 @@ pub fn send_packet(
     }
   }
 
-  packet.send(message, packet.header_for(format, message.size, number), power_limit)
+  message_size = packet.to_message_size(message.size)
+  packet.send(message, Header { format, message_size, number }, power_limit)
 }
 
 // Returns how many instants it takes to send a message of this many bytes as a packet, with any
@@ -125,9 +127,9 @@ pub fn packet_length(format: Format, message_size: Size) -> Int fails TooLong {
     300 < result and 10 * result <= 16 * format.frame_size(message_size) + 5000
   }
 
-  described = packet.header_for(format, message_size)
-  proof budget.packet_is_short_enough(described)
-  header.length_of(described)
+  size = packet.to_message_size(message_size)
+  proof budget.packet_is_short_enough(format, size)
+  Plan(format, size).packet_length()
 }
 
 // Reads the packet that these samples start with. Any samples after its end are left alone. The

@@ -10,15 +10,14 @@ import ./alamouti {
   Format, PacketReception, Reception, Spacing, receive, receive_packet, send, send_packet,
 }
 import ./src/advice { Quality, advise }
+import ./src/body { Plan }
 import ./src/checksum
 import ./src/constellation {
   Modulation, PairBits, PowerLimit, to_margins, to_miss, to_symbols, unit_within,
 }
 import ./src/delivery { paths_seen }
 import ./src/erasure { Level, thresholds }
-import ./src/header {
-  Header, PacketNumber, body_format, body_seal, bytes_of, header_size, length_of, word_of,
-}
+import ./src/header { Header, PacketNumber, bytes_of, header_size, word_of }
 import ./src/heard { Heard }
 import ./src/layout { block_bytes, block_pairs, block_size, has_lane }
 import ./src/pair { Instant, Part, Paths, Sample, combine, spread, strength }

@@ -14,7 +14,7 @@ pub proof fn a_message_arrives_just_if_it_is_checked(
   require reception.header == header, samples.size >= length_of(header)
 
   spec heard = body_in(samples, header, level).best_guess
-  spec repaired = body_seal(header).repaired(heard) else heard
+  spec repaired = Plan.of(header).seal.repaired(heard) else heard
 
   claim if is_checked(heard, header) {
     has_arrived(reception, heard[..header.message_size], length_of(header))
@@ -111,7 +111,7 @@ pub proof fn a_packet_survives(message: [u8], format: Format, number: PacketNumb
   (head, body) = (word_of(header), sealed_body(message, header))
   both_frames_are_delivered(message, header, link)
   usable_paths_deliver(link, head, Format {})
-  usable_paths_deliver(link, body, body_format(header))
+  usable_paths_deliver(link, body, Plan.of(header).format)
   prove head_in(samples, link.level).best_guess == head
   prove receive_packet(samples, link.level).header == header
   prove body_in(samples, header, link.level).best_guess == body
@@ -205,7 +205,7 @@ proof fn both_frames_are_delivered(message: [u8], header: Header, link: Link) {
 
   spec samples = link.carry_packet(message, header.format, header.number)
   spec head = send(word_of(header), Format {}, link.power_limit)
-  spec body = send(sealed_body(message, header), body_format(header), link.power_limit)
+  spec body = send(sealed_body(message, header), Plan.of(header).format, link.power_limit)
 
   claim samples.size == length_of(header)
   claim samples[..204] == carry_steadily(head, link.gains)
@@ -216,10 +216,12 @@ fn Link.carry_packet(self, message: [u8], format: Format, number: PacketNumber) 
   carry_steadily(send_packet(message, format, @power_limit, number), @gains)
 }
 
+fn length_of(header: Header) -> Int { Plan.of(header).packet_length() }
+
 fn sealed_body(message: [u8], header: Header) -> List<u8> {
   require message.size == header.message_size
 
-  body_seal(header).close(message, bytes_of(header))
+  Plan.of(header).seal.close(message, bytes_of(header))
 }
 
 fn head_in(samples: [Sample], level: Level) -> Reception {
@@ -231,7 +233,12 @@ fn head_in(samples: [Sample], level: Level) -> Reception {
 fn body_in(samples: [Sample], header: Header, level: Level) -> Reception {
   require samples.size >= length_of(header)
 
-  receive(samples[204..length_of(header)], body_format(header), body_seal(header).size(), level)
+  receive(
+    samples[204..length_of(header)],
+    Plan.of(header).format,
+    Plan.of(header).seal.size(),
+    level,
+  )
 }
 
 spec fn has_arrived(reception: PacketReception, message: [u8], length: Int) -> Bool {

@@ -32,7 +32,7 @@ pub type Background {
 
   // A clean frame doesn't need this, so it's only measured when it's asked for.
   known_calm: Calm? = none,
-}
+} where mismatches.size == groups.count
 
 pub fn Background.new(samples: [Sample], modulation: Modulation, spacing: Spacing) -> Background {
   require samples.size >= group_size
@@ -111,12 +111,15 @@ fn most_shortfall(groups: Count) -> Shortfall { 1 + 32 / groups / groups }
 type Shortfall = Int where 1 <= it <= 33
 
 // A frame's groups of pilots, which start every `stride` instants.
-data Groups { samples: [Sample], stride: Size, count: Count } where samples.size >= group_size
+data Groups { samples: [Sample], stride: Size, count: Count }
+  where samples.size >= group_size and (count - 1) * stride <= samples.size + stride
 
 type Count = Size where it >= 1
 
 // The last run may be short, so the last group may come before its stride.
 inline fn Groups.at(self, index: Size) -> [Sample] {
+  require index < @count
+
   @samples[min(index * @stride, @samples.size - group_size)..][..group_size]
 }
 

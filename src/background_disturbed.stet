@@ -29,6 +29,8 @@ data Calm {
 }
 
 fn Calm.of(groups: Groups, mismatches: [Energy], modulation: Modulation) -> Calm {
+  require mismatches.size == groups.count
+
   var first = Turn {}, second = Turn {}, total = i128(0)
   for index, mismatch in mismatches {
     invariant first.groups == second.groups and first.groups <= index

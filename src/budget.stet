@@ -1,16 +1,19 @@
 // The lemmas that weigh a packet's parity against its length. None of this is compiled.
 
-import ./header { Header, body_format, body_seal, checked_blocks, length_of, repairable_runs }
-import ./layout { Spacing, block_bytes, block_count, block_size, group_size }
+import ./body { Plan, checked_blocks, repairable_runs }
+import ./header { Header, MessageSize }
+import ./layout { Format, Spacing, block_bytes, block_count, block_size, group_size }
 import ./reed_solomon { max_errors }
 
-pub proof fn packet_is_short_enough(header: Header) {
-  claim 10 * length_of(header) <= 16 * header.format.frame_size(header.message_size) + 5000
+pub proof fn packet_is_short_enough(format: Format, message_size: MessageSize) {
+  spec plan = Plan(format, message_size)
 
-  (blocks, spacing) = (checked_blocks(header), body_format(header).pilot_spacing)
-  plain = block_count(header.format.modulation, header.message_size)
-  all = block_count(header.format.modulation, body_seal(header).size())
-  blocks_are_few_enough(plain, blocks, spacing, repairable_runs(header), all)
+  claim 10 * plan.packet_length() <= 16 * format.frame_size(message_size) + 5000
+
+  (blocks, spacing) = (checked_blocks(format.modulation, message_size), plan.format.pilot_spacing)
+  plain = block_count(format.modulation, message_size)
+  all = block_count(format.modulation, plan.seal.size())
+  blocks_are_few_enough(plain, blocks, spacing, repairable_runs(blocks, spacing), all)
 }
 
 proof fn blocks_are_few_enough(plain: Size, blocks: Int, spacing: Spacing, runs: Int, all: Int) {
@@ -25,18 +28,19 @@ proof fn blocks_are_few_enough(plain: Size, blocks: Int, spacing: Spacing, runs:
 // body's runs that one gap touches, and says that all from one to the other can be repaired. A jump
 // touches no more than a short gap does.
 pub proof fn parity_covers_any_gap(header: Header, start: Int, gap: Int, first: Int, last: Int) {
-  spec spacing = body_format(header).pilot_spacing
+  spec plan = Plan.of(header)
+  spec spacing = plan.format.pilot_spacing
   spec stride = spacing * block_size + group_size
 
-  require gap <= 20 or 10 * gap <= length_of(header)
+  require gap <= 20 or 10 * gap <= plan.packet_length()
   require start < (first + 1) * stride + group_size, last * stride < start + gap
 
   claim (last - first + 1) * spacing * block_bytes(header.format.modulation)
-    <= max_errors * body_seal(header).words
+    <= max_errors * plan.seal.words
 
-  (blocks, runs) = (checked_blocks(header), repairable_runs(header))
-  all = block_count(header.format.modulation, body_seal(header).size())
-  runs_are_enough(blocks, spacing, runs, all, gap, last - first + 1)
+  blocks = checked_blocks(header.format.modulation, header.message_size)
+  all = block_count(header.format.modulation, plan.seal.size())
+  runs_are_enough(blocks, spacing, repairable_runs(blocks, spacing), all, gap, last - first + 1)
 }
 
 proof fn runs_are_enough(

@@ -1,11 +1,15 @@
-// Sends and receives packets, each of which is a header's frame and then a body's.
+// Sends and receives packets.
+//
+// A packet is two plain frames, back to back. The first carries the header in the sturdiest format,
+// and the second is the body, which carries the message, sealed with the header as its label.
 
 import ./advice { advise, joined, sturdiest }
+import ./body { Plan }
 import ./constellation { PowerLimit }
 import ./erasure { Level }
 import ./header {
-  Header, MessageSize, PacketNumber, body_format, body_seal, bytes_of, length_of, read_header,
-  word_of, header_format, header_length, header_size, max_message_size,
+  Header, MessageSize, bytes_of, header_format, header_length, header_size, max_message_size,
+  read_header, word_of,
 }
 import ./layout { Format }
 import ./pair { Instant, Sample }
@@ -21,16 +25,17 @@ TooLong is Shown {
   }
 }
 
-pub fn header_for(format: Format, size: Size, number: PacketNumber = 0) -> Header fails TooLong {
-  Header { format, message_size: MessageSize.of(size) else fail TooLong { size }, number }
+pub fn to_message_size(size: Size) -> MessageSize fails TooLong {
+  MessageSize.of(size) else fail TooLong { size }
 }
 
 pub fn send(message: [u8], header: Header, power_limit: PowerLimit) -> List<Instant> {
   require message.size == header.message_size
 
-  body = body_seal(header).close(message, bytes_of(header))
+  plan = Plan.of(header)
+  sealed = plan.seal.close(message, bytes_of(header))
   sender.send(word_of(header), header_format, power_limit)
-    + sender.send(body, body_format(header), power_limit)
+    + sender.send(sealed, plan.format, power_limit)
 }
 
 // Lengths are in instants, and count from the packet's first.
@@ -55,26 +60,27 @@ pub fn receive(samples: [Sample], usable_level: Level) -> PacketReception {
     return PacketReception { outcome: :cut_short(header_length) }
   }
 
-  head = read_frame(samples[..header_length], header_format, header_size, usable_level)
+  head = receive_part(samples[..header_length], header_format, header_size, usable_level)
   header = read_header(head.best_guess) else return PacketReception { outcome: :no_packet }
 
-  length = length_of(header)
+  plan = Plan.of(header)
+  length = plan.packet_length()
   if samples.size < length {
     return PacketReception { outcome: :cut_short(length), header }
   }
 
-  seal = body_seal(header)
-  body = read_frame(samples[header_length..length], body_format(header), seal.size(), usable_level)
+  body = receive_part(samples[header_length..length], plan.format, plan.seal.size(), usable_level)
 
   // The check decides, so this doesn't ask about erasures or a loss of track.
-  message = seal.open(body.best_guess, bytes_of(header))
+  message = plan.seal.open(body.best_guess, bytes_of(header))
     else return PacketReception { outcome: :damaged(length), header }
 
   quality = joined(head.quality, header_length, body.quality, length - header_length)
   PacketReception { outcome: :arrived(message, length), header, advice: advise(quality) }
 }
 
-fn read_frame(samples: [Sample], format: Format, size: Size, usable_level: Level) -> Reception {
+// Receives the header's frame or the body's, whose length is already known to be right.
+fn receive_part(samples: [Sample], format: Format, size: Size, usable_level: Level) -> Reception {
   require samples.size == format.frame_size(size)
 
   receiver.receive(samples, format, size, usable_level, none) catch _ { never }

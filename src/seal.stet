@@ -5,6 +5,8 @@
 // The check covers the content and a label, which both ends know and which isn't sent here. All
 // three parts are dealt out in turn to a number of Reed-Solomon words, so byte n belongs to word
 // n % words. That shares a stretch of damage evenly among them.
+//
+// A packet's body is sealed. Its header isn't, and read_header says why.
 
 import crc { crc32c }
 import xxh { xxh64 }
