@@ -7,19 +7,19 @@ must not panic
 
 import ./src/advice
 import ./src/body { Plan }
-import ./src/budget
 import ./src/constellation
 import ./src/erasure
 import ./src/header
-import ./src/heard { Heard }
 import ./src/layout
+import ./src/lemmas/budget
 import ./src/noise
 import ./src/packet
 import ./src/pair
 import ./src/readings { Readings }
 import ./src/receiver
 import ./src/sender
-import ./src/sent
+import ./src/spec/heard { Heard }
+import ./src/spec/sent
 
 pub type Sample = pair.Sample
 pub type Power = pair.Power

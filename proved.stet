@@ -11,21 +11,23 @@ import ./alamouti {
 }
 import ./src/advice { Quality, advise }
 import ./src/body { Plan }
-import ./src/checksum
 import ./src/constellation {
   Modulation, PairBits, PowerLimit, to_margins, to_miss, to_symbols, unit_within,
 }
-import ./src/delivery { paths_seen }
 import ./src/erasure { Level, thresholds }
 import ./src/header { Header, PacketNumber, bytes_of, header_size, word_of }
-import ./src/heard { Heard }
-import ./src/layout { block_bytes, block_pairs, block_size, has_lane }
+import ./src/layout { block_bytes, block_pairs, block_size }
+import ./src/lemmas/delivery { paths_seen }
+import ./src/lemmas/numbering
+import ./src/lemmas/placing
+import ./src/lemmas/recovery { is_close }
 import ./src/pair { Instant, Part, Paths, Sample, combine, spread, strength }
 import ./src/pilots { Track, Weight }
-import ./src/recovery { is_close }
 import ./src/scatter { is_on_levels }
 import ./src/sender { pilot_pair }
-import ./src/sent
+import ./src/spec/heard { Heard }
+import ./src/spec/places { block_start, has_lane }
+import ./src/spec/sent
 
 // Sends any message through steady paths with no noise. If either path is usable, as the receiver
 // is told it or estimates it, the whole message comes back, whatever the other path is.
@@ -78,7 +80,7 @@ pub proof fn a_message_survives(
         == (heard.verdict(byte / size, lane).margins[byte % size] > 0)
     }
 
-    layout.same_lanes_are_equal(reception.best_guess[byte], message[byte])
+    placing.same_lanes_are_equal(reception.best_guess[byte], message[byte])
   }
 }
 
@@ -156,8 +158,7 @@ pub proof fn a_faded_symbol_is_erased(
 ) {
   spec heard = Heard.of(samples, format, message_size, level, known_paths)
   spec (block, lane) = (symbol / block_size, symbol % block_size / 2)
-  spec (track, at) =
-    (heard.track(block), layout.block_start(format.pilot_spacing, block) + 2 * lane)
+  spec (track, at) = (heard.track(block), block_start(format.pilot_spacing, block) + 2 * lane)
   spec nothing = Sample { re: 0, im: 0 }
 
   require samples.size == format.frame_size(message_size), 0 <= symbol < heard.blocks * block_size

@@ -33,7 +33,7 @@ pub proof fn a_body_passes_under_one_number(bytes: [u8], header: Header, other: 
 
   of_message = crc32c(0, xxh64(bytes[..header.message_size]).be_bytes())
   (own, others) = (bytes_of(header), bytes_of(Header { ..header, number: other }))
-  checksum.last_two_bytes_show(of_message, own, others)
+  numbering.last_two_bytes_show(of_message, own, others)
 }
 
 // Takes any samples at all, and covers the cases that the law above leaves out.
@@ -139,7 +139,7 @@ pub proof fn a_packet_on_weak_paths_is_not_heard(
   heard = link.deliver(head, Format {})
   prove every at in 0..head.size { heard.best_guess[at] == 0 } by {
     prove every lane in 0..block_pairs { heard.is_bit_erased(8 * at + lane) }
-    layout.some_lane_is_set(heard.best_guess[at])
+    placing.some_lane_is_set(heard.best_guess[at])
   }
 }
 

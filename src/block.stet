@@ -2,12 +2,13 @@
 
 import ./constellation { Margin, Modulation, max_pair_bits, to_margins, to_miss }
 import ./erasure { Level, Thresholds, is_quiet }
-import ./heard { Verdict, judge, paths_along }
-import ./layout { block_bytes, block_pairs, block_size, has_lane }
+import ./layout { block_bytes, block_pairs, block_size }
 import ./noise { Noise, Scale }
 import ./pair { Sample, Strength, combine, strength }
 import ./pilots { Track, weight_of }
 import ./scatter { Scatter, is_on_levels }
+import ./spec/heard { Verdict, judge, paths_along }
+import ./spec/places { has_lane }
 
 // Only the first block_bytes(modulation) bytes are used, with eight confidences for each.
 pub data Block {
@@ -165,6 +166,7 @@ inline fn Lanes.scatter(self, modulation: Modulation) -> Scatter {
 inline fn Lanes.pack(self, modulation: Modulation, scale: Scale, scattered: Scatter) -> Block {
   claim result.hides_erasures(modulation) and result.scatter == scattered
   claim every lane in 0..block_pairs { has_lane(result.erased_pairs, lane) == (@erased[lane] > 0) }
+
   claim if every lane in 0..block_pairs { @erased[lane] <= 0 } { result.erased_pairs == 0 }
   claim every at in 0..block_bytes(modulation) {
     every lane in 0..block_pairs {

@@ -2,8 +2,9 @@
 
 import ./block { Block }
 import ./constellation { Modulation }
-import ./heard { Heard, Verdict }
-import ./layout { block_bytes, block_count, block_pairs, has_lane }
+import ./layout { block_bytes, block_count, block_pairs }
+import ./spec/heard { Heard, Verdict }
+import ./spec/places { has_lane }
 
 pub type Readings {
   pub readonly modulation: Modulation,

@@ -5,17 +5,19 @@ import ./background { Background }
 import ./block { Run }
 import ./constellation { Modulation }
 import ./erasure { Level }
-import ./heard { Heard }
 import ./layout {
-  Format, Spacing, block_bytes, block_count, block_pairs, block_size, block_start, frame_length,
-  group_size, has_lane, max_spacing,
+  Format, Spacing, block_bytes, block_count, block_pairs, block_size, group_size, max_spacing,
 }
+import ./lemmas/placing
+import ./lemmas/reading
 import ./noise
 import ./pair { Paths, Sample }
 import ./pilots { Track }
 import ./readings { Readings, hides_erasures }
 import ./review { Evidence, review }
 import ./scatter { Findings, Scatter }
+import ./spec/heard { Heard }
+import ./spec/places { frame_length, has_lane }
 
 // What the receiver made of a frame. Bits are numbered from the lowest bit of the first byte, and
 // symbols in the order that they were sent, leaving out the pilots.
@@ -254,11 +256,11 @@ inline fn read_frame(
 
     (first, run_samples) = (readings.erased_pairs.size, rest[..blocks * block_size])
     prove blocks == min(spacing, all_blocks - first)
-    proof layout.run_is_placed(spacing, all_blocks, first)
-    proof run_is_heard(heard, first, run, run_samples)
+    proof placing.run_is_placed(spacing, all_blocks, first)
+    proof reading.run_is_heard(heard, first, run, run_samples)
     spec earlier = readings
     found = read_run(edit readings, edit scatters[..blocks], run_samples, modulation, run)
-    proof agreement_grows(earlier, readings, heard)
+    proof reading.agreement_grows(earlier, readings, heard)
     if found.is_off_levels or found.has_erasures {
       evidence = Evidence {
         samples: run_samples,
@@ -358,36 +360,4 @@ inline fn paths_at(samples: [Sample], known_paths: Paths?) -> Paths {
   require samples.size >= group_size
 
   known_paths else pilots.estimate(samples[..group_size])
-}
-
-proof fn run_is_heard(heard: Heard, first: Int, run: Run, samples: [Sample]) {
-  spec (start, length) =
-    (frame_length(heard.spacing, first), min(heard.spacing, heard.blocks - first))
-  spec end = start + length * block_size
-
-  require 0 <= first < heard.blocks, first % heard.spacing == 0
-  require end <= heard.samples.size,
-    samples == heard.samples[start..end],
-    run.pairs == length * block_pairs
-  require run.track == Track { start: heard.paths_at(start - group_size), end: heard.paths_at(end) }
-  require run.thresholds == erasure.thresholds(heard.level, heard.modulation, run.track)
-
-  claim every block in first..first + length {
-    every lane in 0..block_pairs {
-      run.verdict_in(samples, heard.modulation, block - first, lane) == heard.verdict(block, lane)
-    }
-  }
-
-  layout.run_is_placed(heard.spacing, heard.blocks, first)
-}
-
-proof fn agreement_grows(earlier: Readings, later: Readings, heard: Heard) {
-  require earlier.agrees_with(heard), earlier.modulation == later.modulation
-  require earlier.erased_pairs.is_prefix_of(later.erased_pairs),
-    earlier.bytes.is_prefix_of(later.bytes)
-  require every block in earlier.erased_pairs.size..later.erased_pairs.size {
-    every lane in 0..block_pairs { later.follows(block, lane, heard.verdict(block, lane)) }
-  }
-
-  claim later.agrees_with(heard)
 }

@@ -10,7 +10,7 @@
 
 import crc { crc32c }
 import xxh { xxh64 }
-import ./reed_solomon { Parity, add_to_parity, max_word_size, parity_size }
+import ./reed_solomon { add_to_parity, max_word_size, parity_size }
 
 pub const check_size = 4
 

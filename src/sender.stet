@@ -1,12 +1,10 @@
 // Turns a message into the frame that the two antennas send.
 
 import ./constellation { Modulation, PowerLimit, max_pair_bits, to_symbols, unit_within }
-import ./sent { bits_of, carries, has_block, has_pilots, is_frame_of }
-import ./layout {
-  Format, Spacing, block_bytes, block_count, block_pairs, block_size, block_start, group_before,
-  group_size,
-}
+import ./layout { Format, Spacing, block_bytes, block_count, block_pairs, block_size, group_size }
 import ./pair { Instant, Part, Sample, Symbol, max_part, spread }
+import ./spec/places { block_start, group_before }
+import ./spec/sent { bits_of, carries, has_block, has_pilots, is_frame_of }
 
 pub simd fn send(message: [u8], format: Format, power_limit: PowerLimit) -> List<Instant> {
   claim every instant in result {

@@ -1,4 +1,4 @@
-// The lemmas that show that a packet's number always changes its check. None of this is compiled.
+// The lemmas that show that a packet's number always changes its check.
 
 import crc { Crc, crc32c }
 

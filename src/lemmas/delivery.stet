@@ -1,19 +1,17 @@
-// The lemmas that take the laws in proved.stet from one pair to a whole frame. None of this is
-// compiled.
+// The lemmas that take the laws in proved.stet from one pair to a whole frame.
 
-import ../air { Gains }
-import ./constellation { Modulation, PowerLimit, unit_within }
-import ./erasure { Level }
-import ./heard { Heard }
-import ./layout {
-  Format, block_bytes, block_count, block_pairs, block_start, group_after, group_before, group_size,
-  run_length,
-}
-import ./pair { Instant, Paths, Sample }
-import ./pilots { Track }
+import ../../air { Gains }
+import ../constellation { Modulation, PowerLimit, unit_within }
+import ../erasure { Level }
+import ../layout { Format, block_bytes, block_count, block_pairs }
+import ../pair { Instant, Paths, Sample }
+import ../pilots { Track }
+import ../sender { pilot_pair }
+import ../spec/heard { Heard }
+import ../spec/places { block_start, group_after, run_length }
+import ../spec/sent { bits_of, has_block, has_pilots, is_frame_of, sent_pair }
+import ./placing
 import ./recovery { is_close }
-import ./sender { pilot_pair }
-import ./sent { bits_of, has_block, has_pilots, is_frame_of, sent_pair }
 
 // What a receiver takes steady paths to be, if it's told them or if it has to estimate them.
 pub spec fn paths_seen(
@@ -65,9 +63,9 @@ pub proof fn pair_is_heard(
   // The pilots after a run are either the frame's last, or those before the next run.
   first = block - block % spacing
   next = first + run_length(spacing, heard.blocks, block)
-  layout.run_is_placed(spacing, heard.blocks, first)
+  placing.run_is_placed(spacing, heard.blocks, first)
   prove has_block(frame, message, modulation, spacing, unit, block)
-  if next < heard.blocks { layout.run_is_placed(spacing, heard.blocks, next) }
+  if next < heard.blocks { placing.run_is_placed(spacing, heard.blocks, next) }
 
   prove has_pilots(frame, group_after(spacing, heard.blocks, block), modulation, unit)
   prove heard.paths_at(group_after(spacing, heard.blocks, block)) == paths

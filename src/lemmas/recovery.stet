@@ -1,16 +1,14 @@
-// The lemmas behind a_pair_survives, in proved.stet. None of this is compiled.
+// The lemmas behind a_pair_survives, in proved.stet.
 //
 // Alamouti's algebra is exact, so the work is in bounding the roundings. They move each sample by a
 // few units, and a usable path is long enough that this can't carry a level across its boundary.
 
-import ../air { Gains, unity }
-import ./constellation { Axis, Modulation, PairBits, level, miss, to_margins, to_miss, to_symbols }
-import ./erasure { Level, min_level, thresholds }
-import ./pair {
-  Combined, Part, Paths, Sample, Strength, Symbol, combine, max_part, spread, strength,
-}
-import ./pilots { Track }
-import ./scatter { is_on_levels }
+import ../../air { Gains, unity }
+import ../constellation { Axis, Modulation, PairBits, level, miss, to_margins, to_miss, to_symbols }
+import ../erasure { Level, min_level, thresholds }
+import ../pair { Combined, Part, Paths, Sample, Strength, combine, max_part, spread, strength }
+import ../pilots { Track }
+import ../scatter { is_on_levels }
 
 // Four numbers that go together: a pair's levels, or the parts of two samples or of two paths.
 pub spec data Four { a: Int, b: Int, c: Int, d: Int }

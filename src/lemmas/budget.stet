@@ -1,9 +1,9 @@
-// The lemmas that weigh a packet's parity against its length. None of this is compiled.
+// The lemmas that weigh a packet's parity against its length.
 
-import ./body { Plan, checked_blocks, repairable_runs }
-import ./header { Header, MessageSize }
-import ./layout { Format, Spacing, block_bytes, block_count, block_size, group_size }
-import ./reed_solomon { max_errors }
+import ../body { Plan, checked_blocks, repairable_runs }
+import ../header { Header, MessageSize }
+import ../layout { Format, Spacing, block_bytes, block_count, block_size, group_size }
+import ../reed_solomon { max_errors }
 
 pub proof fn packet_is_short_enough(format: Format, message_size: MessageSize) {
   spec plan = Plan(format, message_size)

@@ -1,15 +1,12 @@
-// What a frame's samples say about each of its pairs, in the words of the receiver's claims. None
-// of this is compiled.
+// What a frame's samples say about each of its pairs, in the words of the receiver's claims.
 
-import ./constellation { Margins, Modulation, to_margins, to_miss }
-import ./erasure { Level, Thresholds, is_marginal, thresholds }
-import ./layout {
-  Format, Spacing, block_count, block_pairs, block_start, group_after, group_before, group_size,
-  run_length,
-}
-import ./pair { Paths, Sample, combine, strength }
-import ./pilots { Track, weight_of }
-import ./scatter { is_on_levels }
+import ../constellation { Margins, Modulation, to_margins, to_miss }
+import ../erasure { Level, Thresholds, is_marginal, thresholds }
+import ../layout { Format, Spacing, block_count, block_pairs }
+import ../pair { Paths, Sample, combine, strength }
+import ../pilots { Track, weight_of }
+import ../scatter { is_on_levels }
+import ./places { block_start, group_after, group_before, run_length }
 
 // What one pair says, before the rest of its run is taken into account.
 pub spec data Verdict { is_lost: Bool, is_on_levels: Bool, margins: Margins }

@@ -1,12 +1,10 @@
-// What a frame has to hold, in the words of the sender's claims. None of this is compiled.
+// What a frame has to hold, in the words of the sender's claims.
 
-import ./constellation { Modulation, PairBits, max_pair_bits, to_symbols }
-import ./layout {
-  Format, Spacing, block_bytes, block_count, block_pairs, block_size, block_start, group_before,
-  group_size, has_lane,
-}
-import ./pair { Instant, Part, max_part, spread }
-import ./sender { pilot_pair }
+import ../constellation { Modulation, PairBits, max_pair_bits, to_symbols }
+import ../layout { Format, Spacing, block_bytes, block_count, block_pairs, block_size, group_size }
+import ../pair { Instant, Part, max_part, spread }
+import ../sender { pilot_pair }
+import ./places { block_start, group_before, has_lane }
 
 // The frame has each block of the message in its place, with pilots before each run and at the end.
 pub spec fn is_frame_of(frame: [Instant], message: [u8], format: Format, unit: Part) -> Bool {
