@@ -201,7 +201,7 @@ On any link, whatever the samples are:
 
 ### Packets
 
-The laws are in proved_packets.stet, src/lemmas/budget.stet, src/seal.stet and alamouti.stet.
+The laws are in proved_packets.stet, src/seal.stet and alamouti.stet.
 
 On a steady link:
 

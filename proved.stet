@@ -1,33 +1,35 @@
-// The package's laws, each stated on the functions that the sender and the receiver really call.
-// This file is only here for its proofs, so users can't import it.
+// The laws that users rely on, each stated on the functions that they really call. This file has
+// those about plain frames, and its part has those about packets. Users can't import it.
+//
+// The terms that the laws use are in src/spec, and the lemmas that serve them are in src/lemmas.
 
 part proved_packets
 
 import crc { crc32c }
 import xxh { xxh64 }
 import ./air { Gains }
-import ./alamouti {
-  Format, PacketReception, Reception, Spacing, receive, receive_packet, send, send_packet,
-}
+import ./alamouti { Format, Spacing, receive, receive_packet, send }
 import ./src/advice { Quality, advise }
-import ./src/body { Plan }
-import ./src/constellation {
-  Modulation, PairBits, PowerLimit, to_margins, to_miss, to_symbols, unit_within,
-}
-import ./src/erasure { Level, thresholds }
-import ./src/header { Header, PacketNumber, bytes_of, header_size, word_of }
-import ./src/layout { block_bytes, block_pairs, block_size }
-import ./src/lemmas/delivery { paths_seen }
+import ./src/body { Plan, checked_blocks, repairable_runs }
+import ./src/constellation { Modulation, PowerLimit, unit_within }
+import ./src/erasure { Level }
+import ./src/header { Header, PacketNumber, bytes_of, word_of }
+import ./src/layout { block_bytes, block_count, block_pairs, block_size, group_size }
+import ./src/lemmas/budget
+import ./src/lemmas/delivery
+import ./src/lemmas/flights
 import ./src/lemmas/numbering
+import ./src/lemmas/pairs
 import ./src/lemmas/placing
-import ./src/lemmas/recovery { is_close }
-import ./src/pair { Instant, Part, Paths, Sample, combine, spread, strength }
-import ./src/pilots { Track, Weight }
-import ./src/scatter { is_on_levels }
-import ./src/sender { pilot_pair }
+import ./src/pair { Paths, Sample }
+import ./src/reed_solomon { max_errors }
 import ./src/spec/heard { Heard }
+import ./src/spec/packets { body_in, has_arrived, head_in, is_checked, length_of, sealed_body }
 import ./src/spec/places { block_start, has_lane }
 import ./src/spec/sent
+import ./src/spec/steady {
+  SteadyLink, are_both_marginal, are_both_weak, carry_steadily, paths_seen,
+}
 
 // Sends any message through steady paths with no noise. If either path is usable, as the receiver
 // is told it or estimates it, the whole message comes back, whatever the other path is.
@@ -52,7 +54,11 @@ pub proof fn a_message_survives(
   modulation = format.modulation
   size = block_bytes(modulation)
   heard = Heard.of(samples, format, message.size, level, known_paths)
-  estimated_paths_are_close(unit_within(power_limit, modulation) * modulation.top_level, gains, 0)
+  pairs.estimated_paths_are_close(
+    unit_within(power_limit, modulation) * modulation.top_level,
+    gains,
+    0,
+  )
   prove every block in 0..heard.blocks {
     every lane in 0..block_pairs {
       heard.verdict(block, lane).is_clean() and every at in 0..size {
@@ -62,7 +68,7 @@ pub proof fn a_message_survives(
     }
   } by {
     delivery.pair_is_heard(frame, message, format, power_limit, gains, heard, block, lane)
-    a_pair_survives(
+    pairs.a_pair_survives(
       sent.bits_of(message, block * size, modulation, lane),
       modulation,
       power_limit,
@@ -124,7 +130,7 @@ pub proof fn a_message_on_weak_paths_is_erased(
   prove message.is_empty() or reception.is_symbol_erased(0)
 }
 
-// With no noise, estimating the paths only matters to the laws above if one is within 2 of the
+// With no noise, estimating the paths only changes whether one is usable if it's within 2 of the
 // level.
 pub proof fn estimates_agree_on_what_is_usable(
   modulation: Modulation,
@@ -139,7 +145,7 @@ pub proof fn estimates_agree_on_what_is_usable(
   claim if are_both_weak(truth, level - 2) { are_both_weak(estimated, level) }
 
   peak = unit_within(power_limit, modulation) * modulation.top_level
-  estimated_paths_are_close(peak, gains, 0)
+  pairs.estimated_paths_are_close(peak, gains, 0)
   delivery.neighbor_is_nearly_as_long(truth.first, estimated.first, level)
   delivery.neighbor_is_nearly_as_long(truth.second, estimated.second, level)
   delivery.neighbor_is_nearly_as_long(estimated.first, truth.first, level - 2)
@@ -181,7 +187,7 @@ pub proof fn a_faded_symbol_is_erased(
   }
 
   // The pair's own verdict is that it's lost, and receive erases every such pair.
-  weak_paths_erase(
+  pairs.weak_paths_erase(
     format.modulation,
     level,
     track,
@@ -256,7 +262,7 @@ pub proof fn following_the_advice_loses_no_frame(
   second: [u8],
   format: Format,
   third: [u8],
-  link: Link,
+  link: SteadyLink,
 ) {
   spec bpsk = Format { modulation: :bpsk, pilot_spacing: first_spacing }
 
@@ -265,166 +271,12 @@ pub proof fn following_the_advice_loses_no_frame(
 
   claim link.deliver(third, link.deliver(second, format).advice()).message() == third
 
-  if are_both_weak(link.paths(:bpsk), link.level) { only_usable_paths_deliver(link, first, bpsk) }
-  advised_paths_are_usable(link, second, format)
-  usable_paths_deliver(link, third, link.deliver(second, format).advice())
-}
-
-proof fn only_usable_paths_deliver(link: Link, message: [u8], format: Format) {
-  require not message.is_empty(), are_both_weak(link.paths(format.modulation), link.level)
-
-  claim link.deliver(message, format).message() is none
-
-  a_message_on_weak_paths_is_erased(
-    message,
-    format,
-    link.power_limit,
-    link.gains,
-    link.level,
-    link.known_paths(format.modulation),
-  )
-}
-
-proof fn usable_paths_deliver(link: Link, message: [u8], format: Format) {
-  require not are_both_weak(link.paths(format.modulation), link.level)
-
-  claim link.deliver(message, format).message() == message
-
-  a_message_survives(
-    message,
-    format,
-    link.power_limit,
-    link.gains,
-    link.level,
-    link.known_paths(format.modulation),
-  )
-}
-
-// BPSK and QPSK have the same pilots, and the others are only advised with room to spare.
-proof fn advised_paths_are_usable(link: Link, message: [u8], format: Format) {
-  require not are_both_weak(link.paths(:bpsk), link.level)
-
-  spec next = link.deliver(message, format).advice().modulation
-
-  claim not are_both_weak(link.paths(next), link.level)
-
-  frame = send(message, format, link.power_limit)
-  heard = Heard.of(
-    carry_steadily(frame, link.gains),
-    format,
-    message.size,
-    link.level,
-    link.known_paths(format.modulation),
-  )
-  delivery.start_is_heard(frame, message, format, link.power_limit, link.gains, heard)
-  if next.bits > 2 {
-    the_margin_covers_any_modulation(link, format.modulation, next)
+  if are_both_weak(link.paths(:bpsk), link.level) {
+    flights.only_usable_paths_deliver(link, first, bpsk)
   }
-}
 
-proof fn the_margin_covers_any_modulation(link: Link, shown: Modulation, next: Modulation) {
-  require not are_both_marginal(link.paths(shown), link.level)
-
-  claim not are_both_weak(link.paths(next), link.level)
-
-  (before, after) = (link.paths(shown), link.paths(next))
-  peaks = (
-    unit_within(link.power_limit, shown) * shown.top_level,
-    unit_within(link.power_limit, next) * next.top_level,
-  )
-  estimated_paths_are_close(peaks.0, link.gains, 0)
-  estimated_paths_are_close(peaks.1, link.gains, 0)
-  prove -6 <= peaks.0 - peaks.1 <= 6
-  delivery.close_paths_are_near(before, after, link.gains, peaks.0, peaks.1)
-  delivery.near_path_stays_usable(before.first, after.first, link.level)
-  delivery.near_path_stays_usable(before.second, after.second, link.level)
-}
-
-// Steady paths with no noise, and a receiver that's either told them or has to estimate them.
-pub data Link { gains: Gains, power_limit: PowerLimit, level: Level, are_paths_known: Bool }
-
-fn Link.known_paths(self, modulation: Modulation) -> Paths? {
-  if @are_paths_known { @gains.paths(modulation, @power_limit) } else { none }
-}
-
-spec fn Link.paths(self, modulation: Modulation) -> Paths {
-  paths_seen(@gains, modulation, @power_limit, @are_paths_known)
-}
-
-fn Link.deliver(self, message: [u8], format: Format) -> Reception {
-  samples = carry_steadily(send(message, format, @power_limit), @gains)
-  receive(samples, format, message.size, @level, @known_paths(format.modulation))
-}
-
-// Sends any pair through steady paths with no noise. If either path is usable, the pair isn't
-// erased and each bit comes back, whatever the other path is. The receiver's idea of the paths may
-// be off by a rounding, and the next two laws show that it's no worse than that.
-pub proof fn a_pair_survives(
-  bits: PairBits,
-  modulation: Modulation,
-  power_limit: PowerLimit,
-  gains: Gains,
-  paths: Paths,
-  level: Level,
-) {
-  spec unit = unit_within(power_limit, modulation)
-
-  require is_close(paths, gains, unit * modulation.top_level)
-  require not are_both_weak(paths, level)
-
-  spec symbols = to_symbols(modulation, unit, bits)
-  spec early = gains.arrival(spread(symbols.0, symbols.1).0)
-  spec late = gains.arrival(spread(symbols.0, symbols.1).1)
-  spec steady = Track { start: paths, end: paths }
-  spec margins = to_margins(modulation, combine(paths, early, late), strength(paths))
-
-  claim not thresholds(level, modulation, steady).erases(modulation, paths, early, late)
-  claim every at in 0..2 * modulation.bits { (margins[at] > 0) == bits[at] }
-  claim is_on_levels(
-    to_miss(modulation, combine(paths, early, late), strength(paths)),
-    strength(paths),
-  )
-
-  levels = recovery.levels_of(modulation, bits)
-  recovery.samples_fit(modulation, unit, bits, gains, paths, early, late)
-  recovery.usable_is_heard(modulation, level, levels, paths, early, late)
-  recovery.axes_land_near(modulation, levels, paths, early, late)
-  recovery.pair_is_on_levels(modulation, bits, paths, early, late)
-  recovery.near_gives_bits(modulation, bits, combine(paths, early, late), strength(paths))
-}
-
-pub proof fn known_paths_are_close(modulation: Modulation, power_limit: PowerLimit, gains: Gains) {
-  spec peak = unit_within(power_limit, modulation) * modulation.top_level
-
-  claim is_close(gains.paths(modulation, power_limit), gains, peak)
-}
-
-pub proof fn estimated_paths_are_close(peak: Part, gains: Gains, weight: Weight) {
-  spec early = gains.arrival(pilot_pair(peak).0)
-  spec late = gains.arrival(pilot_pair(peak).1)
-  spec paths = pilots.estimate([early, late, early, late])
-
-  claim is_close(paths, gains, peak)
-
-  // Steady paths stay as they are along a run.
-  claim Track { start: paths, end: paths }.at(weight) == paths
-}
-
-// A pair is erased if both paths are weak where it is, or at either end of its run, or if it's
-// silent.
-pub proof fn weak_paths_erase(
-  modulation: Modulation,
-  level: Level,
-  track: Track,
-  paths: Paths,
-  early: Sample,
-  late: Sample,
-) {
-  spec is_erased = thresholds(level, modulation, track).erases(modulation, paths, early, late)
-
-  claim if are_both_weak(paths, level) { is_erased }
-  claim if are_both_weak(track.start, level) or are_both_weak(track.end, level) { is_erased }
-  claim if early == Sample { re: 0, im: 0 } and late == early { is_erased }
+  flights.advised_paths_are_usable(link, second, format)
+  flights.usable_paths_deliver(link, third, link.deliver(second, format).advice())
 }
 
 // This starts from the measurements. That a worse link gives worse ones is only tested.
@@ -438,18 +290,4 @@ pub proof fn a_worse_signal_never_gets_more_bits(better: Quality, worse: Quality
   require worse.has_no_data or not better.has_no_data
 
   claim advise(worse).modulation.bits <= advise(better).modulation.bits
-}
-
-fn carry_steadily(frame: [Instant], gains: Gains) -> List<Sample> { air.carry(frame, _ => gains) }
-
-spec fn are_both_weak(paths: Paths, level: Int) -> Bool {
-  (h, k) = (paths.first, paths.second)
-  h.re * h.re + h.im * h.im < level * level and k.re * k.re + k.im * k.im < level * level
-}
-
-// Ten times each path's magnitude is under eleven times the level.
-spec fn are_both_marginal(paths: Paths, level: Int) -> Bool {
-  (h, k, least) = (paths.first, paths.second, 11 * level)
-  100 * (h.re * h.re + h.im * h.im) < least * least
-    and 100 * (k.re * k.re + k.im * k.im) < least * least
 }

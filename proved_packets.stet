@@ -1,4 +1,4 @@
-// The laws about packets.
+// The laws that users rely on, about packets.
 
 part of proved
 
@@ -25,18 +25,8 @@ pub proof fn a_message_arrives_just_if_it_is_checked(
   }
 }
 
-// Takes any bytes at all. A body that passes its check under one number fails it under every other.
-pub proof fn a_body_passes_under_one_number(bytes: [u8], header: Header, other: PacketNumber) {
-  require is_checked(bytes, header), other != header.number
-
-  claim not is_checked(bytes, Header { ..header, number: other })
-
-  of_message = crc32c(0, xxh64(bytes[..header.message_size]).be_bytes())
-  (own, others) = (bytes_of(header), bytes_of(Header { ..header, number: other }))
-  numbering.last_two_bytes_show(of_message, own, others)
-}
-
-// Takes any samples at all, and covers the cases that the law above leaves out.
+// Takes any samples at all. Until a header is read and its whole packet is there, the outcome is
+// cut short or no packet.
 pub proof fn nothing_arrives_without_a_whole_packet(samples: [Sample], level: Level) {
   spec reception = receive_packet(samples, level)
 
@@ -46,6 +36,17 @@ pub proof fn nothing_arrives_without_a_whole_packet(samples: [Sample], level: Le
     }
     none => reception.outcome == if samples.size < 204 { :cut_short(204) } else { :no_packet }
   }
+}
+
+// Takes any bytes at all. A body that passes its check under one number fails it under every other.
+pub proof fn a_body_passes_under_one_number(bytes: [u8], header: Header, other: PacketNumber) {
+  require is_checked(bytes, header), other != header.number
+
+  claim not is_checked(bytes, Header { ..header, number: other })
+
+  of_message = crc32c(0, xxh64(bytes[..header.message_size]).be_bytes())
+  (own, others) = (bytes_of(header), bytes_of(Header { ..header, number: other }))
+  numbering.last_two_bytes_show(of_message, own, others)
 }
 
 // Takes any samples that hold a whole packet, even a damaged one, and any others that start alike.
@@ -96,7 +97,12 @@ pub proof fn a_packets_advice_is_cautious(samples: [Sample], level: Level) {
 // Sends any packet through steady paths with no noise. If either path is usable, as the receiver
 // estimates it from the header's pilots and from the body's, the whole message arrives, with
 // its number.
-pub proof fn a_packet_survives(message: [u8], format: Format, number: PacketNumber, link: Link) {
+pub proof fn a_packet_survives(
+  message: [u8],
+  format: Format,
+  number: PacketNumber,
+  link: SteadyLink,
+) {
   require message.size <= 65_535, not link.are_paths_known
   require not are_both_weak(link.paths(:bpsk), link.level)
   require not are_both_weak(link.paths(format.modulation), link.level)
@@ -109,9 +115,9 @@ pub proof fn a_packet_survives(message: [u8], format: Format, number: PacketNumb
 
   header = Header { format, message_size: message.size, number }
   (head, body) = (word_of(header), sealed_body(message, header))
-  both_frames_are_delivered(message, header, link)
-  usable_paths_deliver(link, head, Format {})
-  usable_paths_deliver(link, body, Plan.of(header).format)
+  flights.both_frames_are_delivered(message, header, link)
+  flights.usable_paths_deliver(link, head, Format {})
+  flights.usable_paths_deliver(link, body, Plan.of(header).format)
   prove head_in(samples, link.level).best_guess == head
   prove receive_packet(samples, link.level).header == header
   prove body_in(samples, header, link.level).best_guess == body
@@ -123,7 +129,7 @@ pub proof fn a_packet_on_weak_paths_is_not_heard(
   message: [u8],
   format: Format,
   number: PacketNumber,
-  link: Link,
+  link: SteadyLink,
 ) {
   require message.size <= 65_535, not link.are_paths_known
   require are_both_weak(link.paths(:bpsk), link.level)
@@ -134,7 +140,7 @@ pub proof fn a_packet_on_weak_paths_is_not_heard(
 
   header = Header { format, message_size: message.size, number }
   head = word_of(header)
-  both_frames_are_delivered(message, header, link)
+  flights.both_frames_are_delivered(message, header, link)
   a_message_on_weak_paths_is_erased(head, Format {}, link.power_limit, link.gains, link.level, none)
   heard = link.deliver(head, Format {})
   prove every at in 0..head.size { heard.best_guess[at] == 0 } by {
@@ -155,7 +161,7 @@ pub proof fn following_the_advice_loses_no_packet(
   number: PacketNumber,
   third: [u8],
   third_number: PacketNumber,
-  link: Link,
+  link: SteadyLink,
 ) {
   require first.size <= 65_535, second.size <= 65_535, third.size <= 65_535
   require not link.are_paths_known
@@ -171,87 +177,32 @@ pub proof fn following_the_advice_loses_no_packet(
     a_packet_on_weak_paths_is_not_heard(first, first_format, first_number, link)
   }
 
-  paths_are_usable_as_a_packet_advises(second, format, number, link)
+  flights.paths_are_usable_as_a_packet_advises(second, format, number, link)
   a_packet_survives(third, advice, third_number, link)
 }
 
-proof fn paths_are_usable_as_a_packet_advises(
-  message: [u8],
-  format: Format,
-  number: PacketNumber,
-  link: Link,
-) {
-  require message.size <= 65_535, not link.are_paths_known
-  require not are_both_weak(link.paths(:bpsk), link.level)
+// A run is touched if any of its data is, or of the pilots at either end. This takes any two of the
+// body's runs that one gap touches, and says that all from one to the other can be repaired. A jump
+// touches no more than a short gap does.
+pub proof fn parity_covers_any_gap(header: Header, start: Int, gap: Int, first: Int, last: Int) {
+  spec plan = Plan.of(header)
+  spec spacing = plan.format.pilot_spacing
+  spec stride = spacing * block_size + group_size
 
-  spec samples = link.carry_packet(message, format, number)
-  spec next = receive_packet(samples, link.level).advice.modulation
+  require gap <= 20 or 10 * gap <= plan.packet_length()
+  require start < (first + 1) * stride + group_size, last * stride < start + gap
 
-  claim not are_both_weak(link.paths(next), link.level)
+  claim (last - first + 1) * spacing * block_bytes(header.format.modulation)
+    <= max_errors * plan.seal.words
 
-  header = Header { format, message_size: message.size, number }
-  head = word_of(header)
-  both_frames_are_delivered(message, header, link)
-  frame = send(head, Format {}, link.power_limit)
-  heard = Heard.of(carry_steadily(frame, link.gains), Format {}, head.size, link.level, none)
-  delivery.start_is_heard(frame, head, Format {}, link.power_limit, link.gains, heard)
-  a_packets_advice_is_cautious(samples, link.level)
-  if next.bits > 2 { the_margin_covers_any_modulation(link, :bpsk, next) }
-}
-
-// A packet's header and its body are each heard just as they would be alone.
-proof fn both_frames_are_delivered(message: [u8], header: Header, link: Link) {
-  require message.size == header.message_size
-
-  spec samples = link.carry_packet(message, header.format, header.number)
-  spec head = send(word_of(header), Format {}, link.power_limit)
-  spec body = send(sealed_body(message, header), Plan.of(header).format, link.power_limit)
-
-  claim samples.size == length_of(header)
-  claim samples[..204] == carry_steadily(head, link.gains)
-  claim samples[204..length_of(header)] == carry_steadily(body, link.gains)
-}
-
-fn Link.carry_packet(self, message: [u8], format: Format, number: PacketNumber) -> List<Sample> {
-  carry_steadily(send_packet(message, format, @power_limit, number), @gains)
-}
-
-fn length_of(header: Header) -> Int { Plan.of(header).packet_length() }
-
-fn sealed_body(message: [u8], header: Header) -> List<u8> {
-  require message.size == header.message_size
-
-  Plan.of(header).seal.close(message, bytes_of(header))
-}
-
-fn head_in(samples: [Sample], level: Level) -> Reception {
-  require samples.size >= 204
-
-  receive(samples[..204], Format {}, header_size, level)
-}
-
-fn body_in(samples: [Sample], header: Header, level: Level) -> Reception {
-  require samples.size >= length_of(header)
-
-  receive(
-    samples[204..length_of(header)],
-    Plan.of(header).format,
-    Plan.of(header).seal.size(),
-    level,
+  blocks = checked_blocks(header.format.modulation, header.message_size)
+  all = block_count(header.format.modulation, plan.seal.size())
+  budget.runs_are_enough(
+    blocks,
+    spacing,
+    repairable_runs(blocks, spacing),
+    all,
+    gap,
+    last - first + 1,
   )
-}
-
-spec fn has_arrived(reception: PacketReception, message: [u8], length: Int) -> Bool {
-  reception.outcome is :arrived(bytes, told) and bytes == message and told == length
-}
-
-// The message is followed by the CRC-32C of the hash of all of it, and then of its format, its size
-// and its number. A CRC of 0 is sent as 1.
-fn is_checked(bytes: [u8], header: Header) -> Bool {
-  (format, size, number) = (header.format, header.message_size, header.number)
-  format_byte = u8(32 * format.modulation.bits + format.pilot_spacing - 1)
-  label = [format_byte, u8(size / 256), u8(size % 256), u8(number / 256), u8(number % 256)]
-  if bytes.size < size { return false }
-  sum = crc32c(crc32c(0, xxh64(bytes[..size]).be_bytes()), label)
-  bytes.be32(size) == if sum == 0 { 1 } else { sum }
 }

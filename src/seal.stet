@@ -45,7 +45,7 @@ pub fn Seal.open(self, heard: [u8], label: [u8]) -> List<u8>? {
   if @passes_check(bytes, label) { copy bytes[..@content_size] } else { none }
 }
 
-pub fn Seal.passes_check(self, bytes: [u8], label: [u8]) -> Bool {
+fn Seal.passes_check(self, bytes: [u8], label: [u8]) -> Bool {
   require bytes.size == @size()
 
   bytes.load_be32(@content_size) == check_of(bytes[..@content_size], label)

@@ -1,9 +1,8 @@
 // The lemmas that weigh a packet's parity against its length.
 
 import ../body { Plan, checked_blocks, repairable_runs }
-import ../header { Header, MessageSize }
-import ../layout { Format, Spacing, block_bytes, block_count, block_size, group_size }
-import ../reed_solomon { max_errors }
+import ../header { MessageSize }
+import ../layout { Format, Spacing, block_count }
 
 pub proof fn packet_is_short_enough(format: Format, message_size: MessageSize) {
   spec plan = Plan(format, message_size)
@@ -24,26 +23,7 @@ proof fn blocks_are_few_enough(plain: Size, blocks: Int, spacing: Spacing, runs:
   claim 10 * (208 + 16 * all + 4 * all.ceil_div(spacing)) <= 16 * (16 * plain + 4) + 5000
 }
 
-// A run is touched if any of its data is, or of the pilots at either end. This takes any two of the
-// body's runs that one gap touches, and says that all from one to the other can be repaired. A jump
-// touches no more than a short gap does.
-pub proof fn parity_covers_any_gap(header: Header, start: Int, gap: Int, first: Int, last: Int) {
-  spec plan = Plan.of(header)
-  spec spacing = plan.format.pilot_spacing
-  spec stride = spacing * block_size + group_size
-
-  require gap <= 20 or 10 * gap <= plan.packet_length()
-  require start < (first + 1) * stride + group_size, last * stride < start + gap
-
-  claim (last - first + 1) * spacing * block_bytes(header.format.modulation)
-    <= max_errors * plan.seal.words
-
-  blocks = checked_blocks(header.format.modulation, header.message_size)
-  all = block_count(header.format.modulation, plan.seal.size())
-  runs_are_enough(blocks, spacing, repairable_runs(blocks, spacing), all, gap, last - first + 1)
-}
-
-proof fn runs_are_enough(
+pub proof fn runs_are_enough(
   blocks: Int,
   spacing: Spacing,
   runs: Int,

@@ -1,34 +1,17 @@
 // The lemmas that take the laws in proved.stet from one pair to a whole frame.
 
 import ../../air { Gains }
-import ../constellation { Modulation, PowerLimit, unit_within }
+import ../constellation { PowerLimit, unit_within }
 import ../erasure { Level }
 import ../layout { Format, block_bytes, block_count, block_pairs }
 import ../pair { Instant, Paths, Sample }
 import ../pilots { Track }
-import ../sender { pilot_pair }
 import ../spec/heard { Heard }
 import ../spec/places { block_start, group_after, run_length }
 import ../spec/sent { bits_of, has_block, has_pilots, is_frame_of, sent_pair }
+import ../spec/steady { paths_seen }
 import ./placing
 import ./recovery { is_close }
-
-// What a receiver takes steady paths to be, if it's told them or if it has to estimate them.
-pub spec fn paths_seen(
-  gains: Gains,
-  modulation: Modulation,
-  power_limit: PowerLimit,
-  are_known: Bool,
-) -> Paths {
-  if are_known { return gains.paths(modulation, power_limit) }
-  (early, late) = pilot_pair(unit_within(power_limit, modulation) * modulation.top_level)
-  pilots.estimate([
-    gains.arrival(early),
-    gains.arrival(late),
-    gains.arrival(early),
-    gains.arrival(late),
-  ])
-}
 
 // With steady paths and no noise, every pair is heard through the same paths, as it was sent.
 pub proof fn pair_is_heard(

@@ -1,4 +1,4 @@
-// The lemmas behind a_pair_survives, in proved.stet.
+// The lemmas behind a_pair_survives, in pairs.stet.
 //
 // Alamouti's algebra is exact, so the work is in bounding the roundings. They move each sample by a
 // few units, and a usable path is long enough that this can't carry a level across its boundary.
