@@ -1,11 +1,10 @@
 import alamouti {
-  Format, Header, Modulation, Outcome, PacketReception, Sample, max_power, packet_length,
-  receive_packet, send,
+  Format, Header, PacketReception, Sample, max_power, packet_length, receive_packet, send,
 }
 import random
-import ../air { Gain, Gains }
-import ./link { arrives, heard_packet, one_path, reading, silence, sturdiest }
-import ./plain_packet
+import ../../air { Gain, Gains }
+import ../helpers/links { arrives, heard_packet, one_path, reading, silence, sturdiest }
+import ../helpers/packet_model
 
 const qpsk_4 = Format { modulation: :qpsk, pilot_spacing: 4 }
 
@@ -100,7 +99,7 @@ test "the level decides whether a packet arrives, even an empty one" (format: Fo
 
 test "a header that passes its check but names no format is no packet" {
   bytes = [u8(32 * each(0, 3, 5, 7) + each(0, 31)), 0, 0, 0, 0]
-  frame = send(plain_packet.header_word(bytes), Format {}, max_power)
+  frame = send(packet_model.header_word(bytes), Format {}, max_power)
   expect receive_packet(air.carry(frame, _ => one_path)).outcome == :no_packet
 }
 

@@ -1,8 +1,8 @@
-import alamouti { Format, Level, Modulation, Paths, PowerLimit, Sample, max_power, receive, send }
+import alamouti { Format, Level, Modulation, PowerLimit, Sample, max_power, receive, send }
 import random
-import ../air { Gain, Gains }
-import ./link { one_path, reading, sturdiest }
-import ./plain
+import ../../air { Gain, Gains }
+import ../helpers/frame_model
+import ../helpers/links { reading, sturdiest }
 
 const both_clear = Gains { first: air.clear, second: air.clear }
 const both_blocked = Gains { first: air.blocked, second: air.blocked }
@@ -40,7 +40,8 @@ test "steady, known paths give either the whole message or none of it" (
   if is_usable(paths.first, level) or is_usable(paths.second, level) {
     expect reception.message() == message
   } else {
-    expect reception.erased_symbol_count() == plain.symbol_count(format.modulation, message.size)
+    expect reception.erased_symbol_count()
+      == frame_model.symbol_count(format.modulation, message.size)
   }
 }
 
@@ -144,10 +145,10 @@ test "a fade between two groups of pilots erases its own symbols and bits, and n
     is_lost = 10 <= symbol < 36
     expect reception.is_symbol_erased(symbol) == is_lost
     for bit in 0..format.modulation.bits {
-      at = plain.bit_position(format.modulation, symbol, bit)
+      at = frame_model.bit_position(format.modulation, symbol, bit)
       expect reception.is_bit_erased(at) == is_lost
       expect (reception.confidences[at] == 0) == is_lost
-      expect plain.bit_of(reception.best_guess, at) == not is_lost
+      expect frame_model.bit_of(reception.best_guess, at) == not is_lost
     }
   }
 }

@@ -3,9 +3,9 @@ import alamouti {
   receive_packet, send_packet,
 }
 import random
-import ../air { Gain, Gains }
-import ./link { arrives, heard_packet, one_path, reading, silence }
-import ./plain_packet
+import ../../air { Gain, Gains }
+import ../helpers/links { arrives, heard_packet, one_path, reading, silence }
+import ../helpers/packet_model
 
 const qpsk_4 = Format { modulation: :qpsk, pilot_spacing: 4 }
 const qam16_8 = Format { modulation: :qam16, pilot_spacing: 8 }
@@ -130,7 +130,7 @@ test "a packet that's silent from any instant on gives its own header, or none" 
 test "a silent body isn't taken for zeros, even if their CRC with its header is 0" {
   (zeros, format) = (List.filled(815, u8(0)), Format { modulation: :qam16, pilot_spacing: 2 })
   expect send_packet(zeros, format, max_power, 13_857)
-    == plain_packet.send(zeros, format, max_power, 13_857)
+    == packet_model.send(zeros, format, max_power, 13_857)
   var heard = heard_packet(zeros, format, number: 13_857)
   expect arrives_as(heard, zeros, 13_857)
   heard[204..].fill(silence)

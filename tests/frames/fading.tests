@@ -3,9 +3,9 @@
 import alamouti { Format, Modulation, Sample, Spacing, max_power, receive, send }
 import math { pi, tau }
 import random { Rng }
-import ../air { Gain, GainPart, Gains }
-import ./plain
-import ./trust { Tally, tally }
+import ../../air { Gain, GainPart, Gains }
+import ../helpers/frame_model
+import ../helpers/trust { Tally, tally }
 
 // Both paths fall to a third for the middle two of the run's four blocks. A path is half its gain.
 fn through_shallow_fade(message: [u8], format: Format, high: GainPart) -> List<Sample> {
@@ -26,10 +26,11 @@ test "a shallow fade under the level is erased, and the pairs that are too loud 
     is_quiet = pair.sum(sample => Int(sample.power())) < 9 * 128 * 128
     expect reception.is_symbol_erased(symbol) == (16 <= symbol < 48 or is_quiet)
     for bit in 0..format.modulation.bits {
-      at = plain.bit_position(format.modulation, symbol, bit)
+      at = frame_model.bit_position(format.modulation, symbol, bit)
       is_read = not reception.is_symbol_erased(symbol)
       expect reception.confidences[at] == if is_read { 255 } else { 0 }
-      expect plain.bit_of(reception.best_guess, at) == (is_read and plain.bit_of(message, at))
+      expect frame_model.bit_of(reception.best_guess, at)
+        == (is_read and frame_model.bit_of(message, at))
     }
   }
 }

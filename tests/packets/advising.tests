@@ -1,8 +1,8 @@
 import alamouti { Format, Modulation, Sample, max_power, receive_packet, send_packet }
 import math { tau }
 import random
-import ../air { Gain, Gains }
-import ./link { arrives, heard_packet, one_path, reading, silence, sturdiest }
+import ../../air { Gain, Gains }
+import ../helpers/links { arrives, heard_packet, one_path, reading, silence, sturdiest }
 
 test "at a low power limit, following the advice loses no packet on a barely usable path" {
   gains = Gains { first: air.blocked, second: air.clear }

@@ -1,9 +1,9 @@
-// A slow and obvious version of a packet's layout. It's written from the description in README.md,
+// A slow and obvious model of a packet's layout. It's written from the description in README.md,
 // and calls none of the package's code.
 
 import alamouti { Format, Instant }
 import xxh
-import ./plain
+import ./frame_model
 
 pub fn send(message: [u8], format: Format, power_limit: Int, number: Int = 0) -> List<Instant> {
   bits = format.modulation.bits
@@ -17,12 +17,12 @@ pub fn send(message: [u8], format: Format, power_limit: Int, number: Int = 0) ->
   runs = ((blocks + 4).ceil_div(spacing) + 22).ceil_div(8)
   words = (runs * spacing * bits).ceil_div(3)
 
-  body = plain.send(
+  body = frame_model.send(
     sealed(message, header, words),
     Format { ..format, pilot_spacing: spacing },
     power_limit,
   )
-  plain.send(header_word(header), Format {}, power_limit) + body
+  frame_model.send(header_word(header), Format {}, power_limit) + body
 }
 
 pub fn header_word(header: [u8]) -> List<u8> {
@@ -74,7 +74,7 @@ fn times(a: u8, b: u8) -> u8 {
 fn crc32c(bytes: [u8]) -> u32 {
   var register = u32.max_value()
   for at in 0..8 * bytes.size {
-    is_odd = (register & 1 == 1) != plain.bit_of(bytes, at)
+    is_odd = (register & 1 == 1) != frame_model.bit_of(bytes, at)
     register = (register >> 1) ^ (if is_odd { 0x82f6_3b78 } else { 0 })
   }
 

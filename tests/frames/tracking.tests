@@ -3,9 +3,9 @@
 import alamouti { Format, Modulation, Reception, Sample, max_power, receive, send }
 import math { pi, tau }
 import random { Rng }
-import ../air { Gain, Gains }
-import ./link { one_path }
-import ./plain
+import ../../air { Gain, Gains }
+import ../helpers/frame_model
+import ../helpers/links { one_path }
 
 const reading = "row 7 is dry"
 
@@ -60,7 +60,8 @@ test "a click in a block's data loses track of that block alone, and erases noth
   for bit in 0..96 {
     is_hit = 32 <= bit < 48
     expect reception.confidences[bit] == if is_hit { 0 } else { 255 }
-    expect is_hit or plain.bit_of(reception.best_guess, bit) == plain.bit_of(reading, bit)
+    expect is_hit
+      or frame_model.bit_of(reception.best_guess, bit) == frame_model.bit_of(reading, bit)
   }
 }
 
@@ -127,14 +128,14 @@ test "a message is withheld just when a symbol is erased or a whole block has no
   expect given > 100 and only_distrusted > 100
 }
 
-test "track is lost just where the plain version loses it, which is seldom a close call" {
+test "track is lost just where the model loses it, which is seldom a close call" {
   modulation = each(Modulation.all)
   var rng = random.new(27), lost = 0, kept = 0
   for _ in 0..200 {
     message = rng.bytes(1 + rng.below(32 * modulation.bits))
     format = Format { modulation, pilot_spacing: 1 + rng.below(8) }
     heard = through_upset(message, format, edit rng)
-    expected = plain.receive(heard, format, message.size, 128).has_lost_track else continue
+    expected = frame_model.receive(heard, format, message.size, 128).has_lost_track else continue
     expect receive(heard, format, message.size).has_lost_track == expected
     if expected { lost += 1 } else { kept += 1 }
   }

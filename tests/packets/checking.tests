@@ -3,7 +3,7 @@
 import alamouti { Format, receive_packet }
 import crc { Crc }
 import random { Rng }
-import ./link { arrives, heard_packet, silence }
+import ../helpers/links { arrives, heard_packet, silence }
 
 const qam16_8 = Format { modulation: :qam16, pilot_spacing: 8 }
 

@@ -1,8 +1,8 @@
 import alamouti { Format, Modulation, max_power, receive, send }
 import math { pi, tau }
 import random
-import ../air { Gain, Gains }
-import ./trust { Tally, tally }
+import ../../air { Gain, Gains }
+import ../helpers/trust { Tally, tally }
 
 const steady = Gains { first: Gain.polar(0.3, 1.0), second: Gain.polar(0.4, -2.0) }
 

@@ -1,6 +1,6 @@
 import alamouti { Format, Instant, Modulation, PowerLimit, Sample, max_power, send }
 import random
-import ./plain
+import ../helpers/frame_model
 
 fn instant(a: i16, b: i16, c: i16, d: i16) -> Instant {
   Instant { first: Sample { re: a, im: b }, second: Sample { re: c, im: d } }
@@ -19,9 +19,9 @@ test "a frame, worked by hand" {
 
 test "an empty message is one group of pilots" { expect send([], Format {}, max_power).size == 4 }
 
-test "send agrees with the plain version" (message: List<u8>, format: Format, limit: PowerLimit) {
+test "send agrees with the model" (message: List<u8>, format: Format, limit: PowerLimit) {
   frame = send(message, format, limit)
-  expect frame == plain.send(message, format, limit)
+  expect frame == frame_model.send(message, format, limit)
   expect frame.size == format.frame_size(message.size)
 }
 
@@ -33,7 +33,7 @@ test "sizes at the edges of a block and of a run" {
     for size in edge - 1..=edge + 1 {
       message = rng.bytes(size)
       frame = send(message, format, max_power)
-      expect frame == plain.send(message, format, max_power)
+      expect frame == frame_model.send(message, format, max_power)
       expect frame.size == format.frame_size(size)
     }
   }

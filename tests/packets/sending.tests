@@ -2,36 +2,36 @@ import alamouti {
   Format, Modulation, PacketNumber, PowerLimit, TooLong, max_power, packet_length, send_packet,
 }
 import random
-import ./plain_packet
+import ../helpers/packet_model
 
-test "a packet agrees with the plain version" (
+test "a packet agrees with the model" (
   message: List<u8>,
   format: Format,
   limit: PowerLimit,
   number: PacketNumber,
 ) {
   packet = send_packet(message, format, limit, number)
-  expect packet == plain_packet.send(message, format, limit, number)
+  expect packet == packet_model.send(message, format, limit, number)
   expect packet.size == packet_length(format, message.size)
 }
 
-test "longer packets agree with the plain version, at the sizes where their spacing grows" {
+test "longer packets agree with the model, at the sizes where their spacing grows" {
   format = Format { modulation: each(Modulation.all), pilot_spacing: each(1, 2, 32) }
   var rng = random.new(1)
   for blocks in [63, 143, 400] {
     for past_the_edge in [0, 1] {
       message = rng.bytes(2 * format.modulation.bits * blocks - 4 + past_the_edge)
       packet = send_packet(message, format, max_power)
-      expect packet == plain_packet.send(message, format, max_power)
+      expect packet == packet_model.send(message, format, max_power)
       expect packet.size == packet_length(format, message.size)
     }
   }
 }
 
-test "the longest packet agrees with the plain version" {
+test "the longest packet agrees with the model" {
   var rng = random.new(2)
   (message, format) = (rng.bytes(65_535), Format { modulation: :qam64, pilot_spacing: 32 })
-  expect send_packet(message, format, max_power) == plain_packet.send(message, format, max_power)
+  expect send_packet(message, format, max_power) == packet_model.send(message, format, max_power)
 }
 
 test "no instant of a packet is over the power limit" (message: List<u8>, format: Format) {

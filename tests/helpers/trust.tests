@@ -1,7 +1,7 @@
 // Counts how well a reception's confidences match what was sent.
 
 import alamouti { Format, Sample, receive }
-import ./plain
+import ./frame_model
 
 pub data Tally { wrong: Int = 0, foretold: F64 = 0.0, trusted: Int = 0, trusted_wrong: Int = 0 }
 
@@ -9,7 +9,7 @@ pub data Tally { wrong: Int = 0, foretold: F64 = 0.0, trusted: Int = 0, trusted_
 pub fn Tally.add(edit self, message: [u8], format: Format, heard: [Sample]) {
   reception = receive(heard, format, message.size)
   for at, confidence in reception.confidences {
-    is_wrong = plain.bit_of(reception.best_guess, at) != plain.bit_of(message, at)
+    is_wrong = frame_model.bit_of(reception.best_guess, at) != frame_model.bit_of(message, at)
     @wrong += Int(is_wrong)
     @foretold += 1.0 / (1.0 + (F64(confidence) / 8.0).exp())
     @trusted += Int(confidence >= 55)

@@ -3,9 +3,9 @@
 import alamouti { Format, Modulation, Reception, Sample, max_power, receive, send }
 import math { tau }
 import random { Rng }
-import ../air { Gain, Gains }
-import ./link { one_path, reading }
-import ./trust { tally }
+import ../../air { Gain, Gains }
+import ../helpers/links { one_path, reading }
+import ../helpers/trust { tally }
 
 // The first path has this gain until the cut, and the second keeps a gain of 0.25.
 fn through_cut(message: [u8], format: Format, first: Gain, cut: Int) -> List<Sample> {
@@ -51,11 +51,11 @@ test "no drawn cut gives a wrong message, at the strengths that are hardest to n
 
 // The second path keeps a gain of 0.1, and the first is `ratio` times that until it's cut off, or
 // once it comes back. The noise is a share of the way to a boundary on the second path alone.
-data Link { format: Format, blocks: Int, ratio: F64, noise: F64 }
+data CutLink { format: Format, blocks: Int, ratio: F64, noise: F64 }
 
 data Harm { wrong_messages: Int = 0, trusted_wrong_bits: Int = 0 }
 
-fn Link.harm_in(self, frames: Int, edit rng: Rng) -> Harm {
+fn CutLink.harm_in(self, frames: Int, edit rng: Rng) -> Harm {
   deviation = (@noise * 819.0 / F64(@format.modulation.top_level)).to_int_clamped(0, 819)
   var harm = Harm {}
   for _ in 0..frames {
@@ -85,7 +85,7 @@ test "with no noise, an antenna of any strength can be cut off or come back, and
   format = Format { modulation: each(Modulation.all), pilot_spacing }
   var rng = random.new(2)
   for ratio in ratios {
-    expect Link { format, blocks, ratio, noise: 0.0 }.harm_in(100, edit rng) == Harm {}
+    expect CutLink { format, blocks, ratio, noise: 0.0 }.harm_in(100, edit rng) == Harm {}
   }
 }
 
@@ -96,7 +96,7 @@ test "in noise, it seldom gives a wrong message at any strength, even in a short
   (noise, most) = each((0.05, 1), (0.1, 4), (0.15, 12))
   var rng = random.new(3)
   for ratio in ratios {
-    expect Link { format, blocks, ratio, noise }.harm_in(200, edit rng).wrong_messages <= most
+    expect CutLink { format, blocks, ratio, noise }.harm_in(200, edit rng).wrong_messages <= most
   }
 }
 

@@ -4,15 +4,15 @@
 import alamouti { Format, Level, Modulation, Paths, Sample, max_power, min_level, receive, send }
 import math { tau }
 import random { Rng }
-import ../air { Gain, Gains }
+import ../../air { Gain, Gains }
 
-data Outcome { format: Format, wrong_bits: Int }
+data Settled { format: Format, wrong_bits: Int }
 
 const frame_bytes = 800
 
 // Returns the last advice, and the wrong bits in the last four of twelve frames. The paths have a
 // magnitude of 4095 together, and turn by `speed` radians in each instant.
-fn settle(first_format: Format, deviation: u16, speed: F64) -> Outcome {
+fn settle(first_format: Format, deviation: u16, speed: F64) -> Settled {
   var format = first_format, wrong_bits = 0, rng = random.new(deviation)
   for round in 0..12 {
     message = rng.bytes(frame_bytes)
@@ -30,14 +30,14 @@ fn settle(first_format: Format, deviation: u16, speed: F64) -> Outcome {
     format = reception.advice()
   }
 
-  Outcome { format, wrong_bits }
+  Settled { format, wrong_bits }
 }
 
 test "steady paths settle on the widest spacing, and on as many bits as the noise allows" {
   (deviation, modulation) = each((u16(50), Modulation.qam64), (200, :qam16), (600, :qpsk))
-  outcome = settle(Format {}, deviation, 0.0)
-  expect outcome.format == Format { modulation, pilot_spacing: 32 }
-  expect outcome.wrong_bits == 0
+  settled = settle(Format {}, deviation, 0.0)
+  expect settled.format == Format { modulation, pilot_spacing: 32 }
+  expect settled.wrong_bits == 0
 }
 
 test "faster paths settle on closer pilots" {
@@ -49,13 +49,13 @@ test "faster paths settle on closer pilots" {
 test "following the advice gets under one bit in a thousand wrong" {
   deviation = u16(each(0, 110, 135, 280, 320, 800, 900, 1400))
   speed = each(0.0, 0.004, 0.03)
-  outcome = settle(Format { modulation: :qam64, pilot_spacing: 32 }, deviation, speed)
-  expect outcome.wrong_bits * 1000 < 4 * 8 * frame_bytes
+  settled = settle(Format { modulation: :qam64, pilot_spacing: 32 }, deviation, speed)
+  expect settled.wrong_bits * 1000 < 4 * 8 * frame_bytes
 }
 
 test "paths that turn one whole circle in each run don't fool it" {
-  outcome = settle(Format { modulation: :qpsk, pilot_spacing: 25 }, 100, tau / 404.0)
-  expect outcome.format.pilot_spacing <= 2 and outcome.wrong_bits == 0
+  settled = settle(Format { modulation: :qpsk, pilot_spacing: 25 }, 100, tau / 404.0)
+  expect settled.format.pilot_spacing <= 2 and settled.wrong_bits == 0
 }
 
 const reading = "row 7 is dry"
@@ -217,7 +217,7 @@ test "the measurements are of the frame's weakest pilots, its largest move and i
 
 // `turn` is how far the paths turn in each run, `second` scales the second path, and `dip` scales
 // both for the first block.
-data Link {
+data Conditions {
   gain: F64 = 0.5,
   deviation: u16 = 10,
   turn: F64 = 0.0,
@@ -226,7 +226,7 @@ data Link {
 }
 
 // A seed stands for one message and one pattern of noise, which the link only scales.
-fn advised_bits(link: Link, format: Format, runs: Int, seed: Int) -> Int {
+fn advised_bits(link: Conditions, format: Format, runs: Int, seed: Int) -> Int {
   var rng = random.new(seed)
   message = rng.bytes(2 * format.modulation.bits * format.pilot_spacing * runs)
   (apart, first_turns) = (tau * rng.float(), F64(rng.below(3) - 1))
@@ -245,7 +245,7 @@ fn advised_bits(link: Link, format: Format, runs: Int, seed: Int) -> Int {
 
 // The links go from best to worst, and the advice has to start at the most bits and come down to
 // one.
-fn expect_no_more_bits(links: [Link]) {
+fn expect_no_more_bits(links: [Conditions]) {
   format = Format { modulation: each(Modulation.all), pilot_spacing: each(1, 4, 32) }
   for seed in 0..6 {
     bits = links.map(link => advised_bits(link, format, 1 + seed % 3, seed))
@@ -255,23 +255,23 @@ fn expect_no_more_bits(links: [Link]) {
 }
 
 test "more noise never gets advice for more bits" {
-  expect_no_more_bits(List.filled_by(13, k => Link { deviation: u16(15 << k) }))
+  expect_no_more_bits(List.filled_by(13, k => Conditions { deviation: u16(15 << k) }))
 }
 
 test "weaker paths never get advice for more bits" {
-  expect_no_more_bits(List.filled_by(16, k => Link { gain: F64(0.7).powi(k), deviation: 40 }))
+  expect_no_more_bits(List.filled_by(16, k => Conditions { gain: F64(0.7).powi(k), deviation: 40 }))
 }
 
 test "hiding an antenna never gets advice for more bits" {
   (format, seed) = (Format { modulation: each(Modulation.all) }, each(0..3))
-  links = [1.0, 0.9, 0.3, 0.0].map(second => Link { second, deviation: 105 })
+  links = [1.0, 0.9, 0.3, 0.0].map(second => Conditions { second, deviation: 105 })
   expect links.map(link => advised_bits(link, format, 100, seed)) == [6, 6, 4, 4]
 }
 
 test "faster paths never get advice for more bits, even if they turn a whole circle in a run" {
-  expect_no_more_bits(List.filled_by(16, k => Link { turn: tau * F64(k) / 12.0 }))
+  expect_no_more_bits(List.filled_by(16, k => Conditions { turn: tau * F64(k) / 12.0 }))
 }
 
 test "a deeper fade between pilots never gets advice for more bits" {
-  expect_no_more_bits([1.0, 0.9, 0.7, 0.5, 0.25, 0.1, 0.0].map(dip => Link { dip }))
+  expect_no_more_bits([1.0, 0.9, 0.7, 0.5, 0.25, 0.1, 0.0].map(dip => Conditions { dip }))
 }

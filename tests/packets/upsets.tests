@@ -3,8 +3,8 @@
 import alamouti { Format, Modulation, Sample, max_power, receive, receive_packet, send }
 import math { tau }
 import random { Rng }
-import ../air { Gain, Gains }
-import ./link { arrives, heard_packet, sturdiest }
+import ../../air { Gain, Gains }
+import ../helpers/links { arrives, heard_packet, sturdiest }
 
 const qam16_8 = Format { modulation: :qam16, pilot_spacing: 8 }
 

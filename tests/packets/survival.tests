@@ -1,10 +1,10 @@
 // Sends packets through jumps, gaps and noise.
 
-import alamouti { Format, Modulation, Sample, max_power, receive_packet, send_packet }
+import alamouti { Format, Modulation, Sample, receive_packet }
 import math { tau }
 import random { Rng }
-import ../air { Gain, Gains }
-import ./link { arrives, heard_packet, one_path, reading, silence, sturdiest }
+import ../../air { Gain, Gains }
+import ../helpers/links { arrives, heard_packet, one_path, reading, silence, sturdiest }
 
 // Tries a jump from one pair of gains to the other, at every instant.
 fn survives_jumps(message: [u8], format: Format, before: Gains, after: Gains) -> Bool {

@@ -1,7 +1,7 @@
 // The link that the tests of packets use, unless they say otherwise.
 
 import alamouti { Format, Outcome, Sample, max_power, receive_packet, send_packet }
-import ../air { Gain, Gains }
+import ../../air { Gain, Gains }
 
 pub const reading = "row 7 is dry"
 pub const sturdiest = Format { modulation: :bpsk, pilot_spacing: 1 }

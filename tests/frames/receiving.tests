@@ -1,9 +1,9 @@
 import alamouti { Format, Modulation, Paths, Sample, WrongLength, max_power, receive, send }
 import codec
 import random
-import ../air { Gain, Gains }
-import ./link { one_path, reading, silence }
-import ./plain
+import ../../air { Gain, Gains }
+import ../helpers/frame_model
+import ../helpers/links { one_path, reading, silence }
 
 test "a message survives either antenna being blocked" (message: List<u8>, format: Format) {
   open = Gain.polar(0.3, 2.0)
@@ -68,9 +68,9 @@ test "a frame of the wrong length is refused" {
 // either way, and one of those can decide the erasures of a whole run.
 data Compared { bits: F64, erasures: F64 }
 
-fn compare_with_plain(heard: [Sample], format: Format, size: Size, level: Int) -> Compared {
+fn compare_with_model(heard: [Sample], format: Format, size: Size, level: Int) -> Compared {
   reception = receive(heard, format, size, level)
-  expected = plain.receive(heard, format, size, level)
+  expected = frame_model.receive(heard, format, size, level)
   verdicts = expected.verdicts
   expect expected.has_lost_track is none or expected.has_lost_track == reception.has_lost_track
   expect reception.symbol_count() == verdicts.size
@@ -82,9 +82,9 @@ fn compare_with_plain(heard: [Sample], format: Format, size: Size, level: Int) -
     digits = if is_erased { "0".repeat(format.modulation.bits) } else { verdict.bits else continue }
     compared += 1
     for bit, digit in digits.bytes {
-      at = plain.bit_position(format.modulation, symbol, bit)
+      at = frame_model.bit_position(format.modulation, symbol, bit)
       if at >= 8 * size { continue }
-      expect plain.bit_of(reception.best_guess, at) == (digit == '1')
+      expect frame_model.bit_of(reception.best_guess, at) == (digit == '1')
     }
   }
 
@@ -94,23 +94,19 @@ fn compare_with_plain(heard: [Sample], format: Format, size: Size, level: Int) -
   }
 }
 
-test "receive agrees with the plain version in noise and fading" (
-  format: Format,
-  seed: u32,
-  size: u8,
-) {
+test "receive agrees with the model in noise and fading" (format: Format, seed: u32, size: u8) {
   _ = compare_in_fading(format, seed, size)
 }
 
-test "receive agrees with the plain version where a group of pilots is barely usable" {
+test "receive agrees with the model where a group of pilots is barely usable" {
   expect compare_in_fading(Format { modulation: :qam16, pilot_spacing: 27 }, 49, 233) > 0.5
 }
 
-test "receive agrees with the plain version where a run is barely astray" {
+test "receive agrees with the model where a run is barely astray" {
   _ = compare_in_fading(Format { modulation: :qam64, pilot_spacing: 17 }, 1, 5)
 }
 
-test "the plain version is sure of nearly all of the erasures" {
+test "the model is sure of nearly all of the erasures" {
   modulation = each(Modulation.all)
   var total = 0.0
   for seed in 1..=16 {
@@ -131,7 +127,7 @@ fn compare_in_fading(format: Format, seed: u32, size: u8) -> F64 {
   })
 
   air.add_noise(edit heard, u16(rng.below(1000)), edit rng)
-  compared = compare_with_plain(heard, format, message.size, 3000)
+  compared = compare_with_model(heard, format, message.size, 3000)
   expect compared.bits > 0.5
   compared.erasures
 }
@@ -143,6 +139,6 @@ test "any samples at all can be received" (format: Format, size: u8, seed: u32, 
     Sample { re: parts[rng.below(6)], im: parts[rng.below(6)] }
   })
 
-  _ = compare_with_plain(heard, format, size, 128)
+  _ = compare_with_model(heard, format, size, 128)
   expect receive(heard, format, size, known_paths: known).best_guess.size == size
 }

@@ -1,13 +1,13 @@
-// A slow and obvious version of the frame format, in floating point. It's written from the
+// A slow and obvious model of both ends of a plain frame, in floating point. It's written from the
 // description in README.md and NOTES.md, and calls none of the package's code.
 
 import alamouti { Format, Instant, Modulation, Sample }
 import math { pi }
 
-pub data Complex { re: F64, im: F64 }
+data Complex { re: F64, im: F64 }
 
-pub fn Complex.conj(self) -> Complex { Complex { re: @re, im: -@im } }
-pub fn Complex.scaled(self, by: F64) -> Complex { Complex { re: @re * by, im: @im * by } }
+fn Complex.conj(self) -> Complex { Complex { re: @re, im: -@im } }
+fn Complex.scaled(self, by: F64) -> Complex { Complex { re: @re * by, im: @im * by } }
 
 fn to_sample(value: Complex) -> Sample {
   Sample {
@@ -17,7 +17,7 @@ fn to_sample(value: Complex) -> Sample {
 }
 
 // The bits of each level of an axis, from the lowest level to the highest.
-pub fn gray_codes(modulation: Modulation) -> List<Text> {
+fn gray_codes(modulation: Modulation) -> List<Text> {
   match modulation {
     :bpsk | :qpsk => ["0", "1"]
     :qam16 => ["00", "01", "11", "10"]
@@ -112,7 +112,7 @@ pub fn receive(samples: [Sample], format: Format, size: Int, usable_level: Int) 
   mismatches = starts.map(at => mismatch_at(heard, at))
   limit = 16.0 * (mismatches.sorted()[(starts.size - 1) / 2] + 8.0)
   usual = mismatches.filter(each => each <= limit)
-  link = Link {
+  receiver = Receiver {
     modulation: format.modulation,
     top,
     level: F64(usable_level),
@@ -123,10 +123,10 @@ pub fn receive(samples: [Sample], format: Format, size: Int, usable_level: Int) 
     groups,
   }
 
-  untouched = Link { ..link, noise: link.usual_noise }
+  untouched = Receiver { ..receiver, noise: receiver.usual_noise }
   runs = List.filled_by(starts.size - 1, at => {
     is_touched = max(mismatches[at], mismatches[at + 1]) > limit
-    (if is_touched { link } else { untouched }).read_run(heard[starts[at]..starts[at + 1] + 4])
+    (if is_touched { receiver } else { untouched }).read_run(heard[starts[at]..starts[at + 1] + 4])
   })
 
   Reading {
@@ -176,7 +176,8 @@ fn turning_of(heard: [Complex], starts: [Int], path: Int) -> F64 {
   4.0 * along * along / max(power, 1.0)
 }
 
-data Link {
+// What the model knows of the whole frame, as it reads each run.
+data Receiver {
   modulation: Modulation,
   top: F64,
   level: F64,
@@ -196,7 +197,7 @@ data Run { start: [Complex; 2], end: [Complex; 2], pairs: List<Pair> }
 const slack = 12.0
 
 // The samples have a group of pilots at each end.
-fn Link.read_run(self, heard: [Complex]) -> Reading {
+fn Receiver.read_run(self, heard: [Complex]) -> Reading {
   after = heard.size - 4
   var run = Run { start: paths_from(heard[..4]), end: paths_from(heard[after..]), pairs: [] }
   for at in 4..after by 2 {
@@ -223,7 +224,7 @@ fn Link.read_run(self, heard: [Complex]) -> Reading {
   Reading { verdicts, has_lost_track: if_sure(@loses_track(run, -1.0), @loses_track(run, 1.0)) }
 }
 
-fn Link.combine(self, paths: [Complex], early: Complex, late: Complex) -> Pair {
+fn Receiver.combine(self, paths: [Complex], early: Complex, late: Complex) -> Pair {
   power = max(power_of(paths), 1.0)
   loudness = (power_of([early, late]) / 2.0).sqrt()
   a = paths[0].conj().times(early).plus(paths[1].times(late.conj()))
@@ -237,7 +238,7 @@ fn Link.combine(self, paths: [Complex], early: Complex, late: Complex) -> Pair {
 }
 
 // Says which pairs are erased if every rounding goes against that (a lean of -1), or for it (1).
-fn Link.erasures(self, run: Run, lean: F64) -> List<Bool> {
+fn Receiver.erasures(self, run: Run, lean: F64) -> List<Bool> {
   if @is_erased_whole(run, lean) { return run.pairs.map(_ => true) }
   astray = @astray_blocks(run, lean)
   is_troubled = astray.has(true) or run.pairs.any(pair => @is_lost(pair, lean))
@@ -250,7 +251,7 @@ fn Link.erasures(self, run: Run, lean: F64) -> List<Bool> {
 }
 
 // Track is lost if a block is astray, if most of the run's blocks are blurred, or if it's in doubt.
-fn Link.loses_track(self, run: Run, lean: F64) -> Bool {
+fn Receiver.loses_track(self, run: Run, lean: F64) -> Bool {
   if @is_erased_whole(run, -lean) { return false }
   blurred = run.pairs.chunks(8).list().count(block => @is_blurred(block, lean))
   @astray_blocks(run, lean).has(true) or 2 * blurred > run.pairs.size / 8 or @is_in_doubt(run, lean)
@@ -258,7 +259,7 @@ fn Link.loses_track(self, run: Run, lean: F64) -> Bool {
 
 // The paths grew or shrank by over 0.35 of the way to a boundary, and by more than noise explains,
 // and some pair missed widely.
-fn Link.is_in_doubt(self, run: Run, lean: F64) -> Bool {
+fn Receiver.is_in_doubt(self, run: Run, lean: F64) -> Bool {
   to_boundary = min(power_of(run.start), power_of(run.end)).sqrt() / @top
   (width, noise) = (if @top == 1.0 { 0.35 } else { 0.25 }, min(@shown_noise(run), @usual_noise))
   growth_of(run).sqrt() + 2.0 * lean > to_boundary / F64(8).sqrt()
@@ -272,16 +273,16 @@ fn Link.is_in_doubt(self, run: Run, lean: F64) -> Bool {
 }
 
 // Returns the pilots' noise, less what the run's own move explains.
-fn Link.shown_noise(self, run: Run) -> F64 {
+fn Receiver.shown_noise(self, run: Run) -> F64 {
   turning = 4.0 * distance(run.start, run.end) / F64(run.pairs.size + 2).powi(2)
   max(min(@still_noise, @calm_noise), @calm_noise - turning * share_of(@top))
 }
 
-fn Link.is_erased_whole(self, run: Run, lean: F64) -> Bool {
+fn Receiver.is_erased_whole(self, run: Run, lean: F64) -> Bool {
   min(stronger_of(run.start), stronger_of(run.end)) < @level or @is_drowned(run, lean)
 }
 
-fn Link.astray_blocks(self, run: Run, lean: F64) -> List<Bool> {
+fn Receiver.astray_blocks(self, run: Run, lean: F64) -> List<Bool> {
   (calmest, shown) = (@calmest(run, -lean), @shown_noise(run))
   most_hidden = shown * (1.0 + (32.0 / @groups / @groups).floor())
   run_noise = max(shown, noise_of_straying(run))
@@ -289,7 +290,7 @@ fn Link.astray_blocks(self, run: Run, lean: F64) -> List<Bool> {
   run.pairs.chunks(8).map(block => @is_astray(block, run_noise, pair_noise, lean))
 }
 
-fn Link.is_blurred(self, block: [Pair], lean: F64) -> Bool {
+fn Receiver.is_blurred(self, block: [Pair], lean: F64) -> Bool {
   block.any(pair => @is_off_levels(pair, lean) and not @is_lost(pair, -lean))
     and block.sum(pair => @miss(pair, lean)) / 8.0 / mean_power(block) > 0.25
     and @scatter(block, lean) > 4.0 * @still_noise
@@ -297,7 +298,7 @@ fn Link.is_blurred(self, block: [Pair], lean: F64) -> Bool {
 
 // Returns the noise of the calmest block, going by its middle pair if that shows less. Rounding
 // could make any block that's nearly as calm the calmest.
-fn Link.calmest(self, run: Run, lean: F64) -> F64 {
+fn Receiver.calmest(self, run: Run, lean: F64) -> F64 {
   blocks = run.pairs.chunks(8).list()
   least = blocks.map(block => @scatter(block, 1.0)).min() else panic("a block")
   noises = blocks.filter(block => @scatter(block, -1.0) <= least).map(block => {
@@ -308,7 +309,7 @@ fn Link.calmest(self, run: Run, lean: F64) -> F64 {
   (if lean < 0.0 { noises.min() } else { noises.max() }) else panic("a block")
 }
 
-fn Link.is_drowned(self, run: Run, lean: F64) -> Bool {
+fn Receiver.is_drowned(self, run: Run, lean: F64) -> Bool {
   (start, end) = (power_of(run.start), power_of(run.end))
   scatters = run.pairs.chunks(8).map(block => @scatter(block, lean))
   clearance = @top * (1.0 + (64.0 / @groups).floor() / 16.0)
@@ -317,13 +318,13 @@ fn Link.is_drowned(self, run: Run, lean: F64) -> Bool {
       or (start + end) / 2.0 < clearance * scatters.sum() / F64(scatters.size))
 }
 
-fn Link.is_lost(self, pair: Pair, lean: F64) -> Bool {
+fn Receiver.is_lost(self, pair: Pair, lean: F64) -> Bool {
   loudness = (power_of(pair.samples) / 2.0).sqrt()
   silence = max(@level, power_of(pair.paths).sqrt() / 2.0)
   stronger_of(pair.paths) < @level + lean * slack or loudness * @top < silence + lean * slack
 }
 
-fn Link.is_astray(self, block: [Pair], run_noise: F64, pair_noise: F64, lean: F64) -> Bool {
+fn Receiver.is_astray(self, block: [Pair], run_noise: F64, pair_noise: F64, lean: F64) -> Bool {
   strays = block.filter(pair => @is_off_levels(pair, lean) and not @is_lost(pair, -lean))
   worst = strays.map(pair => @miss(pair, lean)).max() else return false
   mean = block.sum(pair => @miss(pair, lean)) / 8.0 / mean_power(block)
@@ -332,7 +333,7 @@ fn Link.is_astray(self, block: [Pair], run_noise: F64, pair_noise: F64, lean: F6
     or (mean > 0.375 and @scatter(block, lean) > 2.5 * @still_noise)
 }
 
-fn Link.scatter(self, block: [Pair], lean: F64) -> F64 {
+fn Receiver.scatter(self, block: [Pair], lean: F64) -> F64 {
   @noise_of(block.sum(pair => @miss(pair, lean)) / 8.0, mean_power(block), lean)
 }
 
@@ -351,19 +352,19 @@ fn noise_of_move(run: Run, moved: F64) -> F64 {
   moved * min(moved / (power_of(run.start) + power_of(run.end)), 2.0)
 }
 
-fn Link.is_off_levels(self, pair: Pair, lean: F64) -> Bool {
+fn Receiver.is_off_levels(self, pair: Pair, lean: F64) -> Bool {
   @miss(pair, lean) > power_of(pair.paths) / 8.0 + 3072.0
 }
 
 // Returns the mean distance of a pair's axes from their nearest levels, times its paths' power.
-fn Link.miss(self, pair: Pair, lean: F64) -> F64 {
+fn Receiver.miss(self, pair: Pair, lean: F64) -> F64 {
   axes = pair.points.flat_map(point => [point.re, point.im])
   total = axes.sum(axis => (axis.abs() - min(2.0 * (axis.abs() / 2.0).floor() + 1.0, @top)).abs())
   max(total / 4.0 + lean * pair.wobble / 16.0, 0.0) * power_of(pair.paths)
 }
 
 // Returns the variance of the Gaussian noise that would cause this miss.
-fn Link.noise_of(self, miss: F64, power: F64, lean: F64) -> F64 {
+fn Receiver.noise_of(self, miss: F64, power: F64, lean: F64) -> F64 {
   min(pi / 2.0 * miss * miss / power / (@top * @top) * (1.0 + 0.03 * lean), F64(1 << 32))
 }
 
