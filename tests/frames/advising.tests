@@ -5,22 +5,18 @@ import alamouti { Format, Level, Modulation, Paths, Sample, max_power, min_level
 import math { tau }
 import random { Rng }
 import ../../air { Gain, Gains }
+import ../helpers/links { both_blocked, heard_frame, reading, silence, sturdiest, through_turning }
 
 data Settled { format: Format, wrong_bits: Int }
 
 const frame_bytes = 800
 
-// Returns the last advice, and the wrong bits in the last four of twelve frames. The paths have a
-// magnitude of 4095 together, and turn by `speed` radians in each instant.
+// Returns the last advice, and the wrong bits in the last four of twelve frames.
 fn settle(first_format: Format, deviation: u16, speed: F64) -> Settled {
   var format = first_format, wrong_bits = 0, rng = random.new(deviation)
   for round in 0..12 {
     message = rng.bytes(frame_bytes)
-    var heard = air.carry(send(message, format, max_power), at => {
-      angle = speed * F64(at)
-      Gains { first: Gain.polar(0.3, angle), second: Gain.polar(0.4, angle + 1.0) }
-    })
-
+    var heard = through_turning(send(message, format, max_power), speed)
     air.add_noise(edit heard, deviation, edit rng)
     reception = receive(heard, format, frame_bytes)
     if round >= 8 {
@@ -58,8 +54,6 @@ test "paths that turn one whole circle in each run don't fool it" {
   expect settled.format.pilot_spacing <= 2 and settled.wrong_bits == 0
 }
 
-const reading = "row 7 is dry"
-
 test "at a low power limit, following the advice loses no frame on a barely usable path" {
   gains = Gains { first: air.blocked, second: air.clear }
   var format = Format {}
@@ -72,8 +66,7 @@ test "at a low power limit, following the advice loses no frame on a barely usab
 }
 
 fn advice_at(level: Level, known_paths: Paths?) -> Format {
-  gains = Gains { first: air.blocked, second: Gain.polar(0.25, 0.0) }
-  heard = air.carry(send(reading, Format {}, max_power), _ => gains)
+  heard = heard_frame(reading, Format {})
   reception = receive(heard, Format {}, reading.size, level, known_paths)
   expect reception.message() == reading.bytes
   reception.advice()
@@ -92,7 +85,7 @@ test "paths that the caller gives are believed, and exactly 1.1 times the level 
     (2056, 1870, :qpsk),
     (2030, 1850, :qpsk),
   )
-  known = Paths { first: Sample { re: 0, im: 0 }, second: Sample { re: path, im: 0 } }
+  known = Paths { first: silence, second: Sample { re: path, im: 0 } }
   expect advice_at(level, known).modulation == modulation
 }
 
@@ -147,15 +140,14 @@ fn any_gain(edit rng: Rng) -> Gain {
 
 test "a lost frame gets the sturdiest format" {
   format = Format { modulation: :qam64, pilot_spacing: 32 }
-  silence = Gains { first: air.blocked, second: air.blocked }
-  heard = air.carry(send("wheat", format, max_power), _ => silence)
-  expect receive(heard, format, 5).advice() == Format { modulation: :bpsk, pilot_spacing: 1 }
+  heard = heard_frame("wheat", format, both_blocked)
+  expect receive(heard, format, 5).advice() == sturdiest
 }
 
 test "an empty message gets the sturdiest format just when neither path is usable" {
   (path, pilot_spacing) = each((100, 1), (130, 2), (140, 2), (141, 2))
   gains = Gains { first: Gain { re: 2 * path, im: 0 }, second: air.blocked }
-  heard = air.carry(send("", Format {}, max_power), _ => gains)
+  heard = heard_frame("", Format {}, gains)
   expect receive(heard, Format {}, 0).advice() == Format { modulation: :bpsk, pilot_spacing }
 }
 
@@ -167,7 +159,7 @@ fn on_one_path(
   edit rng: Rng,
 ) -> List<Sample> {
   gains = Gains { first: air.blocked, second: Gain.polar(gain, 0.0) }
-  var heard = air.carry(send(message, format, max_power), _ => gains)
+  var heard = heard_frame(message, format, gains)
   air.add_noise(edit heard, deviation, edit rng)
   heard
 }

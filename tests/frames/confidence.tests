@@ -2,12 +2,11 @@ import alamouti { Format, Modulation, max_power, receive, send }
 import math { pi, tau }
 import random
 import ../../air { Gain, Gains }
+import ../helpers/links { heard_frame, two_paths }
 import ../helpers/trust { Tally, tally }
 
-const steady = Gains { first: Gain.polar(0.3, 1.0), second: Gain.polar(0.4, -2.0) }
-
 test "a clean frame has full confidence in each bit" (message: List<u8>, format: Format) {
-  heard = air.carry(send(message, format, max_power), _ => steady)
+  heard = heard_frame(message, format, two_paths)
   expect receive(heard, format, message.size).confidences == List.filled(8 * message.size, u8(255))
 }
 
@@ -15,7 +14,7 @@ test "in steady noise, the confidences foretell the number of wrong bits" {
   format = Format { modulation: each(Modulation.all), pilot_spacing: 2 }
   var rng = random.new(6)
   message = rng.bytes(3000)
-  var heard = air.carry(send(message, format, max_power), _ => steady)
+  var heard = heard_frame(message, format, two_paths)
 
   // Each of these gets a few bits in a hundred wrong.
   deviation = if format.modulation is :bpsk { 2800 } else { 2000 / format.modulation.top_level }
@@ -35,7 +34,7 @@ test "in steady noise, a short frame's trusted bits are seldom wrong" {
   var rng = random.new(24), counts = Tally {}, sent = 0
   while sent < 100_000 {
     message = rng.bytes(2 * format.modulation.bits * format.pilot_spacing)
-    var heard = air.carry(send(message, format, max_power), _ => steady)
+    var heard = heard_frame(message, format, two_paths)
     air.add_noise(edit heard, u16(deviation), edit rng)
     counts.add(message, format, heard)
     sent += 8 * message.size
@@ -49,7 +48,7 @@ test "bits aren't trusted wrongly when an antenna is cut off between pilots" {
   var rng = random.new(7)
   message = rng.bytes(2000)
   var heard = air.carry(send(message, format, max_power), at => {
-    if at / 300 % 2 == 0 { steady } else { Gains { ..steady, second: air.blocked } }
+    if at / 300 % 2 == 0 { two_paths } else { Gains { ..two_paths, second: air.blocked } }
   })
 
   air.add_noise(edit heard, 20, edit rng)
@@ -61,7 +60,7 @@ test "a burst of noise between pilots lowers its own block's confidences" {
   format = Format { modulation: :qam16, pilot_spacing: 32 }
   var rng = random.new(8)
   message = rng.bytes(24)
-  var heard = air.carry(send(message, format, max_power), _ => steady)
+  var heard = heard_frame(message, format, two_paths)
   air.add_noise(edit heard[20..36], 800, edit rng)
   confidences = receive(heard, format, message.size).confidences
   expect confidences[..64].all(c => c == 255) and confidences[128..].all(c => c == 255)

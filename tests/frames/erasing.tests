@@ -2,10 +2,7 @@ import alamouti { Format, Level, Modulation, PowerLimit, Sample, max_power, rece
 import random
 import ../../air { Gain, Gains }
 import ../helpers/frame_model
-import ../helpers/links { reading, sturdiest }
-
-const both_clear = Gains { first: air.clear, second: air.clear }
-const both_blocked = Gains { first: air.blocked, second: air.blocked }
+import ../helpers/links { both_blocked, both_clear, heard_frame, reading, silence, sturdiest }
 
 test "symbols are erased just when both paths are below the level" {
   format = Format { modulation: each(Modulation.all) }
@@ -13,7 +10,7 @@ test "symbols are erased just when both paths are below the level" {
   swapped = Gains { first: gains.second, second: Gain { re: 0, im: 998 } }
   for steady in [gains, swapped, Gains { first: swapped.second, second: swapped.first }] {
     // The stronger path's magnitude is exactly 500.
-    heard = air.carry(send("maize", format, max_power), _ => steady)
+    heard = heard_frame("maize", format, steady)
     paths = steady.paths(format.modulation, max_power)
     expect receive(heard, format, 5, 500, paths).message() == "maize".bytes
 
@@ -62,7 +59,7 @@ test "one barely usable path at any angle is enough" {
 
 test "noise alone isn't taken for a message" {
   format = Format { modulation: each(Modulation.all), pilot_spacing: 4 }
-  var heard = air.carry(send("barley and oats", format, max_power), _ => both_blocked)
+  var heard = heard_frame("barley and oats", format, both_blocked)
   var rng = random.new(5)
   air.add_noise(edit heard, 40, edit rng)
   reception = receive(heard, format, 15)
@@ -77,7 +74,7 @@ test "noise of any loudness is seldom taken for a message, even a short one" {
   (deviation, most) = each((u16(200), 3), (400, 3), (4000, 3), (65_535, 10))
   var rng = random.new(deviation), taken = 0
   for _ in 0..1000 {
-    var heard = List.filled(format.frame_size(size), Sample { re: 0, im: 0 })
+    var heard = List.filled(format.frame_size(size), silence)
     air.add_noise(edit heard, deviation, edit rng)
     taken += Int(receive(heard, format, size).erased_symbol_count() == 0)
   }
@@ -89,7 +86,7 @@ test "at a level of twice its deviation, noise alone is always erased" {
   (format, deviation) = (Format { modulation: each(Modulation.all) }, u16(each(64, 400, 4000)))
   var rng = random.new(deviation)
   for _ in 0..1000 {
-    var heard = List.filled(format.frame_size(2), Sample { re: 0, im: 0 })
+    var heard = List.filled(format.frame_size(2), silence)
     air.add_noise(edit heard, deviation, edit rng)
     expect receive(heard, format, 2, 2 * Int(deviation)).erased_symbol_count() == 16
   }
@@ -100,7 +97,7 @@ test "a constant is exactly the samples of a message of ones, unless the level r
   format = Format { modulation: :qpsk }
   constant = List.filled(format.frame_size(8), Sample { re: 300, im: 300 })
   gains = Gains { first: Gain { re: 300, im: -300 }, second: Gain { re: 300, im: 300 } }
-  expect air.carry(send(List.filled(8, u8(0xff)), format, max_power), _ => gains) == constant
+  expect heard_frame(List.filled(8, u8(0xff)), format, gains) == constant
   expect receive(constant, format, 8, 213).erased_symbol_count() == 32
 }
 
@@ -123,7 +120,7 @@ test "a signal that's lost to loud noise is erased from there on, and is read un
 
 test "noise doesn't erase paths that the caller knows to be usable" {
   gains = Gains { first: Gain.polar(0.1, 1.0), second: air.blocked }
-  var heard = air.carry(send("rye", Format {}, max_power), _ => gains), rng = random.new(17)
+  var heard = heard_frame("rye", Format {}, gains), rng = random.new(17)
   air.add_noise(edit heard, 700, edit rng)
   expect receive(heard, Format {}, 3).erased_symbol_count() > 0
   expect receive(heard, Format {}, 3, known_paths: gains.paths(:bpsk, max_power)).message()
@@ -173,7 +170,7 @@ test "a sudden fade is erased though noise fills it, along with any run whose pi
 
 test "at the highest level, a frame is erased even on two clear paths" {
   format = Format { modulation: :qam64 }
-  heard = air.carry(send(reading, format, max_power), _ => both_clear)
+  heard = heard_frame(reading, format, both_clear)
   reception = receive(heard, format, reading.size, 32_767)
   expect reception.erased_symbol_count() == 16 and reception.symbol_count() == 16
   expect reception.best_guess == List.filled(12, u8(0)) and not reception.has_lost_track

@@ -5,6 +5,7 @@ import math { pi, tau }
 import random { Rng }
 import ../../air { Gain, GainPart, Gains }
 import ../helpers/frame_model
+import ../helpers/links { heard_frame }
 import ../helpers/trust { Tally, tally }
 
 // Both paths fall to a third for the middle two of the run's four blocks. A path is half its gain.
@@ -58,12 +59,26 @@ fn Dip.path_at(self, at: Int) -> F64 {
   @high + (@low - @high) * depth
 }
 
+// Each path starts at its angle, and turns by its speed in each instant. Both are in radians.
+data Turning { angles: [F64; 2] = [0.0, 1.0], speeds: [F64; 2] = [0.0, 0.0] }
+
+fn Turning.still(edit rng: Rng) -> Turning { Turning { angles: [0.0, tau * rng.float()] } }
+
 // The noise's deviation is this fraction of the way from a level to its boundary.
-fn Dip.carry(self, message: [u8], format: Format, noise: F64, edit rng: Rng) -> List<Sample> {
-  angle = tau * rng.float()
+fn Dip.carry(
+  self,
+  message: [u8],
+  format: Format,
+  turning: Turning,
+  noise: F64,
+  edit rng: Rng,
+) -> List<Sample> {
   var heard = air.carry(send(message, format, max_power), at => {
     fraction = @path_at(at) / 8190.0
-    Gains { first: Gain.polar(fraction, 0.0), second: Gain.polar(fraction, angle) }
+    Gains {
+      first: Gain.polar(fraction, turning.angles[0] + turning.speeds[0] * F64(at)),
+      second: Gain.polar(fraction, turning.angles[1] + turning.speeds[1] * F64(at)),
+    }
   })
 
   deviation = noise * @high * F64(2).sqrt() / F64(format.modulation.top_level)
@@ -78,7 +93,8 @@ test "in light noise, trusted bits are right through a fade of any depth, length
   for _ in 0..200 {
     message = rng.bytes(8 * format.modulation.bits)
     dip = Dip.anywhere(2500.0, 2500.0, is_smooth, edit rng)
-    counts.add(message, format, dip.carry(message, format, noise, edit rng))
+    heard = dip.carry(message, format, Turning.still(edit rng), noise, edit rng)
+    counts.add(message, format, heard)
   }
 
   expect counts.trusted > 4000 and counts.trusted_wrong * 1000 <= counts.trusted
@@ -91,7 +107,8 @@ test "in light noise, a fade under the level is erased, unless it's very brief a
   for _ in 0..200 {
     message = rng.bytes(8 * format.modulation.bits)
     dip = Dip.anywhere(160.0 + 600.0 * rng.float(), 120.0, is_smooth, edit rng)
-    reception = receive(dip.carry(message, format, noise, edit rng), format, message.size)
+    heard = dip.carry(message, format, Turning.still(edit rng), noise, edit rng)
+    reception = receive(heard, format, message.size)
     damaged += Int(reception.erased_symbol_count() == 0 and reception.best_guess != message)
     if dip.width < 8 { continue }
     for symbol in 0..64 by 2 {
@@ -109,8 +126,7 @@ test "a fade can give exactly the samples of another message through steady path
   corners = List.filled(32, u8(0))
   inner = List.filled_by(32, at => if 8 <= at < 24 and at % 2 == 1 { u8(0xff) } else { 0 })
   steady = Gains { first: Gain { re: 600, im: 0 }, second: Gain { re: 600, im: 0 } }
-  expect through_shallow_fade(corners, format, 600)
-    == air.carry(send(inner, format, max_power), _ => steady)
+  expect through_shallow_fade(corners, format, 600) == heard_frame(inner, format, steady)
 }
 
 test "a block that looks clean isn't trusted between two that don't" {
@@ -120,7 +136,8 @@ test "a block that looks clean isn't trusted between two that don't" {
   var rng = random.new(13), message = rng.bytes(64)
   message[24..32].fill(0)
   dip = Dip { start: 36, width: 48, high: 3000.0, low: 1000.0, is_smooth: false }
-  counts = tally(message, format, dip.carry(message, format, 0.0, edit rng))
+  heard = dip.carry(message, format, Turning.still(edit rng), 0.0, edit rng)
+  counts = tally(message, format, heard)
   expect counts.wrong > 32 and counts.trusted == 5 * 64 and counts.trusted_wrong == 0
 }
 
@@ -145,7 +162,7 @@ test "steady noise that the advice allows is seldom taken for a fade" {
   for _ in 0..100 {
     message = rng.bytes(16 * format.modulation.bits)
     steady = Dip { start: 0, width: 0, high: 2500.0, low: 2500.0, is_smooth: false }
-    heard = steady.carry(message, format, 0.25, edit rng)
+    heard = steady.carry(message, format, Turning.still(edit rng), 0.25, edit rng)
     reception = receive(heard, format, message.size)
     zeros += reception.confidences.count(c => c == 0)
     erased += Int(reception.erased_symbol_count() > 0)
@@ -158,18 +175,11 @@ test "steady noise that the advice allows is seldom taken for a fade" {
 
 const report = "Row 7 is dry. Row 8 is wet. Row 9 has blight at its northern end."
 
-// Both paths turn by `speed` radians in each instant.
-fn through_dip(message: [u8], format: Format, dip: Dip, speed: F64) -> List<Sample> {
-  air.carry(send(message, format, max_power), at => {
-    (fraction, angle) = (dip.path_at(at) / 8190.0, speed * F64(at))
-    Gains { first: Gain.polar(fraction, angle), second: Gain.polar(fraction, angle + 1.0) }
-  })
-}
-
 test "a fade under the level is erased while the paths turn as the advice allows" {
   (message, format) = (report.bytes[..32], Format { modulation: :qam16, pilot_spacing: 4 })
   dip = Dip { start: 20, width: 8, high: 300.0, low: 100.0, is_smooth: false }
-  heard = through_dip(message, format, dip, 0.004)
+  var rng = random.new(1)
+  heard = dip.carry(message, format, Turning { speeds: [0.004, 0.004] }, 0.0, edit rng)
   reception = receive(heard, format, message.size)
   for symbol in 16..24 { expect reception.is_symbol_erased(symbol) }
   expect tally(message, format, heard).trusted_wrong == 0
@@ -178,15 +188,16 @@ test "a fade under the level is erased while the paths turn as the advice allows
 test "a fade under the level is erased though it reaches one of the pilots" {
   (message, format) = (report.bytes[..32], Format { modulation: :qam16, pilot_spacing: 1 })
   dip = Dip { start: 12, width: 9, high: 300.0, low: 100.0, is_smooth: false }
-  reception = receive(through_dip(message, format, dip, 0.0), format, message.size)
+  var rng = random.new(1)
+  reception = receive(dip.carry(message, format, Turning {}, 0.0, edit rng), format, message.size)
   for symbol in 8..16 { expect reception.is_symbol_erased(symbol) }
 }
 
 test "a brief fade in a frame of one block isn't trusted, in light noise" {
   (message, format) = (report.bytes[..12], Format { modulation: :qam64, pilot_spacing: 1 })
   dip = Dip { start: 10, width: 2, high: 2500.0, low: 1700.0, is_smooth: false }
-  var heard = through_dip(message, format, dip, 0.0), rng = random.new(1)
-  air.add_noise(edit heard, 25, edit rng)
+  var rng = random.new(1)
+  heard = dip.carry(message, format, Turning {}, 0.05, edit rng)
   counts = tally(message, format, heard)
   expect counts.wrong > 0 and counts.trusted_wrong == 0
 }
@@ -196,22 +207,10 @@ test "a brief fade in a frame of one block isn't trusted, in light noise" {
 data Setting { modulation: Modulation, spacing: Spacing, runs: Int, noise: F64, turn: F64 }
 
 // Each path turns its own way, at its own speed.
-fn Setting.carry(self, message: [u8], dip: Dip, edit rng: Rng) -> List<Sample> {
-  top = F64(@modulation.top_level)
-  fastest = @turn * (0.25 / top).sqrt() / F64(16 * @spacing + 4)
+fn Setting.turning(self, edit rng: Rng) -> Turning {
+  fastest = @turn * (0.25 / F64(@modulation.top_level)).sqrt() / F64(16 * @spacing + 4)
   speeds = [fastest, fastest * (2.0 * rng.float() - 1.0)]
-  angles = [tau * rng.float(), tau * rng.float()]
-  var heard = air.carry(send(message, @format(), max_power), at => {
-    fraction = dip.path_at(at) / 8190.0
-    Gains {
-      first: Gain.polar(fraction, angles[0] + speeds[0] * F64(at)),
-      second: Gain.polar(fraction, angles[1] + speeds[1] * F64(at)),
-    }
-  })
-
-  deviation = @noise * dip.high * F64(2).sqrt() / top
-  air.add_noise(edit heard, u16(deviation.to_int_clamped(0, 9999)), edit rng)
-  heard
+  Turning { angles: [tau * rng.float(), tau * rng.float()], speeds }
 }
 
 fn Setting.format(self) -> Format { Format { modulation: @modulation, pilot_spacing: @spacing } }
@@ -220,7 +219,7 @@ fn Setting.format(self) -> Format { Format { modulation: @modulation, pilot_spac
 // leaves a pair that was under the level but isn't erased.
 fn Setting.lets_past(self, dip: Dip, edit rng: Rng) -> Bool {
   message = rng.bytes(2 * @modulation.bits * @spacing * @runs)
-  heard = @carry(message, dip, edit rng)
+  heard = dip.carry(message, @format(), @turning(edit rng), @noise, edit rng)
   if tally(message, @format(), heard).trusted_wrong > 0 { return true }
   reception = receive(heard, @format(), message.size)
   for symbol in 0..reception.symbol_count() by 2 {
@@ -303,7 +302,8 @@ test "paths that only turn, at up to twice what the advice allows, aren't taken 
     setting = Setting { modulation, spacing, runs: 1 + spacing % 3, noise: 0.0, turn }
     message = rng.bytes(2 * modulation.bits * spacing * setting.runs)
     steady = Dip { start: 0, width: 0, high: 300.0, low: 300.0, is_smooth: false }
-    reception = receive(setting.carry(message, steady, edit rng), setting.format(), message.size)
+    heard = steady.carry(message, setting.format(), setting.turning(edit rng), 0.0, edit rng)
+    reception = receive(heard, setting.format(), message.size)
     expect reception.message() == message and not reception.confidences.has(0)
   }
 }

@@ -3,13 +3,13 @@ import codec
 import random
 import ../../air { Gain, Gains }
 import ../helpers/frame_model
-import ../helpers/links { one_path, reading, silence }
+import ../helpers/links { both_clear, drawn_extreme, heard_frame, one_path, reading, silence }
 
 test "a message survives either antenna being blocked" (message: List<u8>, format: Format) {
   open = Gain.polar(0.3, 2.0)
   gains =
     each(Gains { first: open, second: air.blocked }, Gains { first: air.blocked, second: open })
-  heard = air.carry(send(message, format, max_power), _ => gains)
+  heard = heard_frame(message, format, gains)
   known_paths = gains.paths(format.modulation, max_power)
   expect receive(heard, format, message.size, known_paths: known_paths).message() == message
   expect receive(heard, format, message.size).message() == message
@@ -23,7 +23,7 @@ test "a message survives paths that would cancel each other, at any size" {
   for edge in [1, block, block * format.pilot_spacing, 2 * block * format.pilot_spacing] {
     for size in edge - 1..=edge + 1 {
       message = rng.bytes(size)
-      heard = air.carry(send(message, format, max_power), _ => gains)
+      heard = heard_frame(message, format, gains)
       expect receive(heard, format, size).message() == message
     }
   }
@@ -43,7 +43,7 @@ test "paths that turn through several circles in a frame are followed" {
 test "paths that the caller gives are believed, even when the pilots contradict them" {
   format = Format { modulation: :qpsk, pilot_spacing: 2 }
   inverted = Gains { ..one_path, second: Gain.polar(-0.25, 0.0) }
-  heard = air.carry(send(reading, format, max_power), _ => inverted)
+  heard = heard_frame(reading, format, inverted)
   expect receive(heard, format, reading.size).message() == reading.bytes
 
   wrong_paths = Paths { first: silence, second: Sample { re: 2048, im: 0 } }
@@ -54,8 +54,7 @@ test "paths that the caller gives are believed, even when the pilots contradict 
 }
 
 test "a frame of the wrong length is refused" {
-  heard =
-    air.carry(send("hi", Format {}, max_power), _ => Gains { first: air.clear, second: air.clear })
+  heard = heard_frame("hi", Format {}, both_clear)
   expect receive(heard[1..], Format {}, 2) fails WrongLength { expected: 24, found: 23 }
   expect receive(heard, Format {}, 3) fails WrongLength { expected: 44, found: 24 }
   expect receive([], Format {}, 0) fails WrongLength { expected: 4, found: 0 }
@@ -134,11 +133,7 @@ fn compare_in_fading(format: Format, seed: u32, size: u8) -> F64 {
 
 test "any samples at all can be received" (format: Format, size: u8, seed: u32, known: Paths?) {
   var rng = random.new(seed)
-  parts: [i16; 6] = [-32_768, -32_767, -1, 0, 12_345, 32_767]
-  heard = List.filled_by(format.frame_size(size), _ => {
-    Sample { re: parts[rng.below(6)], im: parts[rng.below(6)] }
-  })
-
+  heard = List.filled_by(format.frame_size(size), _ => drawn_extreme(edit rng))
   _ = compare_with_model(heard, format, size, 128)
   expect receive(heard, format, size, known_paths: known).best_guess.size == size
 }

@@ -5,9 +5,7 @@ import math { pi, tau }
 import random { Rng }
 import ../../air { Gain, Gains }
 import ../helpers/frame_model
-import ../helpers/links { one_path }
-
-const reading = "row 7 is dry"
+import ../helpers/links { click, heard_frame, reading, silence, two_paths }
 
 // The second path keeps a gain of 0.25, and the first has this one at each instant.
 fn receive_reading(format: Format, first_at: fn(Int) -> F64) -> Reception {
@@ -52,8 +50,8 @@ test "track is kept if an antenna is blocked throughout" {
 }
 
 test "a click in a block's data loses track of that block alone, and erases nothing" {
-  var heard = air.carry(send(reading, Format {}, max_power), _ => one_path)
-  heard[50] = Sample { re: 8000, im: 0 }
+  var heard = heard_frame(reading, Format {})
+  heard[50] = click
   reception = receive(heard, Format {}, reading.size)
   expect reception.has_lost_track and reception.erased_symbol_count() == 0
   expect reception.message() is none
@@ -67,8 +65,8 @@ test "a click in a block's data loses track of that block alone, and erases noth
 
 test "an erasure alone isn't a loss of track" {
   format = Format { modulation: each(Modulation.all) }
-  silence = List.filled(format.frame_size(reading.size), Sample { re: 0, im: 0 })
-  reception = receive(silence, format, reading.size)
+  heard = List.filled(format.frame_size(reading.size), silence)
+  reception = receive(heard, format, reading.size)
   expect reception.message() is none and not reception.has_lost_track
 }
 
@@ -76,10 +74,7 @@ test "a bit that noise leaves on a boundary isn't a loss of track" {
   format = Format { modulation: each(Modulation.qpsk, :qam16, :qam64) }
   var rng = random.new(26), found = 0
   for _ in 0..2000 {
-    var heard = air.carry(send(reading, format, max_power), _ => {
-      Gains { first: air.blocked, second: Gain.polar(0.25, 0.0) }
-    })
-
+    var heard = heard_frame(reading, format)
     air.add_noise(edit heard, u16(700 / format.modulation.top_level), edit rng)
     reception = receive(heard, format, reading.size)
     if reception.erased_symbol_count() == 0 and reception.confidences.count(c => c == 0) == 1 {
@@ -210,10 +205,9 @@ test "steady noise seldom loses track of a long frame, until it nears the most t
   format = Format { modulation: each(Modulation.all), pilot_spacing: 8 }
   (noise, most) = each((0.15, 1), (0.25, 20))
   deviation = u16((noise * 4095.0 / F64(format.modulation.top_level)).to_int_clamped(0, 9999))
-  steady = Gains { first: Gain.polar(0.3, 1.0), second: Gain.polar(0.4, -2.0) }
   var rng = random.new(30), lost = 0
   for _ in 0..50 {
-    var heard = air.carry(send(rng.bytes(1500), format, max_power), _ => steady)
+    var heard = heard_frame(rng.bytes(1500), format, two_paths)
     air.add_noise(edit heard, deviation, edit rng)
     lost += Int(receive(heard, format, 1500).has_lost_track)
   }

@@ -2,7 +2,9 @@ import alamouti { Format, Modulation, Sample, max_power, receive_packet, send_pa
 import math { tau }
 import random
 import ../../air { Gain, Gains }
-import ../helpers/links { arrives, heard_packet, one_path, reading, silence, sturdiest }
+import ../helpers/links {
+  arrives, heard_packet, one_path, reading, sturdiest, through_turning, with_gap,
+}
 
 test "at a low power limit, following the advice loses no packet on a barely usable path" {
   gains = Gains { first: air.blocked, second: air.clear }
@@ -58,9 +60,8 @@ test "an empty packet can be advised any modulation, unlike an empty plain frame
 test "an erased symbol gets the sturdiest format, wherever in the packet it is" {
   clean = heard_packet(reading, Format { modulation: :qpsk })
   for block in 0..20 {
-    var heard = copy clean
     at = 20 * block + if block < 10 { 4 } else { 8 }
-    heard[at..at + 2].fill(silence)
+    heard = with_gap(clean, at, 2)
     expect arrives(heard, reading) and receive_packet(heard).advice == sturdiest
   }
 }
@@ -84,17 +85,12 @@ test "the advice goes by the weakest pilots, whether they're the header's or the
   expect receive_packet(heard).advice.modulation == :qam16
 }
 
-// Returns the advice after ten packets. The paths have a magnitude of 4095 together, and turn by
-// `speed` radians in each instant.
+// Returns the advice after ten packets.
 fn settle(size: Size, deviation: u16, speed: F64) -> Format {
   var format = sturdiest, rng = random.new(deviation)
   for _ in 0..10 {
     message = rng.bytes(size)
-    var heard = air.carry(send_packet(message, format, max_power), at => {
-      angle = speed * F64(at)
-      Gains { first: Gain.polar(0.3, angle), second: Gain.polar(0.4, angle + 1.0) }
-    })
-
+    var heard = through_turning(send_packet(message, format, max_power), speed)
     air.add_noise(edit heard, deviation, edit rng)
     expect arrives(heard, message)
     format = receive_packet(heard).advice

@@ -3,9 +3,7 @@
 import alamouti { Format, receive_packet }
 import crc { Crc }
 import random { Rng }
-import ../helpers/links { arrives, heard_packet, silence }
-
-const qam16_8 = Format { modulation: :qam16, pilot_spacing: 8 }
+import ../helpers/links { arrives_as, heard_packet, qam16_8, silence, with_gap }
 
 // A bare CRC starts at 0 and isn't inverted, so a record of zeros is a valid one.
 type Checksum = bare_crc32c | crc32c | crc32
@@ -34,11 +32,7 @@ expect log_of("dry", :crc32c)[12..16] == [0x4c, 0xcb, 0xb9, 0x85]
 test "a log whose records end in their own CRC arrives whole through a gap, at any instant" {
   log = log_of("dry", :bare_crc32c)
   clean = heard_packet(log, qam16_8, number: 42)
-  for t in 0..clean.size {
-    var heard = copy clean
-    heard[t..min(t + 20, heard.size)].fill(silence)
-    expect arrives(heard, log) and receive_packet(heard).header?.number == 42
-  }
+  for t in 0..clean.size { expect arrives_as(with_gap(clean, t, 20), log, 42) }
 }
 
 test "two such logs that are joined give one of them, or no message" {

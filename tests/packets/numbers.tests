@@ -4,15 +4,10 @@ import alamouti {
 }
 import random
 import ../../air { Gain, Gains }
-import ../helpers/links { arrives, heard_packet, one_path, reading, silence }
-import ../helpers/packet_model
-
-const qpsk_4 = Format { modulation: :qpsk, pilot_spacing: 4 }
-const qam16_8 = Format { modulation: :qam16, pilot_spacing: 8 }
-
-fn arrives_as(heard: [Sample], message: [u8], number: Int) -> Bool {
-  arrives(heard, message) and receive_packet(heard).header?.number == number
+import ../helpers/links {
+  arrives_as, heard_packet, one_path, qam16_8, qpsk_4, reading, silence, with_gap,
 }
+import ../helpers/packet_model
 
 test "a packet arrives with its number, and its length doesn't depend on that" {
   number = each(0, 1, 255, 256, 65_535)
@@ -107,9 +102,7 @@ test "a number survives a gap of 20 instants, or an antenna being cut off, at an
   clean = heard_packet(reading, qam16_8, number: 40_000)
   both = heard_packet(reading, qam16_8, Gains { ..one_path, first: Gain.polar(0.25, 0.0) }, 40_000)
   for t in 0..clean.size {
-    var with_gap = copy clean
-    with_gap[t..min(t + 20, clean.size)].fill(silence)
-    expect arrives_as(with_gap, reading, 40_000)
+    expect arrives_as(with_gap(clean, t, 20), reading, 40_000)
     expect arrives_as(both[..t] + clean[t..], reading, 40_000)
   }
 }

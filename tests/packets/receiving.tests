@@ -3,10 +3,11 @@ import alamouti {
 }
 import random
 import ../../air { Gain, Gains }
-import ../helpers/links { arrives, heard_packet, one_path, reading, silence, sturdiest }
+import ../helpers/links {
+  arrives, arrives_as, both_clear, drawn_extreme, heard_frame, heard_packet, one_path, qpsk_4,
+  reading, silence, sturdiest,
+}
 import ../helpers/packet_model
-
-const qpsk_4 = Format { modulation: :qpsk, pilot_spacing: 4 }
 
 test "a packet survives either antenna being blocked" (message: List<u8>, format: Format) {
   open = Gain.polar(0.3, 2.0)
@@ -17,7 +18,7 @@ test "a packet survives either antenna being blocked" (message: List<u8>, format
 
 test "four packets that go back to back arrive in order" {
   packets: List<(List<u8>, Format)> = [
-    (copy reading.bytes, Format { modulation: :bpsk, pilot_spacing: 1 }),
+    (copy reading.bytes, sturdiest),
     ([], Format { modulation: :qpsk, pilot_spacing: 32 }),
     (copy reading.bytes, Format { modulation: :qam64, pilot_spacing: 8 }),
     (List.filled(1500, u8(0)), Format { modulation: :qam16, pilot_spacing: 8 }),
@@ -77,7 +78,7 @@ fn not_packets() -> List<List<Sample>> {
     copy quiet,
     List.filled(2000, Sample { re: 300, im: 0 }),
     noise,
-    air.carry(send(reading, Format {}, max_power), _ => one_path) + quiet,
+    heard_frame(reading, Format {}) + quiet,
     heard_packet([], Format {}, Gains { first: weak, second: weak }),
   ]
 }
@@ -136,11 +137,7 @@ test "two packets that are joined give one of their messages, or none" {
 
 test "any samples at all can follow a header" (format: Format, size: u8, seed: u32) {
   var rng = random.new(seed), heard = heard_packet(rng.bytes(size), format)
-  parts: [i16; 6] = [-32_768, -32_767, -1, 0, 12_345, 32_767]
-  for edit sample in heard[204..] {
-    sample = Sample { re: parts[rng.below(6)], im: parts[rng.below(6)] }
-  }
-
+  for edit sample in heard[204..] { sample = drawn_extreme(edit rng) }
   expect receive_packet(heard).outcome == :damaged(heard.size)
   expect receive_packet(heard[204..] + heard[204..]).outcome == :no_packet
 }
@@ -171,10 +168,10 @@ test "a packet whose header is mostly silent is no packet, and the next one stil
   heard[..140].fill(silence)
   expect receive_packet(heard)
     == PacketReception { outcome: :no_packet, header: none, advice: sturdiest }
-  expect arrives(heard[428..], reading) and receive_packet(heard[428..]).header?.number == 43
+  expect arrives_as(heard[428..], reading, 43)
 }
 
 test "at the highest level, there's no packet even on two clear paths" {
-  heard = heard_packet(reading, qam16_32, Gains { first: air.clear, second: air.clear }, 42)
+  heard = heard_packet(reading, qam16_32, both_clear, 42)
   expect receive_packet(heard, 32_767).outcome == :no_packet
 }

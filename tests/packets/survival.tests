@@ -1,10 +1,10 @@
 // Sends packets through jumps, gaps and noise.
 
-import alamouti { Format, Modulation, Sample, receive_packet }
+import alamouti { Format, Modulation, receive_packet }
 import math { tau }
 import random { Rng }
 import ../../air { Gain, Gains }
-import ../helpers/links { arrives, heard_packet, one_path, reading, silence, sturdiest }
+import ../helpers/links { arrives, heard_packet, one_path, reading, sturdiest, with_gap }
 
 // Tries a jump from one pair of gains to the other, at every instant.
 fn survives_jumps(message: [u8], format: Format, before: Gains, after: Gains) -> Bool {
@@ -16,12 +16,6 @@ fn survives_jumps(message: [u8], format: Format, before: Gains, after: Gains) ->
   }
 
   arrives(late, message)
-}
-
-fn with_gap(clean: [Sample], start: Int, length: Int) -> List<Sample> {
-  var heard = copy clean
-  heard[start..min(start + length, heard.size)].fill(silence)
-  heard
 }
 
 test "a packet survives an antenna being cut off or coming back, at any instant" {

@@ -1,15 +1,11 @@
 // One jump or one click should cost only the runs that it touches, even in noise.
 
-import alamouti { Format, Modulation, Sample, max_power, receive, receive_packet, send }
+import alamouti { Format, Modulation, receive }
 import math { tau }
 import random { Rng }
 import ../../air { Gain, Gains }
-import ../helpers/links { arrives, heard_packet, sturdiest }
-
-const qam16_8 = Format { modulation: :qam16, pilot_spacing: 8 }
-
-fn arrives_as_42(heard: [Sample], message: [u8], level: Int = 128) -> Bool {
-  arrives(heard, message, level) and receive_packet(heard, level).header?.number == 42
+import ../helpers/links {
+  arrives_as, click, drawn_click, faint_path, heard_frame, heard_packet, qam16_8, sturdiest,
 }
 
 test "in mild noise, a packet survives the stronger antenna being cut off, at any instant" {
@@ -26,31 +22,28 @@ test "in mild noise, a packet survives the stronger antenna being cut off, at an
   for t in 0..after.size {
     var heard = before[..t] + after[t..]
     air.add_noise(edit heard, u16(deviation), edit rng)
-    expect arrives_as_42(heard, message, level)
+    expect arrives_as(heard, message, 42, level)
   }
 }
-
-const faint = Gains { first: air.blocked, second: Gain.polar(0.05, 0.0) }
-const click = Sample { re: 8000, im: 0 }
 
 test "in mild noise, a packet survives one loud sample, wherever it is" {
   set_time_limit(120s)
   (size, format, deviation) = each((1500, qam16_8, 14), (12, sturdiest, 41))
   var rng = random.new(1)
   message = rng.bytes(size)
-  var noisy = heard_packet(message, format, faint, 42)
+  var noisy = heard_packet(message, format, faint_path, 42)
   air.add_noise(edit noisy, u16(deviation), edit rng)
   for t in 0..noisy.size {
     var heard = copy noisy
     heard[t] = click
-    expect arrives_as_42(heard, message)
+    expect arrives_as(heard, message, 42)
   }
 }
 
 test "a click in a long plain frame's pilots costs only the runs on either side" {
   var rng = random.new(1)
   message = rng.bytes(1500)
-  var heard = air.carry(send(message, qam16_8, max_power), _ => faint)
+  var heard = heard_frame(message, qam16_8, faint_path)
   air.add_noise(edit heard, 14, edit rng)
   heard[132] = click
   reception = receive(heard, qam16_8, message.size)
@@ -72,12 +65,6 @@ fn WeakLink.drawn(modulation: Modulation, edit rng: Rng) -> WeakLink {
     },
     deviation: u16(min(magnitude / 4 / modulation.top_level, 64)),
   }
-}
-
-// A sample of any loudness, from silence to the most that there can be.
-fn drawn_click(edit rng: Rng) -> Sample {
-  reach = 1 << (5 + rng.below(11))
-  Sample { re: i16(rng.below(2 * reach) - reach), im: i16(rng.below(2 * reach) - reach) }
 }
 
 // These are the header's first and last pilots, the body's first two groups and its last, and an
@@ -112,7 +99,7 @@ test "in the noise that the advice allows, 99 packets in 100 survive one upset, 
 
       air.add_noise(edit heard, link.deviation, edit rng)
       if upset is :click { heard[t] = drawn_click(edit rng) }
-      lost += Int(not arrives_as_42(heard, message))
+      lost += Int(not arrives_as(heard, message, 42))
     }
 
     expect lost <= 1
@@ -125,7 +112,7 @@ test "a few clicks of any loudness leave a long frame's other runs their bits an
   (runs, stride) = (40, 16 * format.pilot_spacing + 4)
   run_bytes = 2 * format.modulation.bits * format.pilot_spacing
   message = rng.bytes(runs * run_bytes)
-  var heard = air.carry(send(message, format, max_power), _ => faint)
+  var heard = heard_frame(message, format, faint_path)
   air.add_noise(edit heard, u16(41 / format.modulation.top_level), edit rng)
 
   // Most of the clicks are in pilots.
