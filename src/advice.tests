@@ -21,7 +21,7 @@ test modulation_at {
   0       => :bpsk
 }
 
-test "the worse of the two noises counts" {
+test "the advice goes by the worse of the pilots' noise and the data's" {
   expect advise(Quality { ..calm, pilot_noise: 2000 }).modulation == :qam16
   expect advise(Quality { ..calm, data_noise: 2000 }).modulation == :qam16
 }

@@ -16,7 +16,7 @@ fn pilots_heard(speed: F64, deviation: u16) -> List<Sample> {
 }
 
 // For BPSK, the error in the paths' estimates adds a third to the variance of 90,000.
-test "with steady paths, both measures give the noise" {
+test "with steady paths, the frame's noise is right, and taking out the turn doesn't change it" {
   heard = pilots_heard(0.0, 300)
   var measured = Background(heard, :bpsk, 1)
   expect 110_000 < measured.frame_noise < 130_000

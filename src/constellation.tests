@@ -4,7 +4,7 @@ fn bits_of(number: Int) -> PairBits {
   bits
 }
 
-test "the levels, worked by hand" {
+test "each modulation's bits give the levels that were worked out by hand" {
   expect [0, 1].map(n => level(:qpsk, bits_of(n), 0)) == [-1, 1]
   expect [0b00, 0b10, 0b11, 0b01].map(n => level(:qam16, bits_of(n), 0)) == [-3, -1, 1, 3]
 

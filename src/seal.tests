@@ -19,7 +19,7 @@ test "a stretch of six wrong bytes for each word is repaired, wherever it is" {
   }
 }
 
-test "any damage at all gives the content or nothing" (content: List<u8>, seed: u32) {
+test "a seal with any damage at all gives its content or nothing" (content: List<u8>, seed: u32) {
   var rng = random.new(seed)
   seal = Seal { content_size: content.size, words: 1 + content.size / 20 }
   var heard = seal.close(content, [])
@@ -29,7 +29,7 @@ test "any damage at all gives the content or nothing" (content: List<u8>, seed: 
   }
 }
 
-test "whole words aren't enough, if they fail the check" {
+test "a seal whose words are whole doesn't open if it fails its check" {
   seal = Seal { content_size: 12, words: 2 }
   (dry, wet) = (seal.close("row 7 is dry", "a"), seal.close("row 7 is wet", "a"))
   mixed = List.filled_by(dry.size, at => if at % 2 == 0 { dry[at] } else { wet[at] })

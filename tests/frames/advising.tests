@@ -29,14 +29,14 @@ fn settle(first_format: Format, deviation: u16, speed: F64) -> Settled {
   Settled { format, wrong_bits }
 }
 
-test "steady paths settle on the widest spacing, and on as many bits as the noise allows" {
+test "on steady paths, the advice settles on the widest spacing, and as many bits as noise allows" {
   (deviation, modulation) = each((u16(50), Modulation.qam64), (200, :qam16), (600, :qpsk))
   settled = settle(Format {}, deviation, 0.0)
   expect settled.format == Format { modulation, pilot_spacing: 32 }
   expect settled.wrong_bits == 0
 }
 
-test "faster paths settle on closer pilots" {
+test "on faster paths, the advice settles on closer pilots" {
   (speed, spacing) = each((0.001, 11), (0.003, 3), (0.008, 1))
   expect settle(Format {}, 10, speed).format
     == Format { modulation: :qam64, pilot_spacing: spacing }
@@ -49,7 +49,7 @@ test "following the advice gets under one bit in a thousand wrong" {
   expect settled.wrong_bits * 1000 < 4 * 8 * frame_bytes
 }
 
-test "paths that turn one whole circle in each run don't fool it" {
+test "paths that turn one whole circle in each run don't fool the advice" {
   settled = settle(Format { modulation: :qpsk, pilot_spacing: 25 }, 100, tau / 404.0)
   expect settled.format.pilot_spacing <= 2 and settled.wrong_bits == 0
 }
@@ -89,7 +89,7 @@ test "paths that the caller gives are believed, and exactly 1.1 times the level 
   expect advice_at(level, known).modulation == modulation
 }
 
-test "one marginal group of pilots is enough, wherever it is, and the two paths don't add up" {
+test "any one marginal group of pilots gets QPSK, and the two paths don't add up" {
   (format, weak_group) = (Format { modulation: :qpsk, pilot_spacing: 2 }, each(0..5))
 
   // The groups start at instants 0, 36, 72 and 92, so the frame has no fifth.

@@ -1,3 +1,5 @@
+// A bit's confidence should say how likely it is to be right.
+
 import alamouti { Format, Modulation, max_power, receive, send }
 import math { pi, tau }
 import random
@@ -41,19 +43,6 @@ test "in steady noise, a short frame's trusted bits are seldom wrong" {
   }
 
   expect counts.trusted_wrong * 1000 <= if noise <= 0.4 { counts.trusted } else { sent }
-}
-
-test "bits aren't trusted wrongly when an antenna is cut off between pilots" {
-  format = Format { modulation: each(Modulation.all), pilot_spacing: 8 }
-  var rng = random.new(7)
-  message = rng.bytes(2000)
-  var heard = air.carry(send(message, format, max_power), at => {
-    if at / 300 % 2 == 0 { two_paths } else { Gains { ..two_paths, second: air.blocked } }
-  })
-
-  air.add_noise(edit heard, 20, edit rng)
-  counts = tally(message, format, heard)
-  expect counts.trusted > 8000 and counts.trusted_wrong * 1000 <= counts.trusted
 }
 
 test "a burst of noise between pilots lowers its own block's confidences" {

@@ -4,7 +4,7 @@ import alamouti { Format, Modulation, Reception, Sample, max_power, receive, sen
 import math { tau }
 import random { Rng }
 import ../../air { Gain, Gains }
-import ../helpers/links { one_path, reading }
+import ../helpers/links { one_path, reading, two_paths }
 import ../helpers/trust { tally }
 
 // The first path has this gain until the cut, and the second keeps a gain of 0.25.
@@ -18,6 +18,34 @@ fn is_wrong(reception: Reception, message: [u8]) -> Bool {
   reception.message() is some(bytes) and bytes != message
 }
 
+fn receive_cut_off(modulation: Modulation, gain: F64, cut: Int) -> Reception {
+  format = Format { modulation, pilot_spacing: 8 }
+  receive(through_cut(reading, format, Gain.polar(gain, 0.0), cut), format, reading.size)
+}
+
+test "a message that an antenna's cut has damaged is withheld, though nothing is erased" {
+  reception = receive_cut_off(:qam16, 0.25, 12)
+  expect reception.best_guess.starts_with("2ow07") and reception.erased_symbol_count() == 0
+  expect reception.message() is none and reception.has_lost_track
+}
+
+test "a BPSK message is withheld when cutting off the stronger antenna has damaged it" {
+  reception = receive_cut_off(:bpsk, 0.5, 20)
+  for at, byte in reception.best_guess { expect (byte != reading[at]) == (2 <= at < 6) }
+  expect reception.message() is none and reception.has_lost_track
+}
+
+test "a message is withheld after a cut even if the best guess is right" {
+  reception = receive_cut_off(:bpsk, 0.25, 12)
+  expect reception.best_guess == reading.bytes and reception.erased_symbol_count() == 0
+  expect reception.message() is none and reception.has_lost_track
+}
+
+test "track is kept if an antenna is blocked throughout" {
+  reception = receive_cut_off(each(Modulation.all), 0.0, 0)
+  expect reception.message() == reading.bytes and not reception.has_lost_track
+}
+
 test "cutting off the weaker antenna gives the message or none, and no trusted wrong bit" {
   (modulation, gain, angle) = each((Modulation.qam16, 0.1, 0.8), (:qam64, 0.06, 2.4))
   format = Format { modulation, pilot_spacing: 2 }
@@ -28,7 +56,7 @@ test "cutting off the weaker antenna gives the message or none, and no trusted w
   }
 }
 
-test "nor does cutting off a stronger one inside the first pilots" {
+test "cutting off the stronger antenna inside the first pilots gives no wrong message" {
   (format, first) = (Format { modulation: :qpsk }, Gain.polar(0.45, 4.33))
   var rng = random.new(5)
   for _ in 0..500 {
@@ -47,6 +75,35 @@ test "no drawn cut gives a wrong message, at the strengths that are hardest to n
     heard = through_cut(message, format, first, rng.below(format.frame_size(200)))
     expect not is_wrong(receive(heard, format, 200), message)
   }
+}
+
+test "no sudden cut between drawn paths leaves a wrong message" {
+  format = Format { modulation: each(Modulation.all), pilot_spacing: each(1, 2, 8) }
+  var rng = random.new(31), wrong = 0
+  for _ in 0..500 {
+    message = rng.bytes(1 + rng.below(8 * format.modulation.bits * format.pilot_spacing))
+    frame = send(message, format, max_power)
+    first = Gain.polar(0.04 + 0.46 * rng.float(), tau * rng.float())
+    (second, cut) = (Gain.polar(0.04 + 0.46 * rng.float(), 0.0), rng.below(frame.size))
+    heard =
+      air.carry(frame, at => Gains { first: if at < cut { first } else { air.blocked }, second })
+    wrong += Int(receive(heard, format, message.size).message() is some(bytes) and bytes != message)
+  }
+
+  expect wrong == 0
+}
+
+test "bits aren't trusted wrongly when an antenna is cut off between pilots" {
+  format = Format { modulation: each(Modulation.all), pilot_spacing: 8 }
+  var rng = random.new(7)
+  message = rng.bytes(2000)
+  var heard = air.carry(send(message, format, max_power), at => {
+    if at / 300 % 2 == 0 { two_paths } else { Gains { ..two_paths, second: air.blocked } }
+  })
+
+  air.add_noise(edit heard, 20, edit rng)
+  counts = tally(message, format, heard)
+  expect counts.trusted > 8000 and counts.trusted_wrong * 1000 <= counts.trusted
 }
 
 // The second path keeps a gain of 0.1, and the first is `ratio` times that until it's cut off, or
@@ -89,7 +146,7 @@ test "with no noise, an antenna of any strength can be cut off or come back, and
   }
 }
 
-test "in noise, it seldom gives a wrong message at any strength, even in a short frame" {
+test "in noise, a cut or a return seldom gives a wrong message at any strength, even in a short frame" {
   set_time_limit(120s)
   (blocks, pilot_spacing) = each((1, 1), (2, 2), (6, 2))
   format = Format { modulation: each(Modulation.all), pilot_spacing }

@@ -1,3 +1,5 @@
+// Symbols are erased where both paths are unusable, or can't be told from the noise.
+
 import alamouti { Format, Level, Modulation, PowerLimit, Sample, max_power, receive, send }
 import random
 import ../../air { Gain, Gains }
@@ -42,7 +44,7 @@ test "steady, known paths give either the whole message or none of it" (
   }
 }
 
-test "one barely usable path at any angle is enough" {
+test "a message survives on one barely usable path, at any angle" {
   format = Format { modulation: each(Modulation.all), pilot_spacing: 4 }
   var rng = random.new(4)
   message = rng.bytes(96)

@@ -294,7 +294,7 @@ test "in light noise, few fades that reach into a group of pilots get past" {
   expect past <= 3 * percent
 }
 
-// These two keep the tests above from being met by erasing too much.
+// This keeps the tests above from being met by erasing too much.
 test "paths that only turn, at up to twice what the advice allows, aren't taken for a fade" {
   (modulation, turn) = (each(Modulation.all), each(1.0, 2.0))
   var rng = random.new(20)
@@ -305,24 +305,5 @@ test "paths that only turn, at up to twice what the advice allows, aren't taken 
     heard = steady.carry(message, setting.format(), setting.turning(edit rng), 0.0, edit rng)
     reception = receive(heard, setting.format(), message.size)
     expect reception.message() == message and not reception.confidences.has(0)
-  }
-}
-
-test "a faint message survives while one antenna fades out over two runs or more" {
-  format = Format { modulation: each(Modulation.bpsk, :qpsk), pilot_spacing: each(1, 8) }
-  var rng = random.new(21)
-  for _ in 0..50 {
-    message = rng.bytes(8 * format.modulation.bits * format.pilot_spacing)
-    span = 16 * format.pilot_spacing + 4
-    (start, width, angle) = (rng.below(span), 2 * span + rng.below(span), tau * rng.float())
-    heard = air.carry(send(message, format, max_power), at => {
-      hidden = (F64(at - start) / F64(width)).clamp(0.0, 1.0)
-      Gains {
-        first: Gain.polar(0.04, 0.0),
-        second: Gain.polar(0.02 * (1.0 + (pi * hidden).cos()), angle),
-      }
-    })
-
-    expect receive(heard, format, message.size).message() == message
   }
 }

@@ -1,3 +1,5 @@
+// Receives plain frames, and compares the answers with the model's.
+
 import alamouti { Format, Modulation, Paths, Sample, WrongLength, max_power, receive, send }
 import codec
 import random

@@ -1,3 +1,5 @@
+// Sends plain frames, and compares their samples with the model's.
+
 import alamouti { Format, Instant, Modulation, PowerLimit, Sample, max_power, send }
 import random
 import ../helpers/frame_model
@@ -6,7 +8,7 @@ fn instant(a: i16, b: i16, c: i16, d: i16) -> Instant {
   Instant { first: Sample { re: a, im: b }, second: Sample { re: c, im: d } }
 }
 
-test "a frame, worked by hand" {
+test "a QPSK frame has the samples that were worked out by hand" {
   frame = send([0b01, 0b11, 0b10, 0b00], Format { modulation: :qpsk }, 400)
   pilots = [instant(10, 10, 10, 10), instant(-10, 10, 10, -10)]
   expect frame.size == 24
@@ -25,7 +27,7 @@ test "send agrees with the model" (message: List<u8>, format: Format, limit: Pow
   expect frame.size == format.frame_size(message.size)
 }
 
-test "sizes at the edges of a block and of a run" {
+test "send agrees with the model for sizes at the edges of a block and of a run" {
   format = Format { modulation: each(Modulation.all), pilot_spacing: each(1, 3, 32) }
   block = 2 * format.modulation.bits
   var rng = random.new(1)

@@ -9,6 +9,7 @@ pub const reading = "row 7 is dry"
 pub const sturdiest = Format { modulation: :bpsk, pilot_spacing: 1 }
 pub const qpsk_4 = Format { modulation: :qpsk, pilot_spacing: 4 }
 pub const qam16_8 = Format { modulation: :qam16, pilot_spacing: 8 }
+pub const qam16_32 = Format { modulation: :qam16, pilot_spacing: 32 }
 
 // The first path is blocked, and the second has a magnitude of 2,048, or of 410 if it's faint.
 pub const one_path = Gains { first: air.blocked, second: Gain.polar(0.25, 0.0) }

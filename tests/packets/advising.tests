@@ -1,3 +1,5 @@
+// A packet's advice takes its header and its body as one frame.
+
 import alamouti { Format, Modulation, Sample, max_power, receive_packet, send_packet }
 import math { tau }
 import random

@@ -1,9 +1,69 @@
-// A packet's check has to protect a message that contains checksums of its own.
+// A packet's check has to stop a body that's silent, or that's joined together from two packets,
+// even if the message contains checksums of its own.
 
-import alamouti { Format, receive_packet }
+import alamouti { Format, max_power, receive_packet, send_packet }
 import crc { Crc }
 import random { Rng }
-import ../helpers/links { arrives_as, heard_packet, qam16_8, silence, with_gap }
+import ../helpers/links { arrives_as, heard_packet, qam16_8, qpsk_4, silence, with_gap }
+import ../helpers/packet_model
+
+test "the check covers the format, the size and the number" {
+  // Each of these has a body that's laid out just as the first's is.
+  zeros = List.filled(12, u8(0))
+  heard = heard_packet(zeros, qpsk_4)
+  other = each(
+    heard_packet(zeros, Format { ..qpsk_4, pilot_spacing: 5 }),
+    heard_packet(zeros[1..], qpsk_4),
+    heard_packet(zeros, qpsk_4, number: 1),
+    heard_packet(zeros, qpsk_4, number: 256),
+  )
+  expect other.size == heard.size
+  expect receive_packet(other[..204] + heard[204..]).outcome == :damaged(heard.size)
+}
+
+test "a silent body isn't taken for zeros, even if their CRC with its header is 0" {
+  (zeros, format) = (List.filled(815, u8(0)), Format { modulation: :qam16, pilot_spacing: 2 })
+  expect send_packet(zeros, format, max_power, 13_857)
+    == packet_model.send(zeros, format, max_power, 13_857)
+  var heard = heard_packet(zeros, format, number: 13_857)
+  expect arrives_as(heard, zeros, 13_857)
+  heard[204..].fill(silence)
+  expect receive_packet(heard).outcome == :damaged(heard.size)
+}
+
+test "two packets that are joined give one of their messages, or none" {
+  var rng = random.new(6), counts = [0, 0, 0]
+  (first, second) = (rng.bytes(200), rng.bytes(200))
+  (early, late) = (heard_packet(first, qpsk_4), heard_packet(second, qpsk_4))
+  for t in 0..=early.size {
+    match receive_packet(early[..t] + late[t..]).outcome {
+      :arrived(message, _) => {
+        expect message == first or message == second
+        counts[Int(message == second)] += 1
+      }
+      else => counts[2] += 1
+    }
+  }
+
+  expect counts.all(count => count > 0)
+}
+
+test "two packets that are joined give a message under its own number, or none" {
+  var rng = random.new(4), counts = [0, 0, 0]
+  (first, second) = (rng.bytes(200), rng.bytes(200))
+  (early, late) = (heard_packet(first, qpsk_4, number: 7), heard_packet(second, qpsk_4, number: 8))
+  for t in 0..=early.size {
+    joined = early[..t] + late[t..]
+    if receive_packet(joined).outcome is :arrived(message, _) {
+      expect arrives_as(joined, first, 7) or arrives_as(joined, second, 8)
+      counts[Int(message == second)] += 1
+    } else {
+      counts[2] += 1
+    }
+  }
+
+  expect counts.all(count => count > 0)
+}
 
 // A bare CRC starts at 0 and isn't inverted, so a record of zeros is a valid one.
 type Checksum = bare_crc32c | crc32c | crc32
@@ -35,7 +95,7 @@ test "a log whose records end in their own CRC arrives whole through a gap, at a
   for t in 0..clean.size { expect arrives_as(with_gap(clean, t, 20), log, 42) }
 }
 
-test "two such logs that are joined give one of them, or no message" {
+test "two joined logs whose records end in their own CRC give one of them, or no message" {
   checksum = each(Checksum.crc32c, :crc32)
   (dry, wet) = (log_of("dry", checksum), log_of("wet", checksum))
   (early, late) = (heard_packet(dry, qam16_8, number: 7), heard_packet(wet, qam16_8, number: 7))
@@ -46,7 +106,7 @@ test "two such logs that are joined give one of them, or no message" {
   }
 }
 
-test "one log doesn't arrive with another's header and check" {
+test "a log whose records end in their own CRC doesn't arrive with another's header and check" {
   checksum = each(Checksum.crc32c, :crc32)
   var heard = heard_packet(log_of("dry", checksum), qam16_8, number: 7)
   heard[204..684].copy_from(heard_packet(log_of("wet", checksum), qam16_8, number: 8)[204..684])

@@ -1,13 +1,11 @@
+// A packet carries its sender's number, which doesn't affect its length or its advice.
+
 import alamouti {
   Format, Header, Outcome, PacketNumber, PacketReception, Sample, max_power, packet_length,
   receive_packet, send_packet,
 }
 import random
-import ../../air { Gain, Gains }
-import ../helpers/links {
-  arrives_as, heard_packet, one_path, qam16_8, qpsk_4, reading, silence, with_gap,
-}
-import ../helpers/packet_model
+import ../helpers/links { arrives_as, heard_packet, qam16_8, qpsk_4, reading, silence }
 
 test "a packet arrives with its number, and its length doesn't depend on that" {
   number = each(0, 1, 255, 256, 65_535)
@@ -61,7 +59,7 @@ test "a damaged packet between two that arrive gives its number" {
     == [Outcome.arrived(messages[0], length), :damaged(length), :arrived(messages[2], length)]
 }
 
-test "numbers may repeat or go down" {
+test "packets' numbers may repeat or go down" {
   format = Format { modulation: :qam64, pilot_spacing: 8 }
   receptions = receive_all([9, 9, 3].flat_map(n => heard_packet(reading, format, number: n)))
   expect receptions.map(reception => reception.header?.number) == [9, 9, 3]
@@ -79,53 +77,4 @@ test "the number doesn't change the advice" (
   numbered = heard_packet(message, format, number: number)
   expect arrives_as(numbered, message, number)
   expect receive_packet(numbered).advice == receive_packet(heard_packet(message, format)).advice
-}
-
-test "two packets that are joined give a message under its own number, or none" {
-  var rng = random.new(4), counts = [0, 0, 0]
-  (first, second) = (rng.bytes(200), rng.bytes(200))
-  (early, late) = (heard_packet(first, qpsk_4, number: 7), heard_packet(second, qpsk_4, number: 8))
-  for t in 0..=early.size {
-    joined = early[..t] + late[t..]
-    if receive_packet(joined).outcome is :arrived(message, _) {
-      expect arrives_as(joined, first, 7) or arrives_as(joined, second, 8)
-      counts[Int(message == second)] += 1
-    } else {
-      counts[2] += 1
-    }
-  }
-
-  expect counts.all(count => count > 0)
-}
-
-test "a number survives a gap of 20 instants, or an antenna being cut off, at any instant" {
-  clean = heard_packet(reading, qam16_8, number: 40_000)
-  both = heard_packet(reading, qam16_8, Gains { ..one_path, first: Gain.polar(0.25, 0.0) }, 40_000)
-  for t in 0..clean.size {
-    expect arrives_as(with_gap(clean, t, 20), reading, 40_000)
-    expect arrives_as(both[..t] + clean[t..], reading, 40_000)
-  }
-}
-
-test "a packet that's silent from any instant on gives its own header, or none" (
-  format: Format,
-  number: PacketNumber,
-) {
-  var heard = heard_packet(reading, format, number: number)
-  for t in reverse 0..=204 {
-    heard[t..].fill(silence)
-    header = receive_packet(heard).header
-    expect header == Header { format, message_size: reading.size, number }
-      or t < 104 and header is none
-  }
-}
-
-test "a silent body isn't taken for zeros, even if their CRC with its header is 0" {
-  (zeros, format) = (List.filled(815, u8(0)), Format { modulation: :qam16, pilot_spacing: 2 })
-  expect send_packet(zeros, format, max_power, 13_857)
-    == packet_model.send(zeros, format, max_power, 13_857)
-  var heard = heard_packet(zeros, format, number: 13_857)
-  expect arrives_as(heard, zeros, 13_857)
-  heard[204..].fill(silence)
-  expect receive_packet(heard).outcome == :damaged(heard.size)
 }

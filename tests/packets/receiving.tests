@@ -1,10 +1,12 @@
+// Which outcome the samples get, and where their packet starts and ends.
+
 import alamouti {
   Format, Header, PacketReception, Sample, max_power, packet_length, receive_packet, send,
 }
 import random
 import ../../air { Gain, Gains }
 import ../helpers/links {
-  arrives, arrives_as, both_clear, drawn_extreme, heard_frame, heard_packet, one_path, qpsk_4,
+  arrives, both_clear, drawn_extreme, heard_frame, heard_packet, one_path, qam16_32, qpsk_4,
   reading, silence, sturdiest,
 }
 import ../helpers/packet_model
@@ -104,45 +106,12 @@ test "a header that passes its check but names no format is no packet" {
   expect receive_packet(air.carry(frame, _ => one_path)).outcome == :no_packet
 }
 
-test "the check covers the format, the size and the number" {
-  // Each of these has a body that's laid out just as the first's is.
-  zeros = List.filled(12, u8(0))
-  heard = heard_packet(zeros, qpsk_4)
-  other = each(
-    heard_packet(zeros, Format { ..qpsk_4, pilot_spacing: 5 }),
-    heard_packet(zeros[1..], qpsk_4),
-    heard_packet(zeros, qpsk_4, number: 1),
-    heard_packet(zeros, qpsk_4, number: 256),
-  )
-  expect other.size == heard.size
-  expect receive_packet(other[..204] + heard[204..]).outcome == :damaged(heard.size)
-}
-
-test "two packets that are joined give one of their messages, or none" {
-  var rng = random.new(6), counts = [0, 0, 0]
-  (first, second) = (rng.bytes(200), rng.bytes(200))
-  (early, late) = (heard_packet(first, qpsk_4), heard_packet(second, qpsk_4))
-  for t in 0..=early.size {
-    match receive_packet(early[..t] + late[t..]).outcome {
-      :arrived(message, _) => {
-        expect message == first or message == second
-        counts[Int(message == second)] += 1
-      }
-      else => counts[2] += 1
-    }
-  }
-
-  expect counts.all(count => count > 0)
-}
-
 test "any samples at all can follow a header" (format: Format, size: u8, seed: u32) {
   var rng = random.new(seed), heard = heard_packet(rng.bytes(size), format)
   for edit sample in heard[204..] { sample = drawn_extreme(edit rng) }
   expect receive_packet(heard).outcome == :damaged(heard.size)
   expect receive_packet(heard[204..] + heard[204..]).outcome == :no_packet
 }
-
-const qam16_32 = Format { modulation: :qam16, pilot_spacing: 32 }
 
 test "a packet needs 204 samples for its header, and all of them for its message and advice" {
   heard = heard_packet(reading, qam16_32, number: 42)
@@ -161,14 +130,6 @@ test "a packet that's one sample late or early is no packet" {
   (heard, quiet) = (heard_packet(reading, qam16_32, number: 42), List.filled(1, silence))
   reception = receive_packet(each(quiet + heard, heard[1..] + quiet))
   expect reception.outcome == :no_packet and reception.header is none
-}
-
-test "a packet whose header is mostly silent is no packet, and the next one still arrives" {
-  var heard = [42, 43].flat_map(n => heard_packet(reading, qam16_32, number: n))
-  heard[..140].fill(silence)
-  expect receive_packet(heard)
-    == PacketReception { outcome: :no_packet, header: none, advice: sturdiest }
-  expect arrives_as(heard[428..], reading, 43)
 }
 
 test "at the highest level, there's no packet even on two clear paths" {

@@ -1,3 +1,5 @@
+// Sends packets, and compares their samples with the model's.
+
 import alamouti {
   Format, Modulation, PacketNumber, PowerLimit, TooLong, max_power, packet_length, send_packet,
 }
