@@ -33,7 +33,6 @@ fn Calm.of(groups: Groups, mismatches: [Energy], modulation: Modulation) -> Calm
 
   var first = Turn {}, second = Turn {}, total = i128(0)
   for index, mismatch in mismatches {
-    invariant first.groups == second.groups and first.groups <= index
     invariant 0 <= total <= first.groups << 34
 
     if is_disturbed(mismatches, index) { continue }

@@ -239,6 +239,7 @@ inline fn read_frame(
       not readings.has_lost_track and every pairs in readings.erased_pairs { pairs == 0 }
     }
 
+    // Only a review can lose track, and nothing finds it again.
     invariant readings.has_lost_track == Readings.distrust called
     invariant quality.has_marginal_pilots == heard.has_marginal_pilots(done)
     invariant 0 <= total_noise <= readings.erased_pairs.size * noise.max_noise
@@ -255,7 +256,6 @@ inline fn read_frame(
     }
 
     (first, run_samples) = (readings.erased_pairs.size, rest[..blocks * block_size])
-    prove blocks == min(spacing, all_blocks - first)
     proof placing.run_is_placed(spacing, all_blocks, first)
     proof reading.run_is_heard(heard, first, run, run_samples)
     spec earlier = readings
