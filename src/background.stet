@@ -24,7 +24,6 @@ pub type Background {
   groups: Groups,
   modulation: Modulation,
   pub readonly frame_noise: Noise,
-  pub readonly clearance: Clearance,
 
   // Each group's, in order.
   mismatches: List<Energy>,
@@ -44,7 +43,6 @@ pub fn Background.new(samples: [Sample], modulation: Modulation, spacing: Spacin
     groups,
     modulation,
     frame_noise: mean_noise(modulation, mismatches),
-    clearance: clearance_for(groups.count, modulation),
     outliers: outliers_among(modulation, mismatches),
     mismatches,
   }
@@ -98,8 +96,8 @@ pub type Clearance = Int where 16 <= it <= 80 * 7
 // the likelier they are to show too little noise. In BPSK, noise alone would clear a factor of 1 at
 // one group in 9 if there are two, but at one in 33 in a long frame. The 4 / groups holds that to
 // under one in 100 for up to eight groups, and costs a long frame next to nothing.
-fn clearance_for(groups: Count, modulation: Modulation) -> Clearance {
-  (16 + 64 / groups) * modulation.top_level
+pub inline fn Background.clearance(self) -> Clearance {
+  (16 + 64 / @groups.count) * @modulation.top_level
 }
 
 // Returns about how many times the noise that a few groups show there could really be. It's a fit

@@ -43,7 +43,7 @@ pub fn review(
 
   (scatters, blocks, modulation) = (run.scatters, run.scatters.size, readings.modulation)
   first = readings.erased_pairs.size - blocks
-  if is_drowned(run, background.clearance) {
+  if is_drowned(run, background.clearance()) {
     readings.erase_blocks(first, first + blocks)
     return
   }
