@@ -48,9 +48,10 @@ pub fn Background.new(samples: [Sample], modulation: Modulation, spacing: Spacin
   }
 }
 
-// Returns the noise for the run between this group and the next.
-pub inline fn Background.run_noise(self, group: Size) -> Noise {
+// Returns the noise for the run whose first pilots start at this instant.
+pub inline fn Background.run_noise(self, at: Size) -> Noise {
   outliers = @outliers else return @frame_noise
+  group = at / @groups.stride
   is_touched =
     [group, group + 1].any(k => @mismatches.get(k) is some(each) and each > outliers.limit)
   if is_touched { @frame_noise } else { outliers.other_noise }
@@ -110,7 +111,9 @@ type Shortfall = Int where 1 <= it <= 33
 
 // A frame's groups of pilots, which start every `stride` instants.
 data Groups { samples: [Sample], stride: Size, count: Count }
-  where samples.size >= group_size and (count - 1) * stride <= samples.size + stride
+  where samples.size >= group_size
+    and stride >= group_size
+    and (count - 1) * stride <= samples.size + stride
 
 type Count = Size where it >= 1
 

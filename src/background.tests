@@ -49,6 +49,6 @@ test "a click in the pilots counts against the runs on either side, and no other
   for at in [41, 62] { heard[at] = Sample { re: 30_000, im: 0 } }
   measured = Background(heard, :bpsk, 1)
   expect measured.frame_noise > 500_000
-  for group in [1, 2, 3] { expect measured.run_noise(group) == measured.frame_noise }
-  for group in [0, 4, 399] { expect 1100 < measured.run_noise(group) < 1300 }
+  for at in [20, 40, 60] { expect measured.run_noise(at) == measured.frame_noise }
+  for at in [0, 80, 7980] { expect 1100 < measured.run_noise(at) < 1300 }
 }

@@ -209,7 +209,6 @@ inline fn read_frame(
 
   var background = Background(samples, modulation, spacing), scatters = [Scatter {}; max_spacing]
   var start = paths_at(samples, known_paths), rest = samples[group_size..], total_noise = i128(0)
-  var group = 0
 
   // The runs fill in the rest of this.
   var quality = Quality {
@@ -227,7 +226,7 @@ inline fn read_frame(
   while rest.size >= block_size + group_size {
     spec done = readings.erased_pairs.size
 
-    invariant readings.modulation == modulation and 0 <= group <= done <= all_blocks
+    invariant readings.modulation == modulation and done <= all_blocks
     invariant done == all_blocks or done % spacing == 0
     invariant rest == samples[frame_length(spacing, done)..]
 
@@ -247,7 +246,7 @@ inline fn read_frame(
     blocks = min(spacing, (rest.size - group_size) / block_size)
     end = paths_at(rest[blocks * block_size..], known_paths)
     track = Track { start, end }
-    pilot_noise = background.run_noise(group)
+    pilot_noise = background.run_noise(samples.size - rest.size - group_size)
     run = Run {
       track,
       pairs: i32(blocks * block_pairs),
@@ -281,7 +280,6 @@ inline fn read_frame(
     quality.largest_move = max(quality.largest_move, noise.movement(track))
     quality.longest_run = max(quality.longest_run, blocks)
     start = end
-    group += 1
     rest = rest[blocks * block_size + group_size..]
   }
 
